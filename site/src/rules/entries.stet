@@ -43,6 +43,13 @@ pub table Role.child(self) -> Role? {
   else                             => none
 }
 
+// Whom someone in this role married. An entry doesn't say that of a child's parents.
+pub table Role.partner(self) -> Role? {
+  :subject => :spouse
+  :spouse  => :subject
+  else     => none
+}
+
 pub fn Entry.named(self, role: Role) -> Named? {
   match role {
     :subject => @subject

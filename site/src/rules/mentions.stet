@@ -1,0 +1,142 @@
+// A mention is one person as one entry names them. Linking is done between mentions, so that the
+// entries themselves never have to change.
+import ./dates { Date, days_in_month }
+import ./entries { Entry, Kind, Named, Role, Sex, longest_life }
+import ./years { Span }
+
+pub const youngest_spouse = 12
+
+// Nobody in an entry was born this long before it, so a search for a year can start there.
+const longest_memory = 3 * longest_life
+
+const longest_pregnancy = 10 * days_in_month
+
+// `entry` is a position among the entries. `child` and `spouse` are positions among the mentions,
+// of the people in the same entry whose parent or spouse this is.
+pub data Mention {
+  entry: Size,
+  kind: Kind,
+  date: Date,
+  role: Role,
+  named: Named,
+  sex: Sex?,
+  child: Size? = none,
+  spouse: Size? = none,
+}
+
+pub fn Mention.is_birth(self) -> Bool { @kind == :birth and @role == :subject }
+pub fn Mention.is_death(self) -> Bool { @kind == :death and @role == :subject }
+pub fn Mention.is_marriage(self) -> Bool { @kind == :marriage and @role is :subject | :spouse }
+
+// Whether the entry shows that they lived to see its date. A parent in a marriage or a death entry
+// may be long dead, unless it states their age.
+fn Mention.is_present(self) -> Bool {
+  @role == :subject
+    or @is_marriage()
+    or (@kind == :birth and @role == :mother)
+    or (@named.age is not none and not @named.is_late)
+}
+
+fn Mention.is_gone(self) -> Bool { @is_death() or @named.is_late }
+
+// A day that they certainly lived to see.
+pub fn Mention.alive_on(self) -> Int? {
+  if @is_present() { return @date.first_day() }
+  if @kind == :birth and @role == :father { return @date.first_day() - longest_pregnancy }
+  none
+}
+
+// A day that they certainly didn't outlive.
+pub fn Mention.dead_by(self) -> Int? {
+  if @is_gone() { @date.last_day() } else { none }
+}
+
+// How many years a stated age may be out by. People lost count as they grew older.
+table slack(age: Int) -> Int {
+  0..=4  => 0
+  5..=19 => 1
+  else   => 2
+}
+
+// The years in which they could have been born, going by this mention alone.
+pub fn Mention.born(self) -> Span {
+  year: Int = @date.year
+  if @is_birth() { return Span { from: year, to: year } }
+  if @named.age is some(age) and not @named.is_late {
+    // They may or may not have had that year's birthday yet.
+    return Span { from: year - age - 1 - slack(age), to: year - age + slack(age) }
+  }
+
+  Span { from: year - longest_memory, to: year }
+}
+
+// The years in which they could have died, going by this mention alone.
+pub fn Mention.died(self) -> Span {
+  Span {
+    from: if @is_present() { @date.year } else { @date.year - longest_memory },
+    to: if @is_gone() { @date.year } else { @date.year + longest_life },
+  }
+}
+
+// A reason why two mentions can't be of one person, whatever else is known.
+pub type Clash = same_entry | sexes | two_births | two_deaths | after_death
+
+pub fn clash(a: Mention, b: Mention) -> Clash? {
+  if a.entry == b.entry { return :same_entry }
+  if a.sex is not none and b.sex is not none and a.sex != b.sex { return :sexes }
+  if a.is_birth() and b.is_birth() { return :two_births }
+  if a.is_death() and b.is_death() { return :two_deaths }
+  if outlives(a, b) or outlives(b, a) { return :after_death }
+  none
+}
+
+// Whether `living` was certainly alive after `dead` had died.
+pub fn outlives(living: Mention, dead: Mention) -> Bool {
+  living.alive_on() is some(alive) and dead.dead_by() is some(gone) and alive > gone
+}
+
+// Each mention says what its entry does.
+pub spec fn are_faithful(mentions: [Mention], entries: [Entry]) -> Bool {
+  every mention in mentions {
+    mention.entry < entries.size
+      and mention.kind == entries[mention.entry].kind
+      and mention.date == entries[mention.entry].date
+      and mention.named == entries[mention.entry].named(mention.role)
+  }
+}
+
+pub spec fn point_inside(mentions: [Mention]) -> Bool {
+  every mention in mentions {
+    (if mention.child is some(child) { child < mentions.size })
+      and (if mention.spouse is some(spouse) { spouse < mentions.size })
+  }
+}
+
+// Lists everyone whom the entries name. Later entries don't move the earlier ones' mentions.
+pub fn mentions_of(entries: [Entry]) -> List<Mention> {
+  claim are_faithful(result, entries) and point_inside(result)
+
+  var mentions = List<Mention>()
+  for index, entry in entries {
+    roles = Role.all.filter(role => entry.named(role) is not none)
+    first = mentions.size
+    for role in roles {
+      mentions.push(Mention {
+        entry: index,
+        kind: entry.kind,
+        date: entry.date,
+        role,
+        named: entry.named(role) else panic("only the roles that are named were kept"),
+        sex: entry.sex_of(role),
+        child: position_of(role.child(), roles, first),
+        spouse: position_of(role.partner(), roles, first),
+      })
+    }
+  }
+
+  mentions
+}
+
+fn position_of(wanted: Role?, roles: [Role], first: Size) -> Size? {
+  first + try roles.find(try wanted)
+}
