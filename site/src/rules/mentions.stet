@@ -60,14 +60,17 @@ table slack(age: Int) -> Int {
 
 // The years in which they could have been born, going by this mention alone.
 pub fn Mention.born(self) -> Span {
+  claim if @is_marriage() { result.to <= @date.year - youngest_spouse }
+
   year: Int = @date.year
   if @is_birth() { return Span { from: year, to: year } }
+  last = if @is_marriage() { year - youngest_spouse } else { year }
   if @named.age is some(age) and not @named.is_late {
     // They may or may not have had that year's birthday yet.
-    return Span { from: year - age - 1 - slack(age), to: year - age + slack(age) }
+    return Span { from: year - age - 1 - slack(age), to: min(year - age + slack(age), last) }
   }
 
-  Span { from: year - longest_memory, to: year }
+  Span { from: year - longest_memory, to: last }
 }
 
 // The years in which they could have died, going by this mention alone.

@@ -31,15 +31,19 @@ pub spec fn is_within(years: [Int], spans: [Span]) -> Bool {
   years.size == spans.size and every i in 0..spans.size { spans[i].has(years[i]) }
 }
 
-pub spec fn keeps(years: [Int], gap: Gap) -> Bool {
+spec fn keeps(years: [Int], gap: Gap) -> Bool {
   gap.earlier < years.size
     and gap.later < years.size
     and gap.least <= years[gap.later] - years[gap.earlier] <= gap.most
 }
 
+pub spec fn keeps_all(years: [Int], gaps: [Gap]) -> Bool {
+  every gap in gaps { keeps(years, gap) }
+}
+
 // A choice of one year from each span that keeps every gap.
 pub spec fn is_solution(years: [Int], spans: [Span], gaps: [Gap]) -> Bool {
-  is_within(years, spans) and every gap in gaps { keeps(years, gap) }
+  is_within(years, spans) and keeps_all(years, gaps)
 }
 
 spec fn is_inside(inner: [Span], outer: [Span]) -> Bool {

@@ -1,0 +1,45 @@
+// The clerk's answers, and who is who as a result of them.
+
+pub table Verdict | title: Str {
+  same            | "Same person"
+  different       | "Different"
+  unsure          | "Unsure"
+}
+
+// `a` and `b` are positions among the mentions. An answer of :same is called a link.
+pub data Answer { a: Size, b: Size, verdict: Verdict }
+
+pub fn Answer.fits(self, mention_count: Size) -> Bool { @a < mention_count and @b < mention_count }
+
+// `labels` has a value for each mention, and any two that are linked have the same one.
+pub spec fn follows_links(labels: [Int], answers: [Answer]) -> Bool {
+  every answer in answers {
+    answer.fits(labels.size) and if answer.verdict == :same { labels[answer.a] == labels[answer.b] }
+  }
+}
+
+// Says who each mention is. A person is known by the position of their first mention.
+pub fn join(mention_count: Size, answers: [Answer]) -> List<Int> {
+  require every answer in answers { answer.fits(mention_count) }
+  claim result.size == mention_count and follows_links(result, answers)
+  claim every i in 0..mention_count { 0 <= result[i] <= i }
+
+  // Only links join mentions: those that any other grouping can keep apart are kept apart here.
+  claim every labels: List<Int> {
+    if labels.size == mention_count and follows_links(labels, answers) {
+      every i in 0..mention_count { labels[result[i]] == labels[i] }
+    }
+  }
+
+  var person_of = List.filled_by(mention_count, i => Int(i))
+  for answer in answers {
+    if answer.verdict != :same { continue }
+    kept = min(person_of[answer.a], person_of[answer.b])
+    dropped = max(person_of[answer.a], person_of[answer.b])
+    for edit person in person_of {
+      if person == dropped { person = kept }
+    }
+  }
+
+  person_of
+}
