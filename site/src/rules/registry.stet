@@ -1,0 +1,85 @@
+// The entries, the clerk's answers and all that follows from them. Only this file can make or
+// change a Registry, so one that holds an impossible life can't exist anywhere on the page.
+import ./answers { Answer }
+import ./entries { Entry }
+import ./lives { Lives, birth_of, death_of, work_out }
+import ./mentions { Mention, are_faithful, mentions_of, point_inside }
+import ./possible { is_possible }
+import ./years { Span, earliest, is_within, latest }
+
+pub type Registry {
+  pub readonly entries: List<Entry>,
+  pub readonly mentions: List<Mention>,
+  pub readonly answers: List<Answer>,
+  pub readonly lives: Lives,
+}
+  claim are_faithful(@mentions, @entries) and point_inside(@mentions)
+  // Every life could have happened, at either end of its ranges.
+  claim is_possible(@mentions, @answers, @lives.person_of, earliest(@lives.spans))
+  claim is_possible(@mentions, @answers, @lives.person_of, latest(@lives.spans))
+  // The ranges depend on the answers that stand now, and not on any that were undone.
+  claim work_out(@mentions, @answers) == some(@lives)
+  // Transcriptions are never altered or removed.
+  claim every method { (old @entries).is_prefix_of(@entries) }
+
+// Returns none if the entries and the answers can't all be true.
+pub fn Registry.of(take entries: List<Entry>, take answers: List<Answer> = []) -> Registry? {
+  claim if result is some(registry) { registry.entries == entries and registry.answers == answers }
+
+  mentions = mentions_of(entries)
+  lives = try work_out(mentions, answers)
+  Registry { entries, mentions, answers, lives }
+}
+
+// Returns false, and changes nothing, if one of them is impossible as it stands.
+pub fn Registry.add_entries(edit self, added: [Entry]) -> Bool {
+  claim if result { @entries == old @entries + added } else { identical(self, old self) }
+  claim @answers == old @answers
+
+  grown = Registry.of(@entries + added, @answers) else return false
+  self = grown
+  true
+}
+
+// Returns false, and changes nothing, if the answer would make a life impossible or contradict
+// another answer.
+pub fn Registry.give(edit self, answer: Answer) -> Bool {
+  claim if result { @answers == old @answers + [answer] } else { identical(self, old self) }
+  claim @entries == old @entries and @mentions == old @mentions
+
+  // An answer is only refused if there's no way in which it could be true.
+  claim every who: List<Int> {
+    every years: List<Int> {
+      if is_possible(@mentions, old @answers + [answer], who, years) { result }
+    }
+  }
+
+  answers = @answers + [answer]
+  @lives = work_out(@mentions, answers) else return false
+  @answers = answers
+  true
+}
+
+// Takes back one answer, however long ago it was given. The others all stand.
+pub fn Registry.undo(edit self, position: Size) {
+  require position < @answers.size
+  claim @answers == old @answers[..position] + old @answers[position + 1..]
+  claim @entries == old @entries and @mentions == old @mentions
+
+  answers = @answers[..position] + @answers[position + 1..]
+  lives = work_out(@mentions, answers)
+
+  // What was possible with the answer is possible without it, so an undo is never refused.
+  prove is_possible(@mentions, answers, @lives.person_of, earliest(@lives.spans))
+  prove lives is not none
+
+  @lives = lives else panic("fewer answers can't rule out more")
+  @answers = answers
+}
+
+// The person whom a mention is of, who is known by the position of their first mention.
+pub fn Registry.person_of(self, mention: Int) -> Int { @lives.person_of[mention] }
+
+pub fn Registry.born(self, mention: Int) -> Span { @lives.spans[birth_of(mention)] }
+pub fn Registry.died(self, mention: Int) -> Span { @lives.spans[death_of(mention)] }
+pub fn Registry.entry_of(self, mention: Int) -> read Entry { @entries[@mentions[mention].entry] }

@@ -1,0 +1,51 @@
+import ./samples { birth, death, marriage, named }
+
+fn link(a: Size, b: Size) -> Answer { Answer { a, b, verdict: :same } }
+
+// Mentions 0, 1, 3 and 4 are each called Jan. Only the last was certainly born in another year.
+fn four_jans() -> Registry {
+  Registry.of([
+    birth("1820", "Jan"),
+    marriage("1845", named("Jan", age: 25), named("Anna")),
+    death("1880", named("Jan", age: 58)),
+    birth("1822", "Jan"),
+  ]) else panic("these entries are possible")
+}
+
+test "entries that were judged different can't be joined through a third" {
+  var registry = four_jans()
+  expect registry.give(Answer { a: 0, b: 3, verdict: :different })
+  expect registry.give(link(0, 1))
+  expect not registry.give(link(1, 3))
+  expect not registry.give(Answer { a: 1, b: 0, verdict: :different })
+  expect registry.answers.size == 2
+}
+
+test "two births can't be joined through a marriage" {
+  var registry = four_jans()
+  expect registry.give(link(0, 1)) and not registry.give(link(4, 1))
+}
+
+test "an old link can be undone while later ones stand" {
+  var registry = four_jans()
+  expect registry.give(link(0, 1)) and registry.give(link(1, 3))
+  expect registry.born(3).in_words() == "1820"
+  registry.undo(0)
+  expect registry.born(3).in_words() == "1819–1822" and registry.person_of(3) == 1
+  registry.undo(0)
+  expect registry == four_jans()
+}
+
+test "an answer about a mention that isn't there is refused" {
+  var registry = four_jans()
+  expect not registry.give(Answer { a: 0, b: 5, verdict: :unsure })
+}
+
+test "more entries leave the earlier mentions and their links where they were" {
+  var registry = four_jans()
+  expect registry.give(link(0, 1))
+  expect registry.add_entries([birth("1700", "Piet", father: named("Dirk"))])
+  expect registry.mentions[..5] == four_jans().mentions and registry.person_of(1) == 0
+  expect not registry.add_entries([marriage("1850", named("Jan", age: 3), named("Anna"))])
+  expect registry.entries.size == 5
+}
