@@ -1,0 +1,101 @@
+// A card index of the mentions, with the pairs that look like one person. It goes by the entries
+// alone, so it needn't be made again after each answer.
+import ../rules/mentions { Mention }
+import ../rules/years { Span }
+import ./names
+
+pub table Relation | title: Str {
+  father           | "Father"
+  mother           | "Mother"
+  spouse           | "Spouse"
+  child            | "Child"
+}
+
+pub fn Relation.is_parent(self) -> Bool { self is :father | :mother }
+
+// A relative who's named in the same entry.
+pub data Kin { relation: Relation, mention: Int }
+
+// `name` is a number that's equal for names that are alike.
+pub data Card { name: Int, kin: List<Kin> = [] }
+
+// Two mentions.
+pub data Pair { a: Int, b: Int }
+
+// `leads` are the pairs that are worth a question, with the best first.
+pub data Catalog { cards: List<Card>, leads: List<Pair> }
+
+pub fn Catalog.of(mentions: [Mention]) -> Catalog {
+  cards = cards_of(mentions)
+  var namesakes = Map<Int, List<Int>>(), leads = List<(Int, Pair)>()
+  for b, card in cards {
+    edit earlier = namesakes.get_or_insert(card.name, [])
+    for a in earlier {
+      weight = promise(mentions, cards, a, b)
+      if weight > 0 { leads.push((-weight, Pair { a, b })) }
+    }
+
+    earlier.push(b)
+  }
+
+  leads.sort_by(lead => lead.0)
+  Catalog { cards, leads: leads.map(lead => lead.1) }
+}
+
+fn cards_of(mentions: [Mention]) -> List<Card> {
+  var numbers = Map<Text, Int>(), cards = List<Card>()
+  for mention in mentions {
+    next = numbers.size
+    cards.push(Card { name: numbers.get_or_insert(names.key(mention.named.name), next) })
+  }
+
+  for i, mention in mentions {
+    if mention.spouse is some(spouse) {
+      cards[i].kin.push(Kin { relation: :spouse, mention: spouse })
+    }
+
+    child = mention.child else continue
+    relation: Relation = if mention.sex == :female { :mother } else { :father }
+    cards[i].kin.push(Kin { relation: :child, mention: child })
+    cards[child].kin.push(Kin { relation, mention: i })
+
+    // A mother comes straight after the father, and the two are taken to be a couple.
+    if relation == :mother and mentions[i - 1].child == child {
+      cards[i].kin.push(Kin { relation: :spouse, mention: i - 1 })
+      cards[i - 1].kin.push(Kin { relation: :spouse, mention: i })
+    }
+  }
+
+  cards
+}
+
+// A range that comes from a birth or a stated age, and so says something.
+pub fn is_narrow(span: Span) -> Bool { span.width() <= 6 }
+
+// How much two namesakes have in common besides their name, less what they don't. With so few
+// names to go round, the name alone is no reason to ask.
+fn promise(mentions: [Mention], cards: [Card], a: Int, b: Int) -> Int {
+  if mentions[a].entry == mentions[b].entry { return 0 }
+  (born_a, born_b) = (mentions[a].born(), mentions[b].born())
+  are_of_an_age = is_narrow(born_a) and is_narrow(born_b) and not born_a.overlap(born_b).is_empty()
+
+  var weight = if are_of_an_age { 2 } else { 0 }
+  for mine in cards[a].kin {
+    for theirs in cards[b].kin {
+      if mine.relation != theirs.relation { continue }
+      weight += worth(mine.relation, cards[mine.mention].name == cards[theirs.mention].name)
+    }
+  }
+
+  weight
+}
+
+// People have one father and one mother, but may marry again and have many children.
+table worth(relation: Relation, are_alike: Bool) -> Int {
+  :father or :mother | true  => 2
+  :father or :mother | false => -3
+  :spouse            | true  => 3
+  :spouse            | false => -1
+  :child             | true  => 1
+  :child             | false => 0
+}

@@ -1,0 +1,40 @@
+import ../rules/entries { Entry }
+import ../rules/mentions { mentions_of }
+import ../rules/samples { birth, death, marriage, named }
+
+fn leads_of(entries: [Entry]) -> List<(Int, Int)> {
+  Catalog.of(mentions_of(entries)).leads.map(pair => (pair.a, pair.b))
+}
+
+test "a card lists the relatives in its entry" {
+  wedding = Entry {
+    ..marriage("1850", named("Jan"), named("Anna")),
+    father: named("Dirk"),
+    mother: named("Maria"),
+    spouse_mother: named("Grietje"),
+  }
+
+  cards = Catalog.of(mentions_of([wedding])).cards
+  expect cards.map(card => card.kin.map(kin => "{kin.relation.name} {kin.mention}").join(", ")) == [
+    "spouse 3, father 1, mother 2",
+    "child 0, spouse 2",
+    "child 0, spouse 1",
+    "spouse 0, mother 4",
+    "child 3",
+  ]
+}
+
+test "a name alone is no lead, but a name and an age are" {
+  expect leads_of([birth("1820", "Jan Smit"), death("1880", named("Jan Smit"))]).is_empty()
+  expect leads_of([birth("1820", "Jan Smit"), death("1880", named("Jan Smit", age: 40))]).is_empty()
+  expect leads_of([birth("1820", "Jan Smit"), death("1880", named("Jan Smid", age: 61))])
+    == [(0, 1)]
+}
+
+test "the parents of two children are leads, and another mother outweighs an age" {
+  (dirk, anna) = (named("Dirk"), named("Anna"))
+  first = birth("1820", "Jan", father: dirk, mother: anna)
+  expect leads_of([first, birth("1822", "Piet", father: dirk, mother: anna)]) == [(1, 4), (2, 5)]
+  expect leads_of([first, Entry { ..death("1880", named("Jan", age: 60)), mother: named("Maria") }])
+    .is_empty()
+}

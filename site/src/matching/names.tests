@@ -1,0 +1,23 @@
+test "spellings of one name are alike" {
+  for (a, b) in [
+    ("Jan Visser", "Johannes Visscher"),
+    ("Kornelis Smit", "Cornelis Smidt"),
+    ("Anna Smid", "ANNE SMITH"),
+    ("Petrus van Dijk", "Pieter Dyck"),
+    ("Élisabeth Roy", "Elizabeth  Anna Roy"),
+  ] {
+    expect key(a) == key(b)
+  }
+}
+
+test "other names are not" {
+  for (a, b) in [
+    ("Jan Visser", "Jan Smit"),
+    ("Anna Bakker", "Anna Dekker"),
+    ("Cornelis Smit", "Cornelia Smit"),
+    ("Johannes Smit", "Johanna Smit"),
+    ("Иван Петров", "Пётр Петров"),
+  ] {
+    expect key(a) != key(b)
+  }
+}
