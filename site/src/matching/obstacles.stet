@@ -1,0 +1,112 @@
+// Says why two people can't be linked. The registry is the judge of that, but it starts from
+// nothing each time and gives no reasons. This follows only what a link would change, so it's quick
+// enough to try on every pair after every answer. The tests check that the two agree.
+import ../rules/answers { Answer }
+import ../rules/lives { birth_of, death_of, gaps_of }
+import ../rules/mentions { Clash, clash }
+import ../rules/registry { Registry }
+import ../rules/years { Gap, Span }
+import ./people { People, Person }
+
+pub type Obstacle =
+  | judged_different(Answer)
+  | clash(Clash, Int, Int)  // These are the two mentions that clash.
+  | own_ancestor(elder: Int, descendant: Int)
+  | birth_years(Span, Span)
+  | death_years(Span, Span)
+  | relatives_years
+
+// `gaps_at` lists the gaps that touch each year, and `judged` has the answers of "different" by the
+// ids of their two people.
+pub type Obstacles { gaps_at: List<List<Gap>>, judged: Map<(Int, Int), Answer> }
+
+pub fn Obstacles.of(registry: Registry) -> Obstacles {
+  var gaps_at = List.filled(registry.lives.spans.size, List<Gap>())
+  for found in gaps_of(registry.mentions, registry.lives.person_of) {
+    // A person's mentions all have the same years, so their first mention stands for them all.
+    (earlier, later) = (own_year(registry, found.earlier), own_year(registry, found.later))
+    if earlier == later { continue }
+    gap = Gap { ..found, earlier, later }
+    if gaps_at[earlier].has(gap) { continue }
+    gaps_at[earlier].push(gap)
+    gaps_at[later].push(gap)
+  }
+
+  var judged = Map<(Int, Int), Answer>()
+  for answer in registry.answers {
+    if answer.verdict == :different { judged[people_in(registry, answer.a, answer.b)] = answer }
+  }
+
+  Obstacles { gaps_at, judged }
+}
+
+fn own_year(registry: Registry, year: Int) -> Int { 2 * registry.person_of(year / 2) + year % 2 }
+
+// The ids of the people whom two mentions are of, in an order that doesn't depend on theirs.
+pub fn people_in(registry: Registry, a: Int, b: Int) -> (Int, Int) {
+  (one, other) = (registry.person_of(a), registry.person_of(b))
+  (min(one, other), max(one, other))
+}
+
+pub fn Obstacles.are_judged_different(self, a: Int, b: Int) -> Bool {
+  @judged.has((min(a, b), max(a, b)))
+}
+
+// Returns none if the people whom two mentions are of could be one, or already are.
+pub fn Obstacles.between(self, registry: Registry, people: People, a: Int, b: Int) -> Obstacle? {
+  one = people.at(a)
+  other = people.at(b)
+  if one.id == other.id { return none }
+  if @judged.get(people_in(registry, a, b)) is some(answer) { return :judged_different(answer) }
+  obstacle = clash_between(registry, one, other) else try @in_years(registry, one, other)
+
+  // The years alone keep people from being their own ancestors, but this is the plainer reason.
+  if people.is_ancestor(one.id, other.id) { return :own_ancestor(one.id, other.id) }
+  if people.is_ancestor(other.id, one.id) { return :own_ancestor(other.id, one.id) }
+  obstacle
+}
+
+fn clash_between(registry: Registry, one: Person, other: Person) -> Obstacle? {
+  var found = List<(Clash, Int, Int)>()
+  for a in one.mentions {
+    for b in other.mentions {
+      if clash(registry.mentions[a], registry.mentions[b]) is some(kind) {
+        found.push((kind, a, b))
+      }
+    }
+  }
+
+  // Clashes are declared with the plainest first.
+  (kind, a, b) = try found.min_by(it => Int(it.0))
+  :clash(kind, a, b)
+}
+
+fn Obstacles.in_years(self, registry: Registry, one: Person, other: Person) -> Obstacle? {
+  if one.born.overlap(other.born).is_empty() { return :birth_years(one.born, other.born) }
+  if one.died.overlap(other.died).is_empty() { return :death_years(one.died, other.died) }
+  link = [
+    Gap { earlier: birth_of(one.id), later: birth_of(other.id), least: 0, most: 0 },
+    Gap { earlier: death_of(one.id), later: death_of(other.id), least: 0, most: 0 },
+  ]
+
+  if @has_room(registry.lives.spans, link) { none } else { :relatives_years }
+}
+
+// Whether every span would keep a year if these gaps were added.
+fn Obstacles.has_room(self, spans: [Span], added: [Gap]) -> Bool {
+  var trimmed = Map<Int, Span>(), due: List<Gap> = added
+  while due.pop() is some(gap) {
+    earlier = trimmed.get(gap.earlier) else spans[gap.earlier]
+    later = trimmed.get(gap.later) else spans[gap.later]
+    now = gap.trim(earlier, later)
+    for (year, was, span) in [(gap.earlier, earlier, now.0), (gap.later, later, now.1)] {
+      if span == was { continue }
+      if span.is_empty() { return false }
+      trimmed[year] = span
+      due.extend(added)
+      due.extend(@gaps_at[year])
+    }
+  }
+
+  true
+}

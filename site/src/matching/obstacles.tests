@@ -1,0 +1,95 @@
+import ../rules/answers { Verdict }
+import ../rules/dates { Date }
+import ../rules/entries { Entry, Kind, Named, Sex }
+import ../rules/samples { birth, death, late, marriage, named }
+import ./catalog { Catalog }
+
+fn obstacle(entries: [Entry], answers: [Answer], a: Int, b: Int) -> Obstacle? {
+  registry = Registry.of(entries, answers) else panic("these answers are possible")
+  people = People.of(registry, Catalog.of(registry.mentions))
+  Obstacles.of(registry).between(registry, people, a, b)
+}
+
+fn link(a: Size, b: Size) -> Answer { Answer { a, b, verdict: :same } }
+
+test "an obstacle may lie in a record that was linked earlier" {
+  entries = [
+    birth("1820", "Jan"),
+    marriage("1845", named("Jan"), named("Anna")),
+    death("1840", named("Jan")),
+  ]
+
+  expect obstacle(entries, [], 0, 3) is none
+  expect obstacle(entries, [link(0, 1)], 0, 3) == :clash(:after_death, 1, 3)
+  apart = Answer { a: 3, b: 0, verdict: :different }
+  expect obstacle(entries, [apart, link(0, 1)], 1, 3) == :judged_different(apart)
+}
+
+test "a grandson can't be his grandfather, though their years overlap" {
+  son = Entry { ..death("1880", named("Jan")), father: named("Jan") }
+  expect obstacle([son, son], [link(1, 2)], 0, 3) == :own_ancestor(3, 0)
+}
+
+test "years that don't meet are an obstacle" {
+  expect obstacle([birth("1820", "Jan"), death("1880", named("Jan", age: 40))], [], 0, 1)
+    == :birth_years(Span { from: 1820, to: 1820 }, Span { from: 1837, to: 1842 })
+  daughter = Entry { ..death("1880", named("Maria", age: 50)), mother: late("Anna") }
+  expect obstacle([daughter, death("1826", named("Anna"))], [], 1, 2) is :death_years(_, _)
+}
+
+test "a link can fail through relatives, though the two people's own years overlap" {
+  // Mention 0 is five generations below the first mother, so was born at least 65 years after her.
+  // Mention 15 is her own child, born at most 55 years after her.
+  wedding = Entry {
+    ..marriage("1900", named("Anna"), named("Jan")),
+    sex: :female,
+    mother: named("Anna"),
+  }
+
+  links = [link(1, 3), link(4, 6), link(7, 9), link(10, 12), link(13, 16)]
+  expect obstacle(List.filled(6, wedding), links, 0, 15) == :relatives_years
+}
+
+type Step = Int where 0 <= it <= 9
+data Someone { decades: Step?, is_late: Bool }
+data Sketch { kind: Kind, decade: Step, sex: Sex?, people: [Someone?; 4] }
+
+fn entry_from(sketch: Sketch) -> Entry {
+  people = sketch.people.map(it => it.map(someone => {
+    Named { name: "Kim", age: someone.decades.map(n => 7 * n), is_late: someone.is_late }
+  }))
+
+  Entry {
+    kind: sketch.kind,
+    book: "B",
+    page: "1",
+    date: Date { year: 1800 + 10 * sketch.decade },
+    sex: sketch.sex,
+    subject: people[0] else named("Kim"),
+    father: people[1],
+    mother: people[2],
+    spouse: if sketch.kind == :birth { none } else { people[3] },
+  }
+}
+
+test "there's an obstacle exactly when the registry refuses the link" (
+  sketches: [Sketch; 5],
+  steps: List<(u8, u8, Verdict)>,
+) {
+  set_time_limit(120s)
+  var registry = Registry.of([birth("1800", "Kim")]) else panic("that's possible")
+  for sketch in sketches { _ = registry.add_entries([entry_from(sketch)]) }
+  count = registry.mentions.size
+  for (a, b, verdict) in steps {
+    _ = registry.give(Answer { a: a % count, b: b % count, verdict })
+  }
+
+  people = People.of(registry, Catalog.of(registry.mentions))
+  obstacles = Obstacles.of(registry)
+  for b in 0..count {
+    for a in 0..b {
+      var tried = copy registry
+      expect (obstacles.between(registry, people, a, b) is none) == tried.give(link(a, b))
+    }
+  }
+}

@@ -1,0 +1,88 @@
+// Gathers the linked mentions into people, each with a name, dates and relatives.
+import ../rules/entries { Sex }
+import ../rules/registry { Registry }
+import ../rules/years { Span }
+import ./catalog { Catalog, Relation }
+
+// `mention` is where they're first named as this relative, and `name` is that mention's card's.
+pub data Relative { relation: Relation, person: Int, mention: Int, name: Int }
+
+// `mentions` are in order of date.
+pub data Person {
+  key id: Int,
+  name: Text,
+  sex: Sex?,
+  born: Span,
+  died: Span,
+  mentions: List<Int>,
+  relatives: List<Relative>,
+}
+
+pub type People { by_id: Map<Int, Person>, person_of: List<Int> }
+
+pub fn People.of(registry: Registry, catalog: Catalog) -> People {
+  var groups = Map<Int, List<Int>>()
+  for mention, id in registry.lives.person_of { groups.get_or_insert(id, []).push(mention) }
+
+  var by_id = Map<Int, Person>()
+  for id, group in groups {
+    mentions = group.sorted_by(i => registry.mentions[i].date.first_day())
+    by_id[id] = Person {
+      id,
+      name: usual_name(mentions.map(i => registry.mentions[i].named.name)),
+      sex: mentions.filter_map(i => registry.mentions[i].sex).first(),
+      born: registry.born(id),
+      died: registry.died(id),
+      relatives: relatives_of(mentions, registry, catalog),
+      mentions,
+    }
+  }
+
+  People { by_id, person_of: registry.lives.person_of }
+}
+
+// The person whom a mention is of. A person's id is one of their mentions, so that finds them too.
+pub fn People.at(self, mention: Int) -> read Person { @by_id[@person_of[mention]] }
+
+pub fn People.has(self, mention: Int) -> Bool { 0 <= mention < @person_of.size }
+pub fn People.count(self) -> Int { @by_id.size }
+pub fn People.all(self) -> List<Person> { @by_id.values() }
+
+// The spelling that's used most, or the earliest of those that tie.
+fn usual_name(names: [Text]) -> Text {
+  names.min_by(name => -names.count(other => other == name)) else panic("a person has a mention")
+}
+
+fn relatives_of(mentions: [Int], registry: Registry, catalog: Catalog) -> List<Relative> {
+  var relatives = List<Relative>()
+  for mention in mentions {
+    for kin in catalog.cards[mention].kin {
+      person = registry.person_of(kin.mention)
+      if relatives.any(it => it.relation == kin.relation and it.person == person) { continue }
+      name = catalog.cards[kin.mention].name
+      relatives.push(Relative { relation: kin.relation, person, mention: kin.mention, name })
+    }
+  }
+
+  relatives
+}
+
+// The ids of their fathers, mothers, spouses or children. Until the parents in all of someone's
+// entries have been linked, they have several of each.
+pub fn Person.related(self, relation: Relation) -> List<Int> {
+  @relatives.filter(it => it.relation == relation).map(it => it.person)
+}
+
+pub fn People.is_ancestor(self, elder: Int, descendant: Int) -> Bool {
+  var due: List<Int> = [descendant], seen = Set<Int>()
+  while due.pop() is some(id) {
+    for relative in @at(id).relatives {
+      if not relative.relation.is_parent() or seen.has(relative.person) { continue }
+      if relative.person == elder { return true }
+      seen.add(relative.person)
+      due.push(relative.person)
+    }
+  }
+
+  false
+}
