@@ -1,0 +1,63 @@
+import ../rules/answers { Answer, Verdict }
+import ../rules/entries { Entry }
+import ../rules/samples { birth, death, marriage, named }
+import ./effects { Effects }
+
+// Anna is mention 0 at her birth, 3 at her wedding and 7 at a death before that wedding.
+fn three_annas(bride_mother: Str = "Maria Smit") -> Registry {
+  Registry.of([
+    birth("1818", "Anna Visser", father: named("Jan Visser", age: 34), mother: named("Maria Smit")),
+    Entry {
+      ..marriage("1841", named("Anna Visser", age: 22), named("Dirk Mulder")),
+      sex: :female,
+      father: named("Jan Visser"),
+      mother: named(bride_mother),
+    },
+    death("1839", named("Anna Visser", age: 20)),
+  ]) else panic("these entries are possible")
+}
+
+fn survey_of(registry: Registry) -> Survey { Survey.of(registry, Catalog.of(registry.mentions)) }
+fn pairs(questions: [Question]) -> List<(Int, Int)> { questions.map(it => (it.pair.a, it.pair.b)) }
+fn excluded(found: [RuledOut]) -> List<(Int, Int)> { found.map(it => (it.pair.a, it.pair.b)) }
+
+fn answered(take registry: Registry, a: Size, b: Size, verdict: Verdict) -> Registry {
+  if not registry.give(Answer { a, b, verdict }) { panic("that answer is possible") }
+  registry
+}
+
+test "the likeliest pair is first, and one that can't be is ruled out from the start" {
+  survey = survey_of(three_annas())
+  expect pairs(survey.open) == [(0, 3), (1, 4), (2, 5), (0, 7)]
+  expect survey.open.map(it => it.score) == [6, 4, 4, 2]
+  expect excluded(survey.ruled_out) == [(7, 3)]
+}
+
+test "a link narrows ranges, suggests the parents, and rules out a rival" {
+  registry = answered(three_annas(), 0, 3, :same)
+  survey = survey_of(registry)
+  effects = Effects.between(survey_of(three_annas()), survey, registry)
+  expect effects.shifts.map(it => "{it.mention}: {it.was.in_words()} to {it.now.in_words()}")
+    == ["3: 1816–1821 to 1818", "5: 1761–1808 to 1763–1805", "4: 1736–1808 to 1738–1805"]
+  expect pairs(effects.suggested) == [(1, 4), (2, 5)] and survey.open == effects.suggested
+  expect excluded(effects.ruled_out) == [(0, 7)]
+}
+
+test "one person's two mothers are asked about, even if their names differ" {
+  registry = three_annas(bride_mother: "Grietje Bakker")
+  expect not pairs(survey_of(registry).open).has((2, 5))
+  expect pairs(survey_of(answered(registry, 0, 3, :same)).open) == [(1, 4), (2, 5)]
+}
+
+test "a pair that's unsure waits apart, until it's answered or stops fitting" {
+  registry = answered(three_annas(), 0, 7, :unsure)
+  expect pairs(survey_of(registry).unsure) == [(0, 7)] and survey_of(registry).open.size == 3
+  expect survey_of(answered(registry, 0, 7, :same)).unsure.is_empty()
+  expect survey_of(answered(registry, 0, 7, :different)).unsure.is_empty()
+  expect survey_of(answered(registry, 0, 3, :same)).unsure.is_empty()
+}
+
+test "fathers who were judged different count against their children" {
+  survey = survey_of(answered(three_annas(), 1, 4, :different))
+  expect survey.open.first_where(it => it.pair == Pair { a: 0, b: 3 })?.score == 0
+}
