@@ -1,0 +1,94 @@
+// Tells the clerk why a pair is suggested or ruled out, citing the entries that it rests on.
+import ../matching/obstacles { Obstacle }
+import ../matching/people { People, Relative }
+import ../rules/mentions { Clash, outlives }
+import ../rules/registry { Registry }
+
+// Which appearance of a name this is, as in "groom's father, 1840".
+pub fn part(registry: Registry, mention: Int) -> Text {
+  entry = registry.entry_of(mention)
+  role = registry.mentions[mention].role
+  if registry.mentions[mention].is_birth() { return "born {entry.date.year}" }
+  if registry.mentions[mention].is_death() { return "died {entry.date.year}" }
+  "{entry.title_of(role)}, {entry.date.year}"
+}
+
+pub fn name_at(registry: Registry, mention: Int) -> Text { registry.mentions[mention].named.name }
+
+pub fn suggestion(people: People, shared: Relative) -> Text {
+  name = people.at(shared.person).name
+  match shared.relation {
+    :child => "Both are named as a parent of the same {name}."
+    :spouse => "Both are named as the spouse of the same {name}."
+    :father | :mother => "Both are named as a child of the same {name}."
+  }
+}
+
+pub fn heading(obstacle: Obstacle) -> Str {
+  match obstacle {
+    :judged_different(_) => "Judged different"
+    :clash(kind, _, _) => clash_heading(kind)
+    :own_ancestor(_, _) => "Their own ancestor"
+    :birth_years(_, _) => "Birth years don't meet"
+    :death_years(_, _) => "Death years don't meet"
+    :relatives_years => "Relatives' years don't fit"
+  }
+}
+
+table clash_heading(clash: Clash) -> Str {
+  :same_entry  => "Named side by side"
+  :sexes       => "A man and a woman"
+  :two_births  => "Two births"
+  :two_deaths  => "Two deaths"
+  :after_death => "Alive after death"
+}
+
+pub fn explanation(registry: Registry, obstacle: Obstacle) -> Text {
+  match obstacle {
+    :judged_different(answer) => "You judged {cited(registry, answer.a)} and {cited(registry, answer.b)} to be different people."
+    :clash(kind, a, b) => clash_explanation(registry, kind, a, b)
+    :own_ancestor(elder, descendant) =>
+      "{cited(registry, elder)} is an ancestor of {cited(registry, descendant)}."
+    :birth_years(one, other) =>
+      "One was born in {one.in_words()}, and the other in {other.in_words()}."
+    :death_years(one, other) => "One died in {one.in_words()}, and the other in {other.in_words()}."
+    :relatives_years =>
+      "No year of birth or death would suit all of their parents, spouses and children."
+  }
+}
+
+fn clash_explanation(registry: Registry, clash: Clash, a: Int, b: Int) -> Text {
+  match clash {
+    :same_entry => "{registry.entry_of(a).citation()} names them as two people."
+    :sexes => "{cited(registry, a)} and {cited(registry, b)} aren't of the same sex."
+    :two_births => "They would be born {dated(registry, a)} and again {dated(registry, b)}."
+    :two_deaths => "They would die {dated(registry, a)} and again {dated(registry, b)}."
+    :after_death => {
+      (living, dead) = if outlives(registry.mentions[a], registry.mentions[b]) {
+        (a, b)
+      } else {
+        (b, a)
+      }
+
+      ending = if registry.mentions[dead].is_death() { "dying" } else { "being called “late”" }
+      "They would {deed(registry, living)} {dated(registry, living)}, after {ending} {dated(registry, dead)}."
+    }
+  }
+}
+
+fn deed(registry: Registry, at: Int) -> Str {
+  mention = registry.mentions[at]
+  if mention.is_birth() { return "be born" }
+  if mention.is_marriage() { return "marry" }
+  if mention.is_death() { return "die" }
+  if mention.kind == :birth { "have a child" } else { "be alive" }
+}
+
+fn dated(registry: Registry, mention: Int) -> Text {
+  entry = registry.entry_of(mention)
+  "{entry.date.as_phrase()} ({entry.citation()})"
+}
+
+fn cited(registry: Registry, mention: Int) -> Text {
+  "{name_at(registry, mention)} ({registry.entry_of(mention).citation()})"
+}

@@ -1,0 +1,38 @@
+import ../books/westerveen
+import ../matching/catalog { Catalog, Pair }
+import ../matching/survey { Survey }
+import ../rules/answers { Answer }
+
+// Why two of the sample's mentions can't be linked, once these answers have been given.
+fn why_not(a: Int, b: Int, answers: [Answer] = []) -> Text {
+  registry = Registry.of(westerveen.registry().entries, answers) else panic("those are possible")
+  survey = Survey.of(registry, Catalog.of(registry.mentions))
+  obstacle = survey.obstacle(registry, Pair { a, b }) else return "They fit."
+  "{heading(obstacle)}: {explanation(registry, obstacle)}"
+}
+
+test "each reason cites the entries that it rests on" {
+  expect why_not(6, 20)
+    == "Two births: They would be born on 9 March 1813 (Births I, p. 14) and again on 17 June 1815 (Births I, p. 31)."
+  expect why_not(9, 17)
+    == "Two deaths: They would die on 20 November 1813 (Deaths I, p. 9) and again on 2 August 1814 (Deaths I, p. 15)."
+  expect why_not(17, 46)
+    == "Alive after death: They would marry on 10 May 1840 (Marriages II, p. 19), after dying on 2 August 1814 (Deaths I, p. 15)."
+  expect why_not(53, 12)
+    == "Alive after death: They would have a child on 22 July 1841 (Births III, p. 4), after being called “late” on 24 April 1814 (Marriages I, p. 11)."
+  expect why_not(0, 4) == "Named side by side: Marriages I, p. 3 names them as two people."
+  expect why_not(0, 42)
+    == "Birth years don't meet: One was born in 1781–1786, and the other in 1825."
+  expect why_not(0, 8).starts_with("A man and a woman: Jan Visser (Marriages I, p. 3) and Maria")
+}
+
+test "a reason may rest on earlier answers" {
+  expect why_not(1, 6, [Answer { a: 0, b: 7, verdict: :same }])
+    == "Their own ancestor: Pieter Visser (Marriages I, p. 3) is an ancestor of Pieter Visser (Births I, p. 14)."
+  expect why_not(7, 18) == "They fit."
+  expect why_not(7, 18, [
+    Answer { a: 0, b: 7, verdict: :same },
+    Answer { a: 0, b: 18, verdict: :different },
+  ])
+    == "Judged different: You judged Jan Visser (Marriages I, p. 3) and Jan Visser (Deaths I, p. 15) to be different people."
+}
