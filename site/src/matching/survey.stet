@@ -86,3 +86,8 @@ pub fn in_order(registry: Registry, pair: Pair) -> Pair {
   (a, b) = (registry.mentions[pair.a].date, registry.mentions[pair.b].date)
   if a.first_day() <= b.first_day() { pair } else { Pair { a: pair.b, b: pair.a } }
 }
+
+pub fn Survey.is_unsure(self, registry: Registry, pair: Pair) -> Bool {
+  ids = people_in(registry, pair.a, pair.b)
+  @unsure.any(question => people_in(registry, question.pair.a, question.pair.b) == ids)
+}

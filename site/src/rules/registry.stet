@@ -83,3 +83,14 @@ pub fn Registry.person_of(self, mention: Int) -> Int { @lives.person_of[mention]
 pub fn Registry.born(self, mention: Int) -> Span { @lives.spans[birth_of(mention)] }
 pub fn Registry.died(self, mention: Int) -> Span { @lives.spans[death_of(mention)] }
 pub fn Registry.entry_of(self, mention: Int) -> read Entry { @entries[@mentions[mention].entry] }
+
+// Only the entries and the answers are saved. They're checked again whenever they're read.
+pub data Saved { entries: List<Entry>, answers: List<Answer> }
+
+pub Registry is StandIn {
+  fn stand_in(self) -> Saved { Saved { entries: @entries, answers: @answers } }
+
+  rejection = "has answers that can't all be true"
+
+  fn from_stand_in(take saved: Saved) -> Registry? { Registry.of(saved.entries, saved.answers) }
+}

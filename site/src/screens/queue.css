@@ -1,0 +1,39 @@
+.desk {
+  display: grid;
+  grid-template-columns: minmax(0, 1fr) 20rem;
+  align-items: start;
+  gap: 2.25rem;
+  width: 100%;
+  max-width: 82rem;
+  margin-inline: auto;
+  padding: 1.25rem 1.75rem 0;
+}
+
+.question { display: grid; grid-template-columns: minmax(0, 1fr); gap: 1rem }
+.question > header { display: grid; gap: 0.4rem }
+h1 { margin: 0; font-size: 1.8rem; overflow-wrap: anywhere }
+.why { display: flex; flex-wrap: wrap; align-items: center; gap: 0.25rem 0.6rem; margin: 0; color: var(--muted-foreground) }
+.slips { display: grid; grid-template-columns: repeat(2, minmax(0, 1fr)); gap: 1rem }
+
+.verdicts {
+  position: sticky;
+  bottom: 0;
+  display: grid;
+  grid-template-columns: repeat(3, 1fr);
+  gap: 0.75rem;
+  padding: 0.75rem 0 1rem;
+  background: linear-gradient(transparent, var(--background) 0.6rem);
+}
+
+.verdicts button { min-height: 2.9rem; font-size: 1rem }
+
+@media (max-width: 62rem) {
+  .desk { grid-template-columns: minmax(0, 1fr); gap: 1rem }
+}
+
+@media (max-width: 40rem) {
+  .desk { padding: 1rem 1rem 0 }
+  h1 { font-size: 1.4rem }
+  .slips { grid-template-columns: minmax(0, 1fr); gap: 0.6rem }
+  .verdicts { gap: 0.4rem }
+}

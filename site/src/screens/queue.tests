@@ -1,0 +1,67 @@
+// In the sample, mentions 6, 20 and 23 are the births of three Pieter Vissers, 17 is the death of
+// the first, and 46 is the wedding of the second.
+import test_tabs { css, open_tab, role }
+
+with test_tabs
+
+test "the first question shows both entries, with the name in question marked" {
+  tab = open_tab("/")
+  expect tab.texts(css("h1")) == ["Is this the same Maria de Boer?"]
+  expect tab.texts(css(".slip cite")) == ["Marriages I, p. 3", "Deaths I, p. 48"]
+  expect tab.texts(css(".slip mark")) == ["Maria de Boer", "Maria de Boer"]
+  expect tab.texts(css(".why")) == ["Strong likeness"]
+}
+
+test "a link brings up her relatives, and outlasts a reload" {
+  tab = open_tab("/")
+  tab.click("Same person")
+  tab.reload()
+  expect tab.texts(css("h1")) == ["Is this the same Cornelis de Boer?"]
+  expect tab.is_visible(
+    "Suggested by your links. Both are named as a parent of the same Maria de Boer."
+  )
+}
+
+test "a double click answers only one question" {
+  tab = open_tab("/")
+  tab.double_click("Same person")
+  expect tab.texts(css("h1")) == ["Is this the same Cornelis de Boer?"]
+}
+
+test "two births can't be linked, and the page says why" {
+  tab = open_tab("/?a=6&b=20")
+  expect tab.has_text(role(:alert), "Ruled out. Two births. They would be born on 9 March 1813")
+  expect tab.is_disabled("Same person") and tab.is_disabled("Unsure")
+}
+
+test "entries that were judged different can't be joined through a third" {
+  tab = open_tab("/?a=0&b=7")
+  tab.click("Different")
+  tab.visit("/?a=7&b=18")
+  tab.click("Same person")
+  tab.visit("/?a=0&b=18")
+  expect tab.has_text(role(:alert), "Ruled out. Judged different.")
+  expect tab.is_disabled("Same person") and tab.is_disabled("Different")
+}
+
+test "a pair that's already one person takes no answer" {
+  tab = open_tab("/?a=6&b=17")
+  tab.click("Same person")
+  tab.visit("/?a=6&b=17")
+  expect tab.is_visible("Your links have already made these one person.")
+  expect tab.is_disabled("Same person")
+    and tab.is_disabled("Different")
+    and tab.is_disabled("Unsure")
+}
+
+test "an address that names no such mentions shows the next question" {
+  tab = open_tab("/?a=-1&b=9999")
+  expect tab.texts(css("h1")) == ["Is this the same Maria de Boer?"]
+}
+
+test "two tabs that answer in turn can't make a life impossible between them" {
+  first = open_tab("/?a=6&b=17")
+  second = open_tab("/?a=20&b=17")
+  first.click("Same person")
+  expect second.has_text(role(:alert), "Two births") and second.is_disabled("Same person")
+}
