@@ -1,13 +1,14 @@
 @import "stet/look";
 
 /* Oxblood ink on old paper. The build works out the other colors from this one. */
-@palette { color: #8a2f2b; gray: warm }
+@palette { color: #8a2f2b; gray: warm; buttons: ink }
 
 :root {
   --radius: 6px;
   --font-heading: "Iowan Old Style", "Palatino Linotype", Palatino, Georgia, "Liberation Serif", serif;
   --background: light-dark(#f6f1e7, #1a1714);
   --paper: light-dark(#fffdf6, #26211c);
+  --secondary: light-dark(#e9e1d0, #352e27);
   --rule-line: light-dark(#e9e1cf, #37302a);
   --margin-line: light-dark(#e2aaa0, #6b3b36);
   --highlight: light-dark(#f8e3a1, #5c4a17);
@@ -21,4 +22,3 @@
 .kind-death { --kind: var(--death) }
 
 .brand { font-family: var(--font-heading); font-size: 1.15rem }
-.brand svg { color: var(--primary-text) }

@@ -8,7 +8,7 @@ birth,Births I,31,1815-06-17,Westerveen,Pieter Visser,m,,Johannes Visser,31,Mari
 birth,Births I,38,1816-01-28,Westerveen,Pieter Visser,m,,Kornelis Visser,28,Anna Smit,,,,,,Born at the mill house.
 birth,Births I,57,1818-10-05,Westerveen,Anna Visser,f,,Jan Visser,34,Maria de Boer,,,,,,
 birth,Births I,62,1819-02-14,Westerveen,Anna Visser,f,,Cornelis Visser,32,Anna Smid,,,,,,Born at the mill house.
-death,Deaths I,48,1821-01-30,Westerveen,Maria de Boer,f,33,Cornelis de Boer,,late Grietje Smit,,Jan Visser,,,,
+death,Deaths I,48,1821-01-30,Westerveen,Maria de Boer,f,35,Cornelis de Boer,,late Grietje Smit,,Jan Visser,,,,
 marriage,Marriages I,52,1823-09-14,Westerveen,Jan Visser,m,39,late Pieter Visser,,Anna Bakker,,Maria Dekker,28,late Hendrik Dekker,Anna de Boer,The groom is a widower.
 birth,Births II,8,1825-04-11,Westerveen,Jan Visser,m,,Jan Visser,40,Maria Dekker,,,,,,
 death,Deaths II,27,1839-12-06,Oosterdiep,Anna Visser,f,20,,,,,,,,,A maidservant from Westerveen who fell through the ice. Her employer did not know her parents.

@@ -2,6 +2,7 @@
 import icons { Icon }
 import router
 import widgets/toasts
+import widgets/tooltips
 import ../desk
 
 pub view Layout(children: view()) {
@@ -18,5 +19,6 @@ pub view Layout(children: view()) {
     </header>
     children()
     <toasts.ToastList/>
+    <tooltips.Tooltips/>
   </div>
 }

@@ -1,15 +1,22 @@
 .desk {
   display: grid;
-  grid-template-columns: minmax(0, 1fr) 20rem;
+  grid-template-columns: minmax(0, 1fr) 18.5rem;
   align-items: start;
-  gap: 2.25rem;
+  gap: 2rem;
   width: 100%;
-  max-width: 82rem;
+  max-width: 74.5rem;
   margin-inline: auto;
   padding: 1.25rem 1.75rem 0;
 }
 
-.question { display: grid; grid-template-columns: minmax(0, 1fr); gap: 1rem }
+/* It fills the window, so that the buttons stay in one place from each question to the next. */
+.question {
+  display: flex;
+  flex-direction: column;
+  gap: 0.9rem;
+  min-height: min(calc(100dvh - var(--look-bars) - 1.25rem), 50rem);
+}
+
 .question > header { display: grid; gap: 0.4rem }
 h1 { margin: 0; font-size: 1.8rem; overflow-wrap: anywhere }
 .why { display: flex; flex-wrap: wrap; align-items: center; gap: 0.25rem 0.6rem; margin: 0; color: var(--muted-foreground) }
@@ -21,6 +28,7 @@ h1 { margin: 0; font-size: 1.8rem; overflow-wrap: anywhere }
   display: grid;
   grid-template-columns: repeat(3, 1fr);
   gap: 0.75rem;
+  margin-top: auto;
   padding: 0.75rem 0 1rem;
   background: linear-gradient(transparent, var(--background) 0.6rem);
 }

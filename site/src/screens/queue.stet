@@ -5,6 +5,7 @@ import widgets/toasts
 import ../desk
 import ../matching/catalog { Pair }
 import ../matching/evidence { Strength }
+import ../parts/comparison { Comparison }
 import ../parts/slip { Slip }
 import ../rules/answers { Answer, Verdict }
 import ../words/reasons
@@ -29,6 +30,7 @@ view Queue(a: Int? = none, b: Int? = none) at "/" in Layout {
       <section class="question">
         <Heading pair={pair}/>
         <div class="slips"><Slip mention={pair.a}/><Slip mention={pair.b}/></div>
+        <Comparison pair={pair}/>
         <Verdicts pair={pair} on.answer={answer(value)}/>
       </section>
     } else {

@@ -65,3 +65,41 @@ test "two tabs that answer in turn can't make a life impossible between them" {
   first.click("Same person")
   expect second.has_text(role(:alert), "Two births") and second.is_disabled("Same person")
 }
+
+test "the comparison gives both people's facts, and what a link would leave of their years" {
+  // She's 24 in 1812 and 35 in 1821, each give or take two years.
+  tab = open_tab("/")
+  expect tab.texts(css(".fact dt")) == ["Born", "Died", "Father", "Mother", "Spouse"]
+  expect tab.texts(css(".fact .left"))
+    == ["1785–1790", "1812–1900", "Cornelis de Boer", "Grietje Smit", "Jan Visser"]
+  expect tab.texts(css(".fact .right"))
+    == ["1783–1788", "1821", "Cornelis de Boer", "Grietje Smit", "Jan Visser"]
+  expect tab.texts(css(".fact .finding"))
+    == ["1785–1788 if linked", "1821 if linked", "Names agree", "Names agree", "Names agree"]
+}
+
+test "cousins differ in their parents, and a link's other records are listed" {
+  tab = open_tab("/?a=23&b=46")
+  expect tab.texts(css(".fact .finding"))[2..] == ["Names differ", "Names differ", ""]
+  tab.visit("/?a=20&b=46")
+  tab.click("Same person")
+  tab.visit("/?a=46&b=53")
+  expect tab.texts(css(".fact .left")).last() == "born 1815"
+}
+
+test "the chart draws each range where the years put it" {
+  // The chart runs from 1780 to 1829, so each year is a fiftieth of it.
+  tab = open_tab("/")
+  expect tab.texts(css(".lifelines .label")) == ["bride, 1812", "died 1821", "as one life"]
+  expect tab.texts(css(".years span")) == ["1780", "1790", "1800", "1810", "1820"]
+  expect tab.attribute(css(".main .born"), "style") == "left: 10%; right: 82%;"
+  expect tab.attribute(css(".main .alive"), "style") == "left: 18%; right: 18%;"
+  expect tab.attribute(css(".main .died"), "style") == "left: 82%; right: 16%;"
+  expect tab.attribute(css(".main .kind-marriage"), "style") == "left: 65%;"
+}
+
+test "a pair that's ruled out isn't drawn as one life" {
+  tab = open_tab("/?a=6&b=20")
+  expect tab.texts(css(".lifelines .label")) == ["born 1813", "born 1815"]
+  expect tab.texts(css(".fact .finding")).first() == "No year in common"
+}

@@ -10,6 +10,6 @@ test "each kind of entry reads as a sentence" {
   expect read_out(3)
     == "On 24 April 1814 at Westerveen were married Cornelis Visser, aged 27, son of the late Pieter Visser and Anna Bakker; and Anna Smit, aged 23, daughter of Jan Smit and Maria Mulder."
   expect read_out(9)
-    == "On 30 January 1821 at Westerveen died Maria de Boer, aged 33, daughter of Cornelis de Boer and the late Grietje Smit; wife of Jan Visser."
+    == "On 30 January 1821 at Westerveen died Maria de Boer, aged 35, daughter of Cornelis de Boer and the late Grietje Smit; wife of Jan Visser."
   expect read_out(19) == "In July 1849 at Oosterdiep died Pieter Visser, aged 33."
 }
