@@ -3,7 +3,7 @@ import calls { CallError }
 import ./screens/layout { Layout }
 import ./screens/queue
 
-view NotFound(error: CallError) at else in Layout {
+view NotFound(_: CallError) at else in Layout {
   <title>"Not found"</title>
   <main class="flow">
     <div class="empty">

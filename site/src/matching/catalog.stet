@@ -1,5 +1,6 @@
 // A card index of the mentions, with the pairs that look like one person. It goes by the entries
 // alone, so it needn't be made again after each answer.
+import ../rules/answers { Answer }
 import ../rules/mentions { Mention }
 import ../rules/years { Span }
 import ./names
@@ -21,6 +22,8 @@ pub data Card { name: Int, kin: List<Kin> = [] }
 
 // Two mentions.
 pub data Pair { a: Int, b: Int }
+
+pub fn Pair.of(answer: Answer) -> Pair { Pair { a: answer.a, b: answer.b } }
 
 // `leads` are the pairs that are worth a question, with the best first.
 pub data Catalog { cards: List<Card>, leads: List<Pair> }

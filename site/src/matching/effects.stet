@@ -1,53 +1,48 @@
 // What an answer, or the undoing of one, has changed.
-import ../rules/registry { Registry }
 import ../rules/years { Span }
-import ./obstacles { people_in }
 import ./survey { Question, RuledOut, Survey }
 
 // A change to the years in which the person of this mention could have been born.
 pub data Shift { mention: Int, was: Span, now: Span }
 
-// `ruled_out` has the pairs that were waiting and no longer fit, and `suggested` those that have
-// come to share a relative.
-pub data Effects { shifts: List<Shift>, suggested: List<Question>, ruled_out: List<RuledOut> }
+pub data Effects {
+  shifts: List<Shift>,
+  suggested: List<Question>,  // These have come to share a relative.
+  ruled_out: List<RuledOut>,  // These were waiting, and no longer fit.
+  reopened: List<Question>,   // These were ruled out, and fit again.
+}
 
-// `registry` is the one that `after` surveys.
-pub fn Effects.between(before: Survey, after: Survey, registry: Registry) -> Effects {
+// The two surveys have to be of the same entries.
+pub fn Effects.between(before: Survey, after: Survey) -> Effects {
+  // A link makes one person of two, and undoing it makes two of one. Ranges are compared for both
+  // of the two, and pairs are told apart as they are with the link.
+  is_undo = after.people.count() > before.people.count()
+  apart = if is_undo { after.people } else { before.people }
+  joined = if is_undo { before.people } else { after.people }
+
+  shifts = apart.all().map(person => {
+    Shift {
+      mention: person.id,
+      was: before.people.at(person.id).born,
+      now: after.people.at(person.id).born,
+    }
+  })
+
+  known = Set.of(before.open.filter(it => it.shared is not none).map(it => joined.ids(it.pair)))
+  waiting = Map.of(before.open + before.unsure, it => (joined.ids(it.pair), it.pair))
+  excluded = Set.of(before.ruled_out.map(it => joined.ids(it.pair)))
   Effects {
-    shifts: shifts(before, after),
-    suggested: newly_suggested(before, after, registry),
-    ruled_out: newly_ruled_out(before, after, registry),
+    // The narrowest ranges are the most use, so they come first.
+    shifts: shifts
+      .filter(it => it.was != it.now)
+      .sorted_by(it => min(it.was.width(), it.now.width())),
+    suggested: after.open.filter(
+      it => it.shared is not none and not known.has(joined.ids(it.pair))
+    ),
+    ruled_out: after.ruled_out.filter_map(it => RuledOut {
+      ..it,
+      pair: try waiting.get(joined.ids(it.pair)),
+    }),
+    reopened: (after.open + after.unsure).filter(it => excluded.has(joined.ids(it.pair))),
   }
-}
-
-fn shifts(before: Survey, after: Survey) -> List<Shift> {
-  // A link makes one person of two, and undoing it makes two of one. Either way, both are compared.
-  most = if before.people.count() > after.people.count() {
-    before.people.all()
-  } else {
-    after.people.all()
-  }
-
-  var found = List<Shift>()
-  for person in most {
-    (was, now) = (before.people.at(person.id).born, after.people.at(person.id).born)
-    if was != now { found.push(Shift { mention: person.id, was, now }) }
-  }
-
-  // A range that ends up narrow is the most use.
-  found.sorted_by(shift => min(shift.was.width(), shift.now.width()))
-}
-
-fn newly_suggested(before: Survey, after: Survey, registry: Registry) -> List<Question> {
-  earlier = before.open.filter(question => question.shared is not none)
-  known = Set.of(earlier.map(it => people_in(registry, it.pair.a, it.pair.b)))
-  after.open.filter(
-    it => it.shared is not none and not known.has(people_in(registry, it.pair.a, it.pair.b))
-  )
-}
-
-fn newly_ruled_out(before: Survey, after: Survey, registry: Registry) -> List<RuledOut> {
-  waiting =
-    Set.of((before.open + before.unsure).map(it => people_in(registry, it.pair.a, it.pair.b)))
-  after.ruled_out.filter(it => waiting.has(people_in(registry, it.pair.a, it.pair.b)))
 }

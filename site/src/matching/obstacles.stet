@@ -6,6 +6,7 @@ import ../rules/lives { birth_of, death_of, gaps_of }
 import ../rules/mentions { Clash, clash }
 import ../rules/registry { Registry }
 import ../rules/years { Gap, Span }
+import ./catalog { Pair }
 import ./people { People, Person }
 
 pub type Obstacle =
@@ -20,7 +21,7 @@ pub type Obstacle =
 // ids of their two people.
 pub type Obstacles { gaps_at: List<List<Gap>>, judged: Map<(Int, Int), Answer> }
 
-pub fn Obstacles.of(registry: Registry) -> Obstacles {
+pub fn Obstacles.of(registry: Registry, people: People) -> Obstacles {
   var gaps_at = List.filled(registry.lives.spans.size, List<Gap>())
   for found in gaps_of(registry.mentions, registry.lives.person_of) {
     // A person's mentions all have the same years, so their first mention stands for them all.
@@ -34,7 +35,7 @@ pub fn Obstacles.of(registry: Registry) -> Obstacles {
 
   var judged = Map<(Int, Int), Answer>()
   for answer in registry.answers {
-    if answer.verdict == :different { judged[people_in(registry, answer.a, answer.b)] = answer }
+    if answer.verdict == :different { judged[people.ids(Pair.of(answer))] = answer }
   }
 
   Obstacles { gaps_at, judged }
@@ -42,22 +43,16 @@ pub fn Obstacles.of(registry: Registry) -> Obstacles {
 
 fn own_year(registry: Registry, year: Int) -> Int { 2 * registry.person_of(year / 2) + year % 2 }
 
-// The ids of the people whom two mentions are of, in an order that doesn't depend on theirs.
-pub fn people_in(registry: Registry, a: Int, b: Int) -> (Int, Int) {
-  (one, other) = (registry.person_of(a), registry.person_of(b))
-  (min(one, other), max(one, other))
-}
-
 pub fn Obstacles.are_judged_different(self, a: Int, b: Int) -> Bool {
   @judged.has((min(a, b), max(a, b)))
 }
 
 // Returns none if the people whom two mentions are of could be one, or already are.
-pub fn Obstacles.between(self, registry: Registry, people: People, a: Int, b: Int) -> Obstacle? {
-  one = people.at(a)
-  other = people.at(b)
+pub fn Obstacles.between(self, registry: Registry, people: People, pair: Pair) -> Obstacle? {
+  one = people.at(pair.a)
+  other = people.at(pair.b)
   if one.id == other.id { return none }
-  if @judged.get(people_in(registry, a, b)) is some(answer) { return :judged_different(answer) }
+  if @judged.get(people.ids(pair)) is some(answer) { return :judged_different(answer) }
   obstacle = clash_between(registry, one, other) else try @in_years(registry, one, other)
 
   // The years alone keep people from being their own ancestors, but this is the plainer reason.

@@ -7,7 +7,7 @@ import ./catalog { Catalog }
 fn obstacle(entries: [Entry], answers: [Answer], a: Int, b: Int) -> Obstacle? {
   registry = Registry.of(entries, answers) else panic("these answers are possible")
   people = People.of(registry, Catalog.of(registry.mentions))
-  Obstacles.of(registry).between(registry, people, a, b)
+  Obstacles.of(registry, people).between(registry, people, Pair { a, b })
 }
 
 fn link(a: Size, b: Size) -> Answer { Answer { a, b, verdict: :same } }
@@ -85,11 +85,11 @@ test "there's an obstacle exactly when the registry refuses the link" (
   }
 
   people = People.of(registry, Catalog.of(registry.mentions))
-  obstacles = Obstacles.of(registry)
+  obstacles = Obstacles.of(registry, people)
   for b in 0..count {
     for a in 0..b {
       var tried = copy registry
-      expect (obstacles.between(registry, people, a, b) is none) == tried.give(link(a, b))
+      expect (obstacles.between(registry, people, Pair { a, b }) is none) == tried.give(link(a, b))
     }
   }
 }

@@ -2,7 +2,7 @@
 import ../rules/entries { Sex }
 import ../rules/registry { Registry }
 import ../rules/years { Span }
-import ./catalog { Catalog, Relation }
+import ./catalog { Catalog, Pair, Relation }
 
 // `mention` is where they're first named as this relative, and `name` is that mention's card's.
 pub data Relative { relation: Relation, person: Int, mention: Int, name: Int }
@@ -44,6 +44,13 @@ pub fn People.of(registry: Registry, catalog: Catalog) -> People {
 // The person whom a mention is of. A person's id is one of their mentions, so that finds them too.
 pub fn People.at(self, mention: Int) -> read Person { @by_id[@person_of[mention]] }
 
+// The ids of a pair's people, in an order that doesn't depend on the pair's.
+pub fn People.ids(self, pair: Pair) -> (Int, Int) {
+  (one, other) = (@person_of[pair.a], @person_of[pair.b])
+  (min(one, other), max(one, other))
+}
+
+pub fn People.are_one(self, pair: Pair) -> Bool { @person_of[pair.a] == @person_of[pair.b] }
 pub fn People.has(self, mention: Int) -> Bool { 0 <= mention < @person_of.size }
 pub fn People.count(self) -> Int { @by_id.size }
 pub fn People.all(self) -> List<Person> { @by_id.values() }

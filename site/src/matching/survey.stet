@@ -1,9 +1,10 @@
 // How things stand: who the people are, which pairs are still to be asked about, and which have
 // been ruled out.
+import ../rules/answers { Verdict }
 import ../rules/registry { Registry }
 import ./catalog { Catalog, Pair }
 import ./evidence
-import ./obstacles { Obstacle, Obstacles, people_in }
+import ./obstacles { Obstacle, Obstacles }
 import ./people { People, Person, Relative }
 
 // Whether two people are one. `pair` has a mention of each, with the earlier first.
@@ -22,14 +23,15 @@ pub data Survey {
 }
 
 pub fn Survey.of(registry: Registry, catalog: Catalog) -> Survey {
-  var survey = Survey { people: People.of(registry, catalog), obstacles: Obstacles.of(registry) }
-  answered = registry.answers.map(answer => Pair { a: answer.a, b: answer.b })
+  people = People.of(registry, catalog)
+  var survey = Survey { obstacles: Obstacles.of(registry, people), people }
+  answered = registry.answers.map(Pair.of)
   doubts = registry.answers.filter(answer => answer.verdict == :unsure)
-  doubted = Set.of(doubts.map(answer => people_in(registry, answer.a, answer.b)))
+  doubted = Set.of(doubts.map(answer => survey.people.ids(Pair.of(answer))))
 
   var seen = Set<(Int, Int)>()
   for lead in answered + suggestions(survey.people) + catalog.leads {
-    ids = people_in(registry, lead.a, lead.b)
+    ids = survey.people.ids(lead)
     if ids.0 == ids.1 or seen.has(ids) { continue }
     seen.add(ids)
     pair = in_order(registry, lead)
@@ -46,7 +48,22 @@ pub fn Survey.of(registry: Registry, catalog: Catalog) -> Survey {
 }
 
 pub fn Survey.obstacle(self, registry: Registry, pair: Pair) -> Obstacle? {
-  @obstacles.between(registry, @people, pair.a, pair.b)
+  @obstacles.between(registry, @people, pair)
+}
+
+fn Survey.is_unsure(self, pair: Pair) -> Bool {
+  @unsure.any(question => @people.ids(question.pair) == @people.ids(pair))
+}
+
+// Whether this answer is possible, and would say something new.
+pub fn Survey.can_answer(self, registry: Registry, pair: Pair, verdict: Verdict) -> Bool {
+  if @people.are_one(pair) { return false }
+  obstacle = @obstacle(registry, pair)
+  match verdict {
+    :same => obstacle is none
+    :different => obstacle is not some(:judged_different(_))
+    :unsure => obstacle is none and not @is_unsure(pair)
+  }
 }
 
 pub fn Survey.question(self, catalog: Catalog, pair: Pair) -> Question {
@@ -85,9 +102,4 @@ fn shared_relative(one: Person, other: Person) -> Relative? {
 pub fn in_order(registry: Registry, pair: Pair) -> Pair {
   (a, b) = (registry.mentions[pair.a].date, registry.mentions[pair.b].date)
   if a.first_day() <= b.first_day() { pair } else { Pair { a: pair.b, b: pair.a } }
-}
-
-pub fn Survey.is_unsure(self, registry: Registry, pair: Pair) -> Bool {
-  ids = people_in(registry, pair.a, pair.b)
-  @unsure.any(question => people_in(registry, question.pair.a, question.pair.b) == ids)
 }

@@ -1,4 +1,4 @@
-import ../rules/answers { Answer, Verdict }
+import ../rules/answers { Answer }
 import ../rules/entries { Entry }
 import ../rules/samples { birth, death, marriage, named }
 import ./effects { Effects }
@@ -36,7 +36,7 @@ test "the likeliest pair is first, and one that can't be is ruled out from the s
 test "a link narrows ranges, suggests the parents, and rules out a rival" {
   registry = answered(three_annas(), 0, 3, :same)
   survey = survey_of(registry)
-  effects = Effects.between(survey_of(three_annas()), survey, registry)
+  effects = Effects.between(survey_of(three_annas()), survey)
   expect effects.shifts.map(it => "{it.mention}: {it.was.in_words()} to {it.now.in_words()}")
     == ["3: 1816–1821 to 1818", "5: 1761–1808 to 1763–1805", "4: 1736–1808 to 1738–1805"]
   expect pairs(effects.suggested) == [(1, 4), (2, 5)] and survey.open == effects.suggested

@@ -1,22 +1,39 @@
 // The queue, which asks about one pair at a time.
 import icons { Icon }
 import router
+import widgets/shortcuts
 import widgets/toasts
 import ../desk
 import ../matching/catalog { Pair }
 import ../matching/evidence { Strength }
 import ../parts/comparison { Comparison }
+import ../parts/margin { Margin }
+import ../parts/pair_link { address_of }
 import ../parts/slip { Slip }
 import ../rules/answers { Answer, Verdict }
 import ../words/reasons
 import ./layout { Layout }
 
+type Command = answer(Verdict) | undo
+
+table key_for(verdict: Verdict) -> shortcuts.Keys {
+  :same      => "s"
+  :different => "d"
+  :unsure    => "u"
+}
+
+const commands = Verdict.all.map(verdict => {
+  shortcuts.Command { id: Command.answer(verdict), label: verdict.title, keys: key_for(verdict) }
+}) + [shortcuts.Command { id: Command.undo, label: "Undo", keys: "z" }]
+
 // With `a` and `b`, it asks about those two mentions in place of the next pair.
 view Queue(a: Int? = none, b: Int? = none) at "/" in Layout {
+  var listener = shortcuts.Listener()
   live pair = chosen_pair(a, b) else desk.survey.open.first()?.pair
 
   fn answer(verdict: Verdict) {
     asked = copy (@pair else return)
+    if not desk.survey.can_answer(desk.registry, asked, verdict) { return }
     if not desk.give(Answer { a: asked.a, b: asked.b, verdict }) {
       return toasts.show("That answer no longer fits the others.", kind: :error)
     }
@@ -24,8 +41,24 @@ view Queue(a: Int? = none, b: Int? = none) at "/" in Layout {
     router.replace("/")
   }
 
+  // The pair comes back, since she'll most likely want to answer it differently.
+  fn undo() {
+    last = copy (desk.registry.answers.last() else return)
+    desk.undo(last)
+    router.replace(address_of(Pair.of(last)))
+  }
+
+  fn hear(key: KeyEvent) {
+    // A key that's held down would answer pairs that she hasn't read.
+    if key.repeat { return }
+    match @listener.press(key, commands) else return {
+      :answer(verdict) => answer(verdict)
+      :undo => undo()
+    }
+  }
+
   <title>"Queue · One Life, Several Records"</title>
-  <main class="desk">
+  <main class="desk" on.keydown={hear(event)}>
     if @pair is some(pair) {
       <section class="question">
         <Heading pair={pair}/>
@@ -34,29 +67,26 @@ view Queue(a: Int? = none, b: Int? = none) at "/" in Layout {
         <Verdicts pair={pair} on.answer={answer(value)}/>
       </section>
     } else {
-      <section class="question"><h1>"The queue is clear"</h1></section>
+      <Finished/>
     }
+    <Margin current={@pair} on.undo={undo()}/>
   </main>
+}
+
+view Finished() {
+  <section class="finished">
+    <Icon name={icons.book_check}/>
+    <h1>"The queue is clear"</h1>
+    <p>
+      "The {desk.registry.mentions.size.with_noun("name", "names")} in these books come to "
+      "{desk.survey.people.count().with_noun("person", "people")}."
+    </p>
+  </section>
 }
 
 fn chosen_pair(a: Int?, b: Int?) -> Pair? {
   pair = Pair { a: try a, b: try b }
   if desk.survey.people.has(pair.a) and desk.survey.people.has(pair.b) { pair } else { none }
-}
-
-fn is_joined(pair: Pair) -> Bool {
-  desk.registry.person_of(pair.a) == desk.registry.person_of(pair.b)
-}
-
-// Whether this answer is possible, and would say something new.
-fn can_answer(pair: Pair, verdict: Verdict) -> Bool {
-  if is_joined(pair) { return false }
-  obstacle = desk.survey.obstacle(desk.registry, pair)
-  match verdict {
-    :same => obstacle is none
-    :different => obstacle is not some(:judged_different(_))
-    :unsure => obstacle is none and not desk.survey.is_unsure(desk.registry, pair)
-  }
 }
 
 view Heading(pair: Pair) {
@@ -72,7 +102,7 @@ view Heading(pair: Pair) {
         "Are {one.name} and {other.name} one person?"
       }
     </h1>
-    if is_joined(pair) {
+    if people.are_one(pair) {
       <p class="alert success">"Your links have already made these one person."</p>
     } else if desk.survey.obstacle(desk.registry, pair) is some(obstacle) {
       <p class="alert danger" role="alert">
@@ -101,7 +131,8 @@ view Verdicts(pair: Pair, on.answer: Verdict) {
       // The second click of a double click would land on a pair that she hasn't read.
       <button
         class.primary={verdict == :same}
-        disabled={not can_answer(pair, verdict)}
+        aria-label={verdict.title}
+        disabled={not desk.survey.can_answer(desk.registry, pair, verdict)}
         on.click={if event.click_count < 2 { on.answer(verdict) }}
       >
         match verdict {
@@ -110,6 +141,9 @@ view Verdicts(pair: Pair, on.answer: Verdict) {
           :unsure => <Icon name={icons.circle_help}/>
         }
         {verdict.title}
+        <span class="wide-only" aria-hidden="true">
+          <shortcuts.KeyCaps keys={key_for(verdict)}/>
+        </span>
       </button>
     }
   </div>
