@@ -1,6 +1,8 @@
 // One Life, Several Records: a queue that asks whether entries in a registry concern one person.
 import calls { CallError }
+import ./screens/everyone
 import ./screens/layout { Layout }
+import ./screens/life
 import ./screens/queue
 
 view NotFound(_: CallError) at else in Layout {

@@ -55,6 +55,16 @@ pub fn People.has(self, mention: Int) -> Bool { 0 <= mention < @person_of.size }
 pub fn People.count(self) -> Int { @by_id.size }
 pub fn People.all(self) -> List<Person> { @by_id.values() }
 
+// Relatives who haven't been linked yet often share a name, which is then given once.
+pub fn People.names(self, ids: [Int]) -> Text {
+  var names = List<Text>()
+  for id in ids {
+    if not names.has(@at(id).name) { names.push(@at(id).name) }
+  }
+
+  names.join(", ")
+}
+
 // The spelling that's used most, or the earliest of those that tie.
 fn usual_name(names: [Text]) -> Text {
   names.min_by(name => -names.count(other => other == name)) else panic("a person has a mention")

@@ -102,10 +102,6 @@ view Relatives(relation: Relation, one: Person, other: Person) {
   }
 }
 
-// Relatives who haven't been linked yet often share a name, which is then given once.
 fn names(ids: [Int]) -> Text {
-  distinct = Set.of(ids.map(id => desk.survey.people.at(id).name))
-  var listed = List<Text>()
-  for name in distinct { listed.push(name) }
-  if listed.is_empty() { "—" } else { listed.join(", ") }
+  if ids.is_empty() { "—" } else { desk.survey.people.names(ids) }
 }

@@ -1,4 +1,4 @@
-.lifelines { display: grid; grid-template-columns: fit-content(32%) minmax(0, 1fr); gap: 0 1rem; margin: 0; font-size: 0.85rem }
+.lifelines { display: grid; grid-template-columns: fit-content(36%) minmax(0, 1fr); gap: 0 1rem; margin: 0; font-size: 0.85rem }
 .line { display: grid; grid-column: 1 / -1; grid-template-columns: subgrid; align-items: center }
 .label { min-width: 6rem; color: var(--muted-foreground); line-height: 1.15; overflow-wrap: anywhere }
 .main .label { color: var(--foreground); font-weight: 700 }

@@ -9,7 +9,15 @@ pub view Lifelines(lines: List<Line>, label: Str) {
   <figure class="lifelines" aria-label={label}>
     for i, line in lines key i {
       <div class="line" class.main={line.is_main}>
-        <span class="label">{line.label}</span>
+        <span class="label">
+          if line.relative is some((relation, id)) {
+            <a href="/people/{id}">{line.label}</a>
+            " "
+            <small>{relation.name}</small>
+          } else {
+            {line.label}
+          }
+        </span>
         <div
           class="track"
           role="img"

@@ -29,5 +29,7 @@ cite { color: var(--muted-foreground); font-style: normal }
   background: repeating-linear-gradient(transparent 0 calc(1.6rem - 1px), var(--rule-line) 0 1.6rem);
 }
 
+a { color: inherit; text-decoration: none }
+a:hover { text-decoration: underline }
 mark { padding: 0.05em 0.2em; border-radius: 3px; background: var(--highlight); color: inherit; font-weight: 700 }
 .note { margin: 0.45rem 0 0; color: var(--muted-foreground); font-size: 0.95rem; font-style: italic }

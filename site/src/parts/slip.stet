@@ -14,7 +14,13 @@ pub view Slip(mention: Int) {
     </figcaption>
     <p class="wording">
       for i, piece in prose.sentence(entry) key i {
-        if piece.role == marked { <mark>{piece.text}</mark> } else { {piece.text} }
+        if piece.role is some(role) {
+          <a href="/people/{desk.registry.beside(mention, role)}">
+            if role == marked { <mark>{piece.text}</mark> } else { {piece.text} }
+          </a>
+        } else {
+          {piece.text}
+        }
       }
     </p>
     if not entry.note.is_empty() { <p class="note">{entry.note}</p> }

@@ -1,4 +1,5 @@
 // Lays lives out along a line of years.
+import ../matching/catalog { Relation }
 import ../matching/people { Person }
 import ../rules/entries { Kind }
 import ../rules/registry { Registry }
@@ -7,7 +8,15 @@ import ../rules/years { Span }
 // An entry that shows someone alive, or records their death.
 pub data Mark { year: Int, kind: Kind }
 
-pub data Line { label: Text, born: Span, died: Span, marks: List<Mark>, is_main: Bool = false }
+// In a family's chart, `relative` says how they're related to its main person, and has their id.
+pub data Line {
+  label: Text,
+  born: Span,
+  died: Span,
+  marks: List<Mark>,
+  is_main: Bool = false,
+  relative: (Relation, Int)? = none,
+}
 
 pub fn Line.of(registry: Registry, person: Person, label: Str, is_main: Bool = false) -> Line {
   seen = person.mentions.map(i => registry.mentions[i]).filter(it => it.alive_on() is not none)

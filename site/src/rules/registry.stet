@@ -1,7 +1,7 @@
 // The entries, the clerk's answers and all that follows from them. Only this file can make or
 // change a Registry, so one that holds an impossible life can't exist anywhere on the page.
 import ./answers { Answer }
-import ./entries { Entry }
+import ./entries { Entry, Role }
 import ./lives { Lives, birth_of, death_of, work_out }
 import ./mentions { Mention, are_faithful, mentions_of, point_inside }
 import ./possible { is_possible }
@@ -83,6 +83,13 @@ pub fn Registry.person_of(self, mention: Int) -> Int { @lives.person_of[mention]
 pub fn Registry.born(self, mention: Int) -> Span { @lives.spans[birth_of(mention)] }
 pub fn Registry.died(self, mention: Int) -> Span { @lives.spans[death_of(mention)] }
 pub fn Registry.entry_of(self, mention: Int) -> read Entry { @entries[@mentions[mention].entry] }
+
+// The mention that has this role in the same entry as another.
+pub fn Registry.beside(self, mention: Int, role: Role) -> Int {
+  entry = @mentions[mention].entry
+  @mentions.find_where(it => it.entry == entry and it.role == role)
+    else panic("nobody has that role")
+}
 
 // Only the entries and the answers are saved. They're checked again whenever they're read.
 pub data Saved { entries: List<Entry>, answers: List<Answer> }

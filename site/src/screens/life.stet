@@ -1,0 +1,145 @@
+// One person's life history, with their family and the links that are still in question.
+import browser
+import icons { Icon }
+import router
+import text_search
+import widgets/combobox
+import ../desk
+import ../matching/catalog { Pair, Relation }
+import ../matching/people { Person }
+import ../matching/survey { in_order }
+import ../parts/lifelines { Lifelines }
+import ../parts/pair_link { PairLink, address_of }
+import ../parts/timeline { Line }
+import ../words/history
+import ../words/reasons
+import ./layout { Layout }
+
+// Any of a person's mentions leads to them, so an address outlasts links and their undoing.
+view Life(mention: Int) at "/people/{mention}" in Layout {
+  if not desk.survey.people.has(mention) {
+    <title>"Nobody"</title>
+    <main class="flow"><p class="empty">"These books have nobody at that address."</p></main>
+    return
+  }
+
+  person = desk.survey.people.at(mention)
+
+  <title>"{person.name} · One Life, Several Records"</title>
+  <main class="flow">
+    <header>
+      <hgroup>
+        <h1>{person.name}</h1>
+        <p>
+          "Born {person.born.in_words()} · died {person.died.in_words()} · {person.mentions.size.with_noun("entry", "entries")}"
+        </p>
+      </hgroup>
+      <div class="row on-screen">
+        <button on.click={Window.print()}><Icon name={icons.printer}/>"Print"</button>
+        <button class="primary" on.click={export(person)}>
+          <Icon name={icons.download}/>"Export life history"
+        </button>
+      </div>
+    </header>
+    <div class="life">
+      <Events person={person}/>
+      <div class="beside">
+        <section class="sheet">
+          <h2>"Family"</h2>
+          <Lifelines label="The family's possible years" lines={family_lines(person)}/>
+        </section>
+        <Undecided person={person}/>
+      </div>
+    </div>
+  </main>
+}
+
+fn export(person: Person) {
+  text = history.document(desk.registry, desk.survey, person)
+  Files.download(File([text], "{person.name}, born {person.born.in_words()}.txt"))
+}
+
+view Events(person: Person) {
+  <section class="sheet">
+    <h2>"Life history"</h2>
+    <ol class="events">
+      for mention in person.mentions {
+        entry = desk.registry.entry_of(mention)
+        role = desk.registry.mentions[mention]
+        <li
+          class="kind-{entry.kind.name}"
+          class.own={role.is_birth() or role.is_marriage() or role.is_death()}
+        >
+          <time>{entry.date.in_words()}</time>
+          <p>{history.event(desk.registry, person, mention)}</p>
+          if not entry.note.is_empty() { <p class="note">{entry.note}</p> }
+          <cite>{entry.citation()}</cite>
+        </li>
+      }
+    </ol>
+  </section>
+}
+
+fn family_lines(person: Person) -> List<Line> {
+  own = Line.of(desk.registry, person, person.name, is_main: true)
+  lines_of(person, :father)
+    + lines_of(person, :mother)
+    + [own]
+    + lines_of(person, :spouse)
+    + lines_of(person, :child)
+}
+
+fn lines_of(person: Person, relation: Relation) -> List<Line> {
+  lines = person.related(relation).map(id => {
+    relative = desk.survey.people.at(id)
+    Line { ..Line.of(desk.registry, relative, relative.name), relative: (relation, id) }
+  })
+
+  lines.sorted_by(line => line.born.to)
+}
+
+view Undecided(person: Person) {
+  questions = history.questions_about(desk.survey, person)
+
+  <section class="undecided">
+    <h2>"Still in question"</h2>
+    for doubt in history.doubts(desk.survey, person) { <p class="doubt">{doubt}</p> }
+    if questions.is_empty() {
+      <p class="muted">"The queue has nothing more to ask about {person.name}."</p>
+    } else {
+      <ul class="on-screen">
+        for i, question in questions key i { <li><PairLink pair={question.pair}/></li> }
+      </ul>
+    }
+    <ComparePicker person={person}/>
+  </section>
+}
+
+// The queue only asks about namesakes, so this is the way to a nickname or a married name.
+view ComparePicker(person: Person) {
+  var typed = ""
+  live found = desk.survey.people.all()
+    .filter(it => it.id != person.id and text_search.contains(it.name, @typed))
+
+  // Those who were born at about the same time come first.
+  live nearest = @found.sorted_by(it => (it.born.to - person.born.to).abs())
+
+  <label class="on-screen">
+    "Compare with someone else"
+    <combobox.Combobox
+      placeholder="Type a name"
+      text={@typed}
+      options={@nearest[..min(@nearest.size, 30)].map(it => it.id)}
+      no_options="Nobody has that name."
+      on.input={@typed = value}
+      on.pick={router.push(address_of(in_order(desk.registry, Pair {
+        a: person.mentions[0],
+        b: value,
+      })))}
+    >
+      view row(id) {
+        "{reasons.name_at(desk.registry, id)} ({reasons.part(desk.registry, id)})"
+      }
+    </combobox.Combobox>
+  </label>
+}

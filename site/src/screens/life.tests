@@ -1,0 +1,79 @@
+// In the sample, the second Pieter Visser is mention 20 at his birth, 46 at his wedding, 53 at his
+// son's birth and 87 at his death.
+import test_tabs { BrowserTab, css, open_tab, role }
+import ./steps { downloaded, link }
+
+with test_tabs
+
+fn with_pieter_linked() -> BrowserTab {
+  tab = open_tab("/")
+  for other in [87, 46, 53] { link(tab, 20, other) }
+  tab.visit("/people/53")
+  tab
+}
+
+test "a life lists its events in order of date, each with its source" {
+  tab = with_pieter_linked()
+  expect tab.texts(css("hgroup p")) == ["Born 1815 · died 1871 · 4 entries"]
+  expect tab.texts(css(".events time"))
+    == ["17 June 1815", "10 May 1840", "22 July 1841", "25 March 1871"]
+  expect tab.texts(css(".events cite"))
+    == ["Births I, p. 31", "Marriages II, p. 19", "Births III, p. 4", "Deaths IV, p. 12"]
+  expect tab.is_visible(
+    "Married Grietje Smit in Westerveen. Stated age 25. Written as “Pieter Visscher”."
+  )
+  expect tab.is_visible("The entries name 2 fathers who aren't linked as one person.")
+}
+
+test "the family's chart leads to each relative" {
+  tab = open_tab("/people/20")
+  expect tab.texts(css(".lifelines .label"))
+    == ["Johannes Visser father", "Maria de Boer mother", "Pieter Visser"]
+  tab.click("Johannes Visser")
+  expect tab.texts(css("hgroup p")) == ["Born 1781–1786 · died 1815–1896 · 1 entry"]
+}
+
+test "a life history is exported with its citations" {
+  tab = with_pieter_linked()
+  tab.click("Export life history")
+  (name, text) = downloaded(tab)
+  expect name == "Pieter Visser, born 1815.txt"
+  expect text.lines().filter_map(line => line.strip_prefix("  Source: "))
+    == ["Births I, p. 31", "Marriages II, p. 19", "Births III, p. 4", "Deaths IV, p. 12"]
+}
+
+test "anyone can be compared by hand, whatever their name" {
+  tab = open_tab("/people/15")
+  tab.type("Compare with someone else", "hendrik de")
+  tab.click(role(:option, "Hendrik Dekker (bride's father, 1823)"))
+  expect tab.texts(css("h1")) == ["Are Jan Smit and Hendrik Dekker one person?"]
+  tab.press("d")
+  expect tab.texts(css(".changes h2")) == ["Different: Jan Smit and Hendrik Dekker"]
+}
+
+test "a name in an entry leads to its life, and a wrong address says so" {
+  tab = open_tab("/")
+  tab.click("Anna Bakker")
+  expect tab.texts(css("h1")) == ["Anna Bakker"] and tab.address() == "/people/2"
+  tab.visit("/people/89")
+  expect tab.is_visible("These books have nobody at that address.")
+}
+
+test "the list of people puts the fullest life first, and exports everyone" {
+  tab = with_pieter_linked()
+  tab.click("People")
+  expect tab.texts(css("hgroup p"))
+    == ["89 names in the books, which your links have brought to 86 people."]
+  expect tab.texts(css("tbody tr:first-child td")) == [
+    "Pieter Visser",
+    "1815",
+    "1871",
+    "Johannes Visser, Jan Visscher, Maria de Boer",
+    "Grietje Smit",
+    "4",
+  ]
+  tab.click("Export all life histories")
+  lines = downloaded(tab).1.lines()
+  expect lines.count(line => line.starts_with("Born: ")) == 86
+  expect lines.count(line => line.starts_with("  Source: ")) == 89
+}

@@ -1,0 +1,99 @@
+// A person's life history, in which each event cites its book and page.
+import ../matching/catalog { Relation }
+import ../matching/people { People, Person }
+import ../matching/survey { Question, Survey }
+import ../rules/entries { Entry, Role }
+import ../rules/mentions { Mention }
+import ../rules/registry { Registry }
+import ./prose
+
+pub fn years_of(person: Person) -> Text {
+  "born {person.born.in_words()}, died {person.died.in_words()}"
+}
+
+// What one entry says of them.
+pub fn event(registry: Registry, person: Person, at: Int) -> Text {
+  mention = registry.mentions[at]
+  var text = happening(registry.entry_of(at), mention)
+  if mention.named.age is some(age) { text.add(" Stated age {age}.") }
+  if mention.named.name != person.name { text.add(" Written as “{mention.named.name}”.") }
+  text
+}
+
+fn happening(entry: Entry, mention: Mention) -> Text {
+  place = if entry.place.is_empty() { "" } else { " in {entry.place}" }
+  if mention.is_birth() { return "Born{place}." }
+  if mention.is_death() { return "Died{place}." }
+
+  role = mention.role.child() else mention.role.partner() else panic("a role has one or the other")
+  relative = entry.named(role)?.name else "someone unnamed"
+  if mention.is_marriage() { return "Married {relative}{place}." }
+
+  late = if mention.named.is_late { "late " } else { "" }
+  tie = if mention.role == :spouse {
+    prose.spouse_word(mention.sex)
+  } else {
+    prose.parent_word(mention.sex)
+  }
+
+  "Named as the {late}{tie} at the {entry.kind.name} of {relative}{place}."
+}
+
+// The questions about this person that are still waiting, or were set aside.
+pub fn questions_about(survey: Survey, person: Person) -> List<Question> {
+  (survey.unsure + survey.open).filter(question => {
+    (one, other) = survey.people.ids(question.pair)
+    one == person.id or other == person.id
+  })
+}
+
+// What a reader should know before relying on the history.
+pub fn doubts(survey: Survey, person: Person) -> List<Text> {
+  var found = List<Text>()
+  for relation in [Relation.father, :mother] {
+    count = person.related(relation).size
+    if count > 1 {
+      found.push("The entries name {count} {relation.name}s who aren't linked as one person.")
+    }
+  }
+
+  open = questions_about(survey, person).size
+  if open > 0 {
+    found.push("{open.with_noun("possible link is", "possible links are")} still undecided.")
+  }
+
+  found
+}
+
+// The history as a document in plain text.
+pub fn document(registry: Registry, survey: Survey, person: Person) -> Text {
+  var lines: List<Text> = [
+    person.name,
+    "=".repeat(person.name.char_count()),
+    "Born: {person.born.in_words()}",
+    "Died: {person.died.in_words()}",
+  ]
+
+  for relation in Relation.all {
+    for id in person.related(relation) {
+      relative = survey.people.at(id)
+      lines.push("{relation.title}: {relative.name} ({years_of(relative)})")
+    }
+  }
+
+  for mention in person.mentions {
+    entry = registry.entry_of(mention)
+    lines.extend(["", "{entry.date.in_words()}: {event(registry, person, mention)}"])
+    if not entry.note.is_empty() { lines.push("  Note in the entry: {entry.note}") }
+    lines.push("  Source: {entry.citation()}")
+  }
+
+  for doubt in doubts(survey, person) { lines.extend(["", "Caution: {doubt}"]) }
+  "{lines.join("\n")}\n"
+}
+
+// Everyone's history, in order of birth.
+pub fn all_documents(registry: Registry, survey: Survey) -> Text {
+  people = survey.people.all().sorted_by(person => person.born.from + person.born.to)
+  people.map(person => document(registry, survey, person)).join("\n\n")
+}

@@ -1,0 +1,72 @@
+import ../matching/catalog { Catalog }
+import ../rules/answers { Answer }
+import ../rules/samples { birth, death, late, marriage, named }
+
+// Jan is mentions 0, 2, 6, 8 and 9. His father is 1 and 3.
+fn registry_with(links: [(Size, Size)]) -> Registry {
+  entries = [
+    Entry {
+      ..birth("1820-03-01", "Jan Smit", father: named("Dirk Smit")),
+      place: "Veen",
+      note: "A twin.",
+    },
+    Entry {
+      ..marriage("1845-06", named("Johannes Smit", age: 25), named("Anna Bos")),
+      father: late("Dirk Smit"),
+    },
+    Entry { ..death("1890", named("Piet Smit", age: 40)), father: late("Jan Smit") },
+    Entry { ..death("1860", named("Anna Bos")), sex: :female, spouse: named("Jan Smit") },
+    death("1880-01-09", named("Jan Smit", age: 59)),
+  ]
+
+  Registry.of(entries, links.map(((a, b)) => Answer { a, b, verdict: :same }))
+    else panic("that's possible")
+}
+
+fn survey_of(registry: Registry) -> Survey { Survey.of(registry, Catalog.of(registry.mentions)) }
+
+test "a history gives each event in order of date, with its book and page" {
+  registry = registry_with([(0, 2), (0, 6), (0, 8), (0, 9), (1, 3), (4, 7)])
+  survey = survey_of(registry)
+  expect document(registry, survey, survey.people.at(0)) == """
+    Jan Smit
+    ========
+    Born: 1820
+    Died: 1880
+    Father: Dirk Smit (born 1740–1807, died 1819–1845)
+    Spouse: Anna Bos (born 1750–1833, died 1860)
+    Child: Piet Smit (born 1847–1852, died 1890)
+
+    1 March 1820: Born in Veen.
+      Note in the entry: A twin.
+      Source: Birth, p. 20
+
+    June 1845: Married Anna Bos. Stated age 25. Written as “Johannes Smit”.
+      Source: Marriage, p. 45
+
+    1860: Named as the husband at the death of Anna Bos.
+      Source: Death, p. 60
+
+    9 January 1880: Died. Stated age 59.
+      Source: Death, p. 80
+
+    1890: Named as the late father at the death of Piet Smit.
+      Source: Death, p. 90
+
+    """
+}
+
+test "a history that's unfinished says so" {
+  survey = survey_of(registry_with([(0, 2)]))
+  expect doubts(survey, survey.people.at(0)) == [
+    "The entries name 2 fathers who aren't linked as one person.",
+    "2 possible links are still undecided.",
+  ]
+}
+
+test "the export of everyone cites each mention exactly once" {
+  registry = registry_with([(0, 2), (4, 7)])
+  lines = all_documents(registry, survey_of(registry)).lines()
+  expect lines.count(line => line.starts_with("Born: ")) == 8
+  expect lines.count(line => line.starts_with("  Source: ")) == 10
+}
