@@ -1,5 +1,6 @@
 // One Life, Several Records: a queue that asks whether entries in a registry concern one person.
 import calls { CallError }
+import ./screens/books
 import ./screens/everyone
 import ./screens/layout { Layout }
 import ./screens/life

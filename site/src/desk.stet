@@ -1,24 +1,23 @@
 // The clerk's work, which is saved in the browser. Other files can read it, and can change it only
 // by calling the functions here.
-import json { Json }
+import json
 import storage
 import ./books/westerveen
+import ./books/work { Work }
 import ./matching/catalog { Catalog }
 import ./matching/effects { Effects }
 import ./matching/survey { Survey }
 import ./rules/answers { Answer }
-import ./rules/registry { Registry }
-
-pub data Work { registry: Registry }
-pub Work is Json
+import ./rules/entries { Entry }
 
 live store = storage.slot(
   "work",
-  Work { registry: westerveen.registry() },
+  Work.of(westerveen.books()),
   area: :unsent,
   on.outside_change: @report = none,
 )
 
+pub live truth = @store.value.truth
 pub live registry = @store.value.registry
 pub live is_unreadable = @store.is_unreadable
 
@@ -52,3 +51,19 @@ pub fn undo(answer: Answer) {
 
   @report = Report { answer, is_undo: true, effects: Effects.between(before, @survey) }
 }
+
+pub fn add_entries(entries: List<Entry>) {
+  is_added = @store.change(work => work.registry.add_entries(entries))
+  if not is_added { panic("each entry was checked as it was read") }
+  @report = none
+}
+
+// Whether there's anything here that the clerk did herself, and so would miss.
+pub live has_own_work = not @registry.answers.is_empty() or @truth.size < @registry.mentions.size
+
+pub fn replace_with(work: Work) {
+  @store.set(work)
+  @report = none
+}
+
+pub fn backup() -> Text { json.encode(@store.value) }

@@ -11,7 +11,10 @@ pub const books_close = 1890 * year
 
 const men: List<Text> = ["Jan", "Pieter", "Cornelis", "Hendrik", "Willem", "Jacob", "Dirk"]
 const women: List<Text> = ["Maria", "Anna", "Grietje", "Catharina", "Elisabeth", "Neeltje"]
-const surnames: List<Text> = ["Visser", "Smit", "de Boer", "Bakker", "Dekker", "van Dijk", "Mulder", "Kok"]
+
+const surnames: List<Text> = [
+  "Visser", "Smit", "de Boer", "Bakker", "Dekker", "van Dijk", "Mulder", "Kok",
+]
 
 // `parents` are a father and a mother, by their positions among the souls. Only someone who's
 // `born_here` has a birth in the books, and only someone who `stays` has a death.
@@ -49,7 +52,9 @@ pub fn Village.invent(edit rng: Rng, founders: Int) -> Village {
 
 fn pick(edit rng: Rng, names: [Text]) -> Text { names[rng.below(names.size)] }
 
-fn any_given_name(edit rng: Rng, sex: Sex) -> Text { pick(edit rng, if sex == :male { men } else { women }) }
+fn any_given_name(edit rng: Rng, sex: Sex) -> Text {
+  pick(edit rng, if sex == :male { men } else { women })
+}
 
 fn Village.add(edit self, take soul: Soul) -> Int {
   @souls.push(soul)
@@ -124,7 +129,8 @@ fn Village.add_child(edit self, edit rng: Rng, wedding: Wedding, day: Int) -> In
     surname: @souls[wedding.groom].surname,
     sex,
     born: day,
-    died: day + if dies_young { rng.between(1, 3 * year) } else { rng.between(18 * year, 85 * year) },
+    died: day
+      + if dies_young { rng.between(1, 3 * year) } else { rng.between(18 * year, 85 * year) },
     parents: (wedding.groom, wedding.bride),
     born_here: true,
     stays: dies_young or rng.chance(0.6),
@@ -137,7 +143,9 @@ fn Village.name_for(self, wedding: Wedding, sex: Sex, day: Int) -> Text? {
   for parent in [wedding.groom, wedding.bride] {
     (grandfather, grandmother) = @souls[parent].parents else continue
     name = @souls[if sex == :male { grandfather } else { grandmother }].given
-    is_taken = @souls.any(it => it.parents == (wedding.groom, wedding.bride) and it.given == name and it.died > day)
+    is_taken = @souls.any(
+      it => it.parents == (wedding.groom, wedding.bride) and it.given == name and it.died > day
+    )
     if not is_taken { return name }
   }
 

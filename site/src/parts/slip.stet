@@ -1,11 +1,11 @@
 // An entry, drawn as a slip cut from its book.
 import ../desk
+import ../rules/entries { Role }
 import ../words/prose
 
 // `mention` is the name to mark, in the entry that it's from.
 pub view Slip(mention: Int) {
   entry = desk.registry.entry_of(mention)
-  marked = desk.registry.mentions[mention].role
 
   <figure class="slip kind-{entry.kind.name}">
     <figcaption>
@@ -13,16 +13,21 @@ pub view Slip(mention: Int) {
       <cite>{entry.citation()}</cite>
     </figcaption>
     <p class="wording">
-      for i, piece in prose.sentence(entry) key i {
-        if piece.role is some(role) {
-          <a href="/people/{desk.registry.beside(mention, role)}">
-            if role == marked { <mark>{piece.text}</mark> } else { {piece.text} }
-          </a>
-        } else {
-          {piece.text}
-        }
-      }
+      <Wording mention={mention} marked={desk.registry.mentions[mention].role}/>
     </p>
     if not entry.note.is_empty() { <p class="note">{entry.note}</p> }
   </figure>
+}
+
+// The entry that a mention is in, as a sentence whose names lead to their people.
+pub view Wording(mention: Int, marked: Role? = none) {
+  for i, piece in prose.sentence(desk.registry.entry_of(mention)) key i {
+    if piece.role is some(role) {
+      <a href="/people/{desk.registry.beside(mention, role)}">
+        if role == marked { <mark>{piece.text}</mark> } else { {piece.text} }
+      </a>
+    } else {
+      {piece.text}
+    }
+  }
 }

@@ -1,6 +1,7 @@
 // The frame round every screen.
 import icons { Icon }
 import router
+import widgets/dialog
 import widgets/toasts
 import widgets/tooltips
 import ../desk
@@ -12,9 +13,16 @@ pub view Layout(children: view()) {
       <nav>
         <a href="/" aria-current={current("")}><Icon name={icons.inbox}/>"Queue"</a>
         <a href="/people" aria-current={current("people")}><Icon name={icons.users}/>"People"</a>
+        <a href="/books" aria-current={current("books")}><Icon name={icons.book_open}/>"Books"</a>
       </nav>
     </header>
+    if desk.is_unreadable {
+      <p class="alert danger" role="alert">
+        "The work that's saved in this browser couldn't be read, so these are the sample books. If you have a backup, restore it under Books."
+      </p>
+    }
     children()
+    <dialog.ConfirmDialog/>
     <toasts.ToastList/>
     <tooltips.Tooltips/>
   </div>

@@ -1,0 +1,143 @@
+// The dialog that loads transcriptions from a file or from pasted cells.
+import browser
+import router
+import uploads
+import widgets/dialog
+import widgets/toasts
+import ../books/invented { Books }
+import ../books/sheet
+import ../books/westerveen
+import ../books/work { Work }
+import ../desk
+
+const most_mistakes_shown = 6
+
+// Puts other books on the desk, after asking if that would lose any of the clerk's work.
+pub action open_books(work: Work) {
+  skip if running
+
+  if desk.has_own_work {
+    entries = desk.registry.entries.size.with_noun("entry", "entries")
+    answers = desk.registry.answers.size.with_noun("answer", "answers")
+    detail = "Its {entries} and {answers} will be gone, unless you've downloaded a backup."
+    if not await dialog.confirm(
+      "Replace your work?",
+      detail: detail,
+      accept: "Replace",
+      is_destructive: true,
+    ) {
+      return
+    }
+  }
+
+  desk.replace_with(work)
+  toasts.show("Opened {work.registry.entries.size.with_noun("entry", "entries")}.", kind: :success)
+  router.push("/")
+}
+
+pub view Loader(on.close) {
+  var text = ""
+  var is_unreadable = false
+  live reading = if @text.is_blank() { sheet.Reading {} } else { sheet.read(@text) }
+  live is_ready = @reading.mistakes.is_empty() and not @reading.entries.is_empty()
+
+  // A sheet that has grown since it was loaded can be loaded again, without doubling its old rows.
+  live unseen = @reading.entries.filter(entry => not desk.registry.entries.has(entry))
+
+  action read_file(file: File) {
+    restart if running
+
+    found = await Files.read_text(file)
+    @is_unreadable = found is none
+    @text = found else ""
+  }
+
+  fn add() {
+    count = @unseen.size
+    desk.add_entries(@unseen)
+    toasts.show("Added {count.with_noun("entry", "entries")}.", kind: :success)
+    on.close()
+  }
+
+  <dialog.AlertDialog class="loader" aria-label="Load transcriptions" on.close={on.close()}>
+    <h2>"Load transcriptions"</h2>
+    <Format/>
+    <uploads.DropZone class="stack" on.files={for file in value { read_file(file) }}>
+      <label>
+        "Paste your cells, or drop a CSV file here"
+        <textarea
+          spellcheck="false"
+          wrap="off"
+          value={edit @text}
+          on.input={@is_unreadable = false}
+        ></textarea>
+      </label>
+      <div class="row">
+        <uploads.FileButton
+          accept=".csv,.tsv,.txt"
+          multiple={false}
+          on.files={for file in value { read_file(file) }}
+        >
+          "Choose a file"
+        </uploads.FileButton>
+        <button
+          class="ghost"
+          on.click={Files.download(File([westerveen.sheet_text], "Westerveen.csv"))}
+        >
+          "Download a sample sheet"
+        </button>
+      </div>
+    </uploads.DropZone>
+    <div class="verdict" role="status">
+      if @is_unreadable {
+        <p class="danger">
+          "That file isn't UTF-8 text. In a spreadsheet, save it as “CSV UTF-8”."
+        </p>
+      } else if not @reading.mistakes.is_empty() {
+        <Mistakes mistakes={@reading.mistakes}/>
+      } else if not @text.is_blank() {
+        <p>
+          "Read {@reading.entries.size.with_noun("entry", "entries")}, with {@unseen.size} that the open books don't have."
+        </p>
+      }
+    </div>
+    <footer>
+      <button class="ghost" on.click={on.close()}>"Cancel"</button>
+      <button disabled={not @is_ready or @unseen.is_empty()} on.click={add()}>
+        "Add to the open books"
+      </button>
+      <button
+        class="primary"
+        disabled={not @is_ready}
+        on.click={open_books(Work.of(Books { entries: @reading.entries }))}
+      >
+        "Open as new books"
+      </button>
+    </footer>
+  </dialog.AlertDialog>
+}
+
+view Format() {
+  <p>
+    "Give each entry a row, under a row that names the columns. It needs "
+    <code>"kind"</code>" (birth, marriage or death), "<code>"book"</code>", "<code>"page"</code>", "
+    <code>"date"</code>" (such as 1832-04-17 or 1832) and "<code>"name"</code>"."
+  </p>
+  <p>
+    "It may have "
+    <code>"place, sex, age, note, father, mother, spouse, spouse_father, spouse_mother"</code>
+    ", and an age for any relative, as in "<code>"father_age"</code>
+    ". Write “late” before the name of someone who had died."
+  </p>
+}
+
+view Mistakes(mistakes: List<Text>) {
+  <ul class="danger">
+    for i, mistake in mistakes[..min(mistakes.size, most_mistakes_shown)] key i {
+      <li>{mistake}</li>
+    }
+    if mistakes.size > most_mistakes_shown {
+      <li>"And {mistakes.size - most_mistakes_shown} more."</li>
+    }
+  </ul>
+}

@@ -1,0 +1,3 @@
+.wording { font: 1rem/1.4 var(--font-heading); overflow-wrap: anywhere }
+.wording :global(a) { font-weight: 700 }
+.wording i { color: var(--muted-foreground) }

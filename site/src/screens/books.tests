@@ -1,0 +1,124 @@
+import test_tabs { BrowserTab, css, open_tab, role }
+import ./steps { downloaded, link }
+
+with test_tabs
+
+const field = "Paste your cells, or drop a CSV file here"
+const header = "kind,book,page,date,name,age\n"
+const two_rows = "{header}birth,Baptisms,4,1700,Ada Roy,\ndeath,Burials,9v,1760,Ada Roy,60\n"
+
+fn with_sheet(text: Str) -> BrowserTab {
+  tab = open_tab("/books")
+  tab.click("Load transcriptions")
+  tab.type(field, text)
+  tab
+}
+
+fn entry_count(tab: BrowserTab) -> Text {
+  tab.visit("/books")
+  tab.texts(css("hgroup p"))[0].cut(' ').0
+}
+
+test "a pasted sheet opens as new books, and its pair is asked about" {
+  tab = with_sheet(two_rows)
+  expect tab.is_visible("Read 2 entries, with 2 that the open books don't have.")
+  tab.click("Open as new books")
+  expect tab.texts(css(".slip cite")) == ["Baptisms, p. 4", "Burials, p. 9v"]
+  tab.click("Same person")
+  expect tab.is_visible("The 2 names in these books come to 1 person.")
+}
+
+test "added entries keep the answers, and aren't added twice" {
+  tab = open_tab("/")
+  link(tab, 6, 17)
+  tab.visit("/books")
+  tab.add_file("more.csv", "text/csv", two_rows.bytes)
+  tab.click("Load transcriptions")
+  tab.drop_files(css(".drop-zone"), ["more.csv"])
+  tab.click("Add to the open books")
+  tab.click("Load transcriptions")
+  tab.type(field, two_rows)
+  expect tab.is_disabled("Add to the open books")
+  expect entry_count(tab) == "26"
+  tab.visit("/people/6")
+  expect tab.texts(css("hgroup p")) == ["Born 1813 · died 1814 · 2 entries"]
+}
+
+test "a sheet with a mistake loads nothing, and says which line is wrong" {
+  tab = with_sheet("{two_rows}death,Burials,10,1761,Eva Roy,old\n")
+  expect tab.texts(css(".verdict li"))
+    == ["Line 4: The age “old” isn't a whole number of years from 0 to 110."]
+  expect tab.is_disabled("Open as new books") and tab.is_disabled("Add to the open books")
+  tab.type(field, header)
+  expect tab.is_disabled("Open as new books")
+}
+
+test "a file that isn't text is refused" {
+  tab = with_sheet("")
+  tab.add_file("old.csv", "text/csv", [0xe9, 0xff])
+  tab.drop_files(css(".drop-zone"), ["old.csv"])
+  expect tab.has_text(css(".verdict"), "isn't UTF-8 text")
+}
+
+test "answers are only thrown away after a yes" {
+  tab = open_tab("/")
+  link(tab, 6, 17)
+  for (choice, is_kept) in [("Cancel", true), ("Replace", false)] {
+    tab.visit("/books")
+    tab.click("Invent books")
+    tab.click("A hamlet")
+    expect tab.is_visible(
+      "Its 24 entries and 1 answer will be gone, unless you've downloaded a backup."
+    )
+    tab.click(choice)
+    tab.visit("/")
+    expect tab.is_visible("Undo last answer") == is_kept
+  }
+}
+
+test "the clerk's own transcriptions aren't thrown away unasked either" {
+  tab = with_sheet(two_rows)
+  tab.click("Open as new books")
+  tab.click("Books")
+  tab.click("Invent books")
+  tab.click("The sample, Westerveen")
+  tab.click("Cancel")
+  expect entry_count(tab) == "2"
+}
+
+test "linking and undoing leave every transcription as it was" {
+  tab = open_tab("/books")
+  before = tab.texts(css("tbody td"))
+  expect before[..3] == ["Marriages I, p. 3", "1812-05-03", "Marriage"] and before.size == 24 * 4
+  tab.visit("/")
+  for key in ["s", "s", "s", "d", "s", "z", "u"] { tab.press(key) }
+  tab.click("Books")
+  expect tab.texts(css("tbody td")) == before
+}
+
+fn restore_from(tab: BrowserTab, text: Str) {
+  tab.add_file("backup.json", "application/json", text.bytes)
+  tab.type(css("input[type=file]"), "backup.json")
+}
+
+test "a backup carries the work to another browser, unless it's been made impossible" {
+  tab = open_tab("/")
+  link(tab, 6, 17)
+  tab.visit("/books")
+  tab.click("Download a backup")
+  backup = downloaded(tab).1
+
+  other = open_tab("/books", browser: "other")
+  restore_from(other, backup.replace(`"b":17`, `"b":20`))
+  expect other.is_visible("That file isn't a backup, or its answers can't all be true.")
+  restore_from(other, backup)
+  other.visit("/people/6")
+  expect other.texts(css("hgroup p")) == ["Born 1813 · died 1814 · 2 entries"]
+}
+
+test "saved work that can't be read is reported" {
+  tab = open_tab("/")
+  tab.store(:unsent, "work", "\{")
+  tab.reload()
+  expect tab.has_text(role(:alert), "couldn't be read")
+}
