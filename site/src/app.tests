@@ -1,4 +1,5 @@
-import test_tabs { css, open_tab }
+import test_tabs { BrowserTab, css, open_tab }
+import ./books/westerveen
 
 with test_tabs
 
@@ -6,4 +7,28 @@ test "an address that isn't a screen leads back to the queue" {
   tab = open_tab("/nowhere")
   tab.click("Go to the queue")
   expect tab.count(css(".slip")) == 2
+}
+
+// The mention that's marked on one of the two slips, which its link gives away.
+fn marked(tab: BrowserTab, slip: Int) -> Int {
+  address = tab.attribute(css(".slip:nth-child({slip}) a:has(mark)"), "href") else ""
+  address.strip_prefix("/people/")?.to_int() else panic("a marked name leads to its person")
+}
+
+test "a clerk who's never wrong clears the sample's queue, and gets whole lives" {
+  set_time_limit(120s)
+  truth = westerveen.books().truth
+  tab = open_tab("/")
+  while tab.count(css(".slip")) > 0 {
+    tab.press(if truth[marked(tab, 1)] == truth[marked(tab, 2)] { "s" } else { "d" })
+  }
+
+  expect tab.is_visible("The 89 names in these books come to 30 people.")
+  tab.visit("/people/0")
+  expect tab.texts(css("hgroup p")) == ["Born 1782–1786 · died 1851 · 11 entries"]
+}
+
+test "nothing that's clicked or typed breaks the page" {
+  set_time_limit(120s)
+  open_tab(each("/", "/books", "/people/0")).run_random_steps(60)
 }

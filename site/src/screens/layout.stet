@@ -13,6 +13,12 @@ pub view Layout(children: view()) {
       <nav>
         <a href="/" aria-current={current("")}><Icon name={icons.inbox}/>"Queue"</a>
         <a href="/people" aria-current={current("people")}><Icon name={icons.users}/>"People"</a>
+        <a href="/ruled-out" aria-current={current("ruled-out")}>
+          <Icon name={icons.ban}/>"Ruled out"
+        </a>
+        <a href="/answers" aria-current={current("answers")}>
+          <Icon name={icons.list_checks}/>"Answers"
+        </a>
         <a href="/books" aria-current={current("books")}><Icon name={icons.book_open}/>"Books"</a>
       </nav>
     </header>

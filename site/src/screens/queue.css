@@ -49,3 +49,4 @@ h1 { margin: 0; font-size: 1.8rem; overflow-wrap: anywhere }
 .finished { display: grid; justify-items: center; gap: 0.9rem; padding: 4rem 1rem; text-align: center }
 .finished > :global(svg) { width: 3rem; height: 3rem; color: var(--birth) }
 .finished p { max-width: 32rem; margin: 0 }
+.finished .row { justify-content: center }

@@ -80,7 +80,17 @@ view Finished() {
     <p>
       "The {desk.registry.mentions.size.with_noun("name", "names")} in these books come to "
       "{desk.survey.people.count().with_noun("person", "people")}."
+      if not desk.survey.unsure.is_empty() {
+        " You set aside {desk.survey.unsure.size.with_noun("pair", "pairs")} as unsure."
+      }
     </p>
+    <div class="row">
+      <a class="button primary" href="/people">"Read the life histories"</a>
+      if not desk.truth.is_empty() {
+        <a class="button" href="/answers?marked=true">"Mark my answers"</a>
+      }
+      <a class="button" href="/books">"Load more books"</a>
+    </div>
   </section>
 }
 
