@@ -9,6 +9,7 @@ pub const youngest_spouse = 12
 // Nobody in an entry was born this long before it, so a search for a year can start there.
 const longest_memory = 3 * longest_life
 
+const shortest_pregnancy = 6 * days_in_month
 const longest_pregnancy = 10 * days_in_month
 
 // `entry` is a position among the entries. `child` and `spouse` are positions among the mentions,
@@ -28,12 +29,14 @@ pub fn Mention.is_birth(self) -> Bool { @kind == :birth and @role == :subject }
 pub fn Mention.is_death(self) -> Bool { @kind == :death and @role == :subject }
 pub fn Mention.is_marriage(self) -> Bool { @kind == :marriage and @role is :subject | :spouse }
 
+fn Mention.is_childbirth(self) -> Bool { @kind == :birth and @role == :mother }
+
 // Whether the entry shows that they lived to see its date. A parent in a marriage or a death entry
 // may be long dead, unless it states their age.
 fn Mention.is_present(self) -> Bool {
   @role == :subject
     or @is_marriage()
-    or (@kind == :birth and @role == :mother)
+    or @is_childbirth()
     or (@named.age is not none and not @named.is_late)
 }
 
@@ -82,7 +85,7 @@ pub fn Mention.died(self) -> Span {
 }
 
 // A reason why two mentions can't be of one person, whatever else is known.
-pub type Clash = same_entry | sexes | two_births | two_deaths | after_death
+pub type Clash = same_entry | sexes | two_births | two_deaths | after_death | close_births
 
 pub fn clash(a: Mention, b: Mention) -> Clash? {
   if a.entry == b.entry { return :same_entry }
@@ -90,7 +93,18 @@ pub fn clash(a: Mention, b: Mention) -> Clash? {
   if a.is_birth() and b.is_birth() { return :two_births }
   if a.is_death() and b.is_death() { return :two_deaths }
   if outlives(a, b) or outlives(b, a) { return :after_death }
+  if a.is_childbirth() and b.is_childbirth() and are_too_close(a.date, b.date) {
+    return :close_births
+  }
+
   none
+}
+
+// Whether two births are certainly too far apart for twins, and too near for two pregnancies.
+fn are_too_close(a: Date, b: Date) -> Bool {
+  least = max(a.first_day() - b.last_day(), b.first_day() - a.last_day())
+  most = max(a.last_day() - b.first_day(), b.last_day() - a.first_day())
+  least > days_in_month and most < shortest_pregnancy
 }
 
 // Whether `living` was certainly alive after `dead` had died.

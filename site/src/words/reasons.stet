@@ -36,11 +36,12 @@ pub fn heading(obstacle: Obstacle) -> Str {
 }
 
 table clash_heading(clash: Clash) -> Str {
-  :same_entry  => "Named side by side"
-  :sexes       => "A man and a woman"
-  :two_births  => "Two births"
-  :two_deaths  => "Two deaths"
-  :after_death => "Alive after death"
+  :same_entry   => "Named side by side"
+  :sexes        => "A man and a woman"
+  :two_births   => "Two births"
+  :two_deaths   => "Two deaths"
+  :after_death  => "Alive after death"
+  :close_births => "Births too close"
 }
 
 pub fn explanation(registry: Registry, obstacle: Obstacle) -> Text {
@@ -63,6 +64,7 @@ fn clash_explanation(registry: Registry, clash: Clash, a: Int, b: Int) -> Text {
     :sexes => "{cited(registry, a)} and {cited(registry, b)} aren't of the same sex."
     :two_births => "They would be born {dated(registry, a)} and again {dated(registry, b)}."
     :two_deaths => "They would die {dated(registry, a)} and again {dated(registry, b)}."
+    :close_births => "She would give birth {dated(registry, a)} and again {dated(registry, b)}."
     :after_death => {
       (living, dead) = if outlives(registry.mentions[a], registry.mentions[b]) {
         (a, b)
