@@ -23,7 +23,9 @@ test "a clerk who's never wrong clears the sample's queue, and gets whole lives"
     tab.press(if truth[marked(tab, 1)] == truth[marked(tab, 2)] { "s" } else { "d" })
   }
 
-  expect tab.is_visible("The 89 names in these books come to 30 people.")
+  expect tab.is_visible("The 99 names in these books come to 39 people.")
+  tab.click("Mark my answers")
+  expect tab.has_text(css(".alert"), "right and 0 wrong")
   tab.visit("/people/0")
   expect tab.texts(css("hgroup p")) == ["Born 1782–1786 · died 1851 · 11 entries"]
 }

@@ -43,7 +43,7 @@ test "a seed always gives the same books, and another seed gives others" {
 
 test "the queue leads to everyone in the sample" {
   books = westerveen.books()
-  expect books.truth.size == 89 and people_after_a_perfect_clerk(books) == Set.of(books.truth).size
+  expect books.truth.size == 99 and people_after_a_perfect_clerk(books) == Set.of(books.truth).size
 }
 
 test "the queue leads to everyone in an invented hamlet" {

@@ -6,7 +6,7 @@ fn mistakes_in(row: Str) -> List<Text> { read("{header}{row}").mistakes }
 
 test "the sample is read whole, and each cell lands in its field" {
   reading = read(westerveen.sheet_text)
-  expect reading.mistakes.is_empty() and reading.entries.size == 24
+  expect reading.mistakes.is_empty() and reading.entries.size == 27
   expect reading.entries[10] == Entry {
     kind: :marriage,
     book: "Marriages I",

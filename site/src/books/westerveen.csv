@@ -23,3 +23,6 @@ death,Deaths III,6,1851-02-08,Westerveen,Johannes Visser,m,66,late Pieter Visser
 marriage,Marriages III,44,1866-04-29,Westerveen,Jan Visser,m,24,Pieter Visser,50,Grietje Smit,,Anna Smit,21,Jan Smit,Anna Visser,The couple are first cousins.
 birth,Births IV,71,1868-09-13,Westerveen,Pieter Visser,m,,Jan Visser,27,Anna Smit,,,,,,
 death,Deaths IV,12,1871-03-25,Westerveen,Pieter Visser,m,55,,,,,Grietje Smit,,,,Declared by his son Jan.
+birth,Births III,37,1845-01-06,Oosterdiep,Hendrik Smit,m,,Jan Smit,31,Anna Visser,,,,,,The father is a shepherd who has never left Oosterdiep.
+marriage,Marriages II,77,1850-05-19,Oosterdiep,Jan Visser,m,25,Jan Visser,,Maria Mulder,,Grietje Bakker,22,Pieter Bakker,Anna Dekker,The groom is a sailor who was born in Oosterdiep.
+death,Deaths III,19,1853-10-27,Oosterdiep,Jan Visser,m,28,,,,,,,,,A sailor who was found drowned. Nobody came to name his family.

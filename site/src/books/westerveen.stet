@@ -1,5 +1,6 @@
 // The sample books, of a village that never was. They're written by hand to hold the usual traps:
-// a dead infant's name that's used again, cousins of one name and age, and a second wife.
+// a dead infant's name that's used again, cousins of one name and age, a second wife, and
+// strangers in the next village who are called the same.
 import ../rules/registry { Registry }
 import ./invented { Books }
 import ./sheet
@@ -32,6 +33,9 @@ const cast: List<List<Int>> = [
   [52, 20, 49, 70, 55, 26],
   [84, 52, 70],
   [20, 49],
+  [89, 90, 91],
+  [92, 93, 94, 95, 96, 97],
+  [92],
 ]
 
 pub fn books() -> Books {

@@ -39,7 +39,7 @@ test "added entries keep the answers, and aren't added twice" {
   tab.click("Load transcriptions")
   tab.type(field, two_rows)
   expect tab.is_disabled("Add to the open books")
-  expect entry_count(tab) == "26"
+  expect entry_count(tab) == "29"
   tab.visit("/people/6")
   expect tab.texts(css("hgroup p")) == ["Born 1813 · died 1814 · 2 entries"]
 }
@@ -68,7 +68,7 @@ test "answers are only thrown away after a yes" {
     tab.click("Invent books")
     tab.click("A hamlet")
     expect tab.is_visible(
-      "Its 24 entries and 1 answer will be gone, unless you've downloaded a backup."
+      "Its 27 entries and 1 answer will be gone, unless you've downloaded a backup."
     )
     tab.click(choice)
     tab.visit("/")
@@ -89,7 +89,7 @@ test "the clerk's own transcriptions aren't thrown away unasked either" {
 test "linking and undoing leave every transcription as it was" {
   tab = open_tab("/books")
   before = tab.texts(css("tbody td"))
-  expect before[..3] == ["Marriages I, p. 3", "1812-05-03", "Marriage"] and before.size == 24 * 4
+  expect before[..3] == ["Marriages I, p. 3", "1812-05-03", "Marriage"] and before.size == 25 * 4
   tab.visit("/")
   for key in ["s", "s", "s", "d", "s", "z", "u"] { tab.press(key) }
   tab.click("Books")

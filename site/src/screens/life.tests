@@ -55,7 +55,7 @@ test "a name in an entry leads to its life, and a wrong address says so" {
   tab = open_tab("/")
   tab.click("Anna Bakker")
   expect tab.texts(css("h1")) == ["Anna Bakker"] and tab.address() == "/people/2"
-  tab.visit("/people/89")
+  tab.visit("/people/99")
   expect tab.is_visible("These books have nobody at that address.")
 }
 
@@ -63,7 +63,7 @@ test "the list of people puts the fullest life first, and exports everyone" {
   tab = with_pieter_linked()
   tab.click("People")
   expect tab.texts(css("hgroup p"))
-    == ["89 names in the books, which your links have brought to 86 people."]
+    == ["99 names in the books, which your links have brought to 96 people."]
   expect tab.texts(css("tbody tr:first-child td")) == [
     "Pieter Visser",
     "1815",
@@ -74,6 +74,6 @@ test "the list of people puts the fullest life first, and exports everyone" {
   ]
   tab.click("Export all life histories")
   lines = downloaded(tab).1.lines()
-  expect lines.count(line => line.starts_with("Born: ")) == 86
-  expect lines.count(line => line.starts_with("  Source: ")) == 89
+  expect lines.count(line => line.starts_with("Born: ")) == 96
+  expect lines.count(line => line.starts_with("  Source: ")) == 99
 }

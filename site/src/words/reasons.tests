@@ -20,6 +20,8 @@ test "each reason cites the entries that it rests on" {
     == "Alive after death: They would marry on 10 May 1840 (Marriages II, p. 19), after dying on 2 August 1814 (Deaths I, p. 15)."
   expect why_not(53, 12)
     == "Alive after death: They would have a child on 22 July 1841 (Births III, p. 4), after being called “late” on 24 April 1814 (Marriages I, p. 11)."
+  expect why_not(91, 72)
+    == "Births too close: She would give birth on 6 January 1845 (Births III, p. 37) and again on 19 March 1845 (Births III, p. 40)."
   expect why_not(0, 4) == "Named side by side: Marriages I, p. 3 names them as two people."
   expect why_not(0, 42)
     == "Birth years don't meet: One was born in 1781–1786, and the other in 1825."
