@@ -8,7 +8,7 @@
   --font-heading: "Iowan Old Style", "Palatino Linotype", Palatino, Georgia, "Liberation Serif", serif;
   --background: light-dark(#f6f1e7, #1a1714);
   --paper: light-dark(#fffdf6, #26211c);
-  --secondary: light-dark(#e9e1d0, #352e27);
+  --secondary: light-dark(#eee6d5, #2f2923);
   --rule-line: light-dark(#e9e1cf, #37302a);
   --margin-line: light-dark(#e2aaa0, #6b3b36);
   --highlight: light-dark(#f8e3a1, #5c4a17);
@@ -22,3 +22,6 @@
 .kind-death { --kind: var(--death) }
 
 .brand { font-family: var(--font-heading); font-size: 1.15rem }
+
+/* When a table's rows become cards, a cell of prose needs the card's whole width. */
+td.wrap { grid-column: 1 / -1 }

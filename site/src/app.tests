@@ -24,6 +24,7 @@ test "a clerk who's never wrong clears the sample's queue, and gets whole lives"
   }
 
   expect tab.is_visible("The 99 names in these books come to 39 people.")
+  expect tab.texts(css(".lives .label")).has("Jan Visser b. 1782–1786")
   tab.click("Mark my answers")
   expect tab.has_text(css(".alert"), "right and 0 wrong")
   tab.visit("/people/0")
@@ -33,4 +34,26 @@ test "a clerk who's never wrong clears the sample's queue, and gets whole lives"
 test "nothing that's clicked or typed breaks the page" {
   set_time_limit(120s)
   open_tab(each("/", "/books", "/people/0")).run_random_steps(60)
+}
+
+test "each screen fits a phone, where the answers are clear of the nav" {
+  tab = open_tab("/")
+  tab.resize(360, 740)
+  button = tab.bounding_box("Unsure")
+  expect button.y + button.height <= tab.bounding_box(css("nav")).y
+  tab.click("Same person")
+  for address in ["/", "/people", "/people/0", "/ruled-out", "/answers", "/books"] {
+    tab.visit(address)
+    expect not tab.overflows_horizontally(css("html"))
+  }
+}
+
+test "the keys work after coming to the queue by the nav, and on no other screen" {
+  tab = open_tab("/people")
+  tab.press("s")
+  tab.click("Queue")
+  tab.press("s")
+  tab.click("Queue")
+  tab.press("s")
+  expect tab.texts(css(".progress dd"))[1] == "2"
 }

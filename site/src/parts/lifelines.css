@@ -1,6 +1,7 @@
 .lifelines { display: grid; grid-template-columns: fit-content(36%) minmax(0, 1fr); gap: 0 1rem; margin: 0; font-size: 0.85rem }
 .line { display: grid; grid-column: 1 / -1; grid-template-columns: subgrid; align-items: center }
-.label { min-width: 6rem; color: var(--muted-foreground); line-height: 1.15; overflow-wrap: anywhere }
+.label { min-width: 6rem; padding-block: 0.2rem; color: var(--muted-foreground); line-height: 1.15; overflow-wrap: anywhere }
+.label small { white-space: nowrap }
 .main .label { color: var(--foreground); font-weight: 700 }
 
 .track, .years { position: relative }
@@ -25,6 +26,7 @@
 figcaption { display: flex; flex-wrap: wrap; grid-column: 1 / -1; justify-content: end; gap: 0.1rem 1rem; color: var(--muted-foreground); font-size: 0.75rem }
 figcaption span { display: inline-flex; align-items: center; gap: 0.35rem }
 figcaption :is(.born, .died, .alive) { width: 1.1rem }
+figcaption .mark + .mark { margin-left: -0.4rem }
 figcaption :is(.born, .died) { height: 0.65rem }
 
 @media (prefers-reduced-motion) {

@@ -1,4 +1,5 @@
 // A chart with a line for each life, from its possible births to its possible deaths.
+import ../rules/entries { Kind }
 import ../rules/years { Span }
 import ./timeline { Line, offset }
 
@@ -10,10 +11,10 @@ pub view Lifelines(lines: List<Line>, label: Str) {
     for i, line in lines key i {
       <div class="line" class.main={line.is_main}>
         <span class="label">
-          if line.relative is some((relation, id)) {
+          if line.person is some(id) {
             <a href="/people/{id}">{line.label}</a>
             " "
-            <small>{relation.name}</small>
+            <small>{line.detail}</small>
           } else {
             {line.label}
           }
@@ -57,7 +58,10 @@ pub view Lifelines(lines: List<Line>, label: Str) {
       <span><i class="born"></i>"Possible birth"</span>
       <span><i class="alive"></i>"Certainly alive"</span>
       <span><i class="died"></i>"Possible death"</span>
-      <span><i class="mark kind-marriage"></i>"An entry"</span>
+      <span>
+        for kind in Kind.all { <i class="mark kind-{kind.name}"></i> }
+        "Entries"
+      </span>
     </figcaption>
   </figure>
 }

@@ -12,6 +12,12 @@ import ../desk
 
 const most_mistakes_shown = 6
 
+const example = """
+  kind,book,page,date,name,sex,age,father,mother
+  birth,Births I,14,1813-03-09,Pieter Visser,m,,Jan Visser,Maria de Boer
+  death,Deaths IV,2,1870,Pieter Visser,m,57,late Jan Visser,
+  """
+
 // Puts other books on the desk, after asking if that would lose any of the clerk's work.
 pub action open_books(work: Work) {
   skip if running
@@ -61,11 +67,12 @@ pub view Loader(on.close) {
 
   <dialog.AlertDialog class="loader" aria-label="Load transcriptions" on.close={on.close()}>
     <h2>"Load transcriptions"</h2>
-    <Format/>
+    <div class="format"><Format/></div>
     <uploads.DropZone class="stack" on.files={for file in value { read_file(file) }}>
       <label>
         "Paste your cells, or drop a CSV file here"
         <textarea
+          placeholder={example}
           spellcheck="false"
           wrap="off"
           value={edit @text}

@@ -1,5 +1,4 @@
 // Lays lives out along a line of years.
-import ../matching/catalog { Relation }
 import ../matching/people { Person }
 import ../rules/entries { Kind }
 import ../rules/registry { Registry }
@@ -8,20 +7,25 @@ import ../rules/years { Span }
 // An entry that shows someone alive, or records their death.
 pub data Mark { year: Int, kind: Kind }
 
-// In a family's chart, `relative` says how they're related to its main person, and has their id.
+// With a `person`, the label leads to their life. `detail` follows it in small letters.
 pub data Line {
   label: Text,
   born: Span,
   died: Span,
   marks: List<Mark>,
   is_main: Bool = false,
-  relative: (Relation, Int)? = none,
+  person: Int? = none,
+  detail: Text = "",
 }
 
 pub fn Line.of(registry: Registry, person: Person, label: Str, is_main: Bool = false) -> Line {
   seen = person.mentions.map(i => registry.mentions[i]).filter(it => it.alive_on() is not none)
   marks = seen.map(mention => Mark { year: mention.date.year, kind: mention.kind })
   Line { label, born: person.born, died: person.died, marks, is_main }
+}
+
+pub fn Line.leading_to(registry: Registry, person: Person, detail: Str) -> Line {
+  Line { ..Line.of(registry, person, person.name), person: person.id, detail }
 }
 
 // The years in which they were certainly alive, between the latest birth and the earliest death.

@@ -4,10 +4,12 @@ import router
 import widgets/dialog
 import widgets/toasts
 import widgets/tooltips
+import ../asking
 import ../desk
 
 pub view Layout(children: view()) {
-  <div class="shell">
+  // The queue's keys are heard here, so that they still work while the nav has the focus.
+  <div class="shell" on.keydown={if router.segments().is_empty() { asking.hear(event) }}>
     <header>
       <a class="brand" href="/"><Icon name={icons.feather}/>"One Life, Several Records"</a>
       <nav>

@@ -90,11 +90,8 @@ fn family_lines(person: Person) -> List<Line> {
 }
 
 fn lines_of(person: Person, relation: Relation) -> List<Line> {
-  lines = person.related(relation).map(id => {
-    relative = desk.survey.people.at(id)
-    Line { ..Line.of(desk.registry, relative, relative.name), relative: (relation, id) }
-  })
-
+  relatives = person.related(relation).map(id => desk.survey.people.at(id))
+  lines = relatives.map(relative => Line.leading_to(desk.registry, relative, relation.name))
   lines.sorted_by(line => line.born.to)
 }
 

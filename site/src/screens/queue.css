@@ -20,6 +20,7 @@
 .question > header { display: grid; gap: 0.4rem }
 h1 { margin: 0; font-size: 1.8rem; overflow-wrap: anywhere }
 .why { display: flex; flex-wrap: wrap; align-items: center; gap: 0.25rem 0.6rem; margin: 0; color: var(--muted-foreground) }
+.alert { display: grid; justify-items: start; gap: 0.2rem; margin: 0 }
 .slips { display: grid; grid-template-columns: repeat(2, minmax(0, 1fr)); gap: 1rem }
 
 .verdicts {
@@ -43,10 +44,8 @@ h1 { margin: 0; font-size: 1.8rem; overflow-wrap: anywhere }
   .desk { padding: 1rem 1rem 0 }
   h1 { font-size: 1.4rem }
   .slips { grid-template-columns: minmax(0, 1fr); gap: 0.6rem }
-  .verdicts { gap: 0.4rem }
-}
 
-.finished { display: grid; justify-items: center; gap: 0.9rem; padding: 4rem 1rem; text-align: center }
-.finished > :global(svg) { width: 3rem; height: 3rem; color: var(--birth) }
-.finished p { max-width: 32rem; margin: 0 }
-.finished .row { justify-content: center }
+  /* The nav is along the bottom of a phone, and the buttons sit on top of it. */
+  .verdicts { bottom: calc(3.5rem + env(safe-area-inset-bottom)); grid-template-columns: repeat(3, auto); gap: 0.4rem; padding-bottom: 0.5rem }
+  .verdicts button { padding-inline: 0.4rem; font-size: 0.9rem }
+}

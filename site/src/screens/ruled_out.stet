@@ -36,9 +36,7 @@ view RuledOutPairs() at "/ruled-out" in Layout {
     <header>
       <hgroup>
         <h1>"Ruled out"</h1>
-        <p>
-          "These look alike, but can't be one person. A pair comes back if you undo the answer that ruled it out."
-        </p>
+        <p>"These look alike, but can't be one person as the entries and your answers stand."</p>
       </hgroup>
     </header>
     <DataTable table={@table} label="Pairs that are ruled out" empty="Nothing has been ruled out.">

@@ -1,0 +1,57 @@
+// The pair that's before the clerk, and what her buttons and keys do with it.
+import router
+import widgets/shortcuts
+import widgets/toasts
+import ./desk
+import ./matching/catalog { Pair }
+import ./parts/pair_link { address_of }
+import ./rules/answers { Answer, Verdict }
+
+pub live pair = pair_in_address() else desk.survey.open.first()?.pair
+
+fn pair_in_address() -> Pair? {
+  (a, b) = (try router.query("a")?.to_int(), try router.query("b")?.to_int())
+  if desk.survey.people.has(a) and desk.survey.people.has(b) { Pair { a, b } } else { none }
+}
+
+pub fn answer(verdict: Verdict) {
+  asked = copy (@pair else return)
+  if not desk.survey.can_answer(desk.registry, asked, verdict) { return }
+  if not desk.give(Answer { a: asked.a, b: asked.b, verdict }) {
+    return toasts.show("That answer no longer fits the others.", kind: :error)
+  }
+
+  router.replace("/")
+  Window.scroll("html", 0, 0)
+}
+
+// The pair comes back, since she'll most likely want to answer it differently.
+pub fn undo() {
+  last = copy (desk.registry.answers.last() else return)
+  desk.undo(last)
+  router.replace(address_of(Pair.of(last)))
+}
+
+type Command = answer(Verdict) | undo
+
+pub table key_for(verdict: Verdict) -> shortcuts.Keys {
+  :same      => "s"
+  :different => "d"
+  :unsure    => "u"
+}
+
+const commands = Verdict.all.map(verdict => {
+  shortcuts.Command { id: Command.answer(verdict), label: verdict.title, keys: key_for(verdict) }
+}) + [shortcuts.Command { id: Command.undo, label: "Undo", keys: "z" }]
+
+var listener = shortcuts.Listener()
+
+pub fn hear(key: KeyEvent) {
+  // A key that's held down would answer pairs that she hasn't read.
+  if key.repeat { return }
+  command = @listener.press(key, commands) else return
+  match command {
+    :answer(verdict) => answer(verdict)
+    :undo => undo()
+  }
+}
