@@ -13,6 +13,9 @@ pub data Mistake { message: Text }
 // A sheet's entries, and a sentence for each row that isn't one.
 pub data Reading { entries: List<Entry> = [], mistakes: List<Text> = [] }
 
+// Every namesake is compared with every other, so more than this could freeze the page.
+pub const most_entries = 3000
+
 const required_columns: List<Text> = ["kind", "book", "page", "date", "name"]
 
 pub fn name_column(role: Role) -> Text {
@@ -48,6 +51,12 @@ fn read_rows(text: Str) -> Reading {
   var reading = Reading {}
   while reader.next() {
     if reader.row.all(cell => cell.is_blank()) { continue }
+    if reading.entries.size == most_entries {
+      fail Mistake {
+        message: "This page takes {most_entries.with_commas()} entries at most. Load fewer books at a time.",
+      }
+    }
+
     var row = Row()
     for i, name in reader.names { row[name] = reader.row[i] }
     entry = entry_from(row) catch mistake {

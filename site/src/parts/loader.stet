@@ -50,6 +50,8 @@ pub view Loader(on.close) {
   // A sheet that has grown since it was loaded can be loaded again, without doubling its old rows.
   live unseen = @reading.entries.filter(entry => not desk.registry.entries.has(entry))
 
+  live has_room = desk.registry.entries.size + @unseen.size <= sheet.most_entries
+
   action read_file(file: File) {
     restart if running
 
@@ -105,12 +107,15 @@ pub view Loader(on.close) {
       } else if not @text.is_blank() {
         <p>
           "Read {@reading.entries.size.with_noun("entry", "entries")}, with {@unseen.size} that the open books don't have."
+          if not @has_room {
+            " Adding them would pass the limit of {sheet.most_entries.with_commas()}."
+          }
         </p>
       }
     </div>
     <footer>
       <button class="ghost" on.click={on.close()}>"Cancel"</button>
-      <button disabled={not @is_ready or @unseen.is_empty()} on.click={add()}>
+      <button disabled={not @is_ready or @unseen.is_empty() or not @has_room} on.click={add()}>
         "Add to the open books"
       </button>
       <button

@@ -122,3 +122,22 @@ test "saved work that can't be read is reported" {
   tab.reload()
   expect tab.has_text(role(:alert), "couldn't be read")
 }
+
+fn drop_sheet(tab: BrowserTab, name: Str, text: Str) {
+  tab.add_file(name, "text/csv", text.bytes)
+  tab.drop_files(css(".drop-zone"), [name])
+}
+
+test "the books can't grow past their limit" {
+  set_time_limit(120s)
+  rows = List.filled_by(3001, i => "birth,B,{i},1800,Ada N{i},\n")
+  tab = open_tab("/books")
+  tab.click("Load transcriptions")
+  drop_sheet(tab, "over.csv", "{header}{rows.join("")}")
+  expect tab.has_text(css(".verdict"), "3,000 entries at most")
+    and tab.is_disabled("Open as new books")
+  drop_sheet(tab, "full.csv", "{header}{rows[..3000].join("")}")
+  expect tab.has_text(css(".verdict"), "would pass the limit")
+    and tab.is_disabled("Add to the open books")
+  expect not tab.is_disabled("Open as new books")
+}
