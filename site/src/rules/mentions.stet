@@ -122,6 +122,19 @@ pub spec fn are_faithful(mentions: [Mention], entries: [Entry]) -> Bool {
   }
 }
 
+// Each parent points to the child whose parent the entry says they are.
+pub spec fn point_to_children(mentions: [Mention], entries: [Entry]) -> Bool {
+  every parent in mentions {
+    parent.entry < entries.size
+      and if parent.role.child() is some(role) and entries[parent.entry].named(role) is not none {
+        parent.child is some(at)
+          and at < mentions.size
+          and mentions[at].entry == parent.entry
+          and mentions[at].role == role
+      }
+  }
+}
+
 pub spec fn point_inside(mentions: [Mention]) -> Bool {
   every mention in mentions {
     (if mention.child is some(child) { child < mentions.size })
@@ -132,6 +145,7 @@ pub spec fn point_inside(mentions: [Mention]) -> Bool {
 // Lists everyone whom the entries name. Later entries don't move the earlier ones' mentions.
 pub fn mentions_of(entries: [Entry]) -> List<Mention> {
   claim are_faithful(result, entries) and point_inside(result)
+  claim point_to_children(result, entries)
 
   var mentions = List<Mention>()
   for index, entry in entries {

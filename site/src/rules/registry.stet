@@ -3,7 +3,7 @@
 import ./answers { Answer }
 import ./entries { Entry, Role }
 import ./lives { Lives, birth_of, death_of, work_out }
-import ./mentions { Mention, are_faithful, mentions_of, point_inside }
+import ./mentions { Mention, are_faithful, mentions_of, point_inside, point_to_children }
 import ./possible { is_possible }
 import ./years { Span, earliest, is_within, latest }
 
@@ -14,6 +14,7 @@ pub type Registry {
   pub readonly lives: Lives,
 }
   claim are_faithful(@mentions, @entries) and point_inside(@mentions)
+  claim point_to_children(@mentions, @entries)
   // Every life could have happened, at either end of its ranges.
   claim is_possible(@mentions, @answers, @lives.person_of, earliest(@lives.spans))
   claim is_possible(@mentions, @answers, @lives.person_of, latest(@lives.spans))
