@@ -8,7 +8,7 @@
   --font-heading: "Iowan Old Style", "Palatino Linotype", Palatino, Georgia, "Liberation Serif", serif;
   --background: light-dark(#f6f1e7, #1a1714);
   --paper: light-dark(#fffdf6, #26211c);
-  --secondary: light-dark(#eee6d5, #2f2923);
+  --secondary: light-dark(#efe8d8, #2f2923);
   --rule-line: light-dark(#e9e1cf, #37302a);
   --margin-line: light-dark(#e2aaa0, #6b3b36);
   --highlight: light-dark(#f8e3a1, #5c4a17);

@@ -141,3 +141,15 @@ test "the books can't grow past their limit" {
     and tab.is_disabled("Add to the open books")
   expect not tab.is_disabled("Open as new books")
 }
+
+test "other tabs follow when the books are replaced by smaller ones" {
+  queue = open_tab("/?a=26&b=58")
+  queue.click("Same person")
+  life = open_tab("/people/58")
+  loading = with_sheet(two_rows)
+  loading.click("Open as new books")
+  loading.click("Replace")
+  expect queue.texts(css("h1")) == ["Is this the same Ada Roy?"]
+    and queue.count(css(".changes")) == 0
+  expect life.is_visible("These books have nobody at that address.")
+}
