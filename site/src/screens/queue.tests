@@ -1,6 +1,7 @@
 // In the sample, mentions 6, 20 and 23 are the births of three Pieter Vissers, 17 is the death of
 // the first, and 46 is the wedding of the second.
 import test_tabs { css, open_tab, role }
+import ./steps { link }
 
 with test_tabs
 
@@ -81,6 +82,8 @@ test "the comparison gives both people's facts, and what a link would leave of t
 test "cousins differ in their parents, and a link's other records are listed" {
   tab = open_tab("/?a=23&b=46")
   expect tab.texts(css(".fact .finding"))[2..] == ["Names differ", "Names differ", ""]
+  expect tab.texts(css(".fact .left"))[2..] == ["Kornelis Visser", "Anna Smit", "—"]
+  expect tab.texts(css(".fact .right"))[2..] == ["Jan Visscher", "Maria de Boer", "Grietje Smit"]
   tab.visit("/?a=20&b=46")
   tab.click("Same person")
   tab.visit("/?a=46&b=53")
@@ -102,4 +105,27 @@ test "a pair that's ruled out isn't drawn as one life" {
   tab = open_tab("/?a=6&b=20")
   expect tab.texts(css(".lifelines .label")) == ["born 1813", "born 1815"]
   expect tab.texts(css(".fact .finding")).first() == "No year in common"
+}
+
+test "the chart has no mark for an entry that doesn't show someone alive" {
+  // The first is the father at a birth, and the second is only named at his daughter's wedding.
+  tab = open_tab("/?a=27&b=59")
+  expect tab.count(css(".line:nth-child(1) .mark")) == 1
+  expect tab.count(css(".line:nth-child(2) .mark")) == 0
+}
+
+test "a suggestion names the child that two people share, before their spouse" {
+  tab = open_tab("/")
+  link(tab, 26, 58)
+  link(tab, 27, 59)
+  tab.visit("/?a=28&b=60")
+  expect tab.has_text(css(".why"), "Both are named as a parent of the same Anna Visser.")
+}
+
+test "a key that's held down answers only one question" {
+  tab = open_tab("/")
+  tab.key_down("s")
+  tab.key_repeat("s")
+  tab.key_up("s")
+  expect tab.texts(css(".progress dd"))[1] == "1"
 }
