@@ -96,15 +96,9 @@ fn stated_spans(mentions: [Mention]) -> List<Span> {
   claim result.size == 2 * mentions.size
   claim every years: List<Int> { is_within(years, result) == fits_entries(mentions, years) }
 
-  spans = List.filled_by(2 * mentions.size, at => {
+  List.filled_by(2 * mentions.size, at => {
     if at % 2 == 0 { mentions[at / 2].born() } else { mentions[at / 2].died() }
   })
-
-  prove every i in 0..mentions.size {
-    spans[2 * i] == mentions[i].born() and spans[2 * i + 1] == mentions[i].died()
-  }
-
-  spans
 }
 
 // All that ties one year to another: lifetimes, marriages, parenthood and the links.

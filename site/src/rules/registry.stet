@@ -70,8 +70,10 @@ pub fn Registry.undo(edit self, position: Size) {
   answers = @answers[..position] + @answers[position + 1..]
   lives = work_out(@mentions, answers)
 
-  // What was possible with the answer is possible without it, so an undo is never refused.
+  // What was possible with the answer is possible without it.
   prove is_possible(@mentions, answers, @lives.person_of, earliest(@lives.spans))
+
+  // So an undo is never refused, and the panic below can't be reached.
   prove lives is not none
 
   @lives = lives else panic("fewer answers can't rule out more")

@@ -75,7 +75,6 @@ pub fn narrow(spans: [Span], gaps: [Gap]) -> List<Span>? {
 
     var is_settled = true
     for at, gap in gaps {
-      invariant is_inside(narrowed, spans)
       invariant if is_settled {
         every done in gaps[..at] {
           keeps(earliest(narrowed), done) and keeps(latest(narrowed), done)
