@@ -24,4 +24,4 @@
 .brand { font-family: var(--font-heading); font-size: 1.15rem }
 
 /* When a table's rows become cards, a cell of prose needs the card's whole width. */
-td.wrap { grid-column: 1 / -1 }
+td.wrap { flex-basis: 100% }

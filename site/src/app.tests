@@ -46,6 +46,9 @@ test "each screen fits a phone, where the answers are clear of the nav" {
     tab.visit(address)
     expect not tab.overflows_horizontally(css("html"))
   }
+
+  // That left the tab on the books, where an entry's sentence needs its card's whole width.
+  expect tab.bounding_box(css("tbody tr:first-child .wrap")).width > 300.0
 }
 
 test "the keys work after coming to the queue by the nav, and on no other screen" {

@@ -64,7 +64,9 @@ view Changes(report: Report) {
     <h2>
       "{if report.is_undo { "Undone" } else { report.answer.verdict.title }}: {names_of(pair)}"
     </h2>
-    if not effects.shifts.is_empty() {
+    if effects.shifts.is_empty() {
+      <p>"No birth years changed."</p>
+    } else {
       <h3>
         if report.is_undo { "Birth years restored" } else { "Birth years tightened" }
       </h3>

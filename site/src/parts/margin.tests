@@ -36,6 +36,7 @@ test "each answer moves a pair out of those that are waiting" {
   tab.press("u")
   expect counts(tab) == [waiting - 1, 1, ruled_out]
   expect tab.texts(css(".unsure small")) == ["bride, 1812 · died 1821"]
+  expect tab.is_visible("No birth years changed.")
   tab.press("d")
   expect counts(tab) == [waiting - 2, 2, ruled_out + 1]
   expect tab.texts(css(".next .more")) == ["and {waiting - 6} more"]

@@ -35,6 +35,7 @@ h1 { margin: 0; font-size: 1.8rem; overflow-wrap: anywhere }
 }
 
 .verdicts button { min-height: 2.9rem; font-size: 1rem }
+.verdicts button:not(.primary) { border: 1px solid var(--input) }
 
 @media (max-width: 62rem) {
   .desk { grid-template-columns: minmax(0, 1fr); gap: 1rem }
