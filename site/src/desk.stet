@@ -13,12 +13,14 @@ import ./rules/entries { Entry }
 live store = storage.slot(
   "work",
   Work.of(westerveen.books()),
+  from_text: Work.read,
   area: :unsent,
   on.outside_change: @report = none,
 )
 
 pub live truth = @store.value.truth
 pub live registry = @store.value.registry
+pub live withdrawn = @store.value.withdrawn
 pub live is_unreadable = @store.is_unreadable
 
 // An answer leaves the mentions as they were, so this keeps it from remaking the catalog.
@@ -51,6 +53,8 @@ pub fn undo(answer: Answer) {
 
   @report = Report { answer, is_undo: true, effects: Effects.between(before, @survey) }
 }
+
+pub fn forget_withdrawn() { @store.change(work => work.withdrawn.clear()) }
 
 pub fn add_entries(entries: List<Entry>) {
   is_added = @store.change(work => work.registry.add_entries(entries))

@@ -1,16 +1,78 @@
 // All that's saved in the browser, and that a backup holds.
 import json { Json }
 import ../rules/answers { Answer }
-import ../rules/registry { Registry }
+import ../rules/registry { Registry, Saved }
 import ./invented { Books }
 
+// Raise this whenever the rules come to refuse something that they used to accept. Otherwise one
+// such answer would make all of a clerk's saved work unreadable.
+const current_edition = 2
+
 // If the first entries were invented, `truth` says who each of their mentions really was.
-pub data Work { registry: Registry, truth: List<Int> = [] }
+// `edition` says which rules the answers have passed. `withdrawn` has those that an earlier edition
+// accepted and this one doesn't, until the clerk has seen them.
+pub data Work {
+  registry: Registry,
+  truth: List<Int> = [],
+  edition: Int = 1,
+  withdrawn: List<Answer> = [],
+}
+
 pub Work is Json
 
 pub fn Work.of(take books: Books) -> Work {
   registry = Registry.of(books.entries) else panic("each entry was checked as it was read or made")
-  Work { registry, truth: books.truth }
+  Work { registry, truth: books.truth, edition: current_edition }
+}
+
+// The same JSON as Work's, before any rule has been tried on it.
+data Unchecked {
+  registry: Saved,
+  truth: List<Int> = [],
+  edition: Int = 1,
+  withdrawn: List<Answer> = [],
+}
+
+Unchecked is Json
+
+// Reads saved work or a backup.
+pub fn Work.read(text: Str) -> Work? {
+  work =
+    json.try_decode<Work>(text) else try from_earlier_edition(try json.try_decode<Unchecked>(text))
+  if not work.withdrawn.all(answer => answer.fits(work.registry.mentions.size)) { return none }
+  Work { ..work, edition: current_edition }
+}
+
+fn from_earlier_edition(saved: Unchecked) -> Work? {
+  // No entry and no answer goes missing unseen.
+  claim if result is some(work) {
+    work.registry.entries == saved.registry.entries
+      and is_permutation(
+        work.withdrawn + work.registry.answers,
+        saved.withdrawn + saved.registry.answers,
+      )
+  }
+
+  if saved.edition >= current_edition { return none }
+  var registry = try Registry.of(saved.registry.entries)
+  refused = give_all(edit registry, saved.registry.answers)
+  Work { registry, truth: saved.truth, withdrawn: saved.withdrawn + refused }
+}
+
+// Gives the answers in order, and returns those that are refused. Few ever are, so it tries them
+// all at once and then by halves, where one at a time could take minutes.
+fn give_all(edit registry: Registry, answers: [Answer]) -> List<Answer> {
+  claim registry.entries == old registry.entries
+  claim is_permutation(registry.answers + result, old registry.answers + answers)
+
+  if Registry.of(registry.entries, registry.answers + answers) is some(grown) {
+    registry = grown
+    return []
+  }
+
+  if answers.size <= 1 { return answers }
+  refused = give_all(edit registry, answers[..answers.size / 2])
+  refused + give_all(edit registry, answers[answers.size / 2..])
 }
 
 // Returns none for an answer of "unsure", or one about an entry that wasn't invented.

@@ -2,7 +2,6 @@
 import browser
 import fields
 import icons { Icon }
-import json
 import uploads
 import extra/data_table { DataTable, column }
 import widgets/menus
@@ -119,7 +118,7 @@ action restore(file: File) {
   queue if running
 
   text = await Files.read_text(file) else ""
-  work = json.try_decode<Work>(text) else return toasts.show(
+  work = Work.read(text) else return toasts.show(
     "That file isn't a backup, or its answers can't all be true.",
     kind: :error,
   )

@@ -6,6 +6,7 @@ import widgets/toasts
 import widgets/tooltips
 import ../asking
 import ../desk
+import ../parts/withdrawn { Withdrawn }
 
 pub view Layout(children: view()) {
   // The queue's keys are heard here, so that they still work while the nav has the focus.
@@ -29,6 +30,7 @@ pub view Layout(children: view()) {
         "The work that's saved in this browser couldn't be read, so these are the sample books. If you have a backup, restore it under Books."
       </p>
     }
+    <Withdrawn/>
     children()
     <dialog.ConfirmDialog/>
     <toasts.ToastList/>

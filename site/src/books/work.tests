@@ -1,0 +1,31 @@
+import ../rules/answers { Verdict }
+import ./westerveen
+
+test "work is read back as it was saved" {
+  var work = Work.of(westerveen.books())
+  expect work.registry.give(Answer { a: 6, b: 17, verdict: :same })
+  work.withdrawn.push(Answer { a: 20, b: 17, verdict: :same })
+  expect Work.read(json.encode(work)) == work
+}
+
+// These mentions of the sample are all of Pieter Vissers, so links among them often conflict.
+const pieters: List<Size> = [1, 6, 9, 17, 20, 23, 46, 61, 73, 87]
+type Pieter = Int where 0 <= it <= 9
+
+test "older work keeps the answers that giving them one at a time would" (
+  steps: List<(Pieter, Pieter, Verdict)>,
+) {
+  answers = steps.map(((a, b, verdict)) => Answer { a: pieters[a], b: pieters[b], verdict })
+  var registry = westerveen.registry(), refused = List<Answer>()
+  for answer in answers {
+    if not registry.give(answer) { refused.push(answer) }
+  }
+
+  saved = Unchecked { registry: Saved { entries: registry.entries, answers } }
+  expect Work.read(json.encode(saved)) == Work { registry, edition: 2, withdrawn: refused }
+}
+
+test "older work isn't read if an answer is about a name that isn't there" {
+  text = `{"registry":{"entries":[],"answers":[{"a":0,"b":1,"verdict":"same"}]}}`
+  expect Work.read(text) is none
+}

@@ -1,0 +1,3 @@
+.withdrawn { display: block }
+li { display: flex; flex-wrap: wrap; column-gap: 0.5em; align-items: baseline }
+@media print { .withdrawn { display: none } }
