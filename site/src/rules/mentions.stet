@@ -2,6 +2,10 @@
 // entries themselves never have to change.
 import ./dates { Date, days_in_month }
 import ./entries { Entry, Kind, Named, Role, Sex, longest_life }
+import ./faithful {
+  are_faithful, are_in_order, child_in, is_faithful, is_listed, leads_to, leave_nobody_out, name_in,
+  spouse_in,
+}
 import ./years { Span }
 
 pub const youngest_spouse = 12
@@ -112,29 +116,6 @@ pub fn outlives(living: Mention, dead: Mention) -> Bool {
   living.alive_on() is some(alive) and dead.dead_by() is some(gone) and alive > gone
 }
 
-// Each mention says what its entry does.
-pub spec fn are_faithful(mentions: [Mention], entries: [Entry]) -> Bool {
-  every mention in mentions {
-    mention.entry < entries.size
-      and mention.kind == entries[mention.entry].kind
-      and mention.date == entries[mention.entry].date
-      and mention.named == entries[mention.entry].named(mention.role)
-  }
-}
-
-// Each parent points to the child whose parent the entry says they are.
-pub spec fn point_to_children(mentions: [Mention], entries: [Entry]) -> Bool {
-  every parent in mentions {
-    parent.entry < entries.size
-      and if parent.role.child() is some(role) and entries[parent.entry].named(role) is not none {
-        parent.child is some(at)
-          and at < mentions.size
-          and mentions[at].entry == parent.entry
-          and mentions[at].role == role
-      }
-  }
-}
-
 pub spec fn point_inside(mentions: [Mention]) -> Bool {
   every mention in mentions {
     (if mention.child is some(child) { child < mentions.size })
@@ -142,30 +123,80 @@ pub spec fn point_inside(mentions: [Mention]) -> Bool {
   }
 }
 
-// Lists everyone whom the entries name. Later entries don't move the earlier ones' mentions.
+// Lists everyone whom the entries name.
 pub fn mentions_of(entries: [Entry]) -> List<Mention> {
   claim are_faithful(result, entries) and point_inside(result)
-  claim point_to_children(result, entries)
 
   var mentions = List<Mention>()
-  for index, entry in entries {
-    roles = Role.all.filter(role => entry.named(role) is not none)
-    first = mentions.size
-    for role in roles {
-      mentions.push(Mention {
-        entry: index,
-        kind: entry.kind,
-        date: entry.date,
-        role,
-        named: entry.named(role) else panic("only the roles that are named were kept"),
-        sex: entry.sex_of(role),
-        child: position_of(role.child(), roles, first),
-        spouse: position_of(role.partner(), roles, first),
-      })
+  for index in 0..entries.size {
+    invariant every mention in mentions {
+      mention.entry < index and is_faithful(mention, mentions, entries)
     }
+
+    invariant are_in_order(mentions)
+    invariant leave_nobody_out(mentions, entries[..index])
+
+    add_mentions(edit mentions, entries, index)
   }
 
   mentions
+}
+
+fn add_mentions(edit mentions: List<Mention>, entries: [Entry], index: Size) {
+  require index < entries.size
+  spec first_added = (old mentions).size
+  claim (old mentions).is_prefix_of(mentions)
+  claim every i in first_added..mentions.size {
+    mentions[i].entry == index and is_faithful(mentions[i], mentions, entries)
+  }
+
+  claim every j in first_added..mentions.size {
+    every i in first_added..j { Int(mentions[i].role) < Int(mentions[j].role) }
+  }
+
+  claim every role: Role {
+    if name_in(entries[index], role) is not none { is_listed(mentions, index, role) }
+  }
+
+  entry = entries[index]
+  roles = roles_in(entry)
+  first = mentions.size
+  mentions.append(roles.map(role => mention_in(entry, index, role, roles, first)))
+
+  prove every at in 0..roles.size {
+    mentions[first + at].entry == index and mentions[first + at].role == roles[at]
+  }
+
+  prove every i in first..mentions.size {
+    leads_to(mentions[i].child, child_in(entry, mentions[i].role), index, mentions)
+  }
+
+  prove every i in first..mentions.size {
+    leads_to(mentions[i].spouse, spouse_in(entry, mentions[i].role), index, mentions)
+  }
+}
+
+// `roles` are those that the entry names, whose mentions begin at `first`.
+fn mention_in(entry: Entry, index: Size, role: Role, roles: [Role], first: Size) -> Mention {
+  Mention {
+    entry: index,
+    kind: entry.kind,
+    date: entry.date,
+    role,
+    named: entry.named(role) else panic("only the roles that are named were kept"),
+    sex: entry.sex_of(role),
+    child: position_of(role.child(), roles, first),
+    spouse: position_of(role.partner(), roles, first),
+  }
+}
+
+fn roles_in(entry: Entry) -> List<Role> {
+  claim every role: Role { result.has(role) == (name_in(entry, role) is not none) }
+  claim every j in 0..result.size {
+    every i in 0..j { Int(result[i]) < Int(result[j]) }
+  }
+
+  Role.all.filter(role => entry.named(role) is not none)
 }
 
 fn position_of(wanted: Role?, roles: [Role], first: Size) -> Size? {

@@ -2,8 +2,9 @@
 // change a Registry, so one that holds an impossible life can't exist anywhere on the page.
 import ./answers { Answer }
 import ./entries { Entry, Role }
+import ./faithful { are_faithful, more_entries_move_nobody }
 import ./lives { Lives, birth_of, death_of, work_out }
-import ./mentions { Mention, are_faithful, mentions_of, point_inside, point_to_children }
+import ./mentions { Mention, mentions_of, point_inside }
 import ./possible { is_possible }
 import ./years { Span, earliest, is_within, latest }
 
@@ -14,7 +15,6 @@ pub type Registry {
   pub readonly lives: Lives,
 }
   claim are_faithful(@mentions, @entries) and point_inside(@mentions)
-  claim point_to_children(@mentions, @entries)
   // Every life could have happened, at either end of its ranges.
   claim is_possible(@mentions, @answers, @lives.person_of, earliest(@lives.spans))
   claim is_possible(@mentions, @answers, @lives.person_of, latest(@lives.spans))
@@ -35,9 +35,12 @@ pub fn Registry.of(take entries: List<Entry>, take answers: List<Answer> = []) -
 // Returns false, and changes nothing, if one of them is impossible as it stands.
 pub fn Registry.add_entries(edit self, added: [Entry]) -> Bool {
   claim if result { @entries == old @entries + added } else { identical(self, old self) }
-  claim @answers == old @answers
+
+  // Each answer is still about the same two names.
+  claim @answers == old @answers and (old @mentions).is_prefix_of(@mentions)
 
   grown = Registry.of(@entries + added, @answers) else return false
+  proof more_entries_move_nobody(@entries, @mentions, grown.entries, grown.mentions)
   self = grown
   true
 }
