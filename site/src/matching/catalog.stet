@@ -2,7 +2,7 @@
 // alone, so it needn't be made again after each answer.
 import ../rules/answers { Answer }
 import ../rules/mentions { Mention }
-import ../rules/years { Span }
+import ../rules/spans { Span }
 import ./names
 
 pub table Relation | title: Str {

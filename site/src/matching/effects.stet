@@ -1,5 +1,5 @@
 // What an answer, or the undoing of one, has changed.
-import ../rules/years { Span }
+import ../rules/spans { Span }
 import ./survey { Question, RuledOut, Survey }
 
 // A change to the years in which the person of this mention could have been born.

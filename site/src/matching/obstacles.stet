@@ -5,7 +5,7 @@ import ../rules/answers { Answer }
 import ../rules/lives { birth_of, death_of, gaps_of }
 import ../rules/mentions { Clash, clash }
 import ../rules/registry { Registry }
-import ../rules/years { Gap, Span }
+import ../rules/spans { Gap, Span }
 import ./catalog { Pair }
 import ./people { People, Person }
 

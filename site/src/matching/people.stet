@@ -1,7 +1,7 @@
 // Gathers the linked mentions into people, each with a name, dates and relatives.
 import ../rules/entries { Sex }
 import ../rules/registry { Registry }
-import ../rules/years { Span }
+import ../rules/spans { Span }
 import ./catalog { Catalog, Pair, Relation }
 
 // `mention` is where they're first named as this relative, and `name` is that mention's card's.

@@ -4,7 +4,7 @@ import ../matching/catalog { Pair, Relation }
 import ../matching/evidence { Agreement }
 import ../matching/people { Person }
 import ../rules/answers { Answer }
-import ../rules/years { Span }
+import ../rules/spans { Span }
 import ../words/reasons
 import ./lifelines { Lifelines }
 import ./timeline { Line }

@@ -1,6 +1,6 @@
 // A chart with a line for each life, from its possible births to its possible deaths.
 import ../rules/entries { Kind }
-import ../rules/years { Span }
+import ../rules/spans { Span }
 import ./timeline { Line, offset }
 
 pub view Lifelines(lines: List<Line>, label: Str) {

@@ -2,7 +2,7 @@
 import ../matching/people { Person }
 import ../rules/entries { Kind }
 import ../rules/registry { Registry }
-import ../rules/years { Span }
+import ../rules/spans { Span }
 
 // An entry that shows someone alive, or records their death.
 pub data Mark { year: Int, kind: Kind }

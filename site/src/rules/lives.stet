@@ -6,7 +6,7 @@ import ./mentions { Mention, clash, point_inside, youngest_spouse }
 import ./possible {
   are_possible_years, fits_entries, fits_family, has_no_clash, have_same_years, is_possible,
 }
-import ./years { Gap, Span, earliest, is_within, keeps_all, latest, narrow }
+import ./spans { Gap, Span, earliest, is_within, keeps_all, latest, narrow }
 
 pub const youngest_parent = 13
 pub const oldest_mother = 55

@@ -6,7 +6,7 @@ import ./faithful {
   are_faithful, are_in_order, child_in, is_faithful, is_listed, leads_to, leave_nobody_out, name_in,
   spouse_in,
 }
-import ./years { Span }
+import ./spans { Span }
 
 pub const youngest_spouse = 12
 

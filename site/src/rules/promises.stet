@@ -3,7 +3,7 @@ import ./answers { Answer }
 import ./entries { Kind }
 import ./possible { is_possible }
 import ./registry { Registry }
-import ./years { earliest, is_within, latest }
+import ./spans { earliest, is_within, latest }
 
 spec fn is_mention(registry: Registry, i: Int) -> Bool { 0 <= i < registry.mentions.size }
 

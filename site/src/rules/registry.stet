@@ -6,7 +6,7 @@ import ./faithful { are_faithful, more_entries_move_nobody }
 import ./lives { Lives, birth_of, death_of, work_out }
 import ./mentions { Mention, mentions_of, point_inside }
 import ./possible { is_possible }
-import ./years { Span, earliest, is_within, latest }
+import ./spans { Span, earliest, is_within, latest }
 
 pub type Registry {
   pub readonly entries: List<Entry>,
