@@ -79,7 +79,7 @@ pub fn is_narrow(span: Span) -> Bool { span.width() <= 6 }
 // names to go round, the name alone is no reason to ask.
 fn promise(mentions: [Mention], cards: [Card], a: Int, b: Int) -> Int {
   if mentions[a].entry == mentions[b].entry { return 0 }
-  (born_a, born_b) = (mentions[a].born(), mentions[b].born())
+  (born_a, born_b) = (mentions[a].birth_days().to_years(), mentions[b].birth_days().to_years())
   are_of_an_age = is_narrow(born_a) and is_narrow(born_b) and not born_a.overlap(born_b).is_empty()
 
   var weight = if are_of_an_age { 2 } else { 0 }

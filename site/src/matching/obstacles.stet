@@ -15,17 +15,19 @@ pub type Obstacle =
   | own_ancestor(elder: Int, descendant: Int)
   | birth_years(Span, Span)
   | death_years(Span, Span)
+  | birth_days(by: Int, not_before: Int)  // The years meet, but the days in them don't.
+  | death_days(by: Int, not_before: Int)
   | relatives_years
 
-// `gaps_at` lists the gaps that touch each year, and `judged` has the answers of "different" by the
+// `gaps_at` lists the gaps that touch each day, and `judged` has the answers of "different" by the
 // ids of their two people.
 pub type Obstacles { gaps_at: List<List<Gap>>, judged: Map<(Int, Int), Answer> }
 
 pub fn Obstacles.of(registry: Registry, people: People) -> Obstacles {
-  var gaps_at = List.filled(registry.lives.spans.size, List<Gap>())
+  var gaps_at = List.filled(registry.lives.days.size, List<Gap>())
   for found in gaps_of(registry.mentions, registry.lives.person_of) {
-    // A person's mentions all have the same years, so their first mention stands for them all.
-    (earlier, later) = (own_year(registry, found.earlier), own_year(registry, found.later))
+    // A person's mentions all have the same days, so their first mention stands for them all.
+    (earlier, later) = (own_day(registry, found.earlier), own_day(registry, found.later))
     if earlier == later { continue }
     gap = Gap { ..found, earlier, later }
     if gaps_at[earlier].has(gap) { continue }
@@ -41,7 +43,7 @@ pub fn Obstacles.of(registry: Registry, people: People) -> Obstacles {
   Obstacles { gaps_at, judged }
 }
 
-fn own_year(registry: Registry, year: Int) -> Int { 2 * registry.person_of(year / 2) + year % 2 }
+fn own_day(registry: Registry, day: Int) -> Int { 2 * registry.person_of(day / 2) + day % 2 }
 
 pub fn Obstacles.are_judged_different(self, a: Int, b: Int) -> Bool {
   @judged.has((min(a, b), max(a, b)))
@@ -53,7 +55,7 @@ pub fn Obstacles.between(self, registry: Registry, people: People, pair: Pair) -
   other = people.at(pair.b)
   if one.id == other.id { return none }
   if @judged.get(people.ids(pair)) is some(answer) { return :judged_different(answer) }
-  obstacle = clash_between(registry, one, other) else try @in_years(registry, one, other)
+  obstacle = clash_between(registry, one, other) else try @in_dates(registry, one, other)
 
   // The years alone keep people from being their own ancestors, but this is the plainer reason.
   if people.is_ancestor(one.id, other.id) { return :own_ancestor(one.id, other.id) }
@@ -76,30 +78,35 @@ fn clash_between(registry: Registry, one: Person, other: Person) -> Obstacle? {
   :clash(kind, a, b)
 }
 
-fn Obstacles.in_years(self, registry: Registry, one: Person, other: Person) -> Obstacle? {
+fn Obstacles.in_dates(self, registry: Registry, one: Person, other: Person) -> Obstacle? {
   if one.born.overlap(other.born).is_empty() { return :birth_years(one.born, other.born) }
   if one.died.overlap(other.died).is_empty() { return :death_years(one.died, other.died) }
+  born = registry.birth_days(one.id).overlap(registry.birth_days(other.id))
+  died = registry.death_days(one.id).overlap(registry.death_days(other.id))
+  if born.is_empty() { return :birth_days(born.to, born.from) }
+  if died.is_empty() { return :death_days(died.to, died.from) }
+
   link = [
     Gap { earlier: birth_of(one.id), later: birth_of(other.id), least: 0, most: 0 },
     Gap { earlier: death_of(one.id), later: death_of(other.id), least: 0, most: 0 },
   ]
 
-  if @has_room(registry.lives.spans, link) { none } else { :relatives_years }
+  if @has_room(registry.lives.days, link) { none } else { :relatives_years }
 }
 
-// Whether every span would keep a year if these gaps were added.
+// Whether every span would keep a day if these gaps were added.
 fn Obstacles.has_room(self, spans: [Span], added: [Gap]) -> Bool {
   var trimmed = Map<Int, Span>(), due: List<Gap> = added
   while due.pop() is some(gap) {
     earlier = trimmed.get(gap.earlier) else spans[gap.earlier]
     later = trimmed.get(gap.later) else spans[gap.later]
     now = gap.trim(earlier, later)
-    for (year, was, span) in [(gap.earlier, earlier, now.0), (gap.later, later, now.1)] {
+    for (day, was, span) in [(gap.earlier, earlier, now.0), (gap.later, later, now.1)] {
       if span == was { continue }
       if span.is_empty() { return false }
-      trimmed[year] = span
+      trimmed[day] = span
       due.extend(added)
-      due.extend(@gaps_at[year])
+      due.extend(@gaps_at[day])
     }
   }
 

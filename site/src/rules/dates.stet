@@ -14,19 +14,32 @@ const month_names: List<Text> = [
   "July", "August", "September", "October", "November", "December",
 ]
 
-// Days are numbered as if every month had 31. That keeps them in order, which is all that the rules
-// ask of them.
+// Days are numbered from 0 as if every month had 31. That keeps them in order, and puts the same
+// day of another month or year a fixed number away.
 pub const days_in_month = 31
-const days_in_year = 12 * days_in_month
+pub const days_in_year = 12 * days_in_month
+
+pub fn year_of(day: Int) -> Int { day.floor_div(days_in_year) }
 
 // The number of the earliest day that this date could mean.
 pub fn Date.first_day(self) -> Int {
-  @year * days_in_year + ((@month else 1) - 1) * days_in_month + (@day else 1)
+  month = @month else return @year * days_in_year
+  @year * days_in_year + (month - 1) * days_in_month + (@day else 1) - 1
 }
 
 // The number of the latest day that this date could mean.
 pub fn Date.last_day(self) -> Int {
-  @year * days_in_year + ((@month else 12) - 1) * days_in_month + (@day else days_in_month)
+  month = @month else return (@year + 1) * days_in_year - 1
+  @year * days_in_year + (month - 1) * days_in_month + (@day else days_in_month) - 1
+}
+
+// A day's number in words. One that no calendar has, such as 30 February, gives way to the nearest
+// real day in the direction of `step`, which is 1 or -1.
+pub fn day_in_words(number: Int, step: Int) -> Text {
+  (year, within) = (year_of(number), number.floor_mod(days_in_year))
+  (month, day) = (within / days_in_month + 1, within % days_in_month + 1)
+  if day > length_of(month, year) { return day_in_words(number + step, step) }
+  "{day} {month_names[month - 1]} {year}"
 }
 
 // Reads 1832, 1832-04 or 1832-04-17.
@@ -43,7 +56,7 @@ pub fn Date.parse(text: Str) -> Date? {
 }
 
 // Every fourth year may be a leap year, since some books keep the Julian calendar.
-fn length_of(month: Month, year: Year) -> Int {
+fn length_of(month: Month, year: Int) -> Int {
   match month {
     2 => if year % 4 == 0 { 29 } else { 28 }
     4 | 6 | 9 | 11 => 30

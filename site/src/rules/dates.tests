@@ -27,3 +27,10 @@ test "a vague date covers each day that it could mean" {
   expect date("1832-04").last_day() < date("1832-05").first_day()
   expect date("1832").last_day() < date("1833").first_day()
 }
+
+test "a day's number is put into words, and gives way if no calendar has it" {
+  expect day_in_words(date("1832-01-01").first_day(), -1) == "1 January 1832"
+  expect day_in_words(date("1832").last_day(), 1) == "31 December 1832"
+  expect day_in_words(date("1831-02").last_day(), -1) == "28 February 1831"
+  expect day_in_words(date("1831-02").last_day(), 1) == "1 March 1831"
+}

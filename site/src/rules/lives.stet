@@ -1,10 +1,11 @@
-// Works out whether a set of answers leaves every life possible, and in which years each person
+// Works out whether a set of answers leaves every life possible, and on which days each person
 // could then have been born and died.
 import ./answers { Answer, follows_links, join }
+import ./dates { days_in_year }
 import ./entries { longest_life }
-import ./mentions { Mention, clash, point_inside, youngest_spouse }
+import ./mentions { Mention, clash, longest_pregnancy, point_inside, youngest_spouse }
 import ./possible {
-  are_possible_years, fits_entries, fits_family, has_no_clash, have_same_years, is_possible,
+  are_possible_days, fits_entries, fits_family, has_no_clash, have_same_days, is_possible,
 }
 import ./spans { Gap, Span, earliest, is_within, keeps_all, latest, narrow }
 
@@ -12,28 +13,28 @@ pub const youngest_parent = 13
 pub const oldest_mother = 55
 pub const oldest_father = 80
 
-// Each mention has two unknown years. These are their positions in a list of years or of spans.
+// Each mention has two unknown days. These are their positions in a list of days or of spans.
 pub fn birth_of(mention: Int) -> Int { 2 * mention }
 pub fn death_of(mention: Int) -> Int { 2 * mention + 1 }
 
-// `person_of` says who each mention is, and `spans` has the possible years of its birth and death.
-pub data Lives { person_of: List<Int>, spans: List<Span> }
+// `person_of` says who each mention is, and `days` has the possible days of its birth and death.
+pub data Lives { person_of: List<Int>, days: List<Span> }
 
 // Returns none if the answers can't all be true.
 pub fn work_out(mentions: [Mention], answers: [Answer]) -> Lives? {
   proved require point_inside(mentions)
 
-  // What's accepted could have happened, at the earliest of its years and at the latest.
+  // What's accepted could have happened, at the earliest of its days and at the latest.
   claim if result is some(lives) {
-    is_possible(mentions, answers, lives.person_of, earliest(lives.spans))
-      and is_possible(mentions, answers, lives.person_of, latest(lives.spans))
+    is_possible(mentions, answers, lives.person_of, earliest(lives.days))
+      and is_possible(mentions, answers, lives.person_of, latest(lives.days))
   }
 
-  // What could have happened is accepted, and its years are inside the spans.
+  // What could have happened is accepted, and its days are inside the spans.
   claim every who: List<Int> {
-    every years: List<Int> {
-      if is_possible(mentions, answers, who, years) {
-        result is some(lives) and is_within(years, lives.spans)
+    every days: List<Int> {
+      if is_possible(mentions, answers, who, days) {
+        result is some(lives) and is_within(days, lives.days)
       }
     }
   }
@@ -46,19 +47,19 @@ pub fn work_out(mentions: [Mention], answers: [Answer]) -> Lives? {
 
   if has_clash(mentions, person_of) { return none }
 
-  // However the mentions are grouped, those that are linked have the same years.
+  // However the mentions are grouped, those that are linked have the same days.
   prove every who: List<Int> {
-    every years: List<Int> {
-      if is_possible(mentions, answers, who, years) { fits_links(mentions, person_of, years) }
+    every days: List<Int> {
+      if is_possible(mentions, answers, who, days) { fits_links(mentions, person_of, days) }
     }
   }
 
-  Lives { spans: try possible_spans(mentions, person_of), person_of }
+  Lives { days: try possible_spans(mentions, person_of), person_of }
 }
 
-spec fn fits_links(mentions: [Mention], person_of: [Int], years: [Int]) -> Bool {
+spec fn fits_links(mentions: [Mention], person_of: [Int], days: [Int]) -> Bool {
   person_of.size == mentions.size and every i in 0..mentions.size {
-    fits_family(mentions[i], i, years) and have_same_years(years, i, person_of[i])
+    fits_family(mentions[i], i, days) and have_same_days(days, i, person_of[i])
   }
 }
 
@@ -66,13 +67,13 @@ fn possible_spans(mentions: [Mention], person_of: [Int]) -> List<Span>? {
   proved require point_inside(mentions) and person_of.size == mentions.size
   proved require every i in 0..person_of.size { 0 <= person_of[i] <= i }
   claim if result is some(spans) {
-    are_possible_years(mentions, person_of, earliest(spans))
-      and are_possible_years(mentions, person_of, latest(spans))
+    are_possible_days(mentions, person_of, earliest(spans))
+      and are_possible_days(mentions, person_of, latest(spans))
   }
 
-  claim every years: List<Int> {
-    if fits_entries(mentions, years) and fits_links(mentions, person_of, years) {
-      result is some(spans) and is_within(years, spans)
+  claim every days: List<Int> {
+    if fits_entries(mentions, days) and fits_links(mentions, person_of, days) {
+      result is some(spans) and is_within(days, spans)
     }
   }
 
@@ -94,27 +95,27 @@ fn has_clash(mentions: [Mention], person_of: [Int]) -> Bool {
 
 fn stated_spans(mentions: [Mention]) -> List<Span> {
   claim result.size == 2 * mentions.size
-  claim every years: List<Int> { is_within(years, result) == fits_entries(mentions, years) }
+  claim every days: List<Int> { is_within(days, result) == fits_entries(mentions, days) }
 
   List.filled_by(2 * mentions.size, at => {
-    if at % 2 == 0 { mentions[at / 2].born() } else { mentions[at / 2].died() }
+    if at % 2 == 0 { mentions[at / 2].birth_days() } else { mentions[at / 2].death_days() }
   })
 }
 
-// All that ties one year to another: lifetimes, marriages, parenthood and the links.
+// All that ties one day to another: lifetimes, marriages, parenthood and the links.
 pub fn gaps_of(mentions: [Mention], person_of: [Int]) -> List<Gap> {
-  claim every years: List<Int> {
-    if years.size == 2 * mentions.size and person_of.size == mentions.size {
-      keeps_all(years, result) == fits_links(mentions, person_of, years)
+  claim every days: List<Int> {
+    if days.size == 2 * mentions.size and person_of.size == mentions.size {
+      keeps_all(days, result) == fits_links(mentions, person_of, days)
     }
   }
 
   var gaps = List<Gap>()
   for i, mention in mentions {
-    invariant every years: List<Int> {
-      if years.size == 2 * mentions.size {
-        keeps_all(years, gaps) == every j in 0..i {
-          fits_family(mentions[j], j, years) and have_same_years(years, j, person_of[j])
+    invariant every days: List<Int> {
+      if days.size == 2 * mentions.size {
+        keeps_all(days, gaps) == every j in 0..i {
+          fits_family(mentions[j], j, days) and have_same_days(days, j, person_of[j])
         }
       }
     }
@@ -126,35 +127,43 @@ pub fn gaps_of(mentions: [Mention], person_of: [Int]) -> List<Gap> {
 }
 
 fn gaps_around(mention: Mention, i: Int, person: Int) -> List<Gap> {
-  claim every years: List<Int> {
-    if years.size % 2 == 0 {
-      keeps_all(years, result)
-        == (fits_family(mention, i, years) and have_same_years(years, i, person))
+  claim every days: List<Int> {
+    if days.size % 2 == 0 {
+      keeps_all(days, result) == (fits_family(mention, i, days) and have_same_days(days, i, person))
     }
   }
 
   (born, died) = (birth_of(i), death_of(i))
   var gaps: List<Gap> = [
-    Gap { earlier: born, later: died, least: 0, most: longest_life },
+    in_years(born, died, 0, longest_life),
+    no_sooner(born, died, 0),
     Gap { earlier: born, later: birth_of(person), least: 0, most: 0 },
     Gap { earlier: died, later: death_of(person), least: 0, most: 0 },
   ]
 
   if mention.spouse is some(spouse) {
-    gaps.push(Gap {
-      earlier: birth_of(spouse),
-      later: died,
-      least: youngest_spouse,
-      most: 2 * longest_life,
-    })
+    gaps.push(in_years(birth_of(spouse), died, youngest_spouse, 2 * longest_life))
   }
 
   if mention.child is some(child) {
-    // A father may have died in the year before the birth.
-    (oldest, least) = if mention.sex == :female { (oldest_mother, 0) } else { (oldest_father, -1) }
-    gaps.push(Gap { earlier: born, later: birth_of(child), least: youngest_parent, most: oldest })
-    gaps.push(Gap { earlier: birth_of(child), later: died, least, most: longest_life })
+    (oldest, least) = if mention.sex == :female {
+      (oldest_mother, 0)
+    } else {
+      (oldest_father, -longest_pregnancy)
+    }
+
+    gaps.push(in_years(born, birth_of(child), youngest_parent, oldest))
+    gaps.push(no_sooner(birth_of(child), died, least))
   }
 
   gaps
+}
+
+fn in_years(earlier: Size, later: Size, least: Int, most: Int) -> Gap {
+  Gap { earlier, later, least, most, unit: :calendar_years }
+}
+
+// Both days are within one lifetime, so the gap's `most` rules nothing out.
+fn no_sooner(earlier: Size, later: Size, least: Int) -> Gap {
+  Gap { earlier, later, least, most: (longest_life + 1) * days_in_year }
 }

@@ -1,4 +1,4 @@
-import ./entries { Entry }
+import ./entries { Age, Entry }
 import ./mentions { mentions_of }
 import ./samples { birth, death, late, marriage, named }
 
@@ -6,7 +6,7 @@ fn link(a: Size, b: Size) -> Answer { Answer { a, b, verdict: :same } }
 
 // Each mention's years, as in "1800–1802 to 1850".
 fn lifetimes(entries: [Entry], answers: [Answer]) -> List<Text>? {
-  spans = (try work_out(mentions_of(entries), answers)).spans
+  spans = (try work_out(mentions_of(entries), answers)).days.map(days => days.to_years())
   List.filled_by(spans.size / 2, i => "{spans[2 * i].in_words()} to {spans[2 * i + 1].in_words()}")
 }
 
@@ -49,4 +49,66 @@ test "an entry may be impossible all by itself" {
   expect lifetimes([marriage("1850", named("Jan", age: 9), named("Anna"))], []) is none
   expect lifetimes([birth("1850", "Jan", mother: named("Anna", age: 58))], []) is none
   expect lifetimes([birth("1850", "Jan", mother: named("Anna", age: 57))], []) is not none
+}
+
+fn is_accepted(entries: [Entry], answers: [Answer]) -> Bool {
+  work_out(mentions_of(entries), answers) is not none
+}
+
+// Jan's birth names no parents, and his wedding names both. Mention 0 is the child, 1 the groom, 2
+// his father, 3 his mother, and 5 someone who died on this date.
+fn could_parent_die(parent: Size, date: Str) -> Bool {
+  wedding = Entry {
+    ..marriage("1845", named("Jan"), named("Maria")),
+    father: named("Dirk"),
+    mother: named("Anna"),
+  }
+
+  is_accepted(
+    [birth("1820-11-20", "Jan"), wedding, death(date, named("Kim"))],
+    [link(0, 1), link(parent, 5)],
+  )
+}
+
+test "a mother lives to the day of a birth, whichever entry names her" {
+  expect not could_parent_die(3, "1820-01-10")
+  expect not could_parent_die(3, "1820-11-19") and could_parent_die(3, "1820-11-20")
+  expect not could_parent_die(3, "1820-10") and could_parent_die(3, "1820-11")
+}
+
+test "a father lives to ten months before a birth, whichever entry names him" {
+  expect not could_parent_die(2, "1819-01-10")
+  expect not could_parent_die(2, "1820-01-19") and could_parent_die(2, "1820-01-20")
+  expect not could_parent_die(2, "1819") and could_parent_die(2, "1820")
+}
+
+fn could_die_aged(born: Str, died: Str, age: Age) -> Bool {
+  is_accepted([birth(born, "Jan"), death(died, named("Jan", age: age))], [link(0, 1)])
+}
+
+test "an age under 5 changes on the birthday" {
+  expect not could_die_aged("1820-01-05", "1821-12-10", 0)
+  expect could_die_aged("1820-01-05", "1821-01-04", 0)
+    and not could_die_aged("1820-01-05", "1821-01-05", 0)
+  expect could_die_aged("1820-01-05", "1824-01-05", 4)
+    and not could_die_aged("1820-01-05", "1824-01-04", 4)
+  expect could_die_aged("1820", "1821-12-10", 0) and could_die_aged("1820-01-05", "1821", 0)
+  expect not could_die_aged("1820", "1821-12-31", 0)
+}
+
+test "an older age is out by no more than is allowed, to the day" {
+  (age, first, before, last, after) = each(
+    (Age(5), "1824-06-10", "1824-06-09", "1827-06-09", "1827-06-10"),
+    (Age(19), "1838-06-10", "1838-06-09", "1841-06-09", "1841-06-10"),
+    (Age(20), "1838-06-10", "1838-06-09", "1843-06-09", "1843-06-10"),
+  )
+
+  expect [before, first, last, after].map(date => could_die_aged("1820-06-10", date, age))
+    == [false, true, true, false]
+}
+
+test "an infant's age at death says when the mother was alive, with no birth entry at all" {
+  infant = Entry { ..death("1821-12-10", named("Jan", age: 0)), mother: late("Anna") }
+  expect not is_accepted([infant, death("1820-12-10", named("Anna"))], [link(1, 2)])
+  expect is_accepted([infant, death("1820-12-11", named("Anna"))], [link(1, 2)])
 }

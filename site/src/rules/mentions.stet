@@ -1,6 +1,6 @@
 // A mention is one person as one entry names them. Linking is done between mentions, so that the
 // entries themselves never have to change.
-import ./dates { Date, days_in_month }
+import ./dates { Date, days_in_month, days_in_year }
 import ./entries { Entry, Kind, Named, Role, Sex, longest_life }
 import ./faithful {
   are_faithful, are_in_order, child_in, is_faithful, is_listed, leads_to, leave_nobody_out, name_in,
@@ -10,11 +10,11 @@ import ./spans { Span }
 
 pub const youngest_spouse = 12
 
-// Nobody in an entry was born this long before it, so a search for a year can start there.
+// Nobody in an entry was born this long before it, so a search for a day can start there.
 const longest_memory = 3 * longest_life
 
 const shortest_pregnancy = 6 * days_in_month
-const longest_pregnancy = 10 * days_in_month
+pub const longest_pregnancy = 10 * days_in_month
 
 // `entry` is a position among the entries. `child` and `spouse` are positions among the mentions,
 // of the people in the same entry whose parent or spouse this is.
@@ -65,26 +65,30 @@ table slack(age: Int) -> Int {
   else   => 2
 }
 
-// The years in which they could have been born, going by this mention alone.
-pub fn Mention.born(self) -> Span {
-  claim if @is_marriage() { result.to <= @date.year - youngest_spouse }
+// The days on which they could have been born, going by this mention alone.
+pub fn Mention.birth_days(self) -> Span {
+  (first, last) = (@date.first_day(), @date.last_day())
+  if @is_birth() { return Span { from: first, to: last } }
 
-  year: Int = @date.year
-  if @is_birth() { return Span { from: year, to: year } }
-  last = if @is_marriage() { year - youngest_spouse } else { year }
-  if @named.age is some(age) and not @named.is_late {
-    // They may or may not have had that year's birthday yet.
-    return Span { from: year - age - 1 - slack(age), to: min(year - age + slack(age), last) }
-  }
+  youngest = if @is_marriage() { youngest_spouse } else { 0 }
+  years = Span { from: @date.year - longest_memory, to: @date.year - youngest }
+  days = Span { from: years.to_days().from, to: min(years.to_days().to, last) }
+  age = @named.age else return days
+  if @named.is_late { return days }
 
-  Span { from: year - longest_memory, to: last }
+  // They keep an age until the day before their next birthday.
+  days.overlap(Span {
+    from: first - (age + slack(age) + 1) * days_in_year + 1,
+    to: last - (age - slack(age)) * days_in_year,
+  })
 }
 
-// The years in which they could have died, going by this mention alone.
-pub fn Mention.died(self) -> Span {
+// The days on which they could have died, going by this mention alone.
+pub fn Mention.death_days(self) -> Span {
+  days = Span { from: @date.year - longest_memory, to: @date.year + longest_life }.to_days()
   Span {
-    from: if @is_present() { @date.year } else { @date.year - longest_memory },
-    to: if @is_gone() { @date.year } else { @date.year + longest_life },
+    from: if @is_present() { @date.first_day() } else { days.from },
+    to: @dead_by() else days.to,
   }
 }
 

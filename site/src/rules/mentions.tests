@@ -21,11 +21,15 @@ test "each mention points to the child and the spouse in its own entry" {
 }
 
 test "a stated age is trusted less as it grows" {
-  expect subject_of(death("1850", named("Jan", age: 4))).born().in_words() == "1845–1846"
-  expect subject_of(death("1850", named("Jan", age: 5))).born().in_words() == "1843–1846"
-  expect subject_of(death("1850", named("Jan", age: 19))).born().in_words() == "1829–1832"
-  expect subject_of(death("1850", named("Jan", age: 20))).born().in_words() == "1827–1832"
-  expect subject_of(birth("1850", "Jan")).born().in_words() == "1850"
+  expect subject_of(death("1850", named("Jan", age: 4))).birth_days().to_years().in_words()
+    == "1845–1846"
+  expect subject_of(death("1850", named("Jan", age: 5))).birth_days().to_years().in_words()
+    == "1843–1846"
+  expect subject_of(death("1850", named("Jan", age: 19))).birth_days().to_years().in_words()
+    == "1829–1832"
+  expect subject_of(death("1850", named("Jan", age: 20))).birth_days().to_years().in_words()
+    == "1827–1832"
+  expect subject_of(birth("1850", "Jan")).birth_days().to_years().in_words() == "1850"
 }
 
 test "nobody is born twice or dies twice" {

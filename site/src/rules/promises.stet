@@ -46,9 +46,9 @@ pub proof fn nobody_is_their_own_ancestor(registry: Registry, line: [Int]) {
   claim not are_one_person(registry, line[0], line[line.size - 1])
 
   // Each generation was born before the last, so the line can never come back round.
-  spec years = earliest(registry.lives.spans)
-  prove every i in 1..line.size { years[2 * line[i]] < years[2 * line[i - 1]] }
-  prove every i in 1..line.size { years[2 * line[i]] < years[2 * line[0]] }
+  spec days = earliest(registry.lives.days)
+  prove every i in 1..line.size { days[2 * line[i]] < days[2 * line[i - 1]] }
+  prove every i in 1..line.size { days[2 * line[i]] < days[2 * line[0]] }
 }
 
 pub proof fn answers_are_honored(registry: Registry, answer: Answer) {
@@ -57,21 +57,21 @@ pub proof fn answers_are_honored(registry: Registry, answer: Answer) {
   claim if answer.verdict == :different { not are_one_person(registry, answer.a, answer.b) }
 }
 
-// No range leaves out a year in which someone could have been born, or could have died.
-pub proof fn no_possible_year_is_lost(registry: Registry, who: List<Int>, years: List<Int>) {
-  require is_possible(registry.mentions, registry.answers, who, years)
-  claim is_within(years, registry.lives.spans)
+// No range leaves out a day on which someone could have been born, or could have died.
+pub proof fn no_possible_day_is_lost(registry: Registry, who: List<Int>, days: List<Int>) {
+  require is_possible(registry.mentions, registry.answers, who, days)
+  claim is_within(days, registry.lives.days)
 }
 
 // More answers can only tighten a range.
 pub proof fn answers_only_tighten(before: Registry, after: Registry, at: Int) {
   require before.mentions == after.mentions and before.answers.is_prefix_of(after.answers)
-  require 0 <= at < before.lives.spans.size
-  claim before.lives.spans[at].from <= after.lives.spans[at].from
-  claim after.lives.spans[at].to <= before.lives.spans[at].to
+  require 0 <= at < before.lives.days.size
+  claim before.lives.days[at].from <= after.lives.days[at].from
+  claim after.lives.days[at].to <= before.lives.days[at].to
 
-  no_possible_year_is_lost(before, after.lives.person_of, earliest(after.lives.spans))
-  no_possible_year_is_lost(before, after.lives.person_of, latest(after.lives.spans))
+  no_possible_day_is_lost(before, after.lives.person_of, earliest(after.lives.days))
+  no_possible_day_is_lost(before, after.lives.person_of, latest(after.lives.days))
 }
 
 // Giving an answer and then undoing it leaves everything, with every range, as it was.

@@ -16,8 +16,8 @@ pub type Registry {
 }
   claim are_faithful(@mentions, @entries) and point_inside(@mentions)
   // Every life could have happened, at either end of its ranges.
-  claim is_possible(@mentions, @answers, @lives.person_of, earliest(@lives.spans))
-  claim is_possible(@mentions, @answers, @lives.person_of, latest(@lives.spans))
+  claim is_possible(@mentions, @answers, @lives.person_of, earliest(@lives.days))
+  claim is_possible(@mentions, @answers, @lives.person_of, latest(@lives.days))
   // The ranges depend on the answers that stand now, and not on any that were undone.
   claim work_out(@mentions, @answers) == some(@lives)
   // Transcriptions are never altered or removed.
@@ -53,8 +53,8 @@ pub fn Registry.give(edit self, answer: Answer) -> Bool {
 
   // An answer is only refused if there's no way in which it could be true.
   claim every who: List<Int> {
-    every years: List<Int> {
-      if is_possible(@mentions, old @answers + [answer], who, years) { result }
+    every days: List<Int> {
+      if is_possible(@mentions, old @answers + [answer], who, days) { result }
     }
   }
 
@@ -74,7 +74,7 @@ pub fn Registry.undo(edit self, position: Size) {
   lives = work_out(@mentions, answers)
 
   // What was possible with the answer is possible without it.
-  prove is_possible(@mentions, answers, @lives.person_of, earliest(@lives.spans))
+  prove is_possible(@mentions, answers, @lives.person_of, earliest(@lives.days))
 
   // So an undo is never refused, and the panic below can't be reached.
   prove lives is not none
@@ -86,8 +86,13 @@ pub fn Registry.undo(edit self, position: Size) {
 // The person whom a mention is of, who is known by the position of their first mention.
 pub fn Registry.person_of(self, mention: Int) -> Int { @lives.person_of[mention] }
 
-pub fn Registry.born(self, mention: Int) -> Span { @lives.spans[birth_of(mention)] }
-pub fn Registry.died(self, mention: Int) -> Span { @lives.spans[death_of(mention)] }
+pub fn Registry.birth_days(self, mention: Int) -> Span { @lives.days[birth_of(mention)] }
+pub fn Registry.death_days(self, mention: Int) -> Span { @lives.days[death_of(mention)] }
+
+// The ranges that the page shows, which are in years.
+pub fn Registry.born(self, mention: Int) -> Span { @birth_days(mention).to_years() }
+pub fn Registry.died(self, mention: Int) -> Span { @death_days(mention).to_years() }
+
 pub fn Registry.entry_of(self, mention: Int) -> read Entry { @entries[@mentions[mention].entry] }
 
 // The mention that has this role in the same entry as another.

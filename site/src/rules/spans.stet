@@ -1,13 +1,18 @@
-// Narrows spans of years, given how far apart some of those years have to be. It knows nothing of
-// people: each span stands for one unknown year, and a gap names two of them by position.
+// Narrows spans of days, given how far apart some of those days have to be. It knows nothing of
+// people: each span stands for one unknown day, and a gap names two of them by position.
+import ./dates { days_in_year, year_of }
 
-// The years from `from` to `to`, with both included. It's empty if `from` is the later.
+// The days, or the years, from `from` to `to`, with both included. It's empty if `from` is the
+// later.
 pub data Span { from: Int, to: Int }
 
-// The year at `later` comes from `least` to `most` years after the one at `earlier`.
-pub data Gap { earlier: Size, later: Size, least: Int, most: Int }
+// From any day of 1820 to any day of 1833 is 13 calendar years.
+pub type Unit = days | calendar_years
 
-pub fn Span.has(self, year: Int) -> Bool { @from <= year <= @to }
+// The day at `later` comes from `least` to `most` units after the one at `earlier`.
+pub data Gap { earlier: Size, later: Size, least: Int, most: Int, unit: Unit = :days }
+
+pub fn Span.has(self, point: Int) -> Bool { @from <= point <= @to }
 pub fn Span.is_empty(self) -> Bool { @from > @to }
 pub fn Span.width(self) -> Int { @to - @from + 1 }
 
@@ -19,31 +24,55 @@ pub fn Span.in_words(self) -> Text {
   if @from == @to { "{@from}" } else { "{@from}–{@to}" }
 }
 
-// What's left of a gap's two spans, once each has lost the years that the other can't match.
+// The years that these days touch.
+pub fn Span.to_years(self) -> Span { Span { from: year_of(@from), to: year_of(@to) } }
+
+// All the days of these years.
+pub fn Span.to_days(self) -> Span {
+  Span { from: @from * days_in_year, to: (@to + 1) * days_in_year - 1 }
+}
+
+// What's left of a gap's two spans, once each has lost the days that the other can't match.
 pub fn Gap.trim(self, earlier: Span, later: Span) -> (Span, Span) {
   (
-    earlier.overlap(Span { from: later.from - @most, to: later.to - @least }),
-    later.overlap(Span { from: earlier.from + @least, to: earlier.to + @most }),
+    earlier.overlap(reach(later, -@most, -@least, @unit)),
+    later.overlap(reach(earlier, @least, @most, @unit)),
   )
 }
 
-pub spec fn is_within(years: [Int], spans: [Span]) -> Bool {
-  years.size == spans.size and every i in 0..spans.size { spans[i].has(years[i]) }
+// The days that come from `least` to `most` units after one of these.
+fn reach(days: Span, least: Int, most: Int, unit: Unit) -> Span {
+  match unit {
+    :days => Span { from: days.from + least, to: days.to + most }
+    :calendar_years =>
+      Span { from: year_of(days.from) + least, to: year_of(days.to) + most }.to_days()
+  }
 }
 
-spec fn keeps(years: [Int], gap: Gap) -> Bool {
-  gap.earlier < years.size
-    and gap.later < years.size
-    and gap.least <= years[gap.later] - years[gap.earlier] <= gap.most
+pub spec fn is_within(days: [Int], spans: [Span]) -> Bool {
+  days.size == spans.size and every i in 0..spans.size { spans[i].from <= days[i] <= spans[i].to }
 }
 
-pub spec fn keeps_all(years: [Int], gaps: [Gap]) -> Bool {
-  every gap in gaps { keeps(years, gap) }
+spec fn keeps(days: [Int], gap: Gap) -> Bool {
+  gap.earlier < days.size
+    and gap.later < days.size
+    and gap.least <= distance(days[gap.earlier], days[gap.later], gap.unit) <= gap.most
 }
 
-// A choice of one year from each span that keeps every gap.
-pub spec fn is_solution(years: [Int], spans: [Span], gaps: [Gap]) -> Bool {
-  is_within(years, spans) and keeps_all(years, gaps)
+spec fn distance(earlier: Int, later: Int, unit: Unit) -> Int {
+  match unit {
+    :days => later - earlier
+    :calendar_years => later.floor_div(days_in_year) - earlier.floor_div(days_in_year)
+  }
+}
+
+pub spec fn keeps_all(days: [Int], gaps: [Gap]) -> Bool {
+  every gap in gaps { keeps(days, gap) }
+}
+
+// A choice of one day from each span that keeps every gap.
+pub spec fn is_solution(days: [Int], spans: [Span], gaps: [Gap]) -> Bool {
+  is_within(days, spans) and keeps_all(days, gaps)
 }
 
 spec fn is_inside(inner: [Span], outer: [Span]) -> Bool {
@@ -58,9 +87,9 @@ pub fn latest(spans: [Span]) -> List<Int> { spans.map(span => span.to) }
 pub fn narrow(spans: [Span], gaps: [Gap]) -> List<Span>? {
   require every gap in gaps { gap.earlier < spans.size and gap.later < spans.size }
 
-  // No year that's possible is lost.
-  claim every years: List<Int> {
-    if is_solution(years, spans, gaps) { result is some(narrowed) and is_within(years, narrowed) }
+  // No day that's possible is lost.
+  claim every days: List<Int> {
+    if is_solution(days, spans, gaps) { result is some(narrowed) and is_within(days, narrowed) }
   }
 
   // Both ends of each span are possible.

@@ -1,6 +1,6 @@
 fn span(from: Int, to: Int) -> Span { Span { from, to } }
 
-test "a narrow year tightens a chain of others, in both directions" {
+test "a narrow span tightens a chain of others, in both directions" {
   spans = [span(1700, 1900), span(1820, 1822), span(1700, 1900)]
   gaps = [
     Gap { earlier: 0, later: 1, least: 13, most: 55 },
@@ -10,14 +10,14 @@ test "a narrow year tightens a chain of others, in both directions" {
   expect narrow(spans, gaps) == [span(1765, 1809), span(1820, 1822), span(1833, 1877)]
 }
 
-test "a year can't come after itself" {
+test "a day can't come after itself" {
   expect narrow([span(1700, 1900)], [Gap { earlier: 0, later: 0, least: 13, most: 55 }]) is none
 }
 
 type Small = Int where 0 <= it <= 5
 type Position = Int where 0 <= it <= 2
 
-test "narrowing agrees with trying every choice of three years" (
+test "narrowing agrees with trying every choice of three days" (
   ends: [(Small, Small); 3],
   rules: List<(Position, Position, Small, Small)>,
 ) {
@@ -40,4 +40,11 @@ test "narrowing agrees with trying every choice of three years" (
   })
 
   expect narrow(spans, gaps) == if solutions.is_empty() { none } else { some(expected) }
+}
+
+test "a gap in calendar years takes no notice of the day" {
+  (june_1820, to_1900) = (span(1820 * 372 + 160, 1820 * 372 + 160), span(1700, 1900).to_days())
+  gap = Gap { earlier: 0, later: 1, least: 13, most: 55, unit: :calendar_years }
+  expect narrow([june_1820, to_1900], [gap]) == [june_1820, span(1833, 1875).to_days()]
+  expect narrow([to_1900, june_1820], [gap]) == [span(1765, 1807).to_days(), june_1820]
 }

@@ -1,6 +1,7 @@
 // Tells the clerk why a pair is suggested or ruled out, citing the entries that it rests on.
 import ../matching/obstacles { Obstacle }
 import ../matching/people { People, Relative }
+import ../rules/dates { day_in_words }
 import ../rules/mentions { Clash, outlives }
 import ../rules/registry { Registry }
 
@@ -31,6 +32,8 @@ pub fn heading(obstacle: Obstacle) -> Str {
     :own_ancestor(_, _) => "Their own ancestor"
     :birth_years(_, _) => "Birth years don't meet"
     :death_years(_, _) => "Death years don't meet"
+    :birth_days(_, _) => "Birth dates don't meet"
+    :death_days(_, _) => "Death dates don't meet"
     :relatives_years => "Relatives' years don't fit"
   }
 }
@@ -53,9 +56,15 @@ pub fn explanation(registry: Registry, obstacle: Obstacle) -> Text {
     :birth_years(one, other) =>
       "One was born in {one.in_words()}, and the other in {other.in_words()}."
     :death_years(one, other) => "One died in {one.in_words()}, and the other in {other.in_words()}."
+    :birth_days(by, not_before) => "One was born {by_and_not_before(by, not_before)}."
+    :death_days(by, not_before) => "One died {by_and_not_before(by, not_before)}."
     :relatives_years =>
-      "No year of birth or death would suit all of their parents, spouses and children."
+      "No date of birth or death would suit all of their parents, spouses and children."
   }
+}
+
+fn by_and_not_before(by: Int, not_before: Int) -> Text {
+  "by {day_in_words(by, -1)}, and the other not before {day_in_words(not_before, 1)}"
 }
 
 fn clash_explanation(registry: Registry, clash: Clash, a: Int, b: Int) -> Text {

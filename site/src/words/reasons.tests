@@ -2,10 +2,16 @@ import ../books/westerveen
 import ../matching/catalog { Catalog, Pair }
 import ../matching/survey { Survey }
 import ../rules/answers { Answer }
+import ../rules/entries { Entry }
+import ../rules/samples { birth, death, named }
 
 // Why two of the sample's mentions can't be linked, once these answers have been given.
 fn why_not(a: Int, b: Int, answers: [Answer] = []) -> Text {
-  registry = Registry.of(westerveen.registry().entries, answers) else panic("those are possible")
+  why_not_in(westerveen.registry().entries, a, b, answers)
+}
+
+fn why_not_in(entries: [Entry], a: Int, b: Int, answers: [Answer] = []) -> Text {
+  registry = Registry.of(entries, answers) else panic("those are possible")
   survey = Survey.of(registry, Catalog.of(registry.mentions))
   obstacle = survey.obstacle(registry, Pair { a, b }) else return "They fit."
   "{heading(obstacle)}: {explanation(registry, obstacle)}"
@@ -37,4 +43,14 @@ test "a reason may rest on earlier answers" {
     Answer { a: 0, b: 18, verdict: :different },
   ])
     == "Judged different: You judged Jan Visser (Marriages I, p. 3) and Jan Visser (Deaths I, p. 15) to be different people."
+}
+
+test "a reason gives the days, where the years alone would fit" {
+  expect why_not_in([birth("1820-01-05", "Jan"), death("1821-12-10", named("Jan", age: 0))], 0, 1)
+    == "Birth dates don't meet: One was born by 5 January 1820, and the other not before 11 December 1820."
+
+  son = Entry { ..death("1880", named("Jan")), mother: named("Anna") }
+  entries = [birth("1820-11-20", "Jan"), son, death("1820-01-10", named("Anna"))]
+  expect why_not_in(entries, 2, 3, [Answer { a: 0, b: 1, verdict: :same }])
+    == "Death dates don't meet: One died by 10 January 1820, and the other not before 20 November 1820."
 }
