@@ -2,6 +2,7 @@
 // nothing each time and gives no reasons. This follows only what a link would change, so it's quick
 // enough to try on every pair after every answer. The tests check that the two agree.
 import ../rules/answers { Answer }
+import ../rules/births { are_too_close }
 import ../rules/lives { birth_of, death_of, gaps_of }
 import ../rules/mentions { Clash, clash }
 import ../rules/registry { Registry }
@@ -17,6 +18,7 @@ pub type Obstacle =
   | death_years(Span, Span)
   | birth_days(by: Int, not_before: Int)  // The years meet, but the days in them don't.
   | death_days(by: Int, not_before: Int)
+  | close_births(mother: Int, first: Int, second: Int)  // Each is a mention.
   | relatives_years
 
 // `gaps_at` lists the gaps that touch each day, and `judged` has the answers of "different" by the
@@ -55,7 +57,7 @@ pub fn Obstacles.between(self, registry: Registry, people: People, pair: Pair) -
   other = people.at(pair.b)
   if one.id == other.id { return none }
   if @judged.get(people.ids(pair)) is some(answer) { return :judged_different(answer) }
-  obstacle = clash_between(registry, one, other) else try @in_dates(registry, one, other)
+  obstacle = clash_between(registry, one, other) else try @in_dates(registry, people, one, other)
 
   // The years alone keep people from being their own ancestors, but this is the plainer reason.
   if people.is_ancestor(one.id, other.id) { return :own_ancestor(one.id, other.id) }
@@ -78,7 +80,13 @@ fn clash_between(registry: Registry, one: Person, other: Person) -> Obstacle? {
   :clash(kind, a, b)
 }
 
-fn Obstacles.in_dates(self, registry: Registry, one: Person, other: Person) -> Obstacle? {
+fn Obstacles.in_dates(
+  self,
+  registry: Registry,
+  people: People,
+  one: Person,
+  other: Person,
+) -> Obstacle? {
   if one.born.overlap(other.born).is_empty() { return :birth_years(one.born, other.born) }
   if one.died.overlap(other.died).is_empty() { return :death_years(one.died, other.died) }
   born = registry.birth_days(one.id).overlap(registry.birth_days(other.id))
@@ -91,11 +99,12 @@ fn Obstacles.in_dates(self, registry: Registry, one: Person, other: Person) -> O
     Gap { earlier: death_of(one.id), later: death_of(other.id), least: 0, most: 0 },
   ]
 
-  if @has_room(registry.lives.days, link) { none } else { :relatives_years }
+  trimmed = @trim_for(registry.lives.days, link) else return :relatives_years
+  close_births(registry, people, one, other, trimmed)
 }
 
-// Whether every span would keep a day if these gaps were added.
-fn Obstacles.has_room(self, spans: [Span], added: [Gap]) -> Bool {
+// The spans that would change if these gaps were added, or none if one would be left empty.
+fn Obstacles.trim_for(self, spans: [Span], added: [Gap]) -> Map<Int, Span>? {
   var trimmed = Map<Int, Span>(), due: List<Gap> = added
   while due.pop() is some(gap) {
     earlier = trimmed.get(gap.earlier) else spans[gap.earlier]
@@ -103,12 +112,61 @@ fn Obstacles.has_room(self, spans: [Span], added: [Gap]) -> Bool {
     now = gap.trim(earlier, later)
     for (day, was, span) in [(gap.earlier, earlier, now.0), (gap.later, later, now.1)] {
       if span == was { continue }
-      if span.is_empty() { return false }
+      if span.is_empty() { return none }
       trimmed[day] = span
-      due.extend(added)
+      for touching in added {
+        if day == touching.earlier or day == touching.later { due.push(touching) }
+      }
+
       due.extend(@gaps_at[day])
     }
   }
 
-  true
+  trimmed
+}
+
+// A link can only bring births too close for the two people themselves, or for the mother of
+// someone whose birth it narrows.
+fn close_births(
+  registry: Registry,
+  people: People,
+  one: Person,
+  other: Person,
+  trimmed: Map<Int, Span>,
+) -> Obstacle? {
+  var families = List<(Int, List<Int>)>()
+  if one.sex == :female or other.sex == :female {
+    families.push((one.id, one.related(:child) + other.related(:child)))
+  }
+
+  for day, _ in trimmed {
+    if day != birth_of(day / 2) { continue }
+    for mother in people.at(day / 2).related(:mother) {
+      families.push((mother, people.at(mother).related(:child)))
+    }
+  }
+
+  for (mother, children) in families {
+    born = children.map(child => trimmed.get(birth_of(child)) else registry.birth_days(child))
+    for j in 0..children.size {
+      for i in 0..j {
+        if not are_too_close(born[i], born[j]) { continue }
+        (first, second) = if born[i].from < born[j].from { (i, j) } else { (j, i) }
+        joined = one.mentions + other.mentions
+        return :close_births(
+          mother,
+          birth_mention(registry, people, children[first], joined),
+          birth_mention(registry, people, children[second], joined),
+        )
+      }
+    }
+  }
+
+  none
+}
+
+// The child's birth entry if they'd have one once `joined` are linked, or else their first mention.
+fn birth_mention(registry: Registry, people: People, child: Int, joined: [Int]) -> Int {
+  mentions: [Int] = if joined.has(child) { joined } else { people.at(child).mentions }
+  mentions.first_where(it => registry.mentions[it].is_birth()) else child
 }

@@ -1,11 +1,13 @@
 // Works out whether a set of answers leaves every life possible, and on which days each person
 // could then have been born and died.
 import ./answers { Answer, follows_links, join }
+import ./births { has_close_births }
 import ./dates { days_in_year }
 import ./entries { longest_life }
 import ./mentions { Mention, clash, longest_pregnancy, point_inside, youngest_spouse }
 import ./possible {
-  are_possible_days, fits_entries, fits_family, has_no_clash, have_same_days, is_possible,
+  are_possible_days, fits_entries, fits_family, has_no_clash, have_same_days, holds_together,
+  is_possible, could_stand,
 }
 import ./spans { Gap, Span, earliest, is_within, keeps_all, latest, narrow }
 
@@ -24,17 +26,50 @@ pub data Lives { person_of: List<Int>, days: List<Span> }
 pub fn work_out(mentions: [Mention], answers: [Answer]) -> Lives? {
   proved require point_inside(mentions)
 
-  // What's accepted could have happened, at the earliest of its days and at the latest.
-  claim if result is some(lives) {
-    is_possible(mentions, answers, lives.person_of, earliest(lives.days))
-      and is_possible(mentions, answers, lives.person_of, latest(lives.days))
-  }
+  claim if result is some(lives) { could_stand(mentions, answers, lives) }
 
-  // What could have happened is accepted, and its days are inside the spans.
+  // Nothing is refused that could have happened, or that could stand with wider or narrower ranges.
   claim every who: List<Int> {
     every days: List<Int> {
-      if is_possible(mentions, answers, who, days) {
-        result is some(lives) and is_within(days, lives.days)
+      if is_possible(mentions, answers, who, days) { result is not none }
+    }
+  }
+
+  claim every other: Lives {
+    if could_stand(mentions, answers, other) { result is not none }
+  }
+
+  claim every who: List<Int> {
+    every days: List<Int> {
+      if result is some(lives) and holds_together(mentions, answers, who, days) {
+        allows(lives, who, days)
+      }
+    }
+  }
+
+  lives = try lives_of(mentions, answers)
+  if has_close_births(mentions, lives.person_of, lives.days) { return none }
+  lives
+}
+
+// These days are inside the spans, and whoever the lives make one person is one in `who` too.
+pub spec fn allows(lives: Lives, who: [Int], days: [Int]) -> Bool {
+  is_within(days, lives.days) and who.size == lives.person_of.size and every i in 0..who.size {
+    0 <= lives.person_of[i] <= i and who[lives.person_of[i]] == who[i]
+  }
+}
+
+fn lives_of(mentions: [Mention], answers: [Answer]) -> Lives? {
+  proved require point_inside(mentions)
+  claim if result is some(lives) {
+    holds_together(mentions, answers, lives.person_of, earliest(lives.days))
+      and holds_together(mentions, answers, lives.person_of, latest(lives.days))
+  }
+
+  claim every who: List<Int> {
+    every days: List<Int> {
+      if holds_together(mentions, answers, who, days) {
+        result is some(lives) and allows(lives, who, days)
       }
     }
   }
@@ -50,7 +85,7 @@ pub fn work_out(mentions: [Mention], answers: [Answer]) -> Lives? {
   // However the mentions are grouped, those that are linked have the same days.
   prove every who: List<Int> {
     every days: List<Int> {
-      if is_possible(mentions, answers, who, days) { fits_links(mentions, person_of, days) }
+      if holds_together(mentions, answers, who, days) { fits_links(mentions, person_of, days) }
     }
   }
 
@@ -81,11 +116,13 @@ fn possible_spans(mentions: [Mention], person_of: [Int]) -> List<Span>? {
 }
 
 fn has_clash(mentions: [Mention], person_of: [Int]) -> Bool {
-  require person_of.size == mentions.size
+  proved require person_of.size == mentions.size
+  proved require every i in 0..person_of.size { 0 <= person_of[i] <= i }
   claim result == not has_no_clash(mentions, person_of)
 
   for j, person in person_of {
-    for i in 0..j {
+    // A person's mentions begin at their own number.
+    for i in person..j {
       if person_of[i] == person and clash(mentions[i], mentions[j]) is not none { return true }
     }
   }

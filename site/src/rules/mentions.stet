@@ -13,7 +13,6 @@ pub const youngest_spouse = 12
 // Nobody in an entry was born this long before it, so a search for a day can start there.
 const longest_memory = 3 * longest_life
 
-const shortest_pregnancy = 6 * days_in_month
 pub const longest_pregnancy = 10 * days_in_month
 
 // `entry` is a position among the entries. `child` and `spouse` are positions among the mentions,
@@ -93,7 +92,7 @@ pub fn Mention.death_days(self) -> Span {
 }
 
 // A reason why two mentions can't be of one person, whatever else is known.
-pub type Clash = same_entry | sexes | two_births | two_deaths | after_death | close_births
+pub type Clash = same_entry | sexes | two_births | two_deaths | after_death
 
 pub fn clash(a: Mention, b: Mention) -> Clash? {
   if a.entry == b.entry { return :same_entry }
@@ -101,18 +100,7 @@ pub fn clash(a: Mention, b: Mention) -> Clash? {
   if a.is_birth() and b.is_birth() { return :two_births }
   if a.is_death() and b.is_death() { return :two_deaths }
   if outlives(a, b) or outlives(b, a) { return :after_death }
-  if a.is_childbirth() and b.is_childbirth() and are_too_close(a.date, b.date) {
-    return :close_births
-  }
-
   none
-}
-
-// Whether two births are certainly too far apart for twins, and too near for two pregnancies.
-fn are_too_close(a: Date, b: Date) -> Bool {
-  least = max(a.first_day() - b.last_day(), b.first_day() - a.last_day())
-  most = max(a.last_day() - b.first_day(), b.last_day() - a.first_day())
-  least > days_in_month and most < shortest_pregnancy
 }
 
 // Whether `living` was certainly alive after `dead` had died.

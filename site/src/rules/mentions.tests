@@ -69,17 +69,3 @@ test "someone who's called late can't turn up afterward, but may still be named 
   expect clash(mentions[1], mentions[3]) == :sexes
   expect clash(mentions[4], mentions[5]) == :same_entry
 }
-
-fn clash_of_mothers(one: Str, other: Str) -> Clash? {
-  mentions = mentions_of([one, other].map(date => birth(date, "Kim", mother: named("Anna"))))
-  clash(mentions[1], mentions[3])
-}
-
-test "a mother may have twins, but not two children a few months apart" {
-  expect clash_of_mothers("1850-01-10", "1850-02-10") is none
-  expect clash_of_mothers("1850-01-10", "1850-02-11") == :close_births
-  expect clash_of_mothers("1850-07-09", "1850-01-10") == :close_births
-  expect clash_of_mothers("1850-07-10", "1850-01-10") is none
-  expect clash_of_mothers("1849-11", "1850-02") == :close_births
-  expect clash_of_mothers("1850", "1850-04-01") is none
-}

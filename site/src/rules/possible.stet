@@ -4,10 +4,30 @@
 // `who` has a value for each mention, which is equal for the mentions of one person. `days` has
 // two for each: the day of birth at 2 * i, and the day of death at 2 * i + 1.
 import ./answers { Answer, follows_links }
+import ./lives { Lives }
 import ./mentions { Mention, clash }
+import ./spans { Span, earliest, latest }
 
 // Whether things could have happened like this.
 pub spec fn is_possible(mentions: [Mention], answers: [Answer], who: [Int], days: [Int]) -> Bool {
+  holds_together(mentions, answers, who, days) and spaces_births(mentions, who, days)
+}
+
+// What the registry accepts. Every life holds together at either end of its ranges, and any two of
+// a mother's children have room in theirs to be spaced.
+pub spec fn could_stand(mentions: [Mention], answers: [Answer], lives: Lives) -> Bool {
+  holds_together(mentions, answers, lives.person_of, earliest(lives.days))
+    and holds_together(mentions, answers, lives.person_of, latest(lives.days))
+    and leave_room_for_births(mentions, lives.person_of, lives.days)
+}
+
+// Every rule but the one on how a mother's births are spaced.
+pub spec fn holds_together(
+  mentions: [Mention],
+  answers: [Answer],
+  who: [Int],
+  days: [Int],
+) -> Bool {
   follows_links(who, answers)
     and keeps_apart(who, answers)
     and has_no_clash(mentions, who)
@@ -73,6 +93,43 @@ pub spec fn could_be_parent(parent: Mention, born: Int, died: Int, child_born: I
     13 <= year(child_born) - year(born) <= 55 and child_born <= died
   } else {
     13 <= year(child_born) - year(born) <= 80 and child_born <= died + 10 * 31
+  }
+}
+
+pub spec fn spaces_births(mentions: [Mention], who: [Int], days: [Int]) -> Bool {
+  who.size == mentions.size and every j in 0..who.size {
+    every i in 0..j {
+      if who[i] == who[j]
+          and mothered(mentions[i]) is some(a)
+          and mothered(mentions[j]) is some(b) {
+        has_days(days, a) and has_days(days, b) and are_spaced(days[2 * a], days[2 * b])
+      }
+    }
+  }
+}
+
+pub spec fn leave_room_for_births(mentions: [Mention], who: [Int], spans: [Span]) -> Bool {
+  who.size == mentions.size and every j in 0..who.size {
+    every i in 0..j {
+      if who[i] == who[j]
+          and mothered(mentions[i]) is some(a)
+          and mothered(mentions[j]) is some(b) {
+        2 * a < spans.size and 2 * b < spans.size and could_be_spaced(spans[2 * a], spans[2 * b])
+      }
+    }
+  }
+}
+
+// The child whose mother this mention is.
+pub spec fn mothered(mention: Mention) -> Size? {
+  if mention.sex == :female { mention.child } else { none }
+}
+
+pub spec fn are_spaced(a: Int, b: Int) -> Bool { (a - b).abs() <= 31 or (a - b).abs() >= 6 * 31 }
+
+pub spec fn could_be_spaced(one: Span, other: Span) -> Bool {
+  any a in one.from..=one.to {
+    any b in other.from..=other.to { are_spaced(a, b) }
   }
 }
 

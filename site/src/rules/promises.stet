@@ -1,7 +1,7 @@
 // What the page promises, in a clerk's terms. Each is proved of every Registry that can exist.
 import ./answers { Answer }
 import ./entries { Kind }
-import ./possible { is_possible }
+import ./possible { holds_together }
 import ./registry { Registry }
 import ./spans { earliest, is_within, latest }
 
@@ -59,7 +59,7 @@ pub proof fn answers_are_honored(registry: Registry, answer: Answer) {
 
 // No range leaves out a day on which someone could have been born, or could have died.
 pub proof fn no_possible_day_is_lost(registry: Registry, who: List<Int>, days: List<Int>) {
-  require is_possible(registry.mentions, registry.answers, who, days)
+  require holds_together(registry.mentions, registry.answers, who, days)
   claim is_within(days, registry.lives.days)
 }
 

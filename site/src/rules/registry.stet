@@ -5,8 +5,8 @@ import ./entries { Entry, Role }
 import ./faithful { are_faithful, more_entries_move_nobody }
 import ./lives { Lives, birth_of, death_of, work_out }
 import ./mentions { Mention, mentions_of, point_inside }
-import ./possible { is_possible }
-import ./spans { Span, earliest, is_within, latest }
+import ./possible { could_stand, is_possible }
+import ./spans { Span }
 
 pub type Registry {
   pub readonly entries: List<Entry>,
@@ -15,9 +15,7 @@ pub type Registry {
   pub readonly lives: Lives,
 }
   claim are_faithful(@mentions, @entries) and point_inside(@mentions)
-  // Every life could have happened, at either end of its ranges.
-  claim is_possible(@mentions, @answers, @lives.person_of, earliest(@lives.days))
-  claim is_possible(@mentions, @answers, @lives.person_of, latest(@lives.days))
+  claim could_stand(@mentions, @answers, @lives)
   // The ranges depend on the answers that stand now, and not on any that were undone.
   claim work_out(@mentions, @answers) == some(@lives)
   // Transcriptions are never altered or removed.
@@ -74,7 +72,7 @@ pub fn Registry.undo(edit self, position: Size) {
   lives = work_out(@mentions, answers)
 
   // What was possible with the answer is possible without it.
-  prove is_possible(@mentions, answers, @lives.person_of, earliest(@lives.days))
+  prove could_stand(@mentions, answers, @lives)
 
   // So an undo is never refused, and the panic below can't be reached.
   prove lives is not none

@@ -34,17 +34,17 @@ pub fn heading(obstacle: Obstacle) -> Str {
     :death_years(_, _) => "Death years don't meet"
     :birth_days(_, _) => "Birth dates don't meet"
     :death_days(_, _) => "Death dates don't meet"
+    :close_births(_, _, _) => "Births too close"
     :relatives_years => "Relatives' years don't fit"
   }
 }
 
 table clash_heading(clash: Clash) -> Str {
-  :same_entry   => "Named side by side"
-  :sexes        => "A man and a woman"
-  :two_births   => "Two births"
-  :two_deaths   => "Two deaths"
-  :after_death  => "Alive after death"
-  :close_births => "Births too close"
+  :same_entry  => "Named side by side"
+  :sexes       => "A man and a woman"
+  :two_births  => "Two births"
+  :two_deaths  => "Two deaths"
+  :after_death => "Alive after death"
 }
 
 pub fn explanation(registry: Registry, obstacle: Obstacle) -> Text {
@@ -58,6 +58,8 @@ pub fn explanation(registry: Registry, obstacle: Obstacle) -> Text {
     :death_years(one, other) => "One died in {one.in_words()}, and the other in {other.in_words()}."
     :birth_days(by, not_before) => "One was born {by_and_not_before(by, not_before)}."
     :death_days(by, not_before) => "One died {by_and_not_before(by, not_before)}."
+    :close_births(mother, first, second) =>
+      "{name_at(registry, mother)} would give birth {twice(registry, first, second)}."
     :relatives_years =>
       "No date of birth or death would suit all of their parents, spouses and children."
   }
@@ -67,13 +69,22 @@ fn by_and_not_before(by: Int, not_before: Int) -> Text {
   "by {day_in_words(by, -1)}, and the other not before {day_in_words(not_before, 1)}"
 }
 
+// Two birth entries speak for themselves, unless one has no month.
+fn twice(registry: Registry, first: Int, second: Int) -> Text {
+  births = [first, second].map(it => registry.mentions[it])
+  if births.all(it => it.is_birth() and it.date.month is not none) {
+    return "{dated(registry, first)} and again {dated(registry, second)}"
+  }
+
+  "to {cited(registry, first)} and {cited(registry, second)} more than a month apart, but less than six"
+}
+
 fn clash_explanation(registry: Registry, clash: Clash, a: Int, b: Int) -> Text {
   match clash {
     :same_entry => "{registry.entry_of(a).citation()} names them as two people."
     :sexes => "{cited(registry, a)} and {cited(registry, b)} aren't of the same sex."
     :two_births => "They would be born {dated(registry, a)} and again {dated(registry, b)}."
     :two_deaths => "They would die {dated(registry, a)} and again {dated(registry, b)}."
-    :close_births => "She would give birth {dated(registry, a)} and again {dated(registry, b)}."
     :after_death => {
       (living, dead) = if outlives(registry.mentions[a], registry.mentions[b]) {
         (a, b)

@@ -27,7 +27,7 @@ test "each reason cites the entries that it rests on" {
   expect why_not(53, 12)
     == "Alive after death: They would have a child on 22 July 1841 (Births III, p. 4), after being called “late” on 24 April 1814 (Marriages I, p. 11)."
   expect why_not(91, 72)
-    == "Births too close: She would give birth on 6 January 1845 (Births III, p. 37) and again on 19 March 1845 (Births III, p. 40)."
+    == "Births too close: Anna Visser would give birth on 6 January 1845 (Births III, p. 37) and again on 19 March 1845 (Births III, p. 40)."
   expect why_not(0, 4) == "Named side by side: Marriages I, p. 3 names them as two people."
   expect why_not(0, 42)
     == "Birth years don't meet: One was born in 1781–1786, and the other in 1825."
@@ -53,4 +53,24 @@ test "a reason gives the days, where the years alone would fit" {
   entries = [birth("1820-11-20", "Jan"), son, death("1820-01-10", named("Anna"))]
   expect why_not_in(entries, 2, 3, [Answer { a: 0, b: 1, verdict: :same }])
     == "Death dates don't meet: One died by 10 January 1820, and the other not before 20 November 1820."
+}
+
+test "births that are too close are cited, whichever link brings them together" {
+  entries = [
+    birth("1820-03-01", "Jan", mother: named("Anna")),
+    Entry { ..birth("1820-06-01", "Piet"), page: "21" },
+    Entry { ..death("1880", named("Piet")), mother: named("Anna") },
+  ]
+
+  reason = "Births too close: Anna would give birth on 1 March 1820 (Birth, p. 20) and again on 1 June 1820 (Birth, p. 21)."
+  expect why_not_in(entries, 1, 4, [Answer { a: 2, b: 3, verdict: :same }]) == reason
+  expect why_not_in(entries, 2, 3, [Answer { a: 1, b: 4, verdict: :same }]) == reason
+
+  vague = [
+    birth("1820", "Piet", mother: named("Anna")),
+    birth("1820-05-01", "Jan", mother: named("Anna")),
+    death("1820-02-01", named("Piet")),
+  ]
+  expect why_not_in(vague, 0, 4, [Answer { a: 1, b: 3, verdict: :same }])
+    == "Births too close: Anna would give birth to Piet (Birth, p. 20) and Jan (Birth, p. 20) more than a month apart, but less than six."
 }
