@@ -1,4 +1,5 @@
 // The clerk's answers, and who is who as a result of them.
+import ./possible { follows_links }
 
 pub table Verdict | title: Str {
   same            | "Same person"
@@ -10,13 +11,6 @@ pub table Verdict | title: Str {
 pub data Answer { a: Size, b: Size, verdict: Verdict }
 
 pub fn Answer.fits(self, mention_count: Size) -> Bool { @a < mention_count and @b < mention_count }
-
-// `labels` has a value for each mention, and any two that are linked have the same one.
-pub spec fn follows_links(labels: [Int], answers: [Answer]) -> Bool {
-  every answer in answers {
-    answer.fits(labels.size) and if answer.verdict == :same { labels[answer.a] == labels[answer.b] }
-  }
-}
 
 // Says who each mention is. A person is known by the position of their first mention.
 pub fn join(mention_count: Size, answers: [Answer]) -> List<Int> {

@@ -1,15 +1,15 @@
 // Works out whether a set of answers leaves every life possible, and on which days each person
 // could then have been born and died.
-import ./answers { Answer, follows_links, join }
+import ./answers { Answer, join }
 import ./births { has_close_births }
 import ./dates { days_in_year }
 import ./entries { longest_life }
 import ./mentions { Mention, clash, longest_pregnancy, point_inside, youngest_spouse }
 import ./possible {
-  are_possible_days, fits_entries, fits_family, has_no_clash, have_same_days, holds_together,
-  is_possible, could_stand,
+  are_possible_days, could_stand, earliest, fits_entries, fits_family, has_no_clash, have_same_days,
+  holds_together, is_possible, latest,
 }
-import ./spans { Gap, Span, earliest, is_within, keeps_all, latest, narrow }
+import ./spans { Gap, Span, is_within, keeps_all, narrow }
 
 pub const youngest_parent = 13
 pub const oldest_mother = 55
@@ -80,8 +80,6 @@ fn lives_of(mentions: [Mention], answers: [Answer]) -> Lives? {
     return none
   }
 
-  if has_clash(mentions, person_of) { return none }
-
   // However the mentions are grouped, those that are linked have the same days.
   prove every who: List<Int> {
     every days: List<Int> {
@@ -89,6 +87,7 @@ fn lives_of(mentions: [Mention], answers: [Answer]) -> Lives? {
     }
   }
 
+  if has_clash(mentions, person_of) { return none }
   Lives { days: try possible_spans(mentions, person_of), person_of }
 }
 
@@ -118,7 +117,16 @@ fn possible_spans(mentions: [Mention], person_of: [Int]) -> List<Span>? {
 fn has_clash(mentions: [Mention], person_of: [Int]) -> Bool {
   proved require person_of.size == mentions.size
   proved require every i in 0..person_of.size { 0 <= person_of[i] <= i }
-  claim result == not has_no_clash(mentions, person_of)
+  claim result or has_no_clash(mentions, person_of)
+
+  // Being alive after death is a clash too, which the standard leaves to the days.
+  claim every days: List<Int> {
+    if has_no_clash(mentions, person_of)
+        and fits_entries(mentions, days)
+        and fits_links(mentions, person_of, days) {
+      not result
+    }
+  }
 
   for j, person in person_of {
     // A person's mentions begin at their own number.

@@ -6,6 +6,7 @@ import ./faithful {
   are_faithful, are_in_order, child_in, is_faithful, is_listed, leads_to, leave_nobody_out, name_in,
   spouse_in,
 }
+import ./possible { could_be_born, could_be_one, could_die }
 import ./spans { Span }
 
 pub const youngest_spouse = 12
@@ -66,6 +67,10 @@ table slack(age: Int) -> Int {
 
 // The days on which they could have been born, going by this mention alone.
 pub fn Mention.birth_days(self) -> Span {
+  claim every day: Int {
+    (result.from <= day <= result.to) == could_be_born(self, day)
+  }
+
   (first, last) = (@date.first_day(), @date.last_day())
   if @is_birth() { return Span { from: first, to: last } }
 
@@ -84,17 +89,21 @@ pub fn Mention.birth_days(self) -> Span {
 
 // The days on which they could have died, going by this mention alone.
 pub fn Mention.death_days(self) -> Span {
+  claim every day: Int { (result.from <= day <= result.to) == could_die(self, day) }
+
   days = Span { from: @date.year - longest_memory, to: @date.year + longest_life }.to_days()
-  Span {
-    from: if @is_present() { @date.first_day() } else { days.from },
-    to: @dead_by() else days.to,
-  }
+  Span { from: @alive_on() else days.from, to: @dead_by() else days.to }
 }
 
 // A reason why two mentions can't be of one person, whatever else is known.
 pub type Clash = same_entry | sexes | two_births | two_deaths | after_death
 
 pub fn clash(a: Mention, b: Mention) -> Clash? {
+  claim could_be_one(a, b) == (result is none or result == :after_death)
+  claim every day: Int {
+    if result == :after_death { not (could_die(a, day) and could_die(b, day)) }
+  }
+
   if a.entry == b.entry { return :same_entry }
   if a.sex is not none and b.sex is not none and a.sex != b.sex { return :sexes }
   if a.is_birth() and b.is_birth() { return :two_births }

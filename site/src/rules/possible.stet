@@ -1,12 +1,15 @@
-// What it means for a whole life to be possible. Nothing here runs: it's the standard that
-// lives.stet is proved to meet, so it writes its limits out in place of sharing that file's.
+// What it means for a whole life to be possible, as README.md has it. Nothing here runs: it's the
+// standard that lives.stet is proved to meet. So it writes out every limit, and takes only types
+// from the code. Don't have it call the code, however alike the two look.
 //
 // `who` has a value for each mention, which is equal for the mentions of one person. `days` has
 // two for each: the day of birth at 2 * i, and the day of death at 2 * i + 1.
-import ./answers { Answer, follows_links }
+import ./answers { Answer }
+import ./dates { Date }
+import ./entries { Kind }
 import ./lives { Lives }
-import ./mentions { Mention, clash }
-import ./spans { Span, earliest, latest }
+import ./mentions { Mention }
+import ./spans { Span }
 
 // Whether things could have happened like this.
 pub spec fn is_possible(mentions: [Mention], answers: [Answer], who: [Int], days: [Int]) -> Bool {
@@ -21,6 +24,9 @@ pub spec fn could_stand(mentions: [Mention], answers: [Answer], lives: Lives) ->
     and leave_room_for_births(mentions, lives.person_of, lives.days)
 }
 
+pub spec fn earliest(spans: [Span]) -> List<Int> { spans.map(span => span.from) }
+pub spec fn latest(spans: [Span]) -> List<Int> { spans.map(span => span.to) }
+
 // Every rule but the one on how a mother's births are spaced.
 pub spec fn holds_together(
   mentions: [Mention],
@@ -34,19 +40,69 @@ pub spec fn holds_together(
     and are_possible_days(mentions, who, days)
 }
 
+// Who is who.
+
+pub spec fn follows_links(who: [Int], answers: [Answer]) -> Bool {
+  every answer in answers {
+    answer.a < who.size
+      and answer.b < who.size
+      and if answer.verdict == :same { who[answer.a] == who[answer.b] }
+  }
+}
+
 pub spec fn keeps_apart(who: [Int], answers: [Answer]) -> Bool {
   every answer in answers {
-    answer.fits(who.size) and if answer.verdict == :different { who[answer.a] != who[answer.b] }
+    answer.a < who.size
+      and answer.b < who.size
+      and if answer.verdict == :different { who[answer.a] != who[answer.b] }
   }
 }
 
 pub spec fn has_no_clash(mentions: [Mention], who: [Int]) -> Bool {
   who.size == mentions.size and every j in 0..who.size {
     every i in 0..j {
-      if who[i] == who[j] { clash(mentions[i], mentions[j]) is none }
+      if who[i] == who[j] { could_be_one(mentions[i], mentions[j]) }
     }
   }
 }
+
+pub spec fn could_be_one(a: Mention, b: Mention) -> Bool {
+  a.entry != b.entry
+    and (a.sex is none or b.sex is none or a.sex == b.sex)
+    and not (is_own(a, :birth) and is_own(b, :birth))
+    and not (is_own(a, :death) and is_own(b, :death))
+}
+
+// Whether this is the child of a birth entry, the deceased of a death entry, or one of a couple.
+pub spec fn is_own(mention: Mention, kind: Kind) -> Bool {
+  mention.kind == kind
+    and (mention.role == :subject or (mention.role == :spouse and kind == :marriage))
+}
+
+// The calendar, in which every month has 31 days.
+
+pub spec fn months(count: Int) -> Int { 31 * count }
+pub spec fn years(count: Int) -> Int { months(12 * count) }
+pub spec fn year(day: Int) -> Int { day.floor_div(years(1)) }
+
+// The first and the last day that a date could mean. Each rule takes whichever is the kinder.
+pub spec fn opens(date: Date) -> Int {
+  years(date.year) + match (date.month, date.day) {
+    (some(month), some(day)) => months(month - 1) + day - 1
+    (some(month), none) => months(month - 1)
+    (none, _) => 0
+  }
+}
+
+pub spec fn closes(date: Date) -> Int {
+  match (date.month, date.day) {
+    (some(_), some(_)) => opens(date)
+    (some(_), none) => opens(date) + months(1) - 1
+    (none, _) => opens(date) + years(1) - 1
+  }
+}
+
+// When each person was born and died.
 
 pub spec fn are_possible_days(mentions: [Mention], who: [Int], days: [Int]) -> Bool {
   who.size == mentions.size
@@ -59,12 +115,6 @@ pub spec fn are_possible_days(mentions: [Mention], who: [Int], days: [Int]) -> B
     }
 }
 
-pub spec fn fits_entries(mentions: [Mention], days: [Int]) -> Bool {
-  days.size == 2 * mentions.size and every i in 0..mentions.size {
-    mentions[i].birth_days().has(days[2 * i]) and mentions[i].death_days().has(days[2 * i + 1])
-  }
-}
-
 pub spec fn has_days(days: [Int], i: Int) -> Bool { 0 <= i and 2 * i + 1 < days.size }
 
 pub spec fn have_same_days(days: [Int], i: Int, j: Int) -> Bool {
@@ -74,14 +124,54 @@ pub spec fn have_same_days(days: [Int], i: Int, j: Int) -> Bool {
     and days[2 * i + 1] == days[2 * j + 1]
 }
 
-// The life of mention `i` is of a possible length, and overlaps their spouse's and their child's.
+pub spec fn fits_entries(mentions: [Mention], days: [Int]) -> Bool {
+  days.size == 2 * mentions.size and every i in 0..mentions.size {
+    could_be_born(mentions[i], days[2 * i]) and could_die(mentions[i], days[2 * i + 1])
+  }
+}
+
+// An entry names nobody who's yet to be born, or was born more than three lifetimes before it.
+pub spec fn could_be_born(mention: Mention, born: Int) -> Bool {
+  date = mention.date
+  if is_own(mention, :birth) { return opens(date) <= born <= closes(date) }
+  born <= closes(date)
+    and year(born) >= date.year - 3 * 110
+    and (if is_own(mention, :marriage) { date.year - year(born) >= 12 })
+    and if living_age(mention) is some(age) {
+      out_by = if age < 5 { 0 } else if age < 20 { 1 } else { 2 }
+      age_on(closes(date), born) >= age - out_by and age_on(opens(date), born) <= age + out_by
+    }
+}
+
+pub spec fn age_on(day: Int, born: Int) -> Int { (day - born).floor_div(years(1)) }
+
+// An age beside "late" isn't used.
+pub spec fn living_age(mention: Mention) -> Int? {
+  if mention.named.is_late { none } else { try mention.named.age }
+}
+
+pub spec fn could_die(mention: Mention, died: Int) -> Bool {
+  date = mention.date
+  is_at_birth = mention.kind == :birth
+  is_alive = is_own(mention, mention.kind)
+    or living_age(mention) is not none
+    or (is_at_birth and mention.role == :mother)
+
+  date.year - 3 * 110 <= year(died) <= date.year + 110
+    and (if is_alive { opens(date) <= died })
+    and (if is_at_birth and mention.role == :father { opens(date) - months(10) <= died })
+    and if is_own(mention, :death) or mention.named.is_late { died <= closes(date) }
+}
+
+// The life of mention `i` is of a possible length, lasts until their spouse is of an age to marry,
+// and overlaps their child's.
 pub spec fn fits_family(mention: Mention, i: Int, days: [Int]) -> Bool {
   if not has_days(days, i) { return false }
   (born, died) = (days[2 * i], days[2 * i + 1])
   born <= died
     and year(died) - year(born) <= 110
     and (if mention.spouse is some(spouse) {
-      has_days(days, spouse) and 12 <= year(died) - year(days[2 * spouse]) <= 220
+      has_days(days, spouse) and 12 <= year(died) - year(days[2 * spouse]) <= 2 * 110
     })
     and if mention.child is some(child) {
       has_days(days, child) and could_be_parent(mention, born, died, days[2 * child])
@@ -92,8 +182,25 @@ pub spec fn could_be_parent(parent: Mention, born: Int, died: Int, child_born: I
   if parent.sex == :female {
     13 <= year(child_born) - year(born) <= 55 and child_born <= died
   } else {
-    13 <= year(child_born) - year(born) <= 80 and child_born <= died + 10 * 31
+    13 <= year(child_born) - year(born) <= 80 and child_born - months(10) <= died
   }
+}
+
+// How a mother's births are spaced.
+
+pub spec fn are_spaced(a: Int, b: Int) -> Bool {
+  (a - b).abs() <= months(1) or (a - b).abs() >= months(6)
+}
+
+pub spec fn could_be_spaced(one: Span, other: Span) -> Bool {
+  any a in one.from..=one.to {
+    any b in other.from..=other.to { are_spaced(a, b) }
+  }
+}
+
+// The child whose mother this mention is.
+pub spec fn mothered(mention: Mention) -> Size? {
+  if mention.sex == :female { mention.child } else { none }
 }
 
 pub spec fn spaces_births(mentions: [Mention], who: [Int], days: [Int]) -> Bool {
@@ -119,18 +226,3 @@ pub spec fn leave_room_for_births(mentions: [Mention], who: [Int], spans: [Span]
     }
   }
 }
-
-// The child whose mother this mention is.
-pub spec fn mothered(mention: Mention) -> Size? {
-  if mention.sex == :female { mention.child } else { none }
-}
-
-pub spec fn are_spaced(a: Int, b: Int) -> Bool { (a - b).abs() <= 31 or (a - b).abs() >= 6 * 31 }
-
-pub spec fn could_be_spaced(one: Span, other: Span) -> Bool {
-  any a in one.from..=one.to {
-    any b in other.from..=other.to { are_spaced(a, b) }
-  }
-}
-
-pub spec fn year(day: Int) -> Int { day.floor_div(12 * 31) }

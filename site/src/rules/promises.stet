@@ -1,11 +1,17 @@
 // What the page promises, in a clerk's terms. Each is proved of every Registry that can exist.
 import ./answers { Answer }
-import ./entries { Kind }
-import ./possible { holds_together }
+import ./entries { Entry, Kind }
+import ./possible { closes, earliest, holds_together, latest, opens }
 import ./registry { Registry }
-import ./spans { earliest, is_within, latest }
+import ./spans { is_within }
 
 spec fn is_mention(registry: Registry, i: Int) -> Bool { 0 <= i < registry.mentions.size }
+
+spec fn entry_at(registry: Registry, i: Int) -> Entry {
+  require is_mention(registry, i)
+
+  registry.entries[registry.mentions[i].entry]
+}
 
 spec fn are_one_person(registry: Registry, a: Int, b: Int) -> Bool {
   who = registry.lives.person_of
@@ -29,7 +35,7 @@ pub proof fn nobody_is_born_or_dies_twice(registry: Registry, a: Int, b: Int, ki
 pub proof fn nobody_marries_after_dying(registry: Registry, wedding: Int, death: Int) {
   require are_one_person(registry, wedding, death)
   require is_principal(registry, wedding, :marriage) and is_principal(registry, death, :death)
-  claim registry.entry_of(wedding).date.first_day() <= registry.entry_of(death).date.last_day()
+  claim opens(entry_at(registry, wedding).date) <= closes(entry_at(registry, death).date)
 }
 
 // Whether mention `parent` names a parent of the person whom mention `child` is of.

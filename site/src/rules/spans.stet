@@ -1,6 +1,7 @@
 // Narrows spans of days, given how far apart some of those days have to be. It knows nothing of
 // people: each span stands for one unknown day, and a gap names two of them by position.
 import ./dates { days_in_year, year_of }
+import ./possible { earliest, latest }
 
 // The days, or the years, from `from` to `to`, with both included. It's empty if `from` is the
 // later.
@@ -79,9 +80,6 @@ spec fn is_inside(inner: [Span], outer: [Span]) -> Bool {
   inner.size == outer.size
     and every i in 0..outer.size { outer[i].from <= inner[i].from <= inner[i].to <= outer[i].to }
 }
-
-pub fn earliest(spans: [Span]) -> List<Int> { spans.map(span => span.from) }
-pub fn latest(spans: [Span]) -> List<Int> { spans.map(span => span.to) }
 
 // Returns the narrowest spans that still hold every solution, or none if there's no solution.
 pub fn narrow(spans: [Span], gaps: [Gap]) -> List<Span>? {
