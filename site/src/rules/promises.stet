@@ -1,7 +1,11 @@
 // What the page promises, in a clerk's terms. Each is proved of every Registry that can exist.
 import ./answers { Answer }
 import ./entries { Entry, Kind }
-import ./possible { closes, earliest, holds_together, latest, opens }
+import ./faithful { child_in, name_in, sex_in }
+import ./possible {
+  closes, could_be_spaced, earliest, follows_links, holds_together, latest, months, mothered, opens,
+  year, years,
+}
 import ./registry { Registry }
 import ./spans { is_within }
 
@@ -38,11 +42,19 @@ pub proof fn nobody_marries_after_dying(registry: Registry, wedding: Int, death:
   claim opens(entry_at(registry, wedding).date) <= closes(entry_at(registry, death).date)
 }
 
-// Whether mention `parent` names a parent of the person whom mention `child` is of.
+// Whether mention `parent` names a parent of the person whom mention `child` is of, in any entry.
 spec fn is_parent(registry: Registry, parent: Int, child: Int) -> Bool {
-  is_mention(registry, parent)
-    and registry.mentions[parent].child is some(named_child)
-    and are_one_person(registry, named_child, child)
+  is_mention(registry, parent) and any i, named in registry.mentions {
+    named.entry == registry.mentions[parent].entry
+      and named.role == child_in(entry_at(registry, parent), registry.mentions[parent].role)
+      and are_one_person(registry, i, child)
+  }
+}
+
+// A parent's mention points to that child, and to no other.
+proof fn points_to_child(registry: Registry, parent: Int, child: Int) {
+  require is_parent(registry, parent, child)
+  claim registry.mentions[parent].child is some(named) and are_one_person(registry, named, child)
 }
 
 // `line` goes from a person to a parent, a grandparent and so on, for any number of generations.
@@ -53,8 +65,92 @@ pub proof fn nobody_is_their_own_ancestor(registry: Registry, line: [Int]) {
 
   // Each generation was born before the last, so the line can never come back round.
   spec days = earliest(registry.lives.days)
+  prove every i in 1..line.size {
+    registry.mentions[line[i]].child is some(named) and are_one_person(registry, named, line[i - 1])
+  } by {
+    points_to_child(registry, line[i], line[i - 1])
+  }
+
   prove every i in 1..line.size { days[2 * line[i]] < days[2 * line[i - 1]] }
   prove every i in 1..line.size { days[2 * line[i]] < days[2 * line[0]] }
+}
+
+spec fn is_mother(registry: Registry, parent: Int, child: Int) -> Bool {
+  is_parent(registry, parent, child) and registry.mentions[parent].role is :mother | :spouse_mother
+}
+
+// It doesn't matter which of the child's entries names the parent.
+pub proof fn no_child_is_born_to_a_dead_parent(
+  registry: Registry,
+  parent: Int,
+  birth: Int,
+  death: Int,
+) {
+  require is_parent(registry, parent, birth) and is_principal(registry, birth, :birth)
+  require are_one_person(registry, parent, death) and is_principal(registry, death, :death)
+
+  spec born = opens(entry_at(registry, birth).date)
+  spec died = closes(entry_at(registry, death).date)
+  claim born <= died + if is_mother(registry, parent, birth) { 0 } else { months(10) }
+
+  points_to_child(registry, parent, birth)
+}
+
+// `first` and `second` are two births, and `one` and `other` name their mother.
+pub proof fn no_mother_gives_birth_again_too_soon(
+  registry: Registry,
+  one: Int,
+  first: Int,
+  other: Int,
+  second: Int,
+) {
+  require is_mother(registry, one, first) and is_principal(registry, first, :birth)
+  require is_mother(registry, other, second) and is_principal(registry, second, :birth)
+  require are_one_person(registry, one, other)
+
+  spec earlier = entry_at(registry, first).date
+  spec later = entry_at(registry, second).date
+  claim opens(later) - closes(earlier) <= months(1) or closes(later) - opens(earlier) >= months(6)
+
+  points_to_child(registry, one, first)
+  points_to_child(registry, other, second)
+  spec spans = registry.lives.days
+  spec a = registry.mentions[one].child else 0
+  spec b = registry.mentions[other].child else 0
+  born_as_entered(registry, a, first)
+  born_as_entered(registry, b, second)
+  prove mothered(registry.mentions[one]) == a and mothered(registry.mentions[other]) == b
+  prove one == other
+    or could_be_spaced(spans[2 * a], spans[2 * b])
+    or could_be_spaced(spans[2 * b], spans[2 * a])
+}
+
+proof fn born_as_entered(registry: Registry, i: Int, birth: Int) {
+  require are_one_person(registry, i, birth) and is_principal(registry, birth, :birth)
+
+  spec date = entry_at(registry, birth).date
+  spec born = registry.lives.days[2 * i]
+  claim opens(date) <= born.from <= born.to <= closes(date)
+}
+
+// The entry that states the age falls between that birthday and the next.
+pub proof fn a_young_childs_age_is_exact(registry: Registry, birth: Int, stated: Int, age: Int) {
+  require are_one_person(registry, birth, stated) and is_principal(registry, birth, :birth)
+  require birth != stated and is_mention(registry, stated) and age < 5
+  require name_in(entry_at(registry, stated), registry.mentions[stated].role) is some(named)
+    and named.age is some(written)
+    and written == age
+    and not named.is_late
+
+  spec born = entry_at(registry, birth).date
+  spec seen = entry_at(registry, stated).date
+  claim opens(born) + years(age) <= closes(seen) and opens(seen) < closes(born) + years(age + 1)
+}
+
+pub proof fn nobody_is_both_male_and_female(registry: Registry, a: Int, b: Int) {
+  require are_one_person(registry, a, b) and is_mention(registry, a) and is_mention(registry, b)
+  require sex_in(entry_at(registry, a), registry.mentions[a].role) == :male
+  claim sex_in(entry_at(registry, b), registry.mentions[b].role) != :female
 }
 
 pub proof fn answers_are_honored(registry: Registry, answer: Answer) {
@@ -63,10 +159,33 @@ pub proof fn answers_are_honored(registry: Registry, answer: Answer) {
   claim if answer.verdict == :different { not are_one_person(registry, answer.a, answer.b) }
 }
 
+// Only links join names. Those that any other grouping can keep apart are two people here too.
+pub proof fn nobody_is_joined_unasked(registry: Registry, a: Int, b: Int, labels: List<Int>) {
+  require labels.size == registry.mentions.size and follows_links(labels, registry.answers)
+  require are_one_person(registry, a, b)
+  claim labels[a] == labels[b]
+}
+
 // No range leaves out a day on which someone could have been born, or could have died.
 pub proof fn no_possible_day_is_lost(registry: Registry, who: List<Int>, days: List<Int>) {
   require holds_together(registry.mentions, registry.answers, who, days)
   claim is_within(days, registry.lives.days)
+}
+
+// The years that the page is given hold every possible year, and begin and end with one.
+pub proof fn the_years_are_exact(registry: Registry, i: Int, who: List<Int>, days: List<Int>) {
+  require is_mention(registry, i) and holds_together(registry.mentions, registry.answers, who, days)
+  claim registry.born(i).from <= year(days[2 * i]) <= registry.born(i).to
+  claim registry.died(i).from <= year(days[2 * i + 1]) <= registry.died(i).to
+
+  // The registry's own claim says that both of these hold together.
+  spec first = earliest(registry.lives.days)
+  spec last = latest(registry.lives.days)
+  claim registry.born(i).from == year(first[2 * i]) and registry.born(i).to == year(last[2 * i])
+  claim registry.died(i).from == year(first[2 * i + 1])
+    and registry.died(i).to == year(last[2 * i + 1])
+
+  no_possible_day_is_lost(registry, who, days)
 }
 
 // More answers can only tighten a range.

@@ -25,6 +25,13 @@ pub type Registry {
 pub fn Registry.of(take entries: List<Entry>, take answers: List<Answer> = []) -> Registry? {
   claim if result is some(registry) { registry.entries == entries and registry.answers == answers }
 
+  // Books and a backup are only refused if there's no way in which they could be true.
+  claim every who: List<Int> {
+    every days: List<Int> {
+      if is_possible(mentions_of(entries), answers, who, days) { result is not none }
+    }
+  }
+
   mentions = mentions_of(entries)
   lives = try work_out(mentions, answers)
   Registry { entries, mentions, answers, lives }
@@ -33,6 +40,7 @@ pub fn Registry.of(take entries: List<Entry>, take answers: List<Answer> = []) -
 // Returns false, and changes nothing, if one of them is impossible as it stands.
 pub fn Registry.add_entries(edit self, added: [Entry]) -> Bool {
   claim if result { @entries == old @entries + added } else { identical(self, old self) }
+  claim result == (Registry.of(old @entries + added, old @answers) is not none)
 
   // Each answer is still about the same two names.
   claim @answers == old @answers and (old @mentions).is_prefix_of(@mentions)
