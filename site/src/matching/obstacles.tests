@@ -1,6 +1,7 @@
+import random { Rng }
 import ../rules/answers { Verdict }
-import ../rules/dates { Date }
-import ../rules/entries { Entry, Kind, Named, Sex }
+import ../rules/dates { Date, Day, Month }
+import ../rules/entries { Age, Entry, Kind, Named, Sex }
 import ../rules/samples { birth, death, late, marriage, named }
 import ./catalog { Catalog }
 
@@ -84,12 +85,80 @@ test "there's an obstacle exactly when the registry refuses the link" (
     _ = registry.give(Answer { a: a % count, b: b % count, verdict })
   }
 
+  _ = compare_every_pair(registry)
+}
+
+// Checks the quick answer for each pair against the registry's, and returns the obstacles.
+fn compare_every_pair(registry: Registry) -> List<Obstacle> {
   people = People.of(registry, Catalog.of(registry.mentions))
   obstacles = Obstacles.of(registry, people)
-  for b in 0..count {
+  var found = List<Obstacle>()
+  for b in 0..registry.mentions.size {
     for a in 0..b {
       var tried = copy registry
-      expect (obstacles.between(registry, people, Pair { a, b }) is none) == tried.give(link(a, b))
+      quick = obstacles.between(registry, people, Pair { a, b })
+      expect (quick is none) == tried.give(link(a, b))
+      if quick is some(reason) { found.push(reason) }
     }
   }
+
+  found
+}
+
+// A birth or a death in the same two years as all the rest, where days and months decide.
+fn crowded_entry(edit rng: Rng) -> Entry {
+  month = if rng.chance(0.8) { Month.of(rng.between(1, 12)) } else { none }
+  day = if month is not none and rng.chance(0.8) { Day.of(rng.between(1, 28)) } else { none }
+  kind: Kind = if rng.chance(0.5) { :birth } else { :death }
+  age = if kind == :death and rng.chance(0.4) { Age.of(rng.below(2)) } else { none }
+  Entry {
+    kind,
+    book: "B",
+    page: "1",
+    date: Date { year: 1820 + rng.below(2), month, day },
+    subject: named("Kim", age: age),
+    father: if rng.chance(0.3) { Named { name: "Dirk", is_late: rng.chance(0.3) } } else { none },
+    mother: if rng.chance(0.7) { Named { name: "Anna", is_late: rng.chance(0.1) } } else { none },
+  }
+}
+
+// Compares every pair after each of a few links, and returns all the obstacles that were met.
+fn compare_in_crowded_books(seed: Int) -> List<Obstacle> {
+  var rng = random.new(seed), found = List<Obstacle>()
+  var registry =
+    Registry.of(List.filled_by(6, _ => crowded_entry(edit rng))) else panic("each is possible")
+  for _ in 0..12 {
+    (a, b) = (rng.below(registry.mentions.size), rng.below(registry.mentions.size))
+    if registry.person_of(a) != registry.person_of(b) and registry.give(link(a, b)) {
+      found.append(compare_every_pair(registry))
+    }
+  }
+
+  found
+}
+
+test "the two also agree where it's a matter of days" (seed: u32) {
+  set_time_limit(120s)
+  _ = compare_in_crowded_books(seed)
+}
+
+test "those crowded books do meet each obstacle that goes by days" {
+  set_time_limit(120s)
+  found = List.filled_by(30, seed => compare_in_crowded_books(seed)).flat_map(it => it)
+  expect found.any(it => it is :birth_days(_, _)) and found.any(it => it is :death_days(_, _))
+  expect found.any(it => it is :close_births(_, _, _))
+    and found.any(it => it is :clash(:after_death, _, _))
+}
+
+test "a link between two names can bring a third person's births too close" {
+  // Jan's mother may have borne him at any time in 1820, until his father turns out to have died
+  // early in 1819. That leaves January, which is too near her daughter's birth in May.
+  entries = [
+    birth("1820", "Jan", father: named("Dirk"), mother: named("Anna")),
+    birth("1820-05-01", "Maria", mother: named("Anna")),
+    death("1819-03-20", named("Dirk")),
+  ]
+
+  expect obstacle(entries, [], 1, 5) is none
+  expect obstacle(entries, [link(2, 4)], 1, 5) == :close_births(2, 0, 3)
 }
