@@ -1,5 +1,7 @@
 // Gathers the linked mentions into people, each with a name, dates and relatives.
 import ../rules/entries { Sex }
+import ../rules/lives { allows }
+import ../rules/possible { earliest }
 import ../rules/registry { Registry }
 import ../rules/spans { Span }
 import ./catalog { Catalog, Pair, Relation }
@@ -21,24 +23,86 @@ pub data Person {
 pub type People { by_id: Map<Int, Person>, person_of: List<Int> }
 
 pub fn People.of(registry: Registry, catalog: Catalog) -> People {
-  var groups = Map<Int, List<Int>>()
-  for mention, id in registry.lives.person_of { groups.get_or_insert(id, []).push(mention) }
+  claim result.person_of == registry.lives.person_of
+  claim every id, person in result.by_id { person.id == id and is_as_registered(person, registry) }
 
+  // Each name leads to a person who lists it, and who has the years that the registry gives it.
+  claim every mention, id in registry.lives.person_of {
+    result.by_id.get(id) is some(person)
+      and person.mentions.has(mention)
+      and person.born == registry.born(mention)
+      and person.died == registry.died(mention)
+  }
+
+  groups = groups_of(registry.lives.person_of)
   var by_id = Map<Int, Person>()
   for id, group in groups {
-    mentions = group.sorted_by(i => registry.mentions[i].date.first_day())
-    by_id[id] = Person {
-      id,
-      name: usual_name(mentions.map(i => registry.mentions[i].named.name)),
-      sex: mentions.filter_map(i => registry.mentions[i].sex).first(),
-      born: registry.born(id),
-      died: registry.died(id),
-      relatives: relatives_of(mentions, registry, catalog),
-      mentions,
+    invariant every done, mentions in groups {
+      _rest.has(done)
+        or (by_id.get(done) is some(person) and is_permutation(person.mentions, mentions))
     }
+
+    by_id[id] = Person.of(id, group, registry, catalog)
+  }
+
+  prove every mention, id in registry.lives.person_of {
+    0 <= id <= mention
+      and registry.born(id) == registry.born(mention)
+      and registry.died(id) == registry.died(mention)
+  } by {
+    has_persons_years(registry, mention)
   }
 
   People { by_id, person_of: registry.lives.person_of }
+}
+
+// A person's first mention stands for the rest.
+proof fn has_persons_years(registry: Registry, mention: Int) {
+  require 0 <= mention < registry.lives.person_of.size
+
+  spec id = registry.lives.person_of[mention]
+  claim 0 <= id <= mention and registry.lives.days[2 * id] == registry.lives.days[2 * mention]
+  claim registry.lives.days[2 * id + 1] == registry.lives.days[2 * mention + 1]
+
+  prove allows(registry.lives, registry.lives.person_of, earliest(registry.lives.days))
+}
+
+// They have the registry's years, and nobody else's mentions.
+spec fn is_as_registered(person: Person, registry: Registry) -> Bool {
+  who = registry.lives.person_of
+  0 <= person.id < who.size
+    and person.born == registry.born(person.id)
+    and person.died == registry.died(person.id)
+    and every mention in person.mentions { 0 <= mention < who.size and who[mention] == person.id }
+}
+
+fn groups_of(person_of: [Int]) -> Map<Int, List<Int>> {
+  claim every mention, id in person_of { result.get(id) is some(group) and group.has(mention) }
+  claim every id, group in result {
+    every mention in group { 0 <= mention < person_of.size and person_of[mention] == id }
+  }
+
+  var groups = Map<Int, List<Int>>()
+  for mention, id in person_of { groups.get_or_insert(id, []).push(mention) }
+  groups
+}
+
+fn Person.of(id: Int, group: [Int], registry: Registry, catalog: Catalog) -> Person {
+  claim result.id == id and is_permutation(result.mentions, group)
+  claim 0 <= id < registry.mentions.size
+    and result.born == registry.born(id)
+    and result.died == registry.died(id)
+
+  mentions = group.sorted_by(i => registry.mentions[i].date.first_day())
+  Person {
+    id,
+    name: usual_name(mentions.map(i => registry.mentions[i].named.name)),
+    sex: mentions.filter_map(i => registry.mentions[i].sex).first(),
+    born: registry.born(id),
+    died: registry.died(id),
+    relatives: relatives_of(mentions, registry, catalog),
+    mentions,
+  }
 }
 
 // The person whom a mention is of. A person's id is one of their mentions, so that finds them too.
