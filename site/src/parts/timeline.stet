@@ -1,5 +1,6 @@
 // Lays lives out along a line of years.
-import ../matching/people { Person }
+import ../matching/catalog { Relation }
+import ../matching/people { People, Person }
 import ../rules/entries { Kind }
 import ../rules/registry { Registry }
 import ../rules/spans { Span }
@@ -26,6 +27,22 @@ pub fn Line.of(registry: Registry, person: Person, label: Str, is_main: Bool = f
 
 pub fn Line.leading_to(registry: Registry, person: Person, detail: Str) -> Line {
   Line { ..Line.of(registry, person, person.name), person: person.id, detail }
+}
+
+// Someone's own line, below their parents' and above their spouses' and children's.
+pub fn family(registry: Registry, people: People, person: Person) -> List<Line> {
+  var lines = List<Line>()
+  for relation in Relation.all {
+    if relation == :spouse {
+      lines.push(Line.of(registry, person, person.name, is_main: true))
+    }
+
+    for id in person.related(relation).sorted_by(it => people.at(it).born.to) {
+      lines.push(Line.leading_to(registry, people.at(id), relation.name))
+    }
+  }
+
+  lines
 }
 
 // The years in which they were certainly alive, between the latest birth and the earliest death.

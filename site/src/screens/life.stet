@@ -5,12 +5,12 @@ import router
 import text_search
 import widgets/combobox
 import ../desk
-import ../matching/catalog { Pair, Relation }
+import ../matching/catalog { Pair }
 import ../matching/people { Person }
 import ../matching/survey { in_order }
 import ../parts/lifelines { Lifelines }
 import ../parts/pair_link { PairLink, address_of }
-import ../parts/timeline { Line }
+import ../parts/timeline
 import ../words/history
 import ../words/reasons
 import ./layout { Layout }
@@ -46,7 +46,10 @@ view Life(mention: Int) at "/people/{mention}" in Layout {
       <div class="beside">
         <section class="sheet">
           <h2>"Family"</h2>
-          <Lifelines label="The family's possible years" lines={family_lines(person)}/>
+          <Lifelines
+            label="The family's possible years"
+            lines={timeline.family(desk.registry, desk.survey.people, person)}
+          />
         </section>
         <Undecided person={person}/>
       </div>
@@ -78,21 +81,6 @@ view Events(person: Person) {
       }
     </ol>
   </section>
-}
-
-fn family_lines(person: Person) -> List<Line> {
-  own = Line.of(desk.registry, person, person.name, is_main: true)
-  lines_of(person, :father)
-    + lines_of(person, :mother)
-    + [own]
-    + lines_of(person, :spouse)
-    + lines_of(person, :child)
-}
-
-fn lines_of(person: Person, relation: Relation) -> List<Line> {
-  relatives = person.related(relation).map(id => desk.survey.people.at(id))
-  lines = relatives.map(relative => Line.leading_to(desk.registry, relative, relation.name))
-  lines.sorted_by(line => line.born.to)
 }
 
 view Undecided(person: Person) {

@@ -1,7 +1,7 @@
 // In the sample, the second Pieter Visser is mention 20 at his birth, 46 at his wedding, 53 at his
 // son's birth and 87 at his death.
 import test_tabs { BrowserTab, css, open_tab, role }
-import ./steps { downloaded, link }
+import ./steps { chart_years, downloaded, link }
 
 with test_tabs
 
@@ -31,6 +31,27 @@ test "the family's chart leads to each relative" {
     == ["Johannes Visser father", "Maria de Boer mother", "Pieter Visser"]
   tab.click("Johannes Visser")
   expect tab.texts(css("hgroup p")) == ["Born 1781–1786 · died 1815–1896 · 1 entry"]
+}
+
+test "the family's chart has each relative's years, with the eldest of a kind first" {
+  // The skipper's son is only named at a wedding in 1840, but was born before his daughter.
+  tab = open_tab("/")
+  for other in [27, 36, 47] { link(tab, 0, other) }
+  tab.visit("/people/0")
+  (labels, years) = (tab.texts(css(".lifelines .label")), chart_years(tab))
+  expect List.filled_by(labels.size, i => "{labels[i]}: {years[i]}") == [
+    "Pieter Visser father: Born 1701–1773, died 1780–1883",
+    "Pieter Visser father: Born 1701–1773, died 1780–1823",
+    "Anna Bakker mother: Born 1726–1773, died 1781–1883",
+    "Anna Bakker mother: Born 1726–1773, died 1781–1883",
+    "Jan Visser: Born 1781–1786, died 1823–1896",
+    "Maria de Boer spouse: Born 1785–1790, died 1812–1900",
+    "Maria Dekker spouse: Born 1792–1797, died 1823–1907",
+    "Maria de Boer spouse: Born 1757–1804, died 1812–1840",
+    "Maria de Boer spouse: Born 1763–1805, died 1818–1915",
+    "Pieter Visscher child: Born 1812–1817, died 1840–1927",
+    "Anna Visser child: Born 1818, died 1818–1928",
+  ]
 }
 
 test "a life history is exported with its citations" {
