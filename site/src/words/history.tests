@@ -1,6 +1,9 @@
+import random
+import ../books/invented
 import ../matching/catalog { Catalog }
 import ../rules/answers { Answer }
 import ../rules/samples { birth, death, late, marriage, named }
+import ./model
 
 // Jan is mentions 0, 2, 6, 8 and 9. His father is 1 and 3.
 fn registry_with(links: [(Size, Size)]) -> Registry {
@@ -69,4 +72,29 @@ test "the export of everyone cites each mention exactly once" {
   lines = all_documents(registry, survey_of(registry)).lines()
   expect lines.count(line => line.starts_with("Born: ")) == 8
   expect lines.count(line => line.starts_with("  Source: ")) == 10
+}
+
+test "after any answers and undos, every history has the registry's years and its entries' sources" (
+  seed: u32,
+) {
+  set_time_limit(120s)
+
+  // Two entries to a page would hide a source that's off by one.
+  books = invented.invent(seed, :hamlet)
+  entries =
+    List.filled_by(min(books.entries.size, 16), i => Entry { ..books.entries[i], page: "{i}" })
+  var registry = Registry.of(entries) else panic("those are possible")
+  var rng = random.new(seed)
+  for count in 1..=60 {
+    step = model.next_step(edit rng, registry, books.truth[..registry.mentions.size])
+    expected = model.after(registry, step)
+    match step {
+      :give(answer) => expect registry.give(answer) == (expected is not none)
+      :undo(position) => registry.undo(position)
+    }
+
+    if expected is some(afresh) and count % 10 == 0 {
+      model.check_export_of_all(afresh, all_documents(registry, survey_of(registry)))
+    }
+  }
 }

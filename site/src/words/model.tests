@@ -1,0 +1,142 @@
+// A plain model of what the page should say of a registry, and a clerk who acts at random. It reads
+// only the registry, and shares nothing with the code that gathers people or writes histories.
+import random { Rng }
+import ../rules/answers { Answer, Verdict }
+import ../rules/registry { Registry }
+import ../rules/spans { Span }
+
+pub type Step = give(Answer) | undo(position: Int)
+
+// She mostly links names that are truly one person, so that lives grow long, but makes mistakes
+// too.
+pub fn next_step(edit rng: Rng, registry: Registry, truth: [Int]) -> Step {
+  if not registry.answers.is_empty() and rng.chance(0.25) {
+    return :undo(
+      if rng.chance(0.4) { registry.answers.size - 1 } else { rng.below(registry.answers.size) }
+    )
+  }
+
+  a = rng.below(truth.size)
+  others =
+    List.filled_by(truth.size, i => i).filter(i => registry.person_of(i) != registry.person_of(a))
+  same = others.filter(i => truth[i] == truth[a])
+  choices = if not same.is_empty() and rng.chance(0.8) { same } else { others }
+  verdict = if rng.chance(0.8) { Verdict.same } else { Verdict.all[rng.below(3)] }
+  :give(Answer { a, b: choices[rng.below(choices.size)], verdict })
+}
+
+// Works the registry out afresh, so that nothing is carried over from earlier steps.
+pub fn after(registry: Registry, step: Step) -> Registry? {
+  var answers = copy registry.answers
+  match step {
+    :give(answer) => answers.push(answer)
+    :undo(position) => _ = answers.remove(position)
+  }
+
+  Registry.of(registry.entries, answers)
+}
+
+fn range(years: Span) -> Text {
+  if years.from < years.to { "{years.from}–{years.to}" } else { "{years.from}" }
+}
+
+pub fn born(registry: Registry, mention: Int) -> Text { range(registry.born(mention)) }
+pub fn died(registry: Registry, mention: Int) -> Text { range(registry.died(mention)) }
+
+// A mention of each person.
+pub fn everyone(registry: Registry) -> List<Int> {
+  List.filled_by(registry.mentions.size, i => i).filter(i => registry.person_of(i) == i)
+}
+
+// All the mentions of this one's person, in order of date.
+pub fn records(registry: Registry, mention: Int) -> List<Int> {
+  List
+    .filled_by(registry.mentions.size, i => i)
+    .filter(i => registry.person_of(i) == registry.person_of(mention))
+    .sorted_by(i => {
+      date = registry.entries[registry.mentions[i].entry].date
+      (date.year, date.month else 1, date.day else 1)
+    })
+}
+
+pub fn date(registry: Registry, mention: Int) -> Text {
+  registry.entries[registry.mentions[mention].entry].date.in_words()
+}
+
+pub fn source(registry: Registry, mention: Int) -> Text {
+  entry = registry.entries[registry.mentions[mention].entry]
+  "{entry.book}, p. {entry.page}"
+}
+
+// The spelling that's used most, or the earliest of those that tie.
+pub fn name(registry: Registry, mention: Int) -> Text {
+  names = records(registry, mention).map(i => registry.mentions[i].named.name)
+  var best = copy names[0]
+  for other in names {
+    if names.count(it => it == other) > names.count(it => it == best) { best = other }
+  }
+
+  best
+}
+
+// Each relative once, with what they are to this person. Two parents of a child count as spouses.
+pub fn family(registry: Registry, mention: Int) -> List<(Text, Int)> {
+  var found = Set<(Text, Int)>()
+  for i in records(registry, mention) {
+    mine = registry.mentions[i]
+    for j, other in registry.mentions {
+      if j == i or other.entry != mine.entry { continue }
+      id = registry.person_of(j)
+      if other.child == i {
+        found.add((if other.sex == :male { "Father" } else { "Mother" }, id))
+      }
+
+      if mine.child == j { found.add(("Child", id)) }
+      if mine.spouse == j or (mine.child is not none and mine.child == other.child) {
+        found.add(("Spouse", id))
+      }
+    }
+  }
+
+  found.keys()
+}
+
+// What a history has to get right: its years, its relatives in any order, and its events' sources.
+pub data Facts { name: Text, years: List<Text>, relatives: List<Text>, events: List<Text> }
+pub Facts is Ordered
+
+pub fn facts(registry: Registry, mention: Int) -> Facts {
+  Facts {
+    name: name(registry, mention),
+    years: ["Born: {born(registry, mention)}", "Died: {died(registry, mention)}"],
+    relatives: family(registry, mention)
+      .map(
+        ((
+          title,
+          id,
+        )) => "{title}: {name(registry, id)} (born {born(registry, id)}, died {died(registry, id)})"
+      )
+      .sorted(),
+    events: records(registry, mention)
+      .map(i => "{date(registry, i)}:   Source: {source(registry, i)}"),
+  }
+}
+
+// Reads those facts back from an exported history.
+pub fn facts_in(document: Str) -> Facts {
+  paragraphs = document.trim().split_text("\n\n").list().map(it => it.lines())
+  head = paragraphs[0]
+  events = paragraphs[1..].filter(lines => not lines[0].starts_with("Caution: "))
+  Facts {
+    name: head[0],
+    years: head[2..4].map(line => "{line}"),
+    relatives: head[4..].map(line => "{line}").sorted(),
+    events: events.map(lines => "{lines[0].cut(':').0}: {lines[lines.size - 1]}"),
+  }
+}
+
+// The export of everyone has each person's history once, and nothing else.
+pub fn check_export_of_all(registry: Registry, text: Str) {
+  expect text.split_text("\n\n\n").list().map(it => facts_in(it)).sorted()
+    == everyone(registry).map(id => facts(registry, id)).sorted()
+}
