@@ -1,5 +1,6 @@
-import test_tabs { BrowserTab, css, open_tab }
+import test_tabs { css, open_tab }
 import ./books/westerveen
+import ./screens/steps { marked }
 
 with test_tabs
 
@@ -7,12 +8,6 @@ test "an address that isn't a screen leads back to the queue" {
   tab = open_tab("/nowhere")
   tab.click("Go to the queue")
   expect tab.count(css(".slip")) == 2
-}
-
-// The mention that's marked on one of the two slips, which its link gives away.
-fn marked(tab: BrowserTab, slip: Int) -> Int {
-  address = tab.attribute(css(".slip:nth-child({slip}) a:has(mark)"), "href") else ""
-  address.strip_prefix("/people/")?.to_int() else panic("a marked name leads to its person")
 }
 
 test "a clerk who's never wrong clears the sample's queue, and gets whole lives" {

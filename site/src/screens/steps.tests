@@ -19,3 +19,9 @@ pub fn chart_years(tab: BrowserTab) -> List<Text> {
     tab.attribute(css(".lifelines .line:nth-child({i + 1}) .track"), "aria-label") else "no label"
   })
 }
+
+// The mention that's marked on one of the two slips, which its link gives away.
+pub fn marked(tab: BrowserTab, slip: Int) -> Int {
+  address = tab.attribute(css(".slip:nth-child({slip}) a:has(mark)"), "href") else ""
+  address.strip_prefix("/people/")?.to_int() else panic("a marked name leads to its person")
+}
