@@ -1,4 +1,5 @@
 import ../rules/answers { Verdict }
+import ../rules/samples { birth, death, named }
 import ./westerveen
 
 test "work is read back as it was saved" {
@@ -28,4 +29,16 @@ test "older work keeps the answers that giving them one at a time would" (
 test "older work isn't read if an answer is about a name that isn't there" {
   text = `{"registry":{"entries":[],"answers":[{"a":0,"b":1,"verdict":"same"}]}}`
   expect Work.read(text) is none
+}
+
+test "a link that only the first edition's years allowed is taken back, and stays so once saved" {
+  entries = [birth("1820-01-05", "Jan"), death("1821-12-10", named("Jan", age: 0))]
+  link = Answer { a: 0, b: 1, verdict: :same }
+  saved = Unchecked { registry: Saved { entries, answers: [link] } }
+  work = Work.read(json.encode(saved)) else panic("the work was lost")
+  expect work.registry.entries == entries
+    and work.registry.answers.is_empty()
+    and work.withdrawn == [link]
+  expect Work.read(json.encode(work)) == work
+  expect Work.read(json.encode(Unchecked { ..saved, edition: 2 })) is none
 }

@@ -129,3 +129,24 @@ test "a key that's held down answers only one question" {
   tab.key_up("s")
   expect tab.texts(css(".progress dd"))[1] == "1"
 }
+
+test "the page won't give a mother two births that only a link brings close" {
+  sheet = """
+    kind,book,page,date,name,mother
+    birth,Births,1,1820-03-01,Jan,Anna
+    birth,Births,2,1820-06-01,Piet,
+    death,Deaths,3,1880,Piet,Anna
+    """
+
+  tab = open_tab("/books")
+  tab.click("Load transcriptions")
+  tab.type("Paste your cells, or drop a CSV file here", sheet)
+  tab.click("Open as new books")
+  link(tab, 2, 3)
+  tab.visit("/?a=1&b=4")
+  expect tab.has_text(
+    role(:alert),
+    "Births too close. Anna would give birth on 1 March 1820 (Births, p. 1) and again on 1 June 1820 (Births, p. 2).",
+  )
+  expect tab.is_disabled("Same person")
+}
