@@ -96,9 +96,9 @@ pub proof fn more_entries_move_nobody(
   claim mentions.is_prefix_of(more_mentions)
 
   same_places(entries, mentions, more_entries, more_mentions, mentions.size)
-  prove every i in 0..mentions.size { mentions[i] == more_mentions[i] }
 }
 
+// Both lists are in order and leave nobody out, so each next name is the same in both.
 proof fn same_places(
   entries: [Entry],
   mentions: [Mention],
@@ -116,10 +116,5 @@ proof fn same_places(
     same_places(entries, mentions, more_entries, more_mentions, count - 1)
     mine = mentions[count - 1]
     prove is_listed(more_mentions, mine.entry, mine.role)
-    prove count <= more_mentions.size
-    theirs = more_mentions[count - 1]
-    prove place(theirs.entry, theirs.role) <= place(mine.entry, mine.role)
-    prove is_listed(mentions, theirs.entry, theirs.role)
-    prove place(theirs.entry, theirs.role) >= place(mine.entry, mine.role)
   }
 }

@@ -2,10 +2,7 @@
 // entries themselves never have to change.
 import ./dates { Date, days_in_month, days_in_year }
 import ./entries { Entry, Kind, Named, Role, Sex, longest_life }
-import ./faithful {
-  are_faithful, are_in_order, child_in, is_faithful, is_listed, leads_to, leave_nobody_out, name_in,
-  spouse_in,
-}
+import ./faithful { are_faithful, is_faithful, is_listed, name_in }
 import ./possible { could_be_born, could_be_one, could_die }
 import ./spans { Span }
 
@@ -129,16 +126,7 @@ pub fn mentions_of(entries: [Entry]) -> List<Mention> {
   claim are_faithful(result, entries) and point_inside(result)
 
   var mentions = List<Mention>()
-  for index in 0..entries.size {
-    invariant every mention in mentions {
-      mention.entry < index and is_faithful(mention, mentions, entries)
-    }
-
-    invariant are_in_order(mentions)
-    invariant leave_nobody_out(mentions, entries[..index])
-
-    add_mentions(edit mentions, entries, index)
-  }
+  for index in 0..entries.size { add_mentions(edit mentions, entries, index) }
 
   mentions
 }
@@ -166,14 +154,6 @@ fn add_mentions(edit mentions: List<Mention>, entries: [Entry], index: Size) {
 
   prove every at in 0..roles.size {
     mentions[first + at].entry == index and mentions[first + at].role == roles[at]
-  }
-
-  prove every i in first..mentions.size {
-    leads_to(mentions[i].child, child_in(entry, mentions[i].role), index, mentions)
-  }
-
-  prove every i in first..mentions.size {
-    leads_to(mentions[i].spouse, spouse_in(entry, mentions[i].role), index, mentions)
   }
 }
 

@@ -117,7 +117,11 @@ pub proof fn no_mother_gives_birth_again_too_soon(
   spec spans = registry.lives.days
   spec a = registry.mentions[one].child else 0
   spec b = registry.mentions[other].child else 0
+
+  // The first child's range lies inside their birth entry's date.
   born_as_entered(registry, a, first)
+
+  // So does the second's, and the registry leaves the two ranges room to be spaced.
   born_as_entered(registry, b, second)
   prove mothered(registry.mentions[one]) == a and mothered(registry.mentions[other]) == b
   prove one == other
