@@ -20,40 +20,61 @@ It's written in Stet, whose pages are experimental. It has only been tried in Ch
 
 The brief leaves the limits open, so these are the page's own.
 
-- A stated age may be out by two years, by one if it's under 20, and not at all under 5. An age beside "late" isn't used.
-- Nobody lives over 110 years or marries under 12. A parent is at least 13, a mother at most 55 and a father at most 80. These are counted in calendar years.
-- A mother is alive at a birth, and a father ten months before it. Any other relative may already be dead unless their age is stated, and has died if they're called "late".
-- A mother's children are born within a month of each other, or at least six months apart.
-- Two names in one entry are two people, and nobody is both male and female.
-- A date with no day or month gets the benefit of the doubt.
+- A stated age may be out by two years, by one if it's under 20, and not at all under 5. It changes on the birthday. An age beside "late" isn't used.
+- Nobody lives over 110 years or marries under 12, so each of a couple lives until the other is 12. A parent is at least 13, a mother at most 55 and a father at most 80. These are counted in calendar years.
+- A mother is alive at a birth, and a father ten months before it, whichever entry names them as the parent. Any other relative may already be dead unless their age is stated, and has died if they're called "late".
+- A mother's children are born within a month of each other, or at least six months apart, whichever entries name her.
+- Two names in one entry are two people, and nobody is both male and female. Someone's spouse is of the other sex.
+- An entry names nobody who's yet to be born, or was born over 330 years before it.
+- A date with no day or month gets the benefit of the doubt, for each of these rules and each name separately.
+
+The registry works in days, with 31 to every month, and the page shows years.
 
 Someone whose entries name two different fathers or mothers isn't refused, since a book may name a step-parent. It counts against the pair, and the life history carries a caution.
 
 An entry can't be corrected or removed once it's loaded. To mend a slip, load the mended sheet as new books, which starts the answers again.
 
+Work that was saved before these rules were kept to the day still opens. Any link that they now refuse is taken back, and listed until the clerk dismisses it. The exception is an entry of 31 December whose own ages only just fitted, such as a groom of 10. The page then says that it can't read the work. If you make a rule stricter, raise `current_edition` in [work.stet](site/src/books/work.stet).
+
 ## What's proved
 
-These hold for any entries and any answers, including those read from a backup. Most are stated in [promises.stet](site/src/rules/promises.stet), and the rest in [registry.stet](site/src/rules/registry.stet).
+These hold for any entries and any answers, including those read from a backup. Most are stated in [promises.stet](site/src/rules/promises.stet), and the rest in [registry.stet](site/src/rules/registry.stet) and [people.stet](site/src/matching/people.stet).
 
-- Nobody has two births or two deaths.
+- Every name in an entry is listed once, with the date, age, sex, spouse and child that the entry gives it.
+- Nobody has two births or two deaths, or is both male and female.
 - Nobody's wedding is certainly later than their death entry.
+- Nobody's birth entry is certainly later than their mother's death entry, or over ten months after their father's.
+- No mother's children have birth entries that are certainly over a month and under six months apart.
+- A stated age under 5 fits the child's birth entry to the day.
 - Nobody is their own ancestor, through any number of generations.
-- Two names that were judged different are never one person, whatever else is linked. Two that were linked always are.
+- Two names that were judged different are never one person, whatever else is linked. Two that were linked always are, and only links join names.
 - Giving an answer and undoing it leaves everything as it was. An older answer can always be undone too, and the ranges are then those that the other answers alone would give.
 - More answers never widen a range.
-- No answer or undo changes an entry, and adding entries leaves the earlier ones as they were.
-- A range of birth or death years leaves out no year that's possible, and both of its ends are possible. The registry refuses an answer only if it can't be true.
+- No answer or undo changes an entry. Adding entries leaves the earlier ones as they were, and each answer about the same two names.
+- The registry refuses an answer, or a set of books, only if it can't be true.
+- What it accepts keeps every rule under "What counts as possible" at once, apart from the spacing of births, which it keeps for each two children. A range leaves out no year that's possible, and both of its ends keep every rule but that one.
+- Each person whom the screens draw from has the registry's years, and all of their own entries and nobody else's.
+- Reading older work loses no entry, and each answer either stands or is listed as taken back.
 
-"Possible" in that last line is defined in [possible.stet](site/src/rules/possible.stet). It takes two things from the code, which are only tested: the years that one entry's ages and dates allow, and which two entries clash outright. The proofs cover calls that return, and don't show that they do.
+"Possible" is defined in [possible.stet](site/src/rules/possible.stet), and what an entry says of a name in [faithful.stet](site/src/rules/faithful.stet). Neither calls the code, so a change to a limit fails the proof until it's made there too.
+
+### Where the proofs stop
+
+- The spacing of births refuses a link once two children's ranges leave it no room, but it never narrows a range. So a range may end in a year that only this rule forbids, and three vague births may pass in pairs though they couldn't all be spaced.
+- They begin at the entries, after a sheet or a backup has been read, and end at the people, before anything is put into words or drawn.
+- They cover calls that return, and don't show that they do.
+
+The compiler also checks that only one action can replace the clerk's work. Each sheet, backup and saved copy is checked at run time, as it's read.
 
 ## What's only tested
 
-- Reading a sheet, putting dates in order, and that every name in an entry is listed.
+- Reading a sheet, and putting a person's entries in order of date.
 - Which names are alike, which pairs are asked about, and their order. A clerk who's never wrong finds everyone in the sample and in four invented hamlets, but real books may hold matches that the queue doesn't offer.
-- The "ruled out" list, its reasons and the disabled buttons. They come from a quicker check, which is compared with the proved one on generated books. Every answer still goes through the proved one.
-- All that's drawn, exported and saved, and that the page asks before it replaces your work.
+- The "ruled out" list, its reasons and the disabled buttons. They come from a quicker check, which is compared with the proved one on generated books, some spread over a century and some crowded into two years. Every answer still goes through the proved one.
+- All that's drawn and exported. Over random answers and undos, the years, relatives, dates, books and pages in the comparison, the margin, the charts, the lives and the exports are compared with [a plain model](site/src/words/model.tests). [One such test](site/src/screens/sessions.tests) runs in the page, in three tabs.
+- Saving, that older work loses only the links that it has to, and that the page asks before it replaces your work.
 
-Printing isn't tested. By hand, an answer took about 40 ms with 430 entries, and 150 ms with 1,900.
+Printing isn't tested. By hand, an answer took about 35 ms with 410 entries. With 1,650 it took 280 ms while 63,000 pairs were waiting, and 100 ms once most were linked.
 
 ## The code
 
