@@ -54,7 +54,7 @@ These hold for any entries and any answers, including those read from a backup. 
 - The registry refuses an answer, or a set of books, only if it can't be true.
 - What it accepts keeps every rule under "What counts as possible" at once, apart from the spacing of births, which it keeps for each two children. A range leaves out no year that's possible, and both of its ends keep every rule but that one.
 - Each person whom the screens draw from has the registry's years, and all of their own entries and nobody else's.
-- Reading older work loses no entry, and each answer either stands or is listed as taken back.
+- Older work that opens has lost no entry, and each of its answers either stands or is listed as taken back.
 
 "Possible" is defined in [possible.stet](site/src/rules/possible.stet), and what an entry says of a name in [faithful.stet](site/src/rules/faithful.stet). Neither calls the code, so a change to a limit fails the proof until it's made there too.
 
