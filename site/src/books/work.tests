@@ -1,5 +1,5 @@
 import ../rules/answers { Verdict }
-import ../rules/samples { birth, death, named }
+import ../rules/samples { birth, death, marriage, named }
 import ./westerveen
 
 test "work is read back as it was saved" {
@@ -41,4 +41,13 @@ test "a link that only the first edition's years allowed is taken back, and stay
     and work.withdrawn == [link]
   expect Work.read(json.encode(work)) == work
   expect Work.read(json.encode(Unchecked { ..saved, edition: 2 })) is none
+}
+
+test "older work opens with its links, though one entry's own ages no longer fit" {
+  wedding = marriage("1850-12-31", named("Jan", age: 10), named("Anna"))
+  entries = [wedding, death("1880", named("Anna"))]
+  link = Answer { a: 1, b: 2, verdict: :same }
+  saved = Unchecked { registry: Saved { entries, answers: [link] } }
+  work = Work.read(json.encode(saved)) else panic("the work was lost")
+  expect work.registry.answers == [link] and work.registry.entries[0].subject == wedding.subject
 }
