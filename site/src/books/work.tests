@@ -1,4 +1,6 @@
 import ../rules/answers { Verdict }
+import ../rules/dates { Date }
+import ../rules/entries { Age, Entry, Kind, Named, Role }
 import ../rules/samples { birth, death, marriage, named }
 import ./westerveen
 
@@ -50,4 +52,38 @@ test "older work opens with its links, though one entry's own ages no longer fit
   saved = Unchecked { registry: Saved { entries, answers: [link] } }
   work = Work.read(json.encode(saved)) else panic("the work was lost")
   expect work.registry.answers == [link] and work.registry.entries[0].subject == wedding.subject
+}
+
+// A name for each role. A sheet has never taken "late" for a subject or for one of a couple.
+data Sketch { kind: Kind, date: Date, age: Age?, spouse: Named?, parents: [Named?; 4] }
+
+fn entry_from(sketch: Sketch) -> Entry {
+  spouse: Named? = match sketch.kind {
+    :birth => none
+    :marriage => named("Anna", age: sketch.spouse?.age)
+    :death => sketch.spouse
+  }
+
+  Entry {
+    kind: sketch.kind,
+    book: "B",
+    page: "1",
+    date: sketch.date,
+    subject: named("Jan", age: sketch.age),
+    father: sketch.parents[0],
+    mother: sketch.parents[1],
+    spouse,
+    spouse_father: if spouse is none { none } else { sketch.parents[2] },
+    spouse_mother: if spouse is none { none } else { sketch.parents[3] },
+  }
+}
+
+// Any ages are drawn, so this goes on holding however much stricter their rules become.
+test "older work always opens, with every name and age as it was written" (sketches: [Sketch; 3]) {
+  entries = sketches.map(entry_from)
+  saved = Unchecked { registry: Saved { entries, answers: [] } }
+  work = Work.read(json.encode(saved)) else panic("the work was lost")
+  expect work.registry.mentions.map(it => it.named)
+    == entries.flat_map(entry => Role.all.filter_map(role => entry.named(role)))
+  expect Work.read(json.encode(work)) == work
 }
