@@ -34,7 +34,7 @@ Someone whose entries name two different fathers or mothers isn't refused, since
 
 An entry can't be corrected or removed once it's loaded. To mend a slip, load the mended sheet as new books, which starts the answers again.
 
-Work that was saved before these rules were kept to the day still opens. Any link that they now refuse is taken back, and listed until the clerk dismisses it. The exception is an entry of 31 December whose own ages only just fitted, such as a groom of 10. The page then says that it can't read the work. If you make a rule stricter, raise `current_edition` in [work.stet](site/src/books/work.stet).
+Work that was saved under looser rules still opens. Any link that they now refuse is taken back, and listed until the clerk dismisses it. An entry whose own ages they now refuse is kept as it was written, and says that its ages aren't used. If you make a rule stricter, raise `current_edition` in [work.stet](site/src/books/work.stet).
 
 ## What's proved
 
@@ -45,7 +45,7 @@ These hold for any entries and any answers, including those read from a backup. 
 - Nobody's wedding is certainly later than their death entry.
 - Nobody's birth entry is certainly later than their mother's death entry, or over ten months after their father's.
 - No mother's children have birth entries that are certainly over a month and under six months apart.
-- A stated age under 5 fits the child's birth entry to the day.
+- A stated age under 5, if it's used, fits the child's birth entry to the day.
 - Nobody is their own ancestor, through any number of generations.
 - Two names that were judged different are never one person, whatever else is linked. Two that were linked always are, and only links join names.
 - Giving an answer and undoing it leaves everything as it was. An older answer can always be undone too, and the ranges are then those that the other answers alone would give.
@@ -72,7 +72,7 @@ The compiler also checks that only one action can replace the clerk's work. Each
 - Which names are alike, which pairs are asked about, and their order. A clerk who's never wrong finds everyone in the sample and in four invented hamlets, but real books may hold matches that the queue doesn't offer.
 - The "ruled out" list, its reasons and the disabled buttons. They come from a quicker check, which is compared with the proved one on generated books, some spread over a century and some crowded into two years. Every answer still goes through the proved one.
 - All that's drawn and exported. Over random answers and undos, the years, relatives, dates, books and pages in the comparison, the margin, the charts, the lives and the exports are compared with [a plain model](site/src/words/model.tests). [One such test](site/src/screens/sessions.tests) runs in the page, in three tabs.
-- Saving, that older work loses only the links that it has to, and that the page asks before it replaces your work.
+- Saving, that older work always opens and loses only the links that it has to, and that the page asks before it replaces your work.
 
 Printing isn't tested. By hand, an answer took about 35 ms with 410 entries. With 1,650 it took 280 ms while 63,000 pairs were waiting, and 100 ms once most were linked.
 

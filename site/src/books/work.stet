@@ -1,6 +1,7 @@
 // All that's saved in the browser, and that a backup holds.
 import json { Json }
 import ../rules/answers { Answer }
+import ../rules/entries { Entry }
 import ../rules/registry { Registry, Saved }
 import ./invented { Books }
 
@@ -46,7 +47,7 @@ pub fn Work.read(text: Str) -> Work? {
 fn from_earlier_edition(saved: Unchecked) -> Work? {
   // No entry and no answer goes missing unseen.
   claim if result is some(work) {
-    work.registry.entries == saved.registry.entries
+    work.registry.entries.map(as_written) == saved.registry.entries.map(as_written)
       and is_permutation(
         work.withdrawn + work.registry.answers,
         saved.withdrawn + saved.registry.answers,
@@ -54,9 +55,16 @@ fn from_earlier_edition(saved: Unchecked) -> Work? {
   }
 
   if saved.edition >= current_edition { return none }
-  var registry = try Registry.of(saved.registry.entries)
+  var registry = try Registry.of(saved.registry.entries.map(doubted_if_impossible))
   refused = give_all(edit registry, saved.registry.answers)
   Work { registry, truth: saved.truth, withdrawn: saved.withdrawn + refused }
+}
+
+spec fn as_written(entry: Entry) -> Entry { Entry { ..entry, are_ages_doubted: false } }
+
+// An entry can't be changed or dropped, so if its ages can't be true it's kept without using them.
+fn doubted_if_impossible(entry: Entry) -> Entry {
+  if Registry.of([entry]) is none { Entry { ..entry, are_ages_doubted: true } } else { entry }
 }
 
 // Gives the answers in order, and returns those that are refused. Few ever are, so it tries them

@@ -16,6 +16,7 @@ pub view Slip(mention: Int) {
       <Wording mention={mention} marked={desk.registry.mentions[mention].role}/>
     </p>
     if not entry.note.is_empty() { <p class="note">{entry.note}</p> }
+    if entry.are_ages_doubted { <p class="note">{prose.doubted_ages}</p> }
   </figure>
 }
 

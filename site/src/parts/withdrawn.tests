@@ -31,3 +31,27 @@ test "older work loses only the link that can't be true, and the page says so un
   tab.reload()
   expect tab.count(css(".withdrawn")) == 0 and tab.texts(css(".progress dd"))[1] == "1"
 }
+
+test "an older entry whose ages can't be true is shown as written, and says that they aren't used" {
+  tab = open_tab("/")
+  tab.store(
+    :unsent,
+    "work",
+    """
+      \{"registry":\{"entries":[
+      \{"kind":"marriage","book":"M","page":"1","date":\{"year":1850,"month":12,"day":31},
+      "subject":\{"name":"Jan","age":10},"spouse":\{"name":"Anna"}},
+      \{"kind":"death","book":"D","page":"2","date":\{"year":1880},"subject":\{"name":"Jan","age":60}}
+      ],"answers":[]}}
+      """,
+  )
+
+  doubt = "This entry's ages can't all be true, so they aren't used."
+  tab.visit("/?a=0&b=2")
+  expect tab.texts(css(".slip .note")) == [doubt]
+  tab.click("Same person")
+  tab.visit("/people/0")
+  expect tab.texts(css("hgroup p")) == ["Born 1817–1822 · died 1880 · 2 entries"]
+  expect tab.texts(css(".events p"))
+    == ["Married Anna. Stated age 10. {doubt}", "Died. Stated age 60."]
+}

@@ -17,6 +17,8 @@ pub type Age = Int where 0 <= it <= longest_life
 pub data Named { name: Text, age: Age? = none, is_late: Bool = false }
 
 // The subject is the child, the deceased or the first of a couple, and `sex` is theirs.
+// `are_ages_doubted` marks an entry from older work whose ages the rules have since come to refuse.
+// They're still shown, but don't date anyone's birth.
 pub data Entry {
   kind: Kind,
   book: Text,
@@ -31,6 +33,7 @@ pub data Entry {
   spouse_father: Named? = none,
   spouse_mother: Named? = none,
   note: Text = "",
+  are_ages_doubted: Bool = false,
 }
 
 // The part that someone has in an entry.

@@ -16,6 +16,7 @@ pub spec fn is_faithful(mention: Mention, mentions: [Mention], entries: [Entry])
   mention.kind == entry.kind
     and mention.date == entry.date
     and mention.named == name_in(entry, mention.role)
+    and mention.is_age_doubted == entry.are_ages_doubted
     and mention.sex == sex_in(entry, mention.role)
     and leads_to(mention.child, child_in(entry, mention.role), mention.entry, mentions)
     and leads_to(mention.spouse, spouse_in(entry, mention.role), mention.entry, mentions)

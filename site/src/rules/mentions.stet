@@ -24,6 +24,7 @@ pub data Mention {
   sex: Sex?,
   child: Size? = none,
   spouse: Size? = none,
+  is_age_doubted: Bool = false,
 }
 
 pub fn Mention.is_birth(self) -> Bool { @kind == :birth and @role == :subject }
@@ -75,7 +76,7 @@ pub fn Mention.birth_days(self) -> Span {
   years = Span { from: @date.year - longest_memory, to: @date.year - youngest }
   days = Span { from: years.to_days().from, to: min(years.to_days().to, last) }
   age = @named.age else return days
-  if @named.is_late { return days }
+  if @named.is_late or @is_age_doubted { return days }
 
   // They keep an age until the day before their next birthday.
   days.overlap(Span {
@@ -168,6 +169,7 @@ fn mention_in(entry: Entry, index: Size, role: Role, roles: [Role], first: Size)
     sex: entry.sex_of(role),
     child: position_of(role.child(), roles, first),
     spouse: position_of(role.partner(), roles, first),
+    is_age_doubted: entry.are_ages_doubted,
   }
 }
 

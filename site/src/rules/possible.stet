@@ -137,7 +137,7 @@ pub spec fn could_be_born(mention: Mention, born: Int) -> Bool {
   born <= closes(date)
     and year(born) >= date.year - 3 * 110
     and (if is_own(mention, :marriage) { date.year - year(born) >= 12 })
-    and if living_age(mention) is some(age) {
+    and if living_age(mention) is some(age) and not mention.is_age_doubted {
       out_by = if age < 5 { 0 } else if age < 20 { 1 } else { 2 }
       age_on(closes(date), born) >= age - out_by and age_on(opens(date), born) <= age + out_by
     }

@@ -145,6 +145,7 @@ pub proof fn a_young_childs_age_is_exact(registry: Registry, birth: Int, stated:
     and named.age is some(written)
     and written == age
     and not named.is_late
+  require not entry_at(registry, stated).are_ages_doubted
 
   spec born = entry_at(registry, birth).date
   spec seen = entry_at(registry, stated).date

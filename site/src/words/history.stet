@@ -15,7 +15,11 @@ pub fn years_of(person: Person) -> Text {
 pub fn event(registry: Registry, person: Person, at: Int) -> Text {
   mention = registry.mentions[at]
   var text = happening(registry.entry_of(at), mention)
-  if mention.named.age is some(age) { text.add(" Stated age {age}.") }
+  if mention.named.age is some(age) {
+    text.add(" Stated age {age}.")
+    if mention.is_age_doubted { text.add(" {prose.doubted_ages}") }
+  }
+
   if mention.named.name != person.name { text.add(" Written as “{mention.named.name}”.") }
   text
 }

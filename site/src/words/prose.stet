@@ -4,6 +4,8 @@ import ../rules/entries { Entry, Role, Sex }
 // A part of the sentence. If it's someone's name, `role` says whose.
 pub data Piece { text: Text, role: Role? = none }
 
+pub const doubted_ages = "This entry's ages can't all be true, so they aren't used."
+
 pub fn sentence(entry: Entry) -> List<Piece> {
   opening = if entry.date.day is none { "In" } else { "On" }
   place = if entry.place.is_empty() { "" } else { " at {entry.place}" }
