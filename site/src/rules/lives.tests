@@ -39,6 +39,16 @@ test "a wife can't have died before her husband was old enough to marry" {
   expect lifetimes([widower, death("1839", named("Anna"))], [link(1, 2)]) is not none
 }
 
+test "a boy who died at a year old can't be the husband in a widow's death entry" {
+  widow = Entry { ..death("1860", named("Anna", age: 60)), sex: :female, spouse: named("Jan") }
+  expect lifetimes([widow, death("1821", named("Jan", age: 1))], [link(1, 2)]) is none
+
+  for (died, is_possible) in [("1831-12-31", false), ("1832-01-01", true)] {
+    entries = [widow, birth("1820-06-01", "Jan"), death(died, named("Jan"))]
+    expect is_accepted(entries, [link(2, 3), link(1, 2)]) == is_possible
+  }
+}
+
 test "two men with no stated ages can't each be the other's father" {
   son = Entry { ..death("1880", named("Jan")), father: named("Jan") }
   expect lifetimes([son, son], [link(1, 2)]) is not none
