@@ -1,7 +1,7 @@
 // What the page promises, in a clerk's terms. Each is proved of every Registry that can exist.
 import ./answers { Answer }
 import ./entries { Entry, Kind }
-import ./faithful { child_in, name_in, sex_in }
+import ./faithful { child_in, name_in, sex_in, spouse_in }
 import ./possible {
   closes, could_be_spaced, earliest, follows_links, holds_together, latest, months, mothered, opens,
   year, years,
@@ -40,6 +40,23 @@ pub proof fn nobody_marries_after_dying(registry: Registry, wedding: Int, death:
   require are_one_person(registry, wedding, death)
   require is_principal(registry, wedding, :marriage) and is_principal(registry, death, :death)
   claim opens(entry_at(registry, wedding).date) <= closes(entry_at(registry, death).date)
+}
+
+// Whether mention `i` is of someone whom this entry names as one of a couple.
+spec fn is_of_couple(registry: Registry, i: Int, entry: Int) -> Bool {
+  any j, named in registry.mentions {
+    named.entry == entry
+      and spouse_in(entry_at(registry, j), named.role) is not none
+      and are_one_person(registry, i, j)
+  }
+}
+
+// A couple who are named in any kind of entry had a year in which both were alive and of an age to
+// marry. The birth and the death may be those of one spouse, or one of each.
+pub proof fn every_couple_lived_to_marry(registry: Registry, entry: Int, birth: Int, death: Int) {
+  require is_of_couple(registry, birth, entry) and is_principal(registry, birth, :birth)
+  require is_of_couple(registry, death, entry) and is_principal(registry, death, :death)
+  claim entry_at(registry, birth).date.year + 12 <= entry_at(registry, death).date.year
 }
 
 // Whether mention `parent` names a parent of the person whom mention `child` is of, in any entry.
