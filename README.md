@@ -21,7 +21,7 @@ It's written in Stet, whose pages are experimental. It has only been tried in Ch
 The brief leaves the limits open, so these are the page's own.
 
 - A stated age may be out by two years, by one if it's under 20, and not at all under 5. It changes on the birthday. An age beside "late" isn't used.
-- Nobody lives over 110 years or marries under 12, so each of a couple lives until the other is 12. A parent is at least 13, a mother at most 55 and a father at most 80. These are counted in calendar years.
+- Nobody lives over 110 years or marries under 12, so each of a couple lives until both are 12. A parent is at least 13, a mother at most 55 and a father at most 80. These are counted in calendar years.
 - A mother is alive at a birth, and a father ten months before it, whichever entry names them as the parent. Any other relative may already be dead unless their age is stated, and has died if they're called "late".
 - A mother's children are born within a month of each other, or at least six months apart, whichever entries name her.
 - Two names in one entry are two people, and nobody is both male and female. Someone's spouse is of the other sex.
@@ -43,6 +43,7 @@ These hold for any entries and any answers, including those read from a backup. 
 - Every name in an entry is listed once, with the date, age, sex, spouse and child that the entry gives it.
 - Nobody has two births or two deaths, or is both male and female.
 - Nobody's wedding is certainly later than their death entry.
+- Whichever kind of entry names a couple, neither has a death entry under 12 calendar years after the birth entry of either.
 - Nobody's birth entry is certainly later than their mother's death entry, or over ten months after their father's.
 - No mother's children have birth entries that are certainly over a month and under six months apart.
 - A stated age under 5, if it's used, fits the child's birth entry to the day.

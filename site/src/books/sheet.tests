@@ -52,6 +52,7 @@ test "a row that makes no sense is refused" {
     ("birth,B,1,1850,Jan,,,,,Anna,", "can't have a spouse"),
     ("birth,B,1,1850,Jan,,4,,,,", "has no age"),
     ("birth,B,1,1850,Jan,,,Anna,70,,", "at these ages"),
+    ("death,B,1,1850,Jan,,3,,,Anna,", "at these ages"),
     ("birth,B,1", "Line 2"),
   ] {
     expect mistakes_in(row) is [mistake] and mistake.contains(words)

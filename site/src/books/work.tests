@@ -25,7 +25,8 @@ test "older work keeps the answers that giving them one at a time would" (
   }
 
   saved = Unchecked { registry: Saved { entries: registry.entries, answers } }
-  expect Work.read(json.encode(saved)) == Work { registry, edition: 2, withdrawn: refused }
+  expect Work.read(json.encode(saved))
+    == Work { registry, edition: current_edition, withdrawn: refused }
 }
 
 test "older work isn't read if an answer is about a name that isn't there" {
@@ -42,7 +43,15 @@ test "a link that only the first edition's years allowed is taken back, and stay
     and work.registry.answers.is_empty()
     and work.withdrawn == [link]
   expect Work.read(json.encode(work)) == work
-  expect Work.read(json.encode(Unchecked { ..saved, edition: 2 })) is none
+  expect Work.read(json.encode(Unchecked { ..saved, edition: current_edition })) is none
+}
+
+test "a link that made a dead infant a husband in the second edition is taken back" {
+  widow = Entry { ..death("1860", named("Anna", age: 60)), spouse: named("Jan") }
+  entries = [widow, death("1821", named("Jan", age: 1))]
+  link = Answer { a: 1, b: 2, verdict: :same }
+  saved = Unchecked { registry: Saved { entries, answers: [link] }, edition: 2 }
+  expect Work.read(json.encode(saved))?.withdrawn == [link]
 }
 
 test "older work opens with its links, though one entry's own ages no longer fit" {

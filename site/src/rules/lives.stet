@@ -187,6 +187,7 @@ fn gaps_around(mention: Mention, i: Int, person: Int) -> List<Gap> {
   ]
 
   if mention.spouse is some(spouse) {
+    gaps.push(in_years(born, died, youngest_spouse, longest_life))
     gaps.push(in_years(birth_of(spouse), died, youngest_spouse, 2 * longest_life))
   }
 

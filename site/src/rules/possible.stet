@@ -163,15 +163,17 @@ pub spec fn could_die(mention: Mention, died: Int) -> Bool {
     and if is_own(mention, :death) or mention.named.is_late { died <= closes(date) }
 }
 
-// The life of mention `i` is of a possible length, lasts until their spouse is of an age to marry,
-// and overlaps their child's.
+// The life of mention `i` is of a possible length, lasts until they and their spouse are both of an
+// age to marry, and overlaps their child's.
 pub spec fn fits_family(mention: Mention, i: Int, days: [Int]) -> Bool {
   if not has_days(days, i) { return false }
   (born, died) = (days[2 * i], days[2 * i + 1])
   born <= died
     and year(died) - year(born) <= 110
     and (if mention.spouse is some(spouse) {
-      has_days(days, spouse) and 12 <= year(died) - year(days[2 * spouse]) <= 2 * 110
+      year(died) - year(born) >= 12
+        and has_days(days, spouse)
+        and 12 <= year(died) - year(days[2 * spouse]) <= 2 * 110
     })
     and if mention.child is some(child) {
       has_days(days, child) and could_be_parent(mention, born, died, days[2 * child])

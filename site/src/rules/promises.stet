@@ -57,6 +57,37 @@ pub proof fn every_couple_lived_to_marry(registry: Registry, entry: Int, birth: 
   require is_of_couple(registry, birth, entry) and is_principal(registry, birth, :birth)
   require is_of_couple(registry, death, entry) and is_principal(registry, death, :death)
   claim entry_at(registry, birth).date.year + 12 <= entry_at(registry, death).date.year
+
+  spec days = earliest(registry.lives.days)
+  prove every one, a in registry.mentions {
+    every other, b in registry.mentions {
+      if a.entry == b.entry and a.spouse is not none and b.spouse is not none {
+        year(days[2 * one]) + 12 <= year(days[2 * other + 1])
+      }
+    }
+  } by {
+    lived_to_marry(registry, one, other)
+  }
+
+  prove year(days[2 * birth]) + 12 <= year(days[2 * death + 1])
+  prove entry_at(registry, birth).date.year <= year(days[2 * birth])
+  prove year(days[2 * death + 1]) <= entry_at(registry, death).date.year
+}
+
+// An entry has one couple at most, so these are the same name or each other's spouse.
+proof fn lived_to_marry(registry: Registry, one: Int, other: Int) {
+  require is_mention(registry, one) and is_mention(registry, other)
+
+  spec a = registry.mentions[one]
+  spec b = registry.mentions[other]
+  spec days = earliest(registry.lives.days)
+  claim if a.entry == b.entry and a.spouse is not none and b.spouse is not none {
+    year(days[2 * one]) + 12 <= year(days[2 * other + 1])
+  }
+
+  prove if a.entry == b.entry and a.spouse is not none and b.spouse is some(spouse) {
+    one == other or one == spouse
+  }
 }
 
 // Whether mention `parent` names a parent of the person whom mention `child` is of, in any entry.
