@@ -59,6 +59,25 @@ test "a history gives each event in order of date, with its book and page" {
     """
 }
 
+// The events of whoever is the subject of every one of these entries.
+fn events_of(entries: [Entry]) -> List<Text> {
+  var registry = Registry.of(entries) else panic("those are possible")
+  for b, mention in copy registry.mentions {
+    if mention.role == :subject { expect registry.give(Answer { a: 0, b, verdict: :same }) }
+  }
+
+  person = copy survey_of(registry).people.at(0)
+  person.mentions.map(mention => event(registry, person, mention))
+}
+
+test "a death with a vague date, or on the same day, doesn't come before a wedding or a birth" {
+  (jan, anna) = (named("Jan"), named("Anna"))
+  expect events_of([marriage("1850-03-05", jan, anna), death("1850", jan)])
+    == ["Married Anna.", "Died."]
+  expect events_of([birth("1820-03-05", "Jan"), death("1820-03", jan)]) == ["Born.", "Died."]
+  expect events_of([death("1820-03-05", jan), birth("1820-03-05", "Jan")]) == ["Born.", "Died."]
+}
+
 test "a history that's unfinished says so" {
   survey = survey_of(registry_with([(0, 2)]))
   expect doubts(survey, survey.people.at(0)) == [
