@@ -5,6 +5,7 @@ import ../rules/possible { earliest }
 import ../rules/registry { Registry }
 import ../rules/spans { Span }
 import ./catalog { Catalog, Pair, Relation }
+import ./chronology { reads_as_a_life }
 
 // `mention` is where they're first named as this relative, and `name` is that mention's card's.
 pub data Relative { relation: Relation, person: Int, mention: Int, name: Int }
@@ -25,6 +26,7 @@ pub type People { by_id: Map<Int, Person>, person_of: List<Int> }
 pub fn People.of(registry: Registry, catalog: Catalog) -> People {
   claim result.person_of == registry.lives.person_of
   claim every id, person in result.by_id { person.id == id and is_as_registered(person, registry) }
+  claim every _, person in result.by_id { reads_as_a_life(person.mentions, registry.mentions) }
 
   // Each name leads to a person who lists it, and who has the years that the registry gives it.
   claim every mention, id in registry.lives.person_of {
