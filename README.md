@@ -38,7 +38,7 @@ Work that was saved under looser rules still opens. Any link that they now refus
 
 ## What's proved
 
-These hold for any entries and any answers, including those read from a backup. Most are stated in [promises.stet](site/src/rules/promises.stet), and the rest in [registry.stet](site/src/rules/registry.stet) and [people.stet](site/src/matching/people.stet).
+These hold for any entries and any answers, including those read from a backup. Most are stated in [promises.stet](site/src/rules/promises.stet), and the rest in [registry.stet](site/src/rules/registry.stet), [people.stet](site/src/matching/people.stet) and [work.stet](site/src/books/work.stet).
 
 - Every name in an entry is listed once, with the date, age, sex, spouse and child that the entry gives it.
 - Nobody has two births or two deaths, or is both male and female.
@@ -55,6 +55,7 @@ These hold for any entries and any answers, including those read from a backup. 
 - The registry refuses an answer, or a set of books, only if it can't be true.
 - What it accepts keeps every rule under "What counts as possible" at once, apart from the spacing of births, which it keeps for each two children. A range leaves out no year that's possible, and both of its ends keep every rule but that one.
 - Each person whom the screens draw from has the registry's years, and all of their own entries and nobody else's.
+- A person's entries are in order: the dates never run backward, nothing comes before their birth, and after their death they don't marry, give birth or have an age.
 - Older work that opens has lost no entry, and each of its answers either stands or is listed as taken back.
 
 "Possible" is defined in [possible.stet](site/src/rules/possible.stet), and what an entry says of a name in [faithful.stet](site/src/rules/faithful.stet). Neither calls the code, so a change to a limit fails the proof until it's made there too.
@@ -69,7 +70,7 @@ The compiler also checks that only one action can replace the clerk's work. Each
 
 ## What's only tested
 
-- Reading a sheet, and putting a person's entries in order of date.
+- Reading a sheet.
 - Which names are alike, which pairs are asked about, and their order. A clerk who's never wrong finds everyone in the sample and in four invented hamlets, but real books may hold matches that the queue doesn't offer.
 - The "ruled out" list, its reasons and the disabled buttons. They come from a quicker check, which is compared with the proved one on generated books, some spread over a century and some crowded into two years. Every answer still goes through the proved one.
 - All that's drawn and exported. Over random answers and undos, the years, relatives, dates, books and pages in the comparison, the margin, the charts, the lives and the exports are compared with [a plain model](site/src/words/model.tests). [One such test](site/src/screens/sessions.tests) runs in the page, in three tabs.

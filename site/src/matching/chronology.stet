@@ -1,6 +1,40 @@
 // The order in which one person's entries tell their life.
 import ../rules/mentions { Mention }
 import ../rules/possible { closes, is_own, living_age, opens }
+import ../rules/registry { Registry }
+
+pub fn in_order_of_life(group: [Int], registry: Registry) -> List<Int> {
+  proved require are_one_person(group, registry.lives.person_of)
+  claim is_permutation(result, group) and reads_as_a_life(result, registry.mentions)
+
+  group.sorted_by(i => {
+    moment(registry.mentions[i], registry.birth_days(i).from, registry.death_days(i).from)
+  })
+}
+
+type Stage = birth | life | death | afterward
+
+fn stage(mention: Mention) -> Stage {
+  if mention.is_birth() { return :birth }
+  if mention.is_death() { return :death }
+
+  // A mother who died in childbirth is called late in that very entry.
+  is_there = mention.is_marriage() or (mention.kind == :birth and mention.role == :mother)
+  if mention.named.is_late and not is_there { :afterward } else { :life }
+}
+
+// A vague date counts as the first of its days that the life allows, given the earliest days on
+// which they could have been born and died. The stage orders the entries of one day.
+fn moment(mention: Mention, born: Int, died: Int) -> (Int, Int) {
+  not_before = if stage(mention) is :birth | :life { born } else { died }
+  (max(mention.date.first_day(), not_before), Int(stage(mention)))
+}
+
+pub spec fn are_one_person(group: [Int], who: [Int]) -> Bool {
+  every i in group {
+    0 <= i < who.size and every j in group { 0 <= j < who.size and who[i] == who[j] }
+  }
+}
 
 // `order` has positions among the mentions.
 pub spec fn reads_as_a_life(order: [Int], mentions: [Mention]) -> Bool {

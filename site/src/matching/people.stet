@@ -5,12 +5,12 @@ import ../rules/possible { earliest }
 import ../rules/registry { Registry }
 import ../rules/spans { Span }
 import ./catalog { Catalog, Pair, Relation }
-import ./chronology { reads_as_a_life }
+import ./chronology { are_one_person, in_order_of_life, reads_as_a_life }
 
 // `mention` is where they're first named as this relative, and `name` is that mention's card's.
 pub data Relative { relation: Relation, person: Int, mention: Int, name: Int }
 
-// `mentions` are in order of date.
+// `mentions` are in the order of their life.
 pub data Person {
   key id: Int,
   name: Text,
@@ -90,12 +90,14 @@ fn groups_of(person_of: [Int]) -> Map<Int, List<Int>> {
 }
 
 fn Person.of(id: Int, group: [Int], registry: Registry, catalog: Catalog) -> Person {
+  proved require are_one_person(group, registry.lives.person_of)
   claim result.id == id and is_permutation(result.mentions, group)
+  claim reads_as_a_life(result.mentions, registry.mentions)
   claim 0 <= id < registry.mentions.size
     and result.born == registry.born(id)
     and result.died == registry.died(id)
 
-  mentions = group.sorted_by(i => registry.mentions[i].date.first_day())
+  mentions = in_order_of_life(group, registry)
   Person {
     id,
     name: usual_name(mentions.map(i => registry.mentions[i].named.name)),

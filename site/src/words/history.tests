@@ -78,6 +78,18 @@ test "a death with a vague date, or on the same day, doesn't come before a weddi
   expect events_of([death("1820-03-05", jan), birth("1820-03-05", "Jan")]) == ["Born.", "Died."]
 }
 
+test "someone is only called late after their death, unless she died in that childbirth" {
+  orphan = Entry { ..death("1850", named("Piet")), mother: late("Anna") }
+  entries = [
+    orphan,
+    death("1850-03-05", named("Anna")),
+    birth("1850-03-05", "Jan", mother: late("Anna")),
+  ]
+  links = [Answer { a: 1, b: 2, verdict: :same }, Answer { a: 2, b: 4, verdict: :same }]
+  registry = Registry.of(entries, links) else panic("those are possible")
+  expect survey_of(registry).people.at(1).mentions == [4, 2, 1]
+}
+
 test "a history that's unfinished says so" {
   survey = survey_of(registry_with([(0, 2)]))
   expect doubts(survey, survey.people.at(0)) == [

@@ -2,6 +2,7 @@
 // only the registry, and shares nothing with the code that gathers people or writes histories.
 import random { Rng }
 import ../rules/answers { Answer, Verdict }
+import ../rules/mentions { Mention }
 import ../rules/registry { Registry }
 import ../rules/spans { Span }
 
@@ -55,8 +56,17 @@ pub fn records(registry: Registry, mention: Int) -> List<Int> {
     .filter(i => registry.person_of(i) == registry.person_of(mention))
     .sorted_by(i => {
       date = registry.entries[registry.mentions[i].entry].date
-      (date.year, date.month else 1, date.day else 1)
+      (date.year, date.month else 1, date.day else 1, turn_in_the_day(registry.mentions[i]))
     })
+}
+
+// That's all it takes where no vague date overlaps another, as in the sample and in invented books.
+fn turn_in_the_day(mention: Mention) -> Int {
+  match (mention.kind, mention.role) {
+    (:birth, :subject) => 0
+    (:death, :subject) => 2
+    else => if mention.named.is_late { 3 } else { 1 }
+  }
 }
 
 pub fn date(registry: Registry, mention: Int) -> Text {
