@@ -2,6 +2,7 @@ import json
 import test_tabs { BrowserTab, css, open_tab }
 import ./books/invented { Books }
 import ./rules/samples { birth, death, named }
+import ./screens/steps { downloaded }
 
 with test_tabs
 
@@ -31,4 +32,55 @@ test "a tab that missed the clerk's work still asks before replacing it" {
   tab.click("A hamlet")
   expect tab.stored(:unsent, "work") == saved_books("Ada", "Ada")
   expect tab.has_text(css("dialog"), "Its 2 entries and 0 answers will be gone")
+}
+
+// Each way to change the work, as the screen that it's on and the button that does it.
+const changes: List<(Text, Text)> = [
+  ("/", "Same person"),
+  ("/", "Different"),
+  ("/", "Unsure"),
+  ("/", "Undo last answer"),
+  ("/", "Dismiss"),
+  ("/answers", "Undo answer 1"),
+  ("/books", "Add to the open books"),
+]
+
+// Work on which each of those buttons does something. It has two people, with two entries each.
+fn work_on(one: Str, other: Str) -> Text {
+  entries =
+    [one, other].flat_map(name => [birth("1700", name), death("1760", named(name, age: 60))])
+  var work = Work.of(Books { entries })
+  expect work.registry.give(Answer { a: 0, b: 1, verdict: :same })
+  work.withdrawn.push(Answer { a: 0, b: 2, verdict: :same })
+  json.encode(work)
+}
+
+fn ready_for_change(address: Str) -> BrowserTab {
+  tab = open_tab(address)
+  tab.store(:unsent, "work", work_on("Ada", "Eva"))
+  if address == "/books" {
+    tab.click("Load transcriptions")
+    tab.type(css("textarea"), "kind,book,page,date,name\nbirth,B,1,1800,Jan")
+  }
+
+  tab
+}
+
+test "no button changes work that the clerk hasn't been shown" {
+  (address, button) = changes[each(0..changes.size)]
+  tab = ready_for_change(address)
+  save_unheard(tab, work_on("Piet", "Klaas"))
+  tab.click(button)
+  expect tab.stored(:unsent, "work") == work_on("Piet", "Klaas")
+
+  // By now she has been shown it.
+  tab.click(button)
+  expect tab.stored(:unsent, "work") != work_on("Piet", "Klaas")
+}
+
+test "a backup has the work that's saved, whatever the tab has missed" {
+  tab = open_tab("/books")
+  save_unheard(tab, work_on("Piet", "Klaas"))
+  tab.click("Download a backup")
+  expect downloaded(tab).1 == work_on("Piet", "Klaas")
 }
