@@ -1,7 +1,6 @@
 // The pair that's before the clerk, and what her buttons and keys do with it.
 import router
 import widgets/shortcuts
-import widgets/toasts
 import ./desk
 import ./matching/catalog { Pair }
 import ./parts/pair_link { address_of }
@@ -17,10 +16,7 @@ fn pair_in_address() -> Pair? {
 pub fn answer(verdict: Verdict) {
   asked = copy (@pair else return)
   if not desk.survey.can_answer(desk.registry, asked, verdict) { return }
-  if not desk.give(Answer { a: asked.a, b: asked.b, verdict }) {
-    return toasts.show("That answer no longer fits the others.", kind: :error)
-  }
-
+  if not desk.give(Answer { a: asked.a, b: asked.b, verdict }) { return }
   router.replace("/")
   Window.scroll("html", 0, 0)
 }
@@ -28,8 +24,7 @@ pub fn answer(verdict: Verdict) {
 // The pair comes back, since she'll most likely want to answer it differently.
 pub fn undo() {
   last = copy (desk.registry.answers.last() else return)
-  desk.undo(last)
-  router.replace(address_of(Pair.of(last)))
+  if desk.undo(last) { router.replace(address_of(Pair.of(last))) }
 }
 
 type Command = answer(Verdict) | undo

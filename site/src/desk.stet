@@ -2,6 +2,7 @@
 // by calling the functions here.
 import json
 import storage
+import widgets/toasts
 import ./books/westerveen
 import ./books/work { Work }
 import ./matching/catalog { Catalog }
@@ -34,16 +35,38 @@ pub data Report { answer: Answer, is_undo: Bool, effects: Effects }
 
 pub var report: Report? = none
 
-// Returns false if the registry refused the answer.
+// Each change begins here, and returns false if the clerk has been told that it wasn't made. A tab
+// that was frozen, or that Back returned to, has missed what the others saved, and an answer's
+// positions might then be those of other people.
+fn may_change() -> Bool {
+  shown = copy @store.value
+  @store.read_again()
+  if @store.value != shown {
+    return refuse("Another tab has changed your work. It's shown now, so look again.")
+  }
+
+  true
+}
+
+fn refuse(reason: Str) -> Bool {
+  toasts.show(reason, kind: :error)
+  false
+}
+
 pub fn give(answer: Answer) -> Bool {
+  if not may_change() { return false }
   before = copy @survey
-  if not @store.change(work => work.registry.give(answer)) { return false }
+  if not @store.change(work => work.registry.give(answer)) {
+    return refuse("That answer no longer fits the others.")
+  }
+
   @report = Report { answer, is_undo: false, effects: Effects.between(before, @survey) }
   true
 }
 
 // The answer is found by its value, since another tab may have moved it or undone it already.
-pub fn undo(answer: Answer) {
+pub fn undo(answer: Answer) -> Bool {
+  if not may_change() { return false }
   before = copy @survey
   @store.change(work => {
     if work.registry.answers.find_last_where(it => it == answer) is some(at) {
@@ -52,22 +75,33 @@ pub fn undo(answer: Answer) {
   })
 
   @report = Report { answer, is_undo: true, effects: Effects.between(before, @survey) }
+  true
 }
 
-pub fn forget_withdrawn() { @store.change(work => work.withdrawn.clear()) }
+pub fn forget_withdrawn() {
+  if may_change() { @store.change(work => work.withdrawn.clear()) }
+}
 
-pub fn add_entries(entries: List<Entry>) {
+pub fn add_entries(entries: List<Entry>) -> Bool {
+  if not may_change() { return false }
   is_added = @store.change(work => work.registry.add_entries(entries))
   if not is_added { panic("each entry was checked as it was read") }
   @report = none
+  true
 }
 
 // Whether there's anything here that the clerk did herself, and so would miss.
-pub live has_own_work = not @registry.answers.is_empty() or @truth.size < @registry.mentions.size
+pub fn has_own_work() -> Bool {
+  @store.read_again()
+  not @registry.answers.is_empty() or @truth.size < @registry.mentions.size
+}
 
 pub fn replace_with(work: Work) {
   @store.set(work)
   @report = none
 }
 
-pub fn backup() -> Text { json.encode(@store.value) }
+pub fn backup() -> Text {
+  @store.read_again()
+  json.encode(@store.value)
+}

@@ -35,15 +35,17 @@ test "a tab that missed the clerk's work still asks before replacing it" {
 }
 
 // Each way to change the work, as the screen that it's on and the button that does it.
-const changes: List<(Text, Text)> = [
-  ("/", "Same person"),
-  ("/", "Different"),
-  ("/", "Unsure"),
-  ("/", "Undo last answer"),
-  ("/", "Dismiss"),
-  ("/answers", "Undo answer 1"),
-  ("/books", "Add to the open books"),
-]
+fn changes() -> List<(Text, Text)> {
+  [
+    ("/", "Same person"),
+    ("/", "Different"),
+    ("/", "Unsure"),
+    ("/", "Undo last answer"),
+    ("/", css(".withdrawn button")),
+    ("/answers", "Undo answer 1"),
+    ("/books", "Add to the open books"),
+  ]
+}
 
 // Work on which each of those buttons does something. It has two people, with two entries each.
 fn work_on(one: Str, other: Str) -> Text {
@@ -67,7 +69,7 @@ fn ready_for_change(address: Str) -> BrowserTab {
 }
 
 test "no button changes work that the clerk hasn't been shown" {
-  (address, button) = changes[each(0..changes.size)]
+  (address, button) = changes()[each(0..changes().size)]
   tab = ready_for_change(address)
   save_unheard(tab, work_on("Piet", "Klaas"))
   tab.click(button)
@@ -83,4 +85,16 @@ test "a backup has the work that's saved, whatever the tab has missed" {
   save_unheard(tab, work_on("Piet", "Klaas"))
   tab.click("Download a backup")
   expect downloaded(tab).1 == work_on("Piet", "Klaas")
+}
+
+test "answers that there's no room to save are kept in the tab, and saved once there is" {
+  tab = open_tab("/")
+  tab.press("s")
+  tab.set_storage_full(true)
+  for key in ["s", "s"] { tab.press(key) }
+  expect tab.is_visible("Your changes couldn't be saved on this device.")
+  tab.set_storage_full(false)
+  tab.press("s")
+  tab.reload()
+  expect tab.texts(css(".progress dd"))[1] == "4"
 }

@@ -22,7 +22,7 @@ const example = """
 pub action open_books(work: Work) {
   skip if running
 
-  if desk.has_own_work {
+  if desk.has_own_work() {
     entries = desk.registry.entries.size.with_noun("entry", "entries")
     answers = desk.registry.answers.size.with_noun("answer", "answers")
     detail = "Its {entries} and {answers} will be gone, unless you've downloaded a backup."
@@ -62,7 +62,7 @@ pub view Loader(on.close) {
 
   fn add() {
     count = @unseen.size
-    desk.add_entries(@unseen)
+    if not desk.add_entries(@unseen) { return }
     toasts.show("Added {count.with_noun("entry", "entries")}.", kind: :success)
     on.close()
   }

@@ -87,6 +87,6 @@ view UndoButton(row: Row) {
 }
 
 fn undo(answer: Answer) {
-  desk.undo(answer)
+  if not desk.undo(answer) { return }
   toasts.show("Undid “{answer.verdict.title}” for {names_of(Pair.of(answer))}.")
 }
