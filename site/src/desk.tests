@@ -98,3 +98,14 @@ test "answers that there's no room to save are kept in the tab, and saved once t
   tab.reload()
   expect tab.texts(css(".progress dd"))[1] == "4"
 }
+
+// As a later release might save it, or a damaged disk leave it.
+const unreadable = `{"registry":{"entries":[{"kind":"baptism"}]}}`
+
+test "work that can't be read isn't replaced by an answer about the sample" {
+  tab = open_tab("/")
+  tab.store(:unsent, "work", unreadable)
+  tab.reload()
+  tab.press("s")
+  expect tab.stored(:unsent, "work") == unreadable
+}
