@@ -109,3 +109,29 @@ test "work that can't be read isn't replaced by an answer about the sample" {
   tab.press("s")
   expect tab.stored(:unsent, "work") == unreadable
 }
+
+test "work that can't be read is left alone and can be downloaded, until she agrees to replace it" {
+  tab = open_tab("/")
+  tab.store(:unsent, "work", unreadable)
+  always(
+    () => tab.stored(:unsent, "work") == unreadable,
+    () => {
+      for key in ["s", "d", "u", "z"] { tab.press(key) }
+      tab.visit("/books")
+      tab.click("Load transcriptions")
+      tab.type(css("textarea"), "kind,book,page,date,name\nbirth,B,1,1800,Jan")
+      tab.click("Add to the open books")
+      tab.click("Open as new books")
+      tab.press("escape")
+      tab.visit("/books")
+      tab.click("Download a backup")
+      tab.click("Invent books")
+      tab.click("A hamlet")
+    },
+  )
+
+  expect downloaded(tab).1 == unreadable
+  tab.click("Replace")
+  tab.press("s")
+  expect tab.texts(css(".progress dd"))[1] == "1" and tab.count(css(".alert.danger")) == 0
+}
