@@ -32,6 +32,8 @@ The registry works in days, with 31 to every month, and the page shows years.
 
 Someone whose entries name two different fathers or mothers isn't refused, since a book may name a step-parent. It counts against the pair, and the life history carries a caution.
 
+If the saved work can't be read, the page shows the sample and takes no answers until you agree to replace it. A backup then holds that work as it was saved. A tab that has missed another's changes shows them before it makes any of its own.
+
 An entry can't be corrected or removed once it's loaded. To mend a slip, load the mended sheet as new books, which starts the answers again.
 
 Work that was saved under looser rules still opens. Any link that they now refuse is taken back, and listed until the clerk dismisses it. An entry whose own ages they now refuse is kept as it was written, and says that its ages aren't used. If you make a rule stricter, raise `current_edition` in [work.stet](site/src/books/work.stet).

@@ -11,8 +11,10 @@ import ./matching/survey { Survey }
 import ./rules/answers { Answer }
 import ./rules/entries { Entry }
 
+const work_key = "work"
+
 live store = storage.slot(
-  "work",
+  work_key,
   Work.of(westerveen.books()),
   from_text: Work.read,
   area: :unsent,
@@ -41,6 +43,10 @@ pub var report: Report? = none
 fn may_change() -> Bool {
   shown = copy @store.value
   @store.read_again()
+  if @is_unreadable {
+    return refuse("That would be saved over your work. Open other books first, under Books.")
+  }
+
   if @store.value != shown {
     return refuse("Another tab has changed your work. It's shown now, so look again.")
   }
@@ -93,7 +99,7 @@ pub fn add_entries(entries: List<Entry>) -> Bool {
 // Whether there's anything here that the clerk did herself, and so would miss.
 pub fn has_own_work() -> Bool {
   @store.read_again()
-  not @registry.answers.is_empty() or @truth.size < @registry.mentions.size
+  @is_unreadable or not @registry.answers.is_empty() or @truth.size < @registry.mentions.size
 }
 
 pub fn replace_with(work: Work) {
@@ -101,7 +107,9 @@ pub fn replace_with(work: Work) {
   @report = none
 }
 
+// Work that can't be read is given as it was saved, since another release may be able to read it.
 pub fn backup() -> Text {
   @store.read_again()
+  if @is_unreadable and Storage.get(:unsent, work_key) is some(saved) { return saved }
   json.encode(@store.value)
 }

@@ -25,7 +25,8 @@ pub action open_books(work: Work) {
   if desk.has_own_work() {
     entries = desk.registry.entries.size.with_noun("entry", "entries")
     answers = desk.registry.answers.size.with_noun("answer", "answers")
-    detail = "Its {entries} and {answers} will be gone, unless you've downloaded a backup."
+    lost = if desk.is_unreadable { "The work that couldn't be read" } else { "Its {entries} and {answers}" }
+    detail = "{lost} will be gone, unless you've downloaded a backup."
     if not await dialog.confirm(
       "Replace your work?",
       detail: detail,

@@ -27,7 +27,8 @@ pub view Layout(children: view()) {
     </header>
     if desk.is_unreadable {
       <p class="alert danger" role="alert">
-        "The work that's saved in this browser couldn't be read, so these are the sample books. If you have a backup, restore it under Books."
+        "The work that's saved in this browser couldn't be read, so these are the sample books. "
+        "Your work is left as it is. Under Books, download a backup of it, and then restore an earlier one or open other books."
       </p>
     }
     <Withdrawn/>
