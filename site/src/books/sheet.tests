@@ -59,6 +59,16 @@ test "a row that makes no sense is refused" {
   }
 }
 
+fn mother_in(cell: Str) -> Named? {
+  reading = read("{header}death,B,1,1850,Jan,,,{cell},,,")
+  expect reading.mistakes.is_empty()
+  reading.entries[0].mother
+}
+
+test "“The Late” before a name says that she had died" {
+  expect mother_in("The Late Anna Smit") == Named { name: "Anna Smit", is_late: true }
+}
+
 test "a column that's missing or unknown is reported" {
   expect read("kind,book,page,name\n").mistakes
     == ["The first row has to name the columns, and has no “date”."]
