@@ -69,6 +69,28 @@ test "“The Late” before a name says that she had died" {
   expect mother_in("The Late Anna Smit") == Named { name: "Anna Smit", is_late: true }
 }
 
+test "“late” is read in any capitals and with any spaces, and only as a word before a name" (
+  capitals: [Bool; 9],
+) {
+  space = each(" ", "  ", "\u{a0}")
+  prefix = each("", "late ", "the late ")
+  name = each("Anna Smit", "Latezia Smit", "Thea Late", "The Widow Smit")
+  var written = ""
+  for i, letter in prefix.chars.list() {
+    written.add(
+      if letter == ' ' {
+        space
+      } else if capitals[i] {
+        "{letter}".upper_ascii()
+      } else {
+        "{letter}"
+      }
+    )
+  }
+
+  expect mother_in("{written}{name}") == Named { name, is_late: not prefix.is_empty() }
+}
+
 test "a column that's missing or unknown is reported" {
   expect read("kind,book,page,name\n").mistakes
     == ["The first row has to name the columns, and has no “date”."]
