@@ -150,13 +150,15 @@ fn named(row: Row, role: Role) -> Named? {
     return none
   }
 
-  for prefix in ["late ", "Late ", "the late ", "The late "] {
-    if name.strip_prefix(prefix) is some(rest) {
-      return Named { name: rest.trim(), age, is_late: true }
-    }
-  }
+  rest = after_word("late", after_word("the", name) else name) else return Named { name, age }
+  Named { name: rest, age, is_late: true }
+}
 
-  Named { name, age }
+// The rest of the text, if it begins with this word in any capitals and has more after it.
+fn after_word(word: Str, text: Str) -> Text? {
+  [first, _, ..] = unicode.words(text) else return none
+  if first.lower_ascii() != word { return none }
+  unicode.trim(try text.strip_prefix(first))
 }
 
 fn age(text: Str) -> Age? {
