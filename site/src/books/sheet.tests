@@ -32,6 +32,19 @@ test "cells pasted from a spreadsheet are read, with columns in any order" {
   expect reading.entries.map(it => (it.subject.name, it.father?.age)) == [("Élise Roy", some(30))]
 }
 
+test "pasted cells keep their quotation marks, which a spreadsheet doesn't escape" {
+  reading = read(
+    "kind\tbook\tpage\tdate\tname\tnote\ndeath\tB\t1\t1850\tJan \"de Oude\" Smit\t\"Drowned\", it says.\n"
+  )
+  expect reading.mistakes.is_empty()
+  expect reading.entries.map(it => (it.subject.name, it.note))
+    == [(`Jan "de Oude" Smit`, `"Drowned", it says.`)]
+
+  // In a CSV file, a stray one may be the only sign that a cell was split at a comma.
+  expect mistakes_in(`death,B,1,1850,Jan "de Oude,,,,,,`)
+    == ["Line 2: an unquoted cell contains a quote."]
+}
+
 test "each wrong row is reported with its line" {
   rows = "death,B,1,1850,Jan,m,40,,,,\nburial,B,1,1850,Jan,,,,,,\ndeath,B,,1850,Jan,,,,,,"
   expect mistakes_in(rows)
