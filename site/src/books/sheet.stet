@@ -43,7 +43,10 @@ pub fn read(text: Str) -> Reading {
 
 fn read_rows(text: Str) -> Reading {
   separator = csv.guess_separator(text)
-  repaired = csv.repair(text, separator)
+
+  // Pasted cells have tabs between them, and their quotation marks aren't escaped.
+  quotes: csv.QuoteMode = if separator == '\t' { :allow_stray } else { :strict }
+  repaired = csv.repair(text, separator, csv.Leniency { quotes })
   var reader = csv.named_reader(repaired, separator)
   reader.rename_columns(name => name.trim().lower_ascii().replace(" ", "_"))
   check_columns(reader.names)
