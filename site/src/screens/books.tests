@@ -44,6 +44,18 @@ test "added entries keep the answers, and aren't added twice" {
   expect tab.texts(css("hgroup p")) == ["Born 1813 · died 1814 · 2 entries"]
 }
 
+test "a twin whose row reads just like the other's is still added" {
+  twin = "death,Burials,12,1761-03-05,Unnamed child,0\n"
+  tab = with_sheet("{header}{twin}")
+  tab.click("Open as new books")
+  tab.visit("/books")
+  tab.click("Load transcriptions")
+  tab.type(field, "{header}{twin}{twin}")
+  expect tab.texts(css(".verdict")) == ["Read 2 entries, with 1 that the open books don't have."]
+  tab.click("Add to the open books")
+  expect entry_count(tab) == "2"
+}
+
 test "a sheet with a mistake loads nothing, and says which line is wrong" {
   tab = with_sheet("{two_rows}death,Burials,10,1761,Eva Roy,old\n")
   expect tab.texts(css(".verdict li"))
