@@ -73,6 +73,20 @@ fn read_rows(text: Str) -> Reading {
   reading
 }
 
+// The entries that have yet to be loaded. So a sheet that has grown can be added again, without
+// doubling its old rows.
+pub fn Reading.not_in(self, loaded: [Entry]) -> List<Entry> {
+  // Once they're added, the books have each entry as often as the sheet does, unless they had more.
+  claim every entry: Entry {
+    times_in(loaded, entry) + times_in(result, entry)
+      == max(times_in(loaded, entry), times_in(@entries, entry))
+  }
+
+  @entries.filter(entry => not loaded.has(entry))
+}
+
+spec fn times_in(entries: [Entry], entry: Entry) -> Int { entries.count(it => it == entry) }
+
 // An unknown column is refused, since to skip it would lose part of a transcription unseen.
 fn check_columns(names: [Text]) {
   if required_columns.first_where(column => not names.has(column)) is some(missing) {

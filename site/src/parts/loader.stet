@@ -25,7 +25,12 @@ pub action open_books(work: Work) {
   if desk.has_own_work() {
     entries = desk.registry.entries.size.with_noun("entry", "entries")
     answers = desk.registry.answers.size.with_noun("answer", "answers")
-    lost = if desk.is_unreadable { "The work that couldn't be read" } else { "Its {entries} and {answers}" }
+    lost = if desk.is_unreadable {
+      "The work that couldn't be read"
+    } else {
+      "Its {entries} and {answers}"
+    }
+
     detail = "{lost} will be gone, unless you've downloaded a backup."
     if not await dialog.confirm(
       "Replace your work?",
@@ -47,10 +52,7 @@ pub view Loader(on.close) {
   var is_unreadable = false
   live reading = if @text.is_blank() { sheet.Reading {} } else { sheet.read(@text) }
   live is_ready = @reading.mistakes.is_empty() and not @reading.entries.is_empty()
-
-  // A sheet that has grown since it was loaded can be loaded again, without doubling its old rows.
-  live unseen = @reading.entries.filter(entry => not desk.registry.entries.has(entry))
-
+  live unseen = @reading.not_in(desk.registry.entries)
   live has_room = desk.registry.entries.size + @unseen.size <= sheet.most_entries
 
   action read_file(file: File) {
