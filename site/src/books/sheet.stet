@@ -82,7 +82,18 @@ pub fn Reading.not_in(self, loaded: [Entry]) -> List<Entry> {
       == max(times_in(loaded, entry), times_in(@entries, entry))
   }
 
-  @entries.filter(entry => not loaded.has(entry))
+  // Twins may have equal rows, so each loaded entry accounts for only one.
+  var unmatched: List<Entry> = loaded, unseen = List<Entry>()
+  for i, entry in @entries {
+    invariant every other: Entry {
+      times_in(unmatched, other) == max(0, times_in(loaded, other) - times_in(@entries[..i], other))
+        and times_in(unseen, other) == max(0, times_in(@entries[..i], other) - times_in(loaded, other))
+    }
+
+    if unmatched.find(entry) is some(at) { _ = unmatched.remove(at) } else { unseen.push(entry) }
+  }
+
+  unseen
 }
 
 spec fn times_in(entries: [Entry], entry: Entry) -> Int { entries.count(it => it == entry) }
