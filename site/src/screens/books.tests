@@ -72,6 +72,13 @@ test "a file that isn't text is refused" {
   expect tab.has_text(css(".verdict"), "isn't UTF-8 text")
 }
 
+test "rows that were typed are still there after Escape" {
+  tab = with_sheet(two_rows)
+  tab.press("escape")
+  tab.click("Load transcriptions")
+  expect tab.value(field) == two_rows
+}
+
 test "answers are only thrown away after a yes" {
   tab = open_tab("/")
   link(tab, 6, 17)
