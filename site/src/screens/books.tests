@@ -79,6 +79,50 @@ test "rows that were typed are still there after Escape" {
   expect tab.value(field) == two_rows
 }
 
+type Mishap = escape | cancel | reload | leave | unreadable_file | declined
+
+fn suffer(tab: BrowserTab, mishap: Mishap) {
+  match mishap {
+    :escape => tab.press("escape")
+    :cancel => tab.click("Cancel")
+    :reload => tab.reload()
+    :leave => {
+      tab.back()
+      tab.forward()
+    }
+    :unreadable_file => {
+      tab.add_file("old.csv", "text/csv", [0xe9, 0xff])
+      tab.drop_files(css(".drop-zone"), ["old.csv"])
+    }
+    :declined => {
+      tab.click("Open as new books")
+      tab.press("escape")
+    }
+  }
+}
+
+test "typed rows are kept through any mishap, until they're loaded" {
+  tab = open_tab("/")
+  tab.press("s")
+  tab.click("Books")
+  tab.click("Load transcriptions")
+  tab.type(field, two_rows)
+  suffer(tab, Mishap.all[each(0..Mishap.all.size)])
+  if tab.count(css("textarea")) == 0 { tab.click("Load transcriptions") }
+  expect tab.value(field) == two_rows
+
+  if each(true, false) {
+    tab.click("Add to the open books")
+  } else {
+    tab.click("Open as new books")
+    tab.click("Replace")
+  }
+
+  tab.visit("/books")
+  tab.click("Load transcriptions")
+  expect tab.value(field) == ""
+}
+
 test "answers are only thrown away after a yes" {
   tab = open_tab("/")
   link(tab, 6, 17)
