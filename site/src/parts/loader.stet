@@ -1,6 +1,7 @@
 // The dialog that loads transcriptions from a file or from pasted cells.
 import browser
 import router
+import storage
 import uploads
 import widgets/dialog
 import widgets/toasts
@@ -18,8 +19,12 @@ const example = """
   death,Deaths IV,2,1870,Pieter Visser,m,57,late Jan Visser,
   """
 
+// What's in the dialog's box, which is kept until it's loaded. A tab's own storage takes no room from
+// the clerk's work. A file may be too large for it, but then she still has the file.
+live draft = storage.slot("sheet", "", area: :session, shows_notice: false)
+
 // Puts other books on the desk, after asking if that would lose any of the clerk's work.
-pub action open_books(work: Work) {
+pub action open_books(work: Work, is_from_draft: Bool = false) {
   skip if running
 
   if desk.has_own_work() {
@@ -43,13 +48,14 @@ pub action open_books(work: Work) {
   }
 
   desk.replace_with(work)
+  if is_from_draft { @draft.set("") }
   toasts.show("Opened {work.registry.entries.size.with_noun("entry", "entries")}.", kind: :success)
   router.push("/")
 }
 
 pub view Loader(on.close) {
-  var text = ""
   var is_unreadable = false
+  live text = @draft.value
   live reading = if @text.is_blank() { sheet.Reading {} } else { sheet.read(@text) }
   live is_ready = @reading.mistakes.is_empty() and not @reading.entries.is_empty()
   live unseen = @reading.not_in(desk.registry.entries)
@@ -60,12 +66,13 @@ pub view Loader(on.close) {
 
     found = await Files.read_text(file)
     @is_unreadable = found is none
-    @text = found else ""
+    if found is some(contents) { @draft.set(contents) }
   }
 
   fn add() {
     count = @unseen.size
     if not desk.add_entries(@unseen) { return }
+    @draft.set("")
     toasts.show("Added {count.with_noun("entry", "entries")}.", kind: :success)
     on.close()
   }
@@ -80,8 +87,11 @@ pub view Loader(on.close) {
           placeholder={example}
           spellcheck="false"
           wrap="off"
-          value={edit @text}
-          on.input={@is_unreadable = false}
+          value={@text}
+          on.input={
+            @draft.set(value)
+            @is_unreadable = false
+          }
         ></textarea>
       </label>
       <div class="row">
@@ -124,7 +134,7 @@ pub view Loader(on.close) {
       <button
         class="primary"
         disabled={not @is_ready}
-        on.click={open_books(Work.of(Books { entries: @reading.entries }))}
+        on.click={open_books(Work.of(Books { entries: @reading.entries }), is_from_draft: true)}
       >
         "Open as new books"
       </button>

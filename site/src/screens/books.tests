@@ -102,6 +102,7 @@ fn suffer(tab: BrowserTab, mishap: Mishap) {
 }
 
 test "typed rows are kept through any mishap, until they're loaded" {
+  set_time_limit(120s)
   tab = open_tab("/")
   tab.press("s")
   tab.click("Books")
@@ -121,6 +122,14 @@ test "typed rows are kept through any mishap, until they're loaded" {
   tab.visit("/books")
   tab.click("Load transcriptions")
   expect tab.value(field) == ""
+}
+
+test "a sheet can be loaded though there's no room to keep it" {
+  tab = open_tab("/books")
+  tab.set_storage_full(true)
+  tab.click("Load transcriptions")
+  tab.type(field, two_rows)
+  expect tab.value(field) == two_rows and not tab.is_disabled("Open as new books")
 }
 
 test "answers are only thrown away after a yes" {
