@@ -72,6 +72,16 @@ test "a file that isn't text is refused" {
   expect tab.has_text(css(".verdict"), "isn't UTF-8 text")
 }
 
+test "several files that are dropped at once aren't taken for just the last" {
+  tab = with_sheet("")
+  tab.add_file("births.csv", "text/csv", "{header}birth,Baptisms,4,1700,Ada Roy,\n".bytes)
+  tab.add_file("deaths.csv", "text/csv", "{header}death,Burials,9v,1760,Ada Roy,60\n".bytes)
+  tab.drop_files(css(".drop-zone"), ["births.csv", "deaths.csv"])
+  expect tab.texts(css(".verdict"))
+    == ["Load one file at a time. You can add the others afterward."]
+  expect tab.is_disabled("Open as new books")
+}
+
 test "rows that were typed are still there after Escape" {
   tab = with_sheet(two_rows)
   tab.press("escape")
