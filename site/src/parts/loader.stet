@@ -54,19 +54,27 @@ pub action open_books(work: Work, is_from_draft: Bool = false) {
 }
 
 pub view Loader(on.close) {
-  var is_unreadable = false
+  var file_problem: Text? = none
   live text = @draft.value
   live reading = if @text.is_blank() { sheet.Reading {} } else { sheet.read(@text) }
   live is_ready = @reading.mistakes.is_empty() and not @reading.entries.is_empty()
   live unseen = @reading.not_in(desk.registry.entries)
   live has_room = desk.registry.entries.size + @unseen.size <= sheet.most_entries
 
-  action read_file(file: File) {
+  action read_file(files: List<File>) {
     restart if running
 
-    found = await Files.read_text(file)
-    @is_unreadable = found is none
-    if found is some(contents) { @draft.set(contents) }
+    [file] = files else {
+      @file_problem = "Load one file at a time. You can add the others afterward."
+      return
+    }
+
+    if await Files.read_text(file) is some(contents) {
+      @draft.set(contents)
+      @file_problem = none
+    } else {
+      @file_problem = "That file isn't UTF-8 text. In a spreadsheet, save it as “CSV UTF-8”."
+    }
   }
 
   fn add() {
@@ -80,7 +88,7 @@ pub view Loader(on.close) {
   <dialog.AlertDialog class="loader" aria-label="Load transcriptions" on.close={on.close()}>
     <h2>"Load transcriptions"</h2>
     <div class="format"><Format/></div>
-    <uploads.DropZone class="stack" on.files={for file in value { read_file(file) }}>
+    <uploads.DropZone class="stack" on.files={read_file(value)}>
       <label>
         "Paste your cells, or drop a CSV file here"
         <textarea
@@ -90,7 +98,7 @@ pub view Loader(on.close) {
           value={@text}
           on.input={
             @draft.set(value)
-            @is_unreadable = false
+            @file_problem = none
           }
         ></textarea>
       </label>
@@ -98,7 +106,7 @@ pub view Loader(on.close) {
         <uploads.FileButton
           accept=".csv,.tsv,.txt"
           multiple={false}
-          on.files={for file in value { read_file(file) }}
+          on.files={read_file(value)}
         >
           "Choose a file"
         </uploads.FileButton>
@@ -111,10 +119,8 @@ pub view Loader(on.close) {
       </div>
     </uploads.DropZone>
     <div class="verdict" role="status">
-      if @is_unreadable {
-        <p class="danger">
-          "That file isn't UTF-8 text. In a spreadsheet, save it as “CSV UTF-8”."
-        </p>
+      if @file_problem is some(problem) {
+        <p class="danger">{problem}</p>
       } else if not @reading.mistakes.is_empty() {
         <Mistakes mistakes={@reading.mistakes}/>
       } else if not @text.is_blank() {
