@@ -72,6 +72,19 @@ test "anyone can be compared by hand, whatever their name" {
   expect tab.texts(css(".changes h2")) == ["Different: Jan Smit and Hendrik Dekker"]
 }
 
+test "someone can be compared with any of forty namesakes" {
+  rows = List.filled_by(40, i => "birth,B,{i},{1800 + i},Jan Smit\n").join("")
+  sheet = "kind,book,page,date,name\nbirth,B,1,1800,Hans Smit\n{rows}"
+  tab = open_tab("/books")
+  tab.add_file("births.csv", "text/csv", sheet.bytes)
+  tab.click("Load transcriptions")
+  tab.drop_files(css(".drop-zone"), ["births.csv"])
+  tab.click("Open as new books")
+  tab.visit("/people/0")
+  tab.type("Compare with someone else", "Jan Smit")
+  expect tab.count(role(:option)) == 40
+}
+
 test "a name in an entry leads to its life, and a wrong address says so" {
   tab = open_tab("/")
   tab.click("Anna Bakker")
