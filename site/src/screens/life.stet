@@ -2,11 +2,11 @@
 import browser
 import icons { Icon }
 import router
-import text_search
 import widgets/combobox
 import ../desk
 import ../matching/catalog { Pair }
 import ../matching/people { Person }
+import ../matching/search { others_named }
 import ../matching/survey { in_order }
 import ../parts/lifelines { Lifelines }
 import ../parts/pair_link { PairLink, address_of }
@@ -103,18 +103,13 @@ view Undecided(person: Person) {
 // The queue only asks about namesakes, so this is the way to a nickname or a married name.
 view ComparePicker(person: Person) {
   var typed = ""
-  live found = desk.survey.people.all()
-    .filter(it => it.id != person.id and text_search.contains(it.name, @typed))
-
-  // Those who were born at about the same time come first.
-  live nearest = @found.sorted_by(it => (it.born.to - person.born.to).abs())
 
   <label class="on-screen">
     "Compare with someone else"
     <combobox.Combobox
       placeholder="Type a name"
       text={@typed}
-      options={@nearest[..min(@nearest.size, 30)].map(it => it.id)}
+      options={others_named(@typed, person, desk.survey.people)}
       no_options="Nobody has that name."
       on.input={@typed = value}
       on.pick={router.push(address_of(in_order(desk.registry, Pair {
