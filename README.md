@@ -12,7 +12,7 @@ It's written in Stet, whose pages are experimental. It has only been tried in Ch
 ## Using it
 
 - **Queue** opens on a sample village. Answer *Same person* (S), *Different* (D) or *Unsure* (U), and undo with Z. The likeliest pair comes first. A likeness is only a guide, so read the notes too.
-- **People** has a life history for each person, citing book and page, to print or export as text. From there you can compare them with anyone, such as someone with a nickname or a married name.
+- **People** has a life history for each person, citing book and page, to print or export as text. From there you can compare them with anyone, such as someone with a nickname or a married name. Type a whole name to see all who have it.
 - **Ruled out** says why each pair can't be, and **Answers** can undo any answer, however old. If the books are invented, it can also mark your answers.
 - **Books** loads up to 3,000 entries from a CSV file or pasted cells, invents a hamlet, a village or a town, and makes a backup. [The sample](site/src/books/westerveen.csv) shows the columns. What's typed there is kept until it's loaded, a file takes its place or the tab is closed.
 

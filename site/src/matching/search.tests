@@ -26,10 +26,17 @@ test "everyone else is found by the whole of any name that an entry gives them" 
   registry = crowd(seed)
   people = People.of(registry, Catalog.of(registry.mentions))
   for name in spellings {
-    offered = others_named(name, people.at(0), people)
+    offered = others_named(name, people.at(0), registry, people)
     for i, mention in registry.mentions {
       id = registry.person_of(i)
       if mention.named.name == name { expect offered.has(id) == (id != 0) }
     }
   }
+}
+
+test "part of a name offers thirty people, with the nearest in age first" {
+  registry = Registry.of(List.filled_by(40, i => birth("{1839 - i}", "Jan Smit")))
+    else panic("those are possible")
+  people = People.of(registry, Catalog.of(registry.mentions))
+  expect others_named("smi", people.at(39), registry, people) == List.filled_by(30, i => 38 - i)
 }

@@ -109,7 +109,7 @@ view ComparePicker(person: Person) {
     <combobox.Combobox
       placeholder="Type a name"
       text={@typed}
-      options={others_named(@typed, person, desk.survey.people)}
+      options={others_named(@typed, person, desk.registry, desk.survey.people)}
       no_options="Nobody has that name."
       on.input={@typed = value}
       on.pick={router.push(address_of(in_order(desk.registry, Pair {
