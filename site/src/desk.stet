@@ -37,9 +37,9 @@ pub data Report { answer: Answer, is_undo: Bool, effects: Effects }
 
 pub var report: Report? = none
 
-// Each change begins here, and returns false if the clerk has been told that it wasn't made. A tab
-// that was frozen, or that Back returned to, has missed what the others saved, and an answer's
-// positions might then be those of other people.
+// Each change begins here, since a tab that was frozen, or that Back returned to, has missed what
+// the others saved. An answer's positions might then be those of other people. A change that isn't
+// made tells the clerk why, and returns false.
 fn may_change() -> Bool {
   shown = copy @store.value
   @store.read_again()

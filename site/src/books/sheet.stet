@@ -87,7 +87,8 @@ pub fn Reading.not_in(self, loaded: [Entry]) -> List<Entry> {
   for i, entry in @entries {
     invariant every other: Entry {
       times_in(unmatched, other) == max(0, times_in(loaded, other) - times_in(@entries[..i], other))
-        and times_in(unseen, other) == max(0, times_in(@entries[..i], other) - times_in(loaded, other))
+        and times_in(unseen, other)
+          == max(0, times_in(@entries[..i], other) - times_in(loaded, other))
     }
 
     if unmatched.find(entry) is some(at) { _ = unmatched.remove(at) } else { unseen.push(entry) }

@@ -19,8 +19,8 @@ const example = """
   death,Deaths IV,2,1870,Pieter Visser,m,57,late Jan Visser,
   """
 
-// What's in the dialog's box, which is kept until it's loaded. A tab's own storage takes no room from
-// the clerk's work. A file may be too large for it, but then she still has the file.
+// What's in the dialog's box, which is kept until it's loaded. A tab's own storage takes no room
+// from the clerk's work. A file may be too large for it, but then she still has the file.
 live draft = storage.slot("sheet", "", area: :session, shows_notice: false)
 
 // Puts other books on the desk, after asking if that would lose any of the clerk's work.
@@ -103,11 +103,7 @@ pub view Loader(on.close) {
         ></textarea>
       </label>
       <div class="row">
-        <uploads.FileButton
-          accept=".csv,.tsv,.txt"
-          multiple={false}
-          on.files={read_file(value)}
-        >
+        <uploads.FileButton accept=".csv,.tsv,.txt" multiple={false} on.files={read_file(value)}>
           "Choose a file"
         </uploads.FileButton>
         <button

@@ -84,10 +84,6 @@ proof fn lived_to_marry(registry: Registry, one: Int, other: Int) {
   claim if a.entry == b.entry and a.spouse is not none and b.spouse is not none {
     year(days[2 * one]) + 12 <= year(days[2 * other + 1])
   }
-
-  prove if a.entry == b.entry and a.spouse is not none and b.spouse is some(spouse) {
-    one == other or one == spouse
-  }
 }
 
 // Whether mention `parent` names a parent of the person whom mention `child` is of, in any entry.
