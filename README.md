@@ -9,6 +9,18 @@ It's written in Stet, whose pages are experimental. It has only been tried in Ch
     stet prove
     stet release        # writes the site to site/dist. Have the host send index.html for any path.
 
+## Questions for the owner
+
+Each says what the page does today, and what it could do instead.
+
+1. **Should a vague date be one day for everyone in its entry?** Each name gets the benefit of the doubt separately. So at a wedding in "1850", the groom can be linked to a death in February and the bride's late father to one in September, though the groom would then marry after dying. To refuse that, the registry would need a third unknown day, for each entry.
+2. **Should a mother's births be spaced all at once?** They're checked in pairs, so 20 August 1819, "February 1820" and 5 August 1820 pass, though no day in February suits both of the others. To refuse that takes a search, which could slow each answer.
+3. **Should anyone be able to have two fathers?** That only brings a caution, even if the clerk has judged the two different, in case one is a step-parent. Yet both are held to a natural parent's ages, so a young stepmother is refused. The page could refuse the first, or have a column for step-parents.
+4. **Should some marriages be refused that aren't a matter of dates?** A man can be linked as his own mother's husband. If an entry's sex is blank, both of its couple can be linked to men.
+5. **Should a child's parents be called spouses?** Life histories and exports do that even if no entry says that they married. They could say "other parent".
+6. **Should the clerk be able to withdraw an entry?** A row that's been mended is added beside the old one, which can't be removed, and opening the mended sheet as new books loses her answers.
+7. **Should the limit be on pairs, and not on entries?** With 3,000 births among 25 names of each sex, the queue has 8,000 pairs. With one name of each sex it has five million, and loading it and giving one answer takes a minute and a half. "N.N." and "unknown" count as names, so leave those cells blank.
+
 ## Using it
 
 - **Queue** opens on a sample village. Answer *Same person* (S), *Different* (D) or *Unsure* (U), and undo with Z. The likeliest pair comes first. A likeness is only a guide, so read the notes too.
@@ -24,7 +36,7 @@ The brief leaves the limits open, so these are the page's own.
 - Nobody lives over 110 years or marries under 12, so each of a couple lives until both are 12. A parent is at least 13, a mother at most 55 and a father at most 80. These are counted in calendar years.
 - A mother is alive at a birth, and a father ten months before it, whichever entry names them as the parent. Any other relative may already be dead unless their age is stated, and has died if they're called "late".
 - A mother's children are born within a month of each other, or at least six months apart, whichever entries name her.
-- Two names in one entry are two people, and nobody is both male and female. Someone's spouse is of the other sex.
+- Two names in one entry are two people, and nobody is both male and female. If an entry gives its subject's sex, the spouse whom it names is of the other.
 - An entry names nobody who's yet to be born, or was born over 330 years before it.
 - A date with no day or month gets the benefit of the doubt, for each of these rules and each name separately.
 
@@ -40,12 +52,12 @@ Work that was saved under looser rules still opens. Any link that they now refus
 
 ## What's proved
 
-These hold for any entries and any answers, including those read from a backup. Most are stated in [promises.stet](site/src/rules/promises.stet), and the rest in [registry.stet](site/src/rules/registry.stet), [people.stet](site/src/matching/people.stet) and [work.stet](site/src/books/work.stet).
+These hold for any entries and any answers, including those read from a backup. Most are stated in [promises.stet](site/src/rules/promises.stet), and the rest in [registry.stet](site/src/rules/registry.stet), [people.stet](site/src/matching/people.stet), [sheet.stet](site/src/books/sheet.stet) and [work.stet](site/src/books/work.stet).
 
 - Every name in an entry is listed once, with the date, age, sex, spouse and child that the entry gives it.
 - Nobody has two births or two deaths, or is both male and female.
-- Nobody's wedding is certainly later than their death entry.
-- Whichever kind of entry names a couple, neither has a death entry under 12 calendar years after the birth entry of either.
+- Nobody's marriage entry is certainly later than their death entry, going by those two dates alone.
+- If any entry names someone's spouse, neither of the two has a death entry under 12 calendar years after the birth entry of either.
 - Nobody's birth entry is certainly later than their mother's death entry, or over ten months after their father's.
 - No mother's children have birth entries that are certainly over a month and under six months apart.
 - A stated age under 5, if it's used, fits the child's birth entry to the day.
@@ -54,7 +66,8 @@ These hold for any entries and any answers, including those read from a backup. 
 - Giving an answer and undoing it leaves everything as it was. An older answer can always be undone too, and the ranges are then those that the other answers alone would give.
 - More answers never widen a range.
 - No answer or undo changes an entry. Adding entries leaves the earlier ones as they were, and each answer about the same two names.
-- The registry refuses an answer, or a set of books, only if it can't be true.
+- The rows that are picked from a sheet to be added are just those that the books lack, even if two rows are equal.
+- The registry refuses an answer, or a set of books, only if it breaks a rule under "What counts as possible".
 - What it accepts keeps every rule under "What counts as possible" at once, apart from the spacing of births, which it keeps for each two children. A range leaves out no year that's possible, and both of its ends keep every rule but that one.
 - Each person whom the screens draw from has the registry's years, and all of their own entries and nobody else's.
 - A person's entries are in order: the dates never run backward, nothing comes before their birth, and after their death they don't marry, give birth or have an age.
@@ -65,10 +78,11 @@ These hold for any entries and any answers, including those read from a backup. 
 ### Where the proofs stop
 
 - The spacing of births refuses a link once two children's ranges leave it no room, but it never narrows a range. So a range may end in a year that only this rule forbids, and three vague births may pass in pairs though they couldn't all be spaced.
+- A vague date may mean a different day for each name in its entry.
 - They begin at the entries, after a sheet or a backup has been read, and end at the people, before anything is put into words or drawn.
 - They cover calls that return, and don't show that they do.
 
-The compiler also checks that only one action can replace the clerk's work. Each sheet, backup and saved copy is checked at run time, as it's read.
+The compiler also checks that only one action can replace the clerk's work. Each sheet, backup and saved copy is checked against the rules at run time, as it's read. Only a sheet is also checked for blank names, for rows that make no sense, and against the limit of 3,000.
 
 ## What's only tested
 
@@ -77,6 +91,8 @@ The compiler also checks that only one action can replace the clerk's work. Each
 - The "ruled out" list, its reasons and the disabled buttons. They come from a quicker check, which is compared with the proved one on generated books, some spread over a century and some crowded into two years. Every answer still goes through the proved one.
 - All that's drawn and exported. Over random answers and undos, the years, relatives, dates, books and pages in the comparison, the margin, the charts, the lives and the exports are compared with [a plain model](site/src/words/model.tests). [One such test](site/src/screens/sessions.tests) runs in the page, in three tabs.
 - Saving, that older work always opens and loses only the links that it has to, and that the page asks before it replaces your work.
+- That a tab changes neither work that it hasn't shown nor work that it can't read, and that typed rows are kept. Two tabs that save within a few milliseconds can still lose one change.
+- That anyone can be found by their whole name, to compare.
 
 Printing isn't tested. By hand, an answer took about 35 ms with 410 entries. With 1,650 it took 280 ms while 63,000 pairs were waiting, and 100 ms once most were linked.
 
