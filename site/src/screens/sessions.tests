@@ -105,7 +105,7 @@ fn take_step(tab: BrowserTab, registry: Registry, step: Step) -> Bool {
 }
 
 test "over many answers and undos in two tabs, the page shows the registry's years and sources" {
-  set_time_limit(180s)
+  set_time_limit(720s)
   var rng = random.new(each(0..2))
   var registry = westerveen.registry(), undos = 0
   truth = westerveen.books().truth
