@@ -1,5 +1,30 @@
 // Steps that the page's tests share.
-import test_tabs { BrowserTab, css }
+import json { Json }
+import test_tabs { BrowserTab, css, open_tab }
+import ../books/sheet
+import ../rules/answers { Answer }
+import ../rules/registry { Saved }
+
+// A tab in which this sheet has been opened as new books.
+pub fn with_books(rows: Str) -> BrowserTab {
+  tab = open_tab("/books")
+  tab.click("Load transcriptions")
+  tab.type("Paste your cells, or drop a CSV file here", rows)
+  tab.click("Open as new books")
+  tab
+}
+
+data OlderWork { registry: Saved, edition: Int }
+OlderWork is Json
+
+// A tab that holds this sheet and these links, as the rules' third edition saved them.
+pub fn with_older_work(rows: Str, links: [(Size, Size)]) -> BrowserTab {
+  answers = links.map(((a, b)) => Answer { a, b, verdict: :same })
+  work = OlderWork { registry: Saved { entries: sheet.read(rows).entries, answers }, edition: 3 }
+  tab = open_tab("/")
+  tab.store(:unsent, "work", json.encode(work))
+  tab
+}
 
 pub fn answer(tab: BrowserTab, a: Int, b: Int, verdict: Str) {
   tab.visit("/?a={a}&b={b}")
@@ -7,6 +32,13 @@ pub fn answer(tab: BrowserTab, a: Int, b: Int, verdict: Str) {
 }
 
 pub fn link(tab: BrowserTab, a: Int, b: Int) { answer(tab, a, b, "Same person") }
+
+// The reason that's given for a pair that can't be linked.
+pub fn refusal(tab: BrowserTab, a: Int, b: Int) -> Text {
+  tab.visit("/?a={a}&b={b}")
+  expect tab.is_disabled("Same person")
+  tab.texts(css(".question .alert.danger span")).join("")
+}
 
 pub fn downloaded(tab: BrowserTab) -> (Text, Text) {
   file = tab.downloads().last() else panic("nothing was downloaded")
