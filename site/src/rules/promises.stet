@@ -42,6 +42,52 @@ pub proof fn nobody_marries_after_dying(registry: Registry, wedding: Int, death:
   claim opens(entry_at(registry, wedding).date) <= closes(entry_at(registry, death).date)
 }
 
+// If a wedding calls someone late, the couple outlived them, however vague its date.
+pub proof fn a_couple_outlive_the_late(
+  registry: Registry,
+  wedding: Int,
+  death: Int,
+  late: Int,
+  earlier_death: Int,
+) {
+  require is_principal(registry, wedding, :marriage) and is_mention(registry, late)
+  require registry.mentions[late].entry == registry.mentions[wedding].entry
+  require registry.mentions[late].named.is_late
+  require are_one_person(registry, wedding, death) and is_principal(registry, death, :death)
+  require are_one_person(registry, late, earlier_death)
+    and is_principal(registry, earlier_death, :death)
+  claim opens(entry_at(registry, earlier_death).date) <= closes(entry_at(registry, death).date)
+}
+
+// Whether all that an entry says of mention `i` is true on this day, if everyone's birth and death
+// are the first that their ranges allow.
+spec fn is_true_on(registry: Registry, i: Int, day: Int) -> Bool {
+  if not is_mention(registry, i) { return false }
+  (born, died) = (registry.birth_days(i).from, registry.death_days(i).from)
+  named = registry.mentions[i].named
+  is_newborn = is_principal(registry, i, :birth)
+  (if is_newborn { born == day } else { born <= day })
+    and (if is_principal(registry, i, :marriage) { day <= died })
+    and (if is_principal(registry, i, :death) { died == day })
+    and (if named.is_late { died <= day })
+    and if named.age is some(age) and not named.is_late and not is_newborn {
+      day <= died
+        and (entry_at(registry, i).are_ages_doubted
+          or years(age - 2) <= day - born < years(age + 3))
+    }
+}
+
+pub proof fn one_day_suits_everyone_in_an_entry(registry: Registry, named: Int) {
+  require is_mention(registry, named)
+
+  spec date = entry_at(registry, named).date
+  claim any day in opens(date)..=closes(date) {
+    every i, mention in registry.mentions {
+      if mention.entry == registry.mentions[named].entry { is_true_on(registry, i, day) }
+    }
+  }
+}
+
 // Whether mention `i` is of someone whom this entry names as one of a couple.
 spec fn is_of_couple(registry: Registry, i: Int, entry: Int) -> Bool {
   any j, named in registry.mentions {
