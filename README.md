@@ -13,7 +13,6 @@ It's written in Stet, whose pages are experimental. It has only been tried in Ch
 
 Each says what the page does today, and what it could do instead.
 
-1. **Should a vague date be one day for everyone in its entry?** Each name gets the benefit of the doubt separately. So at a wedding in "1850", the groom can be linked to a death in February and the bride's late father to one in September, though the groom would then marry after dying. To refuse that, the registry would need a third unknown day, for each entry.
 2. **Should a mother's births be spaced all at once?** They're checked in pairs, so 20 August 1819, "February 1820" and 5 August 1820 pass, though no day in February suits both of the others. To refuse that takes a search, which could slow each answer.
 3. **Should anyone be able to have two fathers?** That only brings a caution, even if the clerk has judged the two different, in case one is a step-parent. Yet both are held to a natural parent's ages, so a young stepmother is refused. The page could refuse the first, or have a column for step-parents.
 4. **Should some marriages be refused that aren't a matter of dates?** A man can be linked as his own mother's husband. If an entry's sex is blank, both of its couple can be linked to men.
@@ -38,7 +37,7 @@ The brief leaves the limits open, so these are the page's own.
 - A mother's children are born within a month of each other, or at least six months apart, whichever entries name her.
 - Two names in one entry are two people, and nobody is both male and female. If an entry gives its subject's sex, the spouse whom it names is of the other.
 - An entry names nobody who's yet to be born, or was born over 330 years before it.
-- A date with no day or month gets the benefit of the doubt, for each of these rules and each name separately.
+- Each entry happened on one day within its written date, and that day decides for all of its names who was alive, who was late and how old they were. In a birth entry it's the child's day of birth, and in a death entry the day of death. A link that leaves an entry no such day is refused, and the day narrows the ranges and orders a life's entries. Dates are still shown as written.
 
 The registry works in days, with 31 to every month, and the page shows years.
 
@@ -56,7 +55,8 @@ These hold for any entries and any answers, including those read from a backup. 
 
 - Every name in an entry is listed once, with the date, age, sex, spouse and child that the entry gives it.
 - Nobody has two births or two deaths, or is both male and female.
-- Nobody's marriage entry is certainly later than their death entry, going by those two dates alone.
+- Each entry has one day within its date that suits everyone in it: who was born or died on it, who married, who was late, and each age that's used.
+- Nobody's death entry is certainly earlier than their marriage entry, or than the death entry of anyone whom that marriage calls late.
 - If any entry names someone's spouse, neither of the two has a death entry under 12 calendar years after the birth entry of either.
 - Nobody's birth entry is certainly later than their mother's death entry, or over ten months after their father's.
 - No mother's children have birth entries that are certainly over a month and under six months apart.
@@ -78,7 +78,7 @@ These hold for any entries and any answers, including those read from a backup. 
 ### Where the proofs stop
 
 - The spacing of births refuses a link once two children's ranges leave it no room, but it never narrows a range. So a range may end in a year that only this rule forbids, and three vague births may pass in pairs though they couldn't all be spaced.
-- A vague date may mean a different day for each name in its entry.
+- An entry's one day is a day of the registry's calendar, in which "February 1850" runs to the 31st.
 - They begin at the entries, after a sheet or a backup has been read, and end at the people, before anything is put into words or drawn.
 - They cover calls that return, and don't show that they do.
 

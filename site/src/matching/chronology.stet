@@ -7,9 +7,8 @@ pub fn in_order_of_life(group: [Int], registry: Registry) -> List<Int> {
   proved require are_one_person(group, registry.lives.person_of)
   claim is_permutation(result, group) and reads_as_a_life(result, registry.mentions)
 
-  group.sorted_by(i => {
-    moment(registry.mentions[i], registry.birth_days(i).from, registry.death_days(i).from)
-  })
+  // A vague date counts as the first day that's left to it. The stage orders one day's entries.
+  group.sorted_by(i => (registry.entry_days(i).from, Int(stage(registry.mentions[i]))))
 }
 
 type Stage = birth | life | death | afterward
@@ -21,13 +20,6 @@ fn stage(mention: Mention) -> Stage {
   // A mother who died in childbirth is called late in that very entry.
   is_there = mention.is_marriage() or (mention.kind == :birth and mention.role == :mother)
   if mention.named.is_late and not is_there { :afterward } else { :life }
-}
-
-// A vague date counts as the first of its days that the life allows, given the earliest days on
-// which they could have been born and died. The stage orders the entries of one day.
-fn moment(mention: Mention, born: Int, died: Int) -> (Int, Int) {
-  not_before = if stage(mention) is :birth | :life { born } else { died }
-  (max(mention.date.first_day(), not_before), Int(stage(mention)))
 }
 
 pub spec fn are_one_person(group: [Int], who: [Int]) -> Bool {

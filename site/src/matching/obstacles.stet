@@ -3,7 +3,7 @@
 // enough to try on every pair after every answer. The tests check that the two agree.
 import ../rules/answers { Answer }
 import ../rules/births { are_too_close }
-import ../rules/lives { birth_of, death_of, gaps_of }
+import ../rules/lives { birth_of, day_of, death_of, entry_gaps, family_gaps }
 import ../rules/mentions { Clash, clash }
 import ../rules/registry { Registry }
 import ../rules/spans { Gap, Span }
@@ -20,14 +20,16 @@ pub type Obstacle =
   | death_days(by: Int, not_before: Int)
   | close_births(mother: Int, first: Int, second: Int)  // Each is a mention.
   | relatives_years
+  | no_day(mention: Int)  // No day would suit everyone in this mention's entry.
 
 // `gaps_at` lists the gaps that touch each day, and `judged` has the answers of "different" by the
 // ids of their two people.
 pub type Obstacles { gaps_at: List<List<Gap>>, judged: Map<(Int, Int), Answer> }
 
 pub fn Obstacles.of(registry: Registry, people: People) -> Obstacles {
-  var gaps_at = List.filled(registry.lives.days.size, List<Gap>())
-  for found in gaps_of(registry.mentions, registry.lives.person_of) {
+  var gaps_at = List.filled(registry.lives.spans.size, List<Gap>())
+  gaps = entry_gaps(registry.mentions) + family_gaps(registry.mentions, registry.lives.person_of)
+  for found in gaps {
     // A person's mentions all have the same days, so their first mention stands for them all.
     (earlier, later) = (own_day(registry, found.earlier), own_day(registry, found.later))
     if earlier == later { continue }
@@ -45,7 +47,14 @@ pub fn Obstacles.of(registry: Registry, people: People) -> Obstacles {
   Obstacles { gaps_at, judged }
 }
 
-fn own_day(registry: Registry, day: Int) -> Int { 2 * registry.person_of(day / 2) + day % 2 }
+fn own_day(registry: Registry, day: Int) -> Int {
+  if entry_at(registry, day) is none { 2 * registry.person_of(day / 2) + day % 2 } else { day }
+}
+
+// The entry whose day this is, or none if it's a day of birth or death.
+fn entry_at(registry: Registry, day: Int) -> Size? {
+  Size.of(day - day_of(0, registry.mentions.size))
+}
 
 pub fn Obstacles.are_judged_different(self, a: Int, b: Int) -> Bool {
   @judged.has((min(a, b), max(a, b)))
@@ -99,14 +108,27 @@ fn Obstacles.in_dates(
     Gap { earlier: death_of(one.id), later: death_of(other.id), least: 0, most: 0 },
   ]
 
-  trimmed = @trim_for(registry.lives.days, link) else return :relatives_years
+  trimmed = @trim_for(registry.lives.spans, link) else return @misfit(registry, link)
   close_births(registry, people, one, other, trimmed)
 }
 
-// The spans that would change if these gaps were added, or none if one would be left empty.
+// Why a link leaves a span empty. Unless the births and deaths do that by themselves, it's the
+// first entry whose day can't be fitted in with them and with the entries before it.
+fn Obstacles.misfit(self, registry: Registry, link: [Gap]) -> Obstacle {
+  spans = registry.lives.spans
+  count = registry.mentions.size
+  if @trim_for(spans[..day_of(0, count)], link) is none { return :relatives_years }
+  :no_day(registry.mentions.partition_point(mention => {
+    @trim_for(spans[..day_of(mention.entry + 1, count)], link) is not none
+  }))
+}
+
+// The spans that would change if these gaps were added, or none if one would be left empty. Days
+// that come after these spans are left out of account.
 fn Obstacles.trim_for(self, spans: [Span], added: [Gap]) -> Map<Int, Span>? {
   var trimmed = Map<Int, Span>(), due: List<Gap> = added
   while due.pop() is some(gap) {
+    if max(gap.earlier, gap.later) >= spans.size { continue }
     earlier = trimmed.get(gap.earlier) else spans[gap.earlier]
     later = trimmed.get(gap.later) else spans[gap.later]
     now = gap.trim(earlier, later)
@@ -140,7 +162,7 @@ fn close_births(
   }
 
   for day, _ in trimmed {
-    if day != birth_of(day / 2) { continue }
+    if entry_at(registry, day) is not none or day != birth_of(day / 2) { continue }
     for mother in people.at(day / 2).related(:mother) {
       families.push((mother, people.at(mother).related(:child)))
     }

@@ -106,9 +106,10 @@ fn compare_every_pair(registry: Registry) -> List<Obstacle> {
 }
 
 // A birth or a death in the same two years as all the rest, where days and months decide.
-fn crowded_entry(edit rng: Rng) -> Entry {
-  month = if rng.chance(0.8) { Month.of(rng.between(1, 12)) } else { none }
-  day = if month is not none and rng.chance(0.8) { Day.of(rng.between(1, 28)) } else { none }
+// `precision` is the chance that its date has a month, and then that it has a day.
+fn crowded_entry(edit rng: Rng, precision: F64) -> Entry {
+  month = if rng.chance(precision) { Month.of(rng.between(1, 12)) } else { none }
+  day = if month is not none and rng.chance(precision) { Day.of(rng.between(1, 28)) } else { none }
   kind: Kind = if rng.chance(0.5) { :birth } else { :death }
   age = if kind == :death and rng.chance(0.4) { Age.of(rng.below(2)) } else { none }
   Entry {
@@ -123,10 +124,10 @@ fn crowded_entry(edit rng: Rng) -> Entry {
 }
 
 // Compares every pair after each of a few links, and returns all the obstacles that were met.
-fn compare_in_crowded_books(seed: Int) -> List<Obstacle> {
+fn compare_in_crowded_books(seed: Int, precision: F64 = 0.8) -> List<Obstacle> {
   var rng = random.new(seed), found = List<Obstacle>()
-  var registry =
-    Registry.of(List.filled_by(6, _ => crowded_entry(edit rng))) else panic("each is possible")
+  var registry = Registry.of(List.filled_by(6, _ => crowded_entry(edit rng, precision)))
+    else panic("each is possible")
   for _ in 0..12 {
     (a, b) = (rng.below(registry.mentions.size), rng.below(registry.mentions.size))
     if registry.person_of(a) != registry.person_of(b) and registry.give(link(a, b)) {
@@ -140,6 +141,11 @@ fn compare_in_crowded_books(seed: Int) -> List<Obstacle> {
 test "the two also agree where it's a matter of days" (seed: u32) {
   set_time_limit(120s)
   _ = compare_in_crowded_books(seed)
+}
+
+test "they agree where most dates are vague" (seed: u32) {
+  set_time_limit(120s)
+  _ = compare_in_crowded_books(seed, precision: 0.3)
 }
 
 test "those crowded books do meet each obstacle that goes by days" {

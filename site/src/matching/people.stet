@@ -63,10 +63,10 @@ proof fn has_persons_years(registry: Registry, mention: Int) {
   require 0 <= mention < registry.lives.person_of.size
 
   spec id = registry.lives.person_of[mention]
-  claim 0 <= id <= mention and registry.lives.days[2 * id] == registry.lives.days[2 * mention]
-  claim registry.lives.days[2 * id + 1] == registry.lives.days[2 * mention + 1]
+  claim 0 <= id <= mention and registry.lives.spans[2 * id] == registry.lives.spans[2 * mention]
+  claim registry.lives.spans[2 * id + 1] == registry.lives.spans[2 * mention + 1]
 
-  prove allows(registry.lives, registry.lives.person_of, earliest(registry.lives.days))
+  prove allows(registry.lives, registry.lives.person_of, earliest(registry.lives.spans))
 }
 
 // They have the registry's years, and nobody else's mentions.

@@ -42,8 +42,9 @@ fn own_lines(pair: Pair) -> List<Line> {
   })
 }
 
-// Tries the link on a copy of the registry.
+// Tries the link on a copy of the registry, which can be slow to refuse one that misses by a day.
 fn line_if_linked(pair: Pair) -> Line? {
+  if desk.survey.obstacle(desk.registry, pair) is not none { return none }
   var tried = copy desk.registry
   if not tried.give(Answer { a: pair.a, b: pair.b, verdict: :same }) { return none }
   marks = own_lines(pair).flat_map(line => line.marks)

@@ -31,7 +31,7 @@ pub fn are_too_close(a: Span, b: Span) -> Bool {
 pub fn has_close_births(mentions: [Mention], person_of: [Int], spans: [Span]) -> Bool {
   proved require point_inside(mentions)
     and person_of.size == mentions.size
-    and spans.size == 2 * mentions.size
+    and spans.size >= 2 * mentions.size
   proved require (every span in spans { span.from <= span.to })
     and every i in 0..person_of.size { 0 <= person_of[i] <= i }
   claim result == not leave_room_for_births(mentions, person_of, spans)

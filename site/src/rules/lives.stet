@@ -4,10 +4,13 @@ import ./answers { Answer, join }
 import ./births { has_close_births }
 import ./dates { days_in_year }
 import ./entries { longest_life }
-import ./mentions { Mention, clash, longest_pregnancy, point_inside, youngest_spouse }
+import ./mentions {
+  Mention, clash, longest_pregnancy, number_the_entries, point_inside, youngest_spouse,
+}
 import ./possible {
-  are_possible_days, could_stand, earliest, fits_entries, fits_family, has_no_clash, have_same_days,
-  holds_together, is_possible, latest,
+  are_possible_days, closes, could_be_born, could_die, could_stand, day_count, earliest,
+  entry_count, fits_entries, fits_family, has_days, has_no_clash, have_same_days, holds_together,
+  is_possible, latest, opens,
 }
 import ./spans { Gap, Span, is_within, keeps_all, narrow }
 
@@ -19,12 +22,15 @@ pub const oldest_father = 80
 pub fn birth_of(mention: Int) -> Int { 2 * mention }
 pub fn death_of(mention: Int) -> Int { 2 * mention + 1 }
 
-// `person_of` says who each mention is, and `days` has the possible days of its birth and death.
-pub data Lives { person_of: List<Int>, days: List<Span> }
+// After those comes one for each entry, which all of its names share.
+pub fn day_of(entry: Int, mention_count: Int) -> Int { 2 * mention_count + entry }
+
+// `person_of` says who each mention is, and `spans` has one for each of those unknown days.
+pub data Lives { person_of: List<Int>, spans: List<Span> }
 
 // Returns none if the answers can't all be true.
 pub fn work_out(mentions: [Mention], answers: [Answer]) -> Lives? {
-  proved require point_inside(mentions)
+  proved require point_inside(mentions) and number_the_entries(mentions)
 
   claim if result is some(lives) { could_stand(mentions, answers, lives) }
 
@@ -48,22 +54,22 @@ pub fn work_out(mentions: [Mention], answers: [Answer]) -> Lives? {
   }
 
   lives = try lives_of(mentions, answers)
-  if has_close_births(mentions, lives.person_of, lives.days) { return none }
+  if has_close_births(mentions, lives.person_of, lives.spans) { return none }
   lives
 }
 
 // These days are inside the spans, and whoever the lives make one person is one in `who` too.
 pub spec fn allows(lives: Lives, who: [Int], days: [Int]) -> Bool {
-  is_within(days, lives.days) and who.size == lives.person_of.size and every i in 0..who.size {
+  is_within(days, lives.spans) and who.size == lives.person_of.size and every i in 0..who.size {
     0 <= lives.person_of[i] <= i and who[lives.person_of[i]] == who[i]
   }
 }
 
 fn lives_of(mentions: [Mention], answers: [Answer]) -> Lives? {
-  proved require point_inside(mentions)
+  proved require point_inside(mentions) and number_the_entries(mentions)
   claim if result is some(lives) {
-    holds_together(mentions, answers, lives.person_of, earliest(lives.days))
-      and holds_together(mentions, answers, lives.person_of, latest(lives.days))
+    holds_together(mentions, answers, lives.person_of, earliest(lives.spans))
+      and holds_together(mentions, answers, lives.person_of, latest(lives.spans))
   }
 
   claim every who: List<Int> {
@@ -88,7 +94,7 @@ fn lives_of(mentions: [Mention], answers: [Answer]) -> Lives? {
   }
 
   if has_clash(mentions, person_of) { return none }
-  Lives { days: try possible_spans(mentions, person_of), person_of }
+  Lives { spans: try possible_spans(mentions, person_of), person_of }
 }
 
 spec fn fits_links(mentions: [Mention], person_of: [Int], days: [Int]) -> Bool {
@@ -98,7 +104,8 @@ spec fn fits_links(mentions: [Mention], person_of: [Int], days: [Int]) -> Bool {
 }
 
 fn possible_spans(mentions: [Mention], person_of: [Int]) -> List<Span>? {
-  proved require point_inside(mentions) and person_of.size == mentions.size
+  proved require point_inside(mentions) and number_the_entries(mentions)
+  proved require person_of.size == mentions.size
   proved require every i in 0..person_of.size { 0 <= person_of[i] <= i }
   claim if result is some(spans) {
     are_possible_days(mentions, person_of, earliest(spans))
@@ -111,7 +118,7 @@ fn possible_spans(mentions: [Mention], person_of: [Int]) -> List<Span>? {
     }
   }
 
-  narrow(stated_spans(mentions), gaps_of(mentions, person_of))
+  narrow(stated_spans(mentions), entry_gaps(mentions) + family_gaps(mentions, person_of))
 }
 
 fn has_clash(mentions: [Mention], person_of: [Int]) -> Bool {
@@ -138,19 +145,124 @@ fn has_clash(mentions: [Mention], person_of: [Int]) -> Bool {
   false
 }
 
-fn stated_spans(mentions: [Mention]) -> List<Span> {
-  claim result.size == 2 * mentions.size
-  claim every days: List<Int> { is_within(days, result) == fits_entries(mentions, days) }
-
-  List.filled_by(2 * mentions.size, at => {
-    if at % 2 == 0 { mentions[at / 2].birth_days() } else { mentions[at / 2].death_days() }
-  })
+// The days are within what each mention and each date would allow by itself.
+spec fn fits_each_alone(mentions: [Mention], days: [Int]) -> Bool {
+  days.size == day_count(mentions) and every i, mention in mentions {
+    at = 2 * mentions.size + mention.entry
+    at < days.size and fits_alone(mention, days[at], days[2 * i], days[2 * i + 1])
+  }
 }
 
-// All that ties one day to another: lifetimes, marriages, parenthood and the links.
-pub fn gaps_of(mentions: [Mention], person_of: [Int]) -> List<Gap> {
+spec fn fits_alone(mention: Mention, day: Int, born: Int, died: Int) -> Bool {
+  opens(mention.date) <= day <= closes(mention.date)
+    and mention.birth_days().from <= born <= mention.birth_days().to
+    and mention.death_days().from <= died <= mention.death_days().to
+}
+
+fn stated_spans(mentions: [Mention]) -> List<Span> {
+  proved require number_the_entries(mentions)
+  claim result.size == day_count(mentions)
+  claim every days: List<Int> { is_within(days, result) == fits_each_alone(mentions, days) }
+
+  lives = List.filled_by(2 * mentions.size, at => {
+    if at % 2 == 0 { mentions[at / 2].birth_days() } else { mentions[at / 2].death_days() }
+  })
+
+  spans = lives + written_dates(mentions)
+
+  // Every span is some mention's, or its entry's.
+  prove every at in 2 * mentions.size..spans.size {
+    any mention in mentions { at == 2 * mentions.size + mention.entry }
+  } by {
+    names_someone(mentions, at - 2 * mentions.size)
+  }
+
+  prove every days: List<Int> {
+    if fits_each_alone(mentions, days) {
+      every at in 0..2 * mentions.size { spans[at].from <= days[at] <= spans[at].to }
+    }
+  }
+
+  prove every days: List<Int> {
+    if fits_each_alone(mentions, days) {
+      every at in 2 * mentions.size..spans.size { spans[at].from <= days[at] <= spans[at].to }
+    }
+  }
+
+  spans
+}
+
+proof fn names_someone(mentions: [Mention], entry: Int) {
+  require number_the_entries(mentions) and 0 <= entry < entry_count(mentions)
+  claim any mention in mentions { mention.entry == entry }
+}
+
+// The days that each entry's date could mean.
+fn written_dates(mentions: [Mention]) -> List<Span> {
+  proved require number_the_entries(mentions)
+  claim result.size == entry_count(mentions)
+  claim every mention in mentions {
+    result[mention.entry].from == opens(mention.date)
+      and result[mention.entry].to == closes(mention.date)
+  }
+
+  last = mentions.last() else return []
+  var dates = List.filled(last.entry + 1, Span { from: 0, to: 0 })
+  for mention in mentions {
+    dates[mention.entry] = Span { from: mention.date.first_day(), to: mention.date.last_day() }
+  }
+
+  dates
+}
+
+// All that ties an entry's day to the births and deaths of those whom it names.
+pub fn entry_gaps(mentions: [Mention]) -> List<Gap> {
   claim every days: List<Int> {
-    if days.size == 2 * mentions.size and person_of.size == mentions.size {
+    (fits_each_alone(mentions, days) and keeps_all(days, result)) == fits_entries(mentions, days)
+  }
+
+  var gaps = List<Gap>()
+  for i, mention in mentions {
+    invariant every days: List<Int> {
+      if fits_each_alone(mentions, days) {
+        keeps_all(days, gaps) == every j in 0..i {
+          day = days[2 * mentions.size + mentions[j].entry]
+          could_be_born(mentions[j], day, days[2 * j])
+            and could_die(mentions[j], day, days[2 * j + 1])
+        }
+      }
+    }
+
+    gaps.extend(gaps_to_day(mention, i, day_of(mention.entry, mentions.size)))
+  }
+
+  gaps
+}
+
+fn gaps_to_day(mention: Mention, i: Size, day: Size) -> List<Gap> {
+  claim every days: List<Int> {
+    if 2 * i + 1 < day < days.size
+        and fits_alone(mention, days[day], days[2 * i], days[2 * i + 1]) {
+      keeps_all(days, result)
+        == (could_be_born(mention, days[day], days[2 * i])
+          and could_die(mention, days[day], days[2 * i + 1]))
+    }
+  }
+
+  // If the date is exact, the mention's own spans have said it all.
+  if mention.date.first_day() == mention.date.last_day() { return [] }
+  (lived, left) = (mention.days_lived(), mention.days_left())
+  [
+    Gap { earlier: birth_of(i), later: day, least: lived.from, most: lived.to },
+    Gap { earlier: day, later: death_of(i), least: left.from, most: left.to },
+  ]
+}
+
+// All that ties one birth or death to another: lifetimes, marriages, parenthood and the links.
+pub fn family_gaps(mentions: [Mention], person_of: [Int]) -> List<Gap> {
+  proved require point_inside(mentions)
+  claim every days: List<Int> {
+    if days.size >= 2 * mentions.size and person_of.size == mentions.size {
       keeps_all(days, result) == fits_links(mentions, person_of, days)
     }
   }
@@ -158,7 +270,7 @@ pub fn gaps_of(mentions: [Mention], person_of: [Int]) -> List<Gap> {
   var gaps = List<Gap>()
   for i, mention in mentions {
     invariant every days: List<Int> {
-      if days.size == 2 * mentions.size {
+      if days.size >= 2 * mentions.size {
         keeps_all(days, gaps) == every j in 0..i {
           fits_family(mentions[j], j, days) and have_same_days(days, j, person_of[j])
         }
@@ -173,7 +285,7 @@ pub fn gaps_of(mentions: [Mention], person_of: [Int]) -> List<Gap> {
 
 fn gaps_around(mention: Mention, i: Int, person: Int) -> List<Gap> {
   claim every days: List<Int> {
-    if days.size % 2 == 0 {
+    if has_days(days, mention.spouse else i) and has_days(days, mention.child else i) {
       keeps_all(days, result) == (fits_family(mention, i, days) and have_same_days(days, i, person))
     }
   }

@@ -6,8 +6,11 @@ fn link(a: Size, b: Size) -> Answer { Answer { a, b, verdict: :same } }
 
 // Each mention's years, as in "1800–1802 to 1850".
 fn lifetimes(entries: [Entry], answers: [Answer]) -> List<Text>? {
-  spans = (try work_out(mentions_of(entries), answers)).days.map(days => days.to_years())
-  List.filled_by(spans.size / 2, i => "{spans[2 * i].in_words()} to {spans[2 * i + 1].in_words()}")
+  spans = (try work_out(mentions_of(entries), answers)).spans.map(days => days.to_years())
+  List.filled_by(
+    mentions_of(entries).size,
+    i => "{spans[2 * i].in_words()} to {spans[2 * i + 1].in_words()}",
+  )
 }
 
 test "a child's birth bounds the lives of both parents" {
@@ -121,4 +124,11 @@ test "an infant's age at death says when the mother was alive, with no birth ent
   infant = Entry { ..death("1821-12-10", named("Jan", age: 0)), mother: late("Anna") }
   expect not is_accepted([infant, death("1820-12-10", named("Anna"))], [link(1, 2)])
   expect is_accepted([infant, death("1820-12-11", named("Anna"))], [link(1, 2)])
+}
+
+test "a parent's age in a birth entry is their age on the child's day of birth" {
+  entries = [birth("1850", "Jan", father: named("Dirk", age: 30)), birth("1817-06-01", "Dirk")]
+  links = [link(1, 2), link(0, 3)]
+  expect is_accepted(entries + [death("1851-05-30", named("Jan", age: 0))], links)
+  expect not is_accepted(entries + [death("1851-05-31", named("Jan", age: 0))], links)
 }

@@ -3,13 +3,14 @@
 import ./dates { Date, days_in_month, days_in_year }
 import ./entries { Entry, Kind, Named, Role, Sex, longest_life }
 import ./faithful { are_faithful, is_faithful, is_listed, name_in }
-import ./possible { could_be_born, could_be_one, could_die }
+import ./possible { closes, could_be_born, could_be_one, could_die, entry_count, opens }
 import ./spans { Span }
 
 pub const youngest_spouse = 12
 
 // Nobody in an entry was born this long before it, so a search for a day can start there.
 const longest_memory = 3 * longest_life
+const days_in_memory = (longest_memory + 1) * days_in_year
 
 pub const longest_pregnancy = 10 * days_in_month
 
@@ -44,12 +45,15 @@ fn Mention.is_present(self) -> Bool {
 
 fn Mention.is_gone(self) -> Bool { @is_death() or @named.is_late }
 
-// A day that they certainly lived to see.
-pub fn Mention.alive_on(self) -> Int? {
-  if @is_present() { return @date.first_day() }
-  if @kind == :birth and @role == :father { return @date.first_day() - longest_pregnancy }
+// The fewest days from the entry's day to their death, if it shows that.
+fn Mention.fewest_days_left(self) -> Int? {
+  if @is_present() { return 0 }
+  if @kind == :birth and @role == :father { return -longest_pregnancy }
   none
 }
+
+// A day that they certainly lived to see.
+pub fn Mention.alive_on(self) -> Int? { @date.first_day() + try @fewest_days_left() }
 
 // A day that they certainly didn't outlive.
 pub fn Mention.dead_by(self) -> Int? {
@@ -63,31 +67,43 @@ table slack(age: Int) -> Int {
   else   => 2
 }
 
+// How many days there may be from their birth to the entry's day.
+pub fn Mention.days_lived(self) -> Span {
+  if @is_birth() { return Span { from: 0, to: 0 } }
+  any_age = Span { from: 0, to: days_in_memory }
+  age = @named.age else return any_age
+  if @named.is_late or @is_age_doubted { return any_age }
+
+  // They keep an age until the day before their next birthday.
+  Span { from: age - slack(age), to: age + slack(age) }.to_days()
+}
+
+// How many days there may be from the entry's day to their death, which may have come first.
+pub fn Mention.days_left(self) -> Span {
+  Span {
+    from: @fewest_days_left() else -days_in_memory,
+    to: if @is_gone() { 0 } else { days_in_memory },
+  }
+}
+
 // The days on which they could have been born, going by this mention alone.
 pub fn Mention.birth_days(self) -> Span {
-  claim every day: Int {
-    (result.from <= day <= result.to) == could_be_born(self, day)
+  claim every born: Int {
+    result.has(born) == any day in opens(@date)..=closes(@date) { could_be_born(self, day, born) }
   }
-
-  (first, last) = (@date.first_day(), @date.last_day())
-  if @is_birth() { return Span { from: first, to: last } }
 
   youngest = if @is_marriage() { youngest_spouse } else { 0 }
   years = Span { from: @date.year - longest_memory, to: @date.year - youngest }
-  days = Span { from: years.to_days().from, to: min(years.to_days().to, last) }
-  age = @named.age else return days
-  if @named.is_late or @is_age_doubted { return days }
-
-  // They keep an age until the day before their next birthday.
-  days.overlap(Span {
-    from: first - (age + slack(age) + 1) * days_in_year + 1,
-    to: last - (age - slack(age)) * days_in_year,
-  })
+  lived = @days_lived()
+  days = Span { from: @date.first_day() - lived.to, to: @date.last_day() - lived.from }
+  days.overlap(years.to_days())
 }
 
 // The days on which they could have died, going by this mention alone.
 pub fn Mention.death_days(self) -> Span {
-  claim every day: Int { (result.from <= day <= result.to) == could_die(self, day) }
+  claim every died: Int {
+    result.has(died) == any day in opens(@date)..=closes(@date) { could_die(self, day, died) }
+  }
 
   days = Span { from: @date.year - longest_memory, to: @date.year + longest_life }.to_days()
   Span { from: @alive_on() else days.from, to: @dead_by() else days.to }
@@ -99,7 +115,7 @@ pub type Clash = same_entry | sexes | two_births | two_deaths | after_death
 pub fn clash(a: Mention, b: Mention) -> Clash? {
   claim could_be_one(a, b) == (result is none or result == :after_death)
   claim every day: Int {
-    if result == :after_death { not (could_die(a, day) and could_die(b, day)) }
+    if result == :after_death { not (a.death_days().has(day) and b.death_days().has(day)) }
   }
 
   if a.entry == b.entry { return :same_entry }
@@ -122,9 +138,20 @@ pub spec fn point_inside(mentions: [Mention]) -> Bool {
   }
 }
 
+// The entries are numbered from 0 with none left out, and each has one date.
+pub spec fn number_the_entries(mentions: [Mention]) -> Bool {
+  (every mention in mentions { mention.entry < entry_count(mentions) })
+    and (every entry in 0..entry_count(mentions) { is_listed(mentions, entry, :subject) })
+    and every a in mentions {
+      every b in mentions {
+        if a.entry == b.entry { a.date == b.date }
+      }
+    }
+}
+
 // Lists everyone whom the entries name.
 pub fn mentions_of(entries: [Entry]) -> List<Mention> {
-  claim are_faithful(result, entries) and point_inside(result)
+  claim are_faithful(result, entries) and point_inside(result) and number_the_entries(result)
 
   var mentions = List<Mention>()
   for index in 0..entries.size { add_mentions(edit mentions, entries, index) }

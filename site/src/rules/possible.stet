@@ -3,7 +3,8 @@
 // from the code. Don't have it call the code, however alike the two look.
 //
 // `who` has a value for each mention, which is equal for the mentions of one person. `days` has
-// two for each: the day of birth at 2 * i, and the day of death at 2 * i + 1.
+// two for each: the day of birth at 2 * i, and the day of death at 2 * i + 1. After all of those it
+// has one for each entry, which is the day on which that happened.
 import ./answers { Answer }
 import ./dates { Date }
 import ./entries { Kind }
@@ -19,9 +20,9 @@ pub spec fn is_possible(mentions: [Mention], answers: [Answer], who: [Int], days
 // What the registry accepts. Every life holds together at either end of its ranges, and any two of
 // a mother's children have room in theirs to be spaced.
 pub spec fn could_stand(mentions: [Mention], answers: [Answer], lives: Lives) -> Bool {
-  holds_together(mentions, answers, lives.person_of, earliest(lives.days))
-    and holds_together(mentions, answers, lives.person_of, latest(lives.days))
-    and leave_room_for_births(mentions, lives.person_of, lives.days)
+  holds_together(mentions, answers, lives.person_of, earliest(lives.spans))
+    and holds_together(mentions, answers, lives.person_of, latest(lives.spans))
+    and leave_room_for_births(mentions, lives.person_of, lives.spans)
 }
 
 pub spec fn earliest(spans: [Span]) -> List<Int> { spans.map(span => span.from) }
@@ -85,7 +86,7 @@ pub spec fn months(count: Int) -> Int { 31 * count }
 pub spec fn years(count: Int) -> Int { months(12 * count) }
 pub spec fn year(day: Int) -> Int { day.floor_div(years(1)) }
 
-// The first and the last day that a date could mean. Each rule takes whichever is the kinder.
+// The first and the last day that a date could mean.
 pub spec fn opens(date: Date) -> Int {
   years(date.year) + match (date.month, date.day) {
     (some(month), some(day)) => months(month - 1) + day - 1
@@ -124,22 +125,33 @@ pub spec fn have_same_days(days: [Int], i: Int, j: Int) -> Bool {
     and days[2 * i + 1] == days[2 * j + 1]
 }
 
+pub spec fn entry_count(mentions: [Mention]) -> Int {
+  if mentions.last() is some(last) { last.entry + 1 } else { 0 }
+}
+
+pub spec fn day_count(mentions: [Mention]) -> Int { 2 * mentions.size + entry_count(mentions) }
+
+// Each entry happened on one day within its date, and that day serves for all of its names.
 pub spec fn fits_entries(mentions: [Mention], days: [Int]) -> Bool {
-  days.size == 2 * mentions.size and every i in 0..mentions.size {
-    could_be_born(mentions[i], days[2 * i]) and could_die(mentions[i], days[2 * i + 1])
+  days.size == day_count(mentions) and every i in 0..mentions.size {
+    at = 2 * mentions.size + mentions[i].entry
+    at < days.size
+      and opens(mentions[i].date) <= days[at] <= closes(mentions[i].date)
+      and could_be_born(mentions[i], days[at], days[2 * i])
+      and could_die(mentions[i], days[at], days[2 * i + 1])
   }
 }
 
 // An entry names nobody who's yet to be born, or was born more than three lifetimes before it.
-pub spec fn could_be_born(mention: Mention, born: Int) -> Bool {
+pub spec fn could_be_born(mention: Mention, day: Int, born: Int) -> Bool {
   date = mention.date
-  if is_own(mention, :birth) { return opens(date) <= born <= closes(date) }
-  born <= closes(date)
+  if is_own(mention, :birth) { return born == day }
+  born <= day
     and year(born) >= date.year - 3 * 110
     and (if is_own(mention, :marriage) { date.year - year(born) >= 12 })
     and if living_age(mention) is some(age) and not mention.is_age_doubted {
       out_by = if age < 5 { 0 } else if age < 20 { 1 } else { 2 }
-      age_on(closes(date), born) >= age - out_by and age_on(opens(date), born) <= age + out_by
+      age - out_by <= age_on(day, born) <= age + out_by
     }
 }
 
@@ -150,7 +162,7 @@ pub spec fn living_age(mention: Mention) -> Int? {
   if mention.named.is_late { none } else { try mention.named.age }
 }
 
-pub spec fn could_die(mention: Mention, died: Int) -> Bool {
+pub spec fn could_die(mention: Mention, day: Int, died: Int) -> Bool {
   date = mention.date
   is_at_birth = mention.kind == :birth
   is_alive = is_own(mention, mention.kind)
@@ -158,9 +170,9 @@ pub spec fn could_die(mention: Mention, died: Int) -> Bool {
     or (is_at_birth and mention.role == :mother)
 
   date.year - 3 * 110 <= year(died) <= date.year + 110
-    and (if is_alive { opens(date) <= died })
-    and (if is_at_birth and mention.role == :father { opens(date) - months(10) <= died })
-    and if is_own(mention, :death) or mention.named.is_late { died <= closes(date) }
+    and (if is_alive { day <= died })
+    and (if is_at_birth and mention.role == :father { day - months(10) <= died })
+    and if is_own(mention, :death) or mention.named.is_late { died <= day }
 }
 
 // The life of mention `i` is of a possible length, lasts until they and their spouse are both of an

@@ -86,6 +86,12 @@ pub proof fn one_day_suits_everyone_in_an_entry(registry: Registry, named: Int) 
       if mention.entry == registry.mentions[named].entry { is_true_on(registry, i, day) }
     }
   }
+
+  // The first day that the registry leaves to the entry is one.
+  spec first = registry.entry_days(named).from
+  prove opens(date) <= first <= closes(date) and every i, mention in registry.mentions {
+    if mention.entry == registry.mentions[named].entry { is_true_on(registry, i, first) }
+  }
 }
 
 // Whether mention `i` is of someone whom this entry names as one of a couple.
@@ -104,7 +110,7 @@ pub proof fn every_couple_lived_to_marry(registry: Registry, entry: Int, birth: 
   require is_of_couple(registry, death, entry) and is_principal(registry, death, :death)
   claim entry_at(registry, birth).date.year + 12 <= entry_at(registry, death).date.year
 
-  spec days = earliest(registry.lives.days)
+  spec days = earliest(registry.lives.spans)
   prove every one, a in registry.mentions {
     every other, b in registry.mentions {
       if a.entry == b.entry and a.spouse is not none and b.spouse is not none {
@@ -126,7 +132,7 @@ proof fn lived_to_marry(registry: Registry, one: Int, other: Int) {
 
   spec a = registry.mentions[one]
   spec b = registry.mentions[other]
-  spec days = earliest(registry.lives.days)
+  spec days = earliest(registry.lives.spans)
   claim if a.entry == b.entry and a.spouse is not none and b.spouse is not none {
     year(days[2 * one]) + 12 <= year(days[2 * other + 1])
   }
@@ -154,7 +160,7 @@ pub proof fn nobody_is_their_own_ancestor(registry: Registry, line: [Int]) {
   claim not are_one_person(registry, line[0], line[line.size - 1])
 
   // Each generation was born before the last, so the line can never come back round.
-  spec days = earliest(registry.lives.days)
+  spec days = earliest(registry.lives.spans)
   prove every i in 1..line.size {
     registry.mentions[line[i]].child is some(named) and are_one_person(registry, named, line[i - 1])
   } by {
@@ -204,7 +210,7 @@ pub proof fn no_mother_gives_birth_again_too_soon(
 
   points_to_child(registry, one, first)
   points_to_child(registry, other, second)
-  spec spans = registry.lives.days
+  spec spans = registry.lives.spans
   spec a = registry.mentions[one].child else 0
   spec b = registry.mentions[other].child else 0
 
@@ -223,7 +229,7 @@ proof fn born_as_entered(registry: Registry, i: Int, birth: Int) {
   require are_one_person(registry, i, birth) and is_principal(registry, birth, :birth)
 
   spec date = entry_at(registry, birth).date
-  spec born = registry.lives.days[2 * i]
+  spec born = registry.lives.spans[2 * i]
   claim opens(date) <= born.from <= born.to <= closes(date)
 }
 
@@ -264,7 +270,7 @@ pub proof fn nobody_is_joined_unasked(registry: Registry, a: Int, b: Int, labels
 // No range leaves out a day on which someone could have been born, or could have died.
 pub proof fn no_possible_day_is_lost(registry: Registry, who: List<Int>, days: List<Int>) {
   require holds_together(registry.mentions, registry.answers, who, days)
-  claim is_within(days, registry.lives.days)
+  claim is_within(days, registry.lives.spans)
 }
 
 // The years that the page is given hold every possible year, and begin and end with one.
@@ -274,8 +280,8 @@ pub proof fn the_years_are_exact(registry: Registry, i: Int, who: List<Int>, day
   claim registry.died(i).from <= year(days[2 * i + 1]) <= registry.died(i).to
 
   // The registry's own claim says that both of these hold together.
-  spec first = earliest(registry.lives.days)
-  spec last = latest(registry.lives.days)
+  spec first = earliest(registry.lives.spans)
+  spec last = latest(registry.lives.spans)
   claim registry.born(i).from == year(first[2 * i]) and registry.born(i).to == year(last[2 * i])
   claim registry.died(i).from == year(first[2 * i + 1])
     and registry.died(i).to == year(last[2 * i + 1])
@@ -286,12 +292,12 @@ pub proof fn the_years_are_exact(registry: Registry, i: Int, who: List<Int>, day
 // More answers can only tighten a range.
 pub proof fn answers_only_tighten(before: Registry, after: Registry, at: Int) {
   require before.mentions == after.mentions and before.answers.is_prefix_of(after.answers)
-  require 0 <= at < before.lives.days.size
-  claim before.lives.days[at].from <= after.lives.days[at].from
-  claim after.lives.days[at].to <= before.lives.days[at].to
+  require 0 <= at < before.lives.spans.size
+  claim before.lives.spans[at].from <= after.lives.spans[at].from
+  claim after.lives.spans[at].to <= before.lives.spans[at].to
 
-  no_possible_day_is_lost(before, after.lives.person_of, earliest(after.lives.days))
-  no_possible_day_is_lost(before, after.lives.person_of, latest(after.lives.days))
+  no_possible_day_is_lost(before, after.lives.person_of, earliest(after.lives.spans))
+  no_possible_day_is_lost(before, after.lives.person_of, latest(after.lives.spans))
 }
 
 // Giving an answer and then undoing it leaves everything, with every range, as it was.

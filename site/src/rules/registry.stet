@@ -3,8 +3,8 @@
 import ./answers { Answer }
 import ./entries { Entry, Role }
 import ./faithful { are_faithful, more_entries_move_nobody }
-import ./lives { Lives, birth_of, death_of, work_out }
-import ./mentions { Mention, mentions_of, point_inside }
+import ./lives { Lives, birth_of, day_of, death_of, work_out }
+import ./mentions { Mention, mentions_of, number_the_entries, point_inside }
 import ./possible { could_stand, is_possible }
 import ./spans { Span }
 
@@ -15,6 +15,7 @@ pub type Registry {
   pub readonly lives: Lives,
 }
   claim are_faithful(@mentions, @entries) and point_inside(@mentions)
+  claim number_the_entries(@mentions)
   claim could_stand(@mentions, @answers, @lives)
   // The ranges depend on the answers that stand now, and not on any that were undone.
   claim work_out(@mentions, @answers) == some(@lives)
@@ -92,8 +93,22 @@ pub fn Registry.undo(edit self, position: Size) {
 // The person whom a mention is of, who is known by the position of their first mention.
 pub fn Registry.person_of(self, mention: Int) -> Int { @lives.person_of[mention] }
 
-pub fn Registry.birth_days(self, mention: Int) -> Span { @lives.days[birth_of(mention)] }
-pub fn Registry.death_days(self, mention: Int) -> Span { @lives.days[death_of(mention)] }
+pub fn Registry.birth_days(self, mention: Int) -> Span {
+  require mention < @mentions.size
+
+  @lives.spans[birth_of(mention)]
+}
+
+pub fn Registry.death_days(self, mention: Int) -> Span {
+  require mention < @mentions.size
+
+  @lives.spans[death_of(mention)]
+}
+
+// The days on which a mention's entry could have happened.
+pub fn Registry.entry_days(self, mention: Int) -> Span {
+  @lives.spans[day_of(@mentions[mention].entry, @mentions.size)]
+}
 
 // The ranges that the page shows, which are in years.
 pub fn Registry.born(self, mention: Int) -> Span { @birth_days(mention).to_years() }

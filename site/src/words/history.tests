@@ -90,6 +90,17 @@ test "someone is only called late after their death, unless she died in that chi
   expect survey_of(registry).people.at(1).mentions == [4, 2, 1]
 }
 
+test "a vague wedding comes after a birth, if the bride's late father was still alive at that" {
+  entries = [
+    Entry { ..marriage("1850", named("Jan"), named("Eva")), spouse_father: late("Piet") },
+    birth("1850-06-01", "Kees", father: named("Jan")),
+    death("1850-09-05", named("Piet")),
+  ]
+  links = [Answer { a: 0, b: 4, verdict: :same }, Answer { a: 2, b: 5, verdict: :same }]
+  registry = Registry.of(entries, links) else panic("those are possible")
+  expect survey_of(registry).people.at(0).mentions == [4, 0]
+}
+
 test "a history that's unfinished says so" {
   survey = survey_of(registry_with([(0, 2)]))
   expect doubts(survey, survey.people.at(0)) == [

@@ -36,6 +36,7 @@ pub fn heading(obstacle: Obstacle) -> Str {
     :death_days(_, _) => "Death dates don't meet"
     :close_births(_, _, _) => "Births too close"
     :relatives_years => "Relatives' years don't fit"
+    :no_day(_) => "No day for an entry"
   }
 }
 
@@ -62,6 +63,7 @@ pub fn explanation(registry: Registry, obstacle: Obstacle) -> Text {
       "{name_at(registry, mother)} would give birth {twice(registry, first, second)}."
     :relatives_years =>
       "No date of birth or death would suit all of their parents, spouses and children."
+    :no_day(mention) => "No day {dated(registry, mention)} would suit everyone in that entry."
   }
 }
 

@@ -2,8 +2,8 @@ import ../books/westerveen
 import ../matching/catalog { Catalog, Pair }
 import ../matching/survey { Survey }
 import ../rules/answers { Answer }
-import ../rules/entries { Entry }
-import ../rules/samples { birth, death, named }
+import ../rules/entries { Age, Entry }
+import ../rules/samples { birth, death, marriage, named }
 
 // Why two of the sample's mentions can't be linked, once these answers have been given.
 fn why_not(a: Int, b: Int, answers: [Answer] = []) -> Text {
@@ -73,4 +73,20 @@ test "births that are too close are cited, whichever link brings them together" 
   ]
   expect why_not_in(vague, 0, 4, [Answer { a: 1, b: 3, verdict: :same }])
     == "Births too close: Anna would give birth to Piet (Birth, p. 20) and Jan (Birth, p. 20) more than a month apart, but less than six."
+}
+
+test "a reason names the entry that would have no day, where the two people's own dates meet" {
+  // The father's two ages put the second wedding first, and the groom's would put it last.
+  weddings = [(Age(30), Age(60)), (Age(35), Age(55))].map(((groom, father)) => Entry {
+    ..marriage("1850", named("Jan", age: groom), named("Eva")),
+    page: "{groom}",
+    spouse_father: named("Piet", age: father),
+  })
+
+  entries = weddings + [death("1880", named("Piet"))]
+  piets = [Answer { a: 2, b: 5, verdict: :same }, Answer { a: 2, b: 6, verdict: :same }]
+  expect why_not_in(entries, 0, 3) == "They fit."
+  expect why_not_in(entries, 0, 3, piets)
+    == "No day for an entry: No day in 1850 (Marriage, p. 35) would suit everyone in that entry."
+  expect Registry.of(entries, piets + [Answer { a: 0, b: 3, verdict: :same }]) is none
 }
