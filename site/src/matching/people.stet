@@ -27,6 +27,7 @@ pub fn People.of(registry: Registry, catalog: Catalog) -> People {
   claim result.person_of == registry.lives.person_of
   claim every id, person in result.by_id { person.id == id and is_as_registered(person, registry) }
   claim every _, person in result.by_id { reads_as_a_life(person.mentions, registry.mentions) }
+  claim every _, person in result.by_id { has_only_recorded_spouses(person, registry) }
 
   // Each name leads to a person who lists it, and who has the years that the registry gives it.
   claim every mention, id in registry.lives.person_of {
@@ -78,6 +79,18 @@ spec fn is_as_registered(person: Person, registry: Registry) -> Bool {
     and every mention in person.mentions { 0 <= mention < who.size and who[mention] == person.id }
 }
 
+// Nobody is called their spouse unless one of their entries names the two as a couple.
+spec fn has_only_recorded_spouses(person: Person, registry: Registry) -> Bool {
+  who = registry.lives.person_of
+  every relative in person.relatives {
+    if relative.relation == :spouse {
+      any i in person.mentions {
+        registry.mentions.get(i)?.spouse is some(spouse) and who.get(spouse) == relative.person
+      }
+    }
+  }
+}
+
 fn groups_of(person_of: [Int]) -> Map<Int, List<Int>> {
   claim every mention, id in person_of { result.get(id) is some(group) and group.has(mention) }
   claim every id, group in result {
@@ -93,6 +106,7 @@ fn Person.of(id: Int, group: [Int], registry: Registry, catalog: Catalog) -> Per
   proved require are_one_person(group, registry.lives.person_of)
   claim result.id == id and is_permutation(result.mentions, group)
   claim reads_as_a_life(result.mentions, registry.mentions)
+  claim has_only_recorded_spouses(result, registry)
   claim 0 <= id < registry.mentions.size
     and result.born == registry.born(id)
     and result.died == registry.died(id)

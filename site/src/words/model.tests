@@ -89,7 +89,7 @@ pub fn name(registry: Registry, mention: Int) -> Text {
   best
 }
 
-// Each relative once, with what they are to this person. Two parents of a child count as spouses.
+// Each relative once, with what they are to this person.
 pub fn family(registry: Registry, mention: Int) -> List<(Text, Int)> {
   var found = Set<(Text, Int)>()
   for i in records(registry, mention) {
@@ -102,13 +102,14 @@ pub fn family(registry: Registry, mention: Int) -> List<(Text, Int)> {
       }
 
       if mine.child == j { found.add(("Child", id)) }
-      if mine.spouse == j or (mine.child is not none and mine.child == other.child) {
-        found.add(("Spouse", id))
+      if mine.spouse == j { found.add(("Spouse", id)) }
+      if mine.child is not none and mine.child == other.child {
+        found.add(("Had a child with", id))
       }
     }
   }
 
-  found.keys()
+  found.keys().filter(((title, id)) => title != "Had a child with" or not found.has(("Spouse", id)))
 }
 
 // What a history has to get right: its years, its relatives in any order, and its events' sources.
