@@ -16,7 +16,6 @@ Each says what the page does today, and what it could do instead.
 2. **Should a mother's births be spaced all at once?** They're checked in pairs, so 20 August 1819, "February 1820" and 5 August 1820 pass, though no day in February suits both of the others. To refuse that takes a search, which could slow each answer.
 3. **Should anyone be able to have two fathers?** That only brings a caution, even if the clerk has judged the two different, in case one is a step-parent. Yet both are held to a natural parent's ages, so a young stepmother is refused. The page could refuse the first, or have a column for step-parents.
 4. **Should some marriages be refused that aren't a matter of dates?** A man can be linked as his own mother's husband. If an entry's sex is blank, both of its couple can be linked to men.
-5. **Should a child's parents be called spouses?** Life histories and exports do that even if no entry says that they married. They could say "other parent".
 6. **Should the clerk be able to withdraw an entry?** A row that's been mended is added beside the old one, which can't be removed, and opening the mended sheet as new books loses her answers.
 7. **Should the limit be on pairs, and not on entries?** With 3,000 births among 25 names of each sex, the queue has 8,000 pairs. With one name of each sex it has five million, and loading it and giving one answer takes a minute and a half. "N.N." and "unknown" count as names, so leave those cells blank.
 
@@ -26,6 +25,10 @@ Each says what the page does today, and what it could do instead.
 - **People** has a life history for each person, citing book and page, to print or export as text. From there you can compare them with anyone, such as someone with a nickname or a married name. Type a whole name to see all who have it.
 - **Ruled out** says why each pair can't be, and **Answers** can undo any answer, however old. If the books are invented, it can also mark your answers.
 - **Books** loads up to 3,000 entries from a CSV file or pasted cells, invents a hamlet, a village or a town, and makes a backup. [The sample](site/src/books/westerveen.csv) shows the columns. What's typed there is kept until it's loaded, a file takes its place or the tab is closed.
+
+## Relatives
+
+- Two people are spouses only if a marriage or a death entry names them as a couple. If they're only named as the two parents of a child, life histories and exports say "Had a child with". Each is listed once, under one of the two, and both kinds count alike towards a pair's likeness.
 
 ## What counts as possible
 
@@ -70,6 +73,7 @@ These hold for any entries and any answers, including those read from a backup. 
 - The registry refuses an answer, or a set of books, only if it breaks a rule under "What counts as possible".
 - What it accepts keeps every rule under "What counts as possible" at once, apart from the spacing of births, which it keeps for each two children. A range leaves out no year that's possible, and both of its ends keep every rule but that one.
 - Each person whom the screens draw from has the registry's years, and all of their own entries and nobody else's.
+- Nobody is listed as a person's spouse unless one of that person's entries names the two as a couple. That every spouse is listed is only tested.
 - A person's entries are in order: the dates never run backward, nothing comes before their birth, and after their death they don't marry, give birth or have an age.
 - Older work that opens has lost no entry, and each of its answers either stands or is listed as taken back.
 

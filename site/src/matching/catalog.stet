@@ -5,10 +5,11 @@ import ../rules/mentions { Mention }
 import ../rules/spans { Span }
 import ./names
 
+// How relatives are sorted to be compared. A partner is a spouse, or the other parent of a child.
 pub table Relation | title: Str {
   father           | "Father"
   mother           | "Mother"
-  spouse           | "Spouse"
+  partner          | "Spouse or co-parent"
   child            | "Child"
 }
 
@@ -54,7 +55,7 @@ fn cards_of(mentions: [Mention]) -> List<Card> {
 
   for i, mention in mentions {
     if mention.spouse is some(spouse) {
-      cards[i].kin.push(Kin { relation: :spouse, mention: spouse })
+      cards[i].kin.push(Kin { relation: :partner, mention: spouse })
     }
 
     child = mention.child else continue
@@ -62,10 +63,10 @@ fn cards_of(mentions: [Mention]) -> List<Card> {
     cards[i].kin.push(Kin { relation: :child, mention: child })
     cards[child].kin.push(Kin { relation, mention: i })
 
-    // A mother comes straight after the father, and the two are taken to be a couple.
+    // A mother comes straight after the father.
     if relation == :mother and mentions[i - 1].child == child {
-      cards[i].kin.push(Kin { relation: :spouse, mention: i - 1 })
-      cards[i - 1].kin.push(Kin { relation: :spouse, mention: i })
+      cards[i].kin.push(Kin { relation: :partner, mention: i - 1 })
+      cards[i - 1].kin.push(Kin { relation: :partner, mention: i })
     }
   }
 
@@ -97,8 +98,8 @@ fn promise(mentions: [Mention], cards: [Card], a: Int, b: Int) -> Int {
 table worth(relation: Relation, are_alike: Bool) -> Int {
   :father or :mother | true  => 2
   :father or :mother | false => -3
-  :spouse            | true  => 3
-  :spouse            | false => -1
+  :partner           | true  => 3
+  :partner           | false => -1
   :child             | true  => 1
   :child             | false => 0
 }

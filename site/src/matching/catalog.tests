@@ -16,10 +16,10 @@ test "a card lists the relatives in its entry" {
 
   cards = Catalog.of(mentions_of([wedding])).cards
   expect cards.map(card => card.kin.map(kin => "{kin.relation.name} {kin.mention}").join(", ")) == [
-    "spouse 3, father 1, mother 2",
-    "child 0, spouse 2",
-    "child 0, spouse 1",
-    "spouse 0, mother 4",
+    "partner 3, father 1, mother 2",
+    "child 0, partner 2",
+    "child 0, partner 1",
+    "partner 0, mother 4",
     "child 3",
   ]
 }

@@ -3,7 +3,7 @@ import ./catalog { Catalog, Relation, is_narrow }
 import ./obstacles { Obstacles }
 import ./people { Person }
 
-// How two people's fathers, mothers, spouses or children compare. The strongest comes first.
+// How two people's fathers, mothers, partners or children compare. The strongest comes first.
 pub type Agreement =
   | linked   // They share one who's known to be the same person.
   | alike    // They have one of the same name.
@@ -46,9 +46,9 @@ table points(relation: Relation, agreement: Agreement) -> Int {
   :child             | :linked           => 8
   :child             | :alike            => 1
   :child             | :apart or :unlike => 0
-  :spouse            | :linked           => 6
-  :spouse            | :alike            => 3
-  :spouse            | :apart or :unlike => -1
+  :partner           | :linked           => 6
+  :partner           | :alike            => 3
+  :partner           | :apart or :unlike => -1
   :father or :mother | :linked           => 4
   :father or :mother | :alike            => 2
   :father or :mother | :apart or :unlike => -4

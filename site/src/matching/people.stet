@@ -7,8 +7,17 @@ import ../rules/spans { Span }
 import ./catalog { Catalog, Pair, Relation }
 import ./chronology { are_one_person, in_order_of_life, reads_as_a_life }
 
+// What a history calls a relative. A co-parent is a partner whom no entry names as their spouse.
+pub table Tie | title: Str {
+  father      | "Father"
+  mother      | "Mother"
+  spouse      | "Spouse"
+  co_parent   | "Had a child with"
+  child       | "Child"
+}
+
 // `mention` is where they're first named as this relative, and `name` is that mention's card's.
-pub data Relative { relation: Relation, person: Int, mention: Int, name: Int }
+pub data Relative { relation: Relation, tie: Tie, person: Int, mention: Int, name: Int }
 
 // `mentions` are in the order of their life.
 pub data Person {
@@ -83,7 +92,7 @@ spec fn is_as_registered(person: Person, registry: Registry) -> Bool {
 spec fn has_only_recorded_spouses(person: Person, registry: Registry) -> Bool {
   who = registry.lives.person_of
   every relative in person.relatives {
-    if relative.relation == :spouse {
+    if relative.tie == :spouse {
       any i in person.mentions {
         registry.mentions.get(i)?.spouse is some(spouse) and who.get(spouse) == relative.person
       }
@@ -159,17 +168,36 @@ fn relatives_of(mentions: [Int], registry: Registry, catalog: Catalog) -> List<R
       person = registry.person_of(kin.mention)
       if relatives.any(it => it.relation == kin.relation and it.person == person) { continue }
       name = catalog.cards[kin.mention].name
-      relatives.push(Relative { relation: kin.relation, person, mention: kin.mention, name })
+      tie = tie_for(kin.relation, is_married(mentions, person, registry))
+      relatives.push(Relative { relation: kin.relation, tie, person, mention: kin.mention, name })
     }
   }
 
   relatives
 }
 
-// The ids of their fathers, mothers, spouses or children. Until the parents in all of someone's
+fn is_married(mentions: [Int], person: Int, registry: Registry) -> Bool {
+  mentions.any(
+    i => registry.mentions[i].spouse is some(spouse) and registry.person_of(spouse) == person
+  )
+}
+
+table tie_for(relation: Relation, are_married: Bool) -> Tie {
+  :father  | _     => :father
+  :mother  | _     => :mother
+  :partner | true  => :spouse
+  :partner | false => :co_parent
+  :child   | _     => :child
+}
+
+// The ids of their fathers, mothers, partners or children. Until the parents in all of someone's
 // entries have been linked, they have several of each.
 pub fn Person.related(self, relation: Relation) -> List<Int> {
   @relatives.filter(it => it.relation == relation).map(it => it.person)
+}
+
+pub fn Person.tied(self, tie: Tie) -> List<Int> {
+  @relatives.filter(it => it.tie == tie).map(it => it.person)
 }
 
 pub fn People.is_ancestor(self, elder: Int, descendant: Int) -> Bool {

@@ -15,6 +15,7 @@ test "a person has their usual spelling, and each relative once" {
   expect people.count() == registry.mentions.size - 4
   expect person.name == "Jan Visser" and person.mentions == skipper
   expect person.born.in_words() == "1782–1786" and person.died.in_words() == "1851"
-  expect person.related(:spouse) == [3, 22, 77] and person.related(:child) == [6, 20]
+  expect person.related(:partner) == [3, 22, 77] and person.related(:child) == [6, 20]
+  expect person.tied(:spouse) == [3, 77] and person.tied(:co_parent) == [22]
   expect people.is_ancestor(1, 20) and not people.is_ancestor(20, 1)
 }

@@ -74,7 +74,7 @@ pub fn Survey.question(self, catalog: Catalog, pair: Pair) -> Question {
 }
 
 // The pairs that links have brought to light. Once someone's records are joined, the fathers that
-// they name should be one man, whatever he's called. Two spouses or children of one name may be
+// they name should be one man, whatever he's called. Two partners or children of one name may be
 // too.
 fn suggestions(people: People) -> List<Pair> {
   var pairs = List<Pair>()
@@ -92,7 +92,7 @@ fn suggestions(people: People) -> List<Pair> {
   pairs
 }
 
-// The relative in common who says the most: a child, or else a spouse, or else a parent.
+// The relative in common who says the most: a child, or else a partner, or else a parent.
 fn shared_relative(one: Person, other: Person) -> Relative? {
   one.relatives
     .filter(mine => other.related(mine.relation).has(mine.person))

@@ -1,6 +1,5 @@
 // Lays lives out along a line of years.
-import ../matching/catalog { Relation }
-import ../matching/people { People, Person }
+import ../matching/people { People, Person, Tie }
 import ../rules/entries { Kind }
 import ../rules/registry { Registry }
 import ../rules/spans { Span }
@@ -29,16 +28,16 @@ pub fn Line.leading_to(registry: Registry, person: Person, detail: Str) -> Line 
   Line { ..Line.of(registry, person, person.name), person: person.id, detail }
 }
 
-// Someone's own line, below their parents' and above their spouses' and children's.
+// Someone's own line, below their parents' and above their partners' and children's.
 pub fn family(registry: Registry, people: People, person: Person) -> List<Line> {
   var lines = List<Line>()
-  for relation in Relation.all {
-    if relation == :spouse {
+  for tie in Tie.all {
+    if tie == :spouse {
       lines.push(Line.of(registry, person, person.name, is_main: true))
     }
 
-    for id in person.related(relation).sorted_by(it => people.at(it).born.to) {
-      lines.push(Line.leading_to(registry, people.at(id), relation.name))
+    for id in person.tied(tie).sorted_by(it => people.at(it).born.to) {
+      lines.push(Line.leading_to(registry, people.at(id), tie.title.lower_ascii()))
     }
   }
 

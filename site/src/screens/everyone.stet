@@ -9,7 +9,16 @@ import ../words/history
 import ./layout { Layout }
 
 // Ranges are written with the earlier year first, so they sort as text.
-data Row { id: Int, name: Text, born: Text, died: Text, parents: Text, spouses: Text, entries: Int }
+data Row {
+  id: Int,
+  name: Text,
+  born: Text,
+  died: Text,
+  parents: Text,
+  partners: Text,
+  entries: Int,
+}
+
 Row is fields.Fields
 
 fn row_for(person: Person) -> Row {
@@ -19,7 +28,7 @@ fn row_for(person: Person) -> Row {
     born: person.born.in_words(),
     died: person.died.in_words(),
     parents: desk.survey.people.names(person.related(:father) + person.related(:mother)),
-    spouses: desk.survey.people.names(person.related(:spouse)),
+    partners: desk.survey.people.names(person.related(:partner)),
     entries: person.mentions.size,
   }
 }
@@ -31,7 +40,7 @@ view Everyone() at "/people" in Layout {
     column("born", "Born"),
     column("died", "Died"),
     column("parents", "Parents", cell_class: "wrap"),
-    column("spouses", "Spouses", cell_class: "wrap"),
+    column("partners", "Spouses or co-parents", cell_class: "wrap"),
     column("entries", "Entries"),
   ]
   live table = data_table.table(@rows, row => "{row.id}", @columns, default_sort: "-entries,born")

@@ -47,8 +47,8 @@ test "the family's chart has each relative's years, with the eldest of a kind fi
     "Jan Visser: Born 1781–1786, died 1823–1896",
     "Maria de Boer spouse: Born 1785–1790, died 1812–1900",
     "Maria Dekker spouse: Born 1792–1797, died 1823–1907",
-    "Maria de Boer spouse: Born 1757–1804, died 1812–1840",
-    "Maria de Boer spouse: Born 1763–1805, died 1818–1915",
+    "Maria de Boer had a child with: Born 1757–1804, died 1812–1840",
+    "Maria de Boer had a child with: Born 1763–1805, died 1818–1915",
     "Pieter Visscher child: Born 1812–1817, died 1840–1927",
     "Anna Visser child: Born 1818, died 1818–1928",
   ]

@@ -63,7 +63,7 @@ view Heading(pair: Pair) {
           {strength.title}
         </span>
         if question.shared is some(shared) {
-          <span>"Suggested by your links. {reasons.suggestion(people, shared)}"</span>
+          <span>"Suggested by your links. {reasons.suggestion(people, pair, shared)}"</span>
         }
       </p>
     }

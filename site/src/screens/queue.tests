@@ -70,7 +70,7 @@ test "two tabs that answer in turn can't make a life impossible between them" {
 test "the comparison gives both people's facts, and what a link would leave of their years" {
   // She's 24 in 1812 and 35 in 1821, each give or take two years.
   tab = open_tab("/")
-  expect tab.texts(css(".fact dt")) == ["Born", "Died", "Father", "Mother", "Spouse"]
+  expect tab.texts(css(".fact dt")) == ["Born", "Died", "Father", "Mother", "Spouse or co-parent"]
   expect tab.texts(css(".fact .left"))
     == ["1785–1790", "1812–1900", "Cornelis de Boer", "Grietje Smit", "Jan Visser"]
   expect tab.texts(css(".fact .right"))

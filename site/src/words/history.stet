@@ -1,6 +1,6 @@
 // A person's life history, in which each event cites its book and page.
 import ../matching/catalog { Relation }
-import ../matching/people { People, Person }
+import ../matching/people { People, Person, Tie }
 import ../matching/survey { Question, Survey }
 import ../rules/entries { Entry, Role }
 import ../rules/mentions { Mention }
@@ -78,10 +78,10 @@ pub fn document(registry: Registry, survey: Survey, person: Person) -> Text {
     "Died: {person.died.in_words()}",
   ]
 
-  for relation in Relation.all {
-    for id in person.related(relation) {
+  for tie in Tie.all {
+    for id in person.tied(tie) {
       relative = survey.people.at(id)
-      lines.push("{relation.title}: {relative.name} ({years_of(relative)})")
+      lines.push("{tie.title}: {relative.name} ({years_of(relative)})")
     }
   }
 

@@ -1,4 +1,5 @@
 // Tells the clerk why a pair is suggested or ruled out, citing the entries that it rests on.
+import ../matching/catalog { Pair }
 import ../matching/obstacles { Obstacle }
 import ../matching/people { People, Relative }
 import ../rules/dates { day_in_words }
@@ -16,11 +17,15 @@ pub fn part(registry: Registry, mention: Int) -> Text {
 
 pub fn name_at(registry: Registry, mention: Int) -> Text { registry.mentions[mention].named.name }
 
-pub fn suggestion(people: People, shared: Relative) -> Text {
+pub fn suggestion(people: People, pair: Pair, shared: Relative) -> Text {
   name = people.at(shared.person).name
   match shared.relation {
     :child => "Both are named as a parent of the same {name}."
-    :spouse => "Both are named as the spouse of the same {name}."
+    :partner => match [pair.a, pair.b].count(it => people.at(it).tied(:spouse).has(shared.person)) {
+      0 => "Both had a child with the same {name}."
+      1 => "One was married to, and the other had a child with, the same {name}."
+      else => "Both are named as the spouse of the same {name}."
+    }
     :father | :mother => "Both are named as a child of the same {name}."
   }
 }
