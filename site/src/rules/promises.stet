@@ -171,6 +171,29 @@ pub proof fn nobody_is_their_own_ancestor(registry: Registry, line: [Int]) {
   prove every i in 1..line.size { days[2 * line[i]] < days[2 * line[0]] }
 }
 
+// Whether one entry names these two as a couple, or as the two parents of someone in it.
+spec fn are_named_together(registry: Registry, a: Int, b: Int) -> Bool {
+  if not is_mention(registry, a) or not is_mention(registry, b) { return false }
+  (one, other) = (registry.mentions[a], registry.mentions[b])
+  entry = entry_at(registry, a)
+  child = child_in(entry, one.role)
+  one.entry == other.entry
+    and one.role != other.role
+    and (spouse_in(entry, one.role) == other.role
+      or (child is not none and child == child_in(entry, other.role)))
+}
+
+// It doesn't matter which of their entries names the parent, or which links lead there.
+pub proof fn nobody_marries_or_has_a_child_with_their_parent(
+  registry: Registry,
+  child: Int,
+  partner: Int,
+  parent: Int,
+) {
+  require are_named_together(registry, child, partner) and is_parent(registry, parent, child)
+  claim not are_one_person(registry, partner, parent)
+}
+
 spec fn is_mother(registry: Registry, parent: Int, child: Int) -> Bool {
   is_parent(registry, parent, child) and registry.mentions[parent].role is :mother | :spouse_mother
 }
