@@ -15,7 +15,7 @@ Each says what the page does today, and what it could do instead.
 
 2. **Should a mother's births be spaced all at once?** They're checked in pairs, so 20 August 1819, "February 1820" and 5 August 1820 pass, though no day in February suits both of the others. To refuse that takes a search, which could slow each answer.
 3. **Should anyone be able to have two fathers?** That only brings a caution, even if the clerk has judged the two different, in case one is a step-parent. Yet both are held to a natural parent's ages, so a young stepmother is refused. The page could refuse the first, or have a column for step-parents.
-4. **Should some marriages be refused that aren't a matter of dates?** A man can be linked as his own mother's husband. If an entry's sex is blank, both of its couple can be linked to men.
+4. **Should some marriages be refused that aren't a matter of dates?** If an entry's sex is blank, both of its couple can be linked to men.
 6. **Should the clerk be able to withdraw an entry?** A row that's been mended is added beside the old one, which can't be removed, and opening the mended sheet as new books loses her answers.
 7. **Should the limit be on pairs, and not on entries?** With 3,000 births among 25 names of each sex, the queue has 8,000 pairs. With one name of each sex it has five million, and loading it and giving one answer takes a minute and a half. "N.N." and "unknown" count as names, so leave those cells blank.
 
@@ -39,6 +39,7 @@ The brief leaves the limits open, so these are the page's own.
 - A mother is alive at a birth, and a father ten months before it, whichever entry names them as the parent. Any other relative may already be dead unless their age is stated, and has died if they're called "late".
 - A mother's children are born within a month of each other, or at least six months apart, whichever entries name her.
 - Two names in one entry are two people, and nobody is both male and female. If an entry gives its subject's sex, the spouse whom it names is of the other.
+- No entry names as a couple, or as the two parents of a child, two people of whom one is the other's father or mother. Whichever link would bring that about is refused. Other kin, such as a brother and sister, are the clerk's to judge. So are a child's father and mother if no one entry names them together.
 - An entry names nobody who's yet to be born, or was born over 330 years before it.
 - Each entry happened on one day within its written date, and that day decides for all of its names who was alive, who was late and how old they were. In a birth entry it's the child's day of birth, and in a death entry the day of death. A link that leaves an entry no such day is refused, and the day narrows the ranges and orders a life's entries. Dates are still shown as written.
 
@@ -56,7 +57,7 @@ Work that was saved under looser rules still opens. Any link that they now refus
 
 These hold for any entries and any answers, including those read from a backup. Most are stated in [promises.stet](site/src/rules/promises.stet), and the rest in [registry.stet](site/src/rules/registry.stet), [people.stet](site/src/matching/people.stet), [sheet.stet](site/src/books/sheet.stet) and [work.stet](site/src/books/work.stet).
 
-- Every name in an entry is listed once, with the date, age, sex, spouse and child that the entry gives it.
+- Every name in an entry is listed once, with the date, age, sex, spouse, co-parent and child that the entry gives it.
 - Nobody has two births or two deaths, or is both male and female.
 - Each entry has one day within its date that suits everyone in it: who was born or died on it, who married, who was late, and each age that's used.
 - Nobody's death entry is certainly earlier than their marriage entry, or than the death entry of anyone whom that marriage calls late.
@@ -65,6 +66,7 @@ These hold for any entries and any answers, including those read from a backup. 
 - No mother's children have birth entries that are certainly over a month and under six months apart.
 - A stated age under 5, if it's used, fits the child's birth entry to the day.
 - Nobody is their own ancestor, through any number of generations.
+- No entry names someone and their own parent as a couple, or as the two parents of a child, whichever entry names that parent.
 - Two names that were judged different are never one person, whatever else is linked. Two that were linked always are, and only links join names.
 - Giving an answer and undoing it leaves everything as it was. An older answer can always be undone too, and the ranges are then those that the other answers alone would give.
 - More answers never widen a range.

@@ -7,7 +7,7 @@ import ./invented { Books }
 
 // Raise this whenever the rules come to refuse something that they used to accept. Otherwise one
 // such answer would make all of a clerk's saved work unreadable.
-const current_edition = 4
+const current_edition = 5
 
 // If the first entries were invented, `truth` says who each of their mentions really was.
 // `edition` says which rules the answers have passed. `withdrawn` has those that an earlier edition

@@ -62,11 +62,8 @@ fn cards_of(mentions: [Mention]) -> List<Card> {
     relation: Relation = if mention.sex == :female { :mother } else { :father }
     cards[i].kin.push(Kin { relation: :child, mention: child })
     cards[child].kin.push(Kin { relation, mention: i })
-
-    // A mother comes straight after the father.
-    if relation == :mother and mentions[i - 1].child == child {
-      cards[i].kin.push(Kin { relation: :partner, mention: i - 1 })
-      cards[i - 1].kin.push(Kin { relation: :partner, mention: i })
+    if mention.partner is some(partner) {
+      cards[i].kin.push(Kin { relation: :partner, mention: partner })
     }
   }
 

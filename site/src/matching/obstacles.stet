@@ -20,7 +20,8 @@ pub type Obstacle =
   | death_days(by: Int, not_before: Int)
   | close_births(mother: Int, first: Int, second: Int)  // Each is a mention.
   | relatives_years
-  | no_day(mention: Int)  // No day would suit everyone in this mention's entry.
+  | no_day(mention: Int)                // No day would suit everyone in this mention's entry.
+  | own_parent(partner: Int, kin: Int)  // Their partner is also their parent or child.
 
 // `gaps_at` lists the gaps that touch each day, and `judged` has the answers of "different" by the
 // ids of their two people.
@@ -66,7 +67,9 @@ pub fn Obstacles.between(self, registry: Registry, people: People, pair: Pair) -
   other = people.at(pair.b)
   if one.id == other.id { return none }
   if @judged.get(people.ids(pair)) is some(answer) { return :judged_different(answer) }
-  obstacle = clash_between(registry, one, other) else try @in_dates(registry, people, one, other)
+  obstacle = clash_between(registry, one, other)
+    else @in_dates(registry, people, one, other)
+    else try own_parent(one, other)
 
   // The years alone keep people from being their own ancestors, but this is the plainer reason.
   if people.is_ancestor(one.id, other.id) { return :own_ancestor(one.id, other.id) }
@@ -87,6 +90,19 @@ fn clash_between(registry: Registry, one: Person, other: Person) -> Obstacle? {
   // Clashes are declared with the plainest first.
   (kind, a, b) = try found.min_by(it => Int(it.0))
   :clash(kind, a, b)
+}
+
+// A link would bring that about if one's partner is the other's parent or child.
+fn own_parent(one: Person, other: Person) -> Obstacle? {
+  for mine in one.relatives {
+    for theirs in other.relatives {
+      if mine.person != theirs.person or mine.relation == theirs.relation { continue }
+      if mine.relation == :partner { return :own_parent(mine.mention, theirs.mention) }
+      if theirs.relation == :partner { return :own_parent(theirs.mention, mine.mention) }
+    }
+  }
+
+  none
 }
 
 fn Obstacles.in_dates(

@@ -156,6 +156,36 @@ test "those crowded books do meet each obstacle that goes by days" {
     and found.any(it => it is :clash(:after_death, _, _))
 }
 
+// Weddings with no ages, among whose couples and parents kinship decides more than dates do.
+fn compare_among_kin(seed: Int) -> List<Obstacle> {
+  var rng = random.new(seed)
+  wedding = Entry {
+    ..marriage("1850", named("Jan"), named("Anna")),
+    father: named("Jan"),
+    mother: named("Anna"),
+    spouse_father: named("Jan"),
+    spouse_mother: named("Anna"),
+  }
+
+  var registry =
+    Registry.of([wedding, wedding, Entry { ..wedding, sex: none }]) else panic("each is possible")
+  for _ in 0..10 {
+    (a, b) = (rng.below(registry.mentions.size), rng.below(registry.mentions.size))
+    _ = registry.give(link(a, b))
+  }
+
+  compare_every_pair(registry)
+}
+
+test "the two agree on who would be paired with their own parent" (seed: u32) {
+  set_time_limit(120s)
+  _ = compare_among_kin(seed)
+}
+
+test "those weddings do meet that obstacle" {
+  expect [0, 1, 2].flat_map(seed => compare_among_kin(seed)).any(it => it is :own_parent(_, _))
+}
+
 test "a link between two names can bring a third person's births too close" {
   // Jan's mother may have borne him at any time in 1820, until his father turns out to have died
   // early in 1819. That leaves January, which is too near her daughter's birth in May.

@@ -8,7 +8,7 @@ pub view Withdrawn() {
 
   <div class="alert warning withdrawn" role="alert">
     <p>
-      "This page now checks dates more closely, and has taken back "
+      "This page now checks links more closely, and has taken back "
       "{desk.withdrawn.size.with_noun("answer", "answers")} that can't be true. The rest of your work stands."
     </p>
     <ul>

@@ -46,11 +46,14 @@ pub table Role.child(self) -> Role? {
   else                             => none
 }
 
-// Whom someone in this role married. An entry doesn't say that of a child's parents.
-pub table Role.partner(self) -> Role? {
-  :subject => :spouse
-  :spouse  => :subject
-  else     => none
+// Whom someone in this role married, or had the child with.
+pub table Role.partner(self) -> Role {
+  :subject       => :spouse
+  :spouse        => :subject
+  :father        => :mother
+  :mother        => :father
+  :spouse_father => :spouse_mother
+  :spouse_mother => :spouse_father
 }
 
 pub fn Entry.named(self, role: Role) -> Named? {

@@ -20,6 +20,7 @@ pub spec fn is_faithful(mention: Mention, mentions: [Mention], entries: [Entry])
     and mention.sex == sex_in(entry, mention.role)
     and leads_to(mention.child, child_in(entry, mention.role), mention.entry, mentions)
     and leads_to(mention.spouse, spouse_in(entry, mention.role), mention.entry, mentions)
+    and leads_to(mention.partner, partner_in(entry, mention.role), mention.entry, mentions)
 }
 
 // `at` is the position of whoever has `role` in that entry, or they're both none.
@@ -83,6 +84,14 @@ pub spec fn spouse_in(entry: Entry, role: Role) -> Role? {
   if role == :subject and entry.spouse is not none { return :spouse }
   if role == :spouse { return :subject }
   none
+}
+
+pub spec fn partner_in(entry: Entry, role: Role) -> Role? {
+  if role == :father and entry.mother is not none { return :mother }
+  if role == :mother and entry.father is not none { return :father }
+  if role == :spouse_father and entry.spouse_mother is not none { return :spouse_mother }
+  if role == :spouse_mother and entry.spouse_father is not none { return :spouse_father }
+  spouse_in(entry, role)
 }
 
 // Answers name mentions by position, so adding entries must never move one.

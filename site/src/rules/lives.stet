@@ -7,6 +7,7 @@ import ./entries { longest_life }
 import ./mentions {
   Mention, clash, longest_pregnancy, number_the_entries, point_inside, youngest_spouse,
 }
+import ./partners { has_parent_as_partner }
 import ./possible {
   are_possible_days, closes, could_be_born, could_die, could_stand, day_count, earliest,
   entry_count, fits_entries, fits_family, has_days, has_no_clash, have_same_days, holds_together,
@@ -93,7 +94,7 @@ fn lives_of(mentions: [Mention], answers: [Answer]) -> Lives? {
     }
   }
 
-  if has_clash(mentions, person_of) { return none }
+  if has_clash(mentions, person_of) or has_parent_as_partner(mentions, person_of) { return none }
   Lives { spans: try possible_spans(mentions, person_of), person_of }
 }
 

@@ -132,3 +132,23 @@ test "a parent's age in a birth entry is their age on the child's day of birth" 
   expect is_accepted(entries + [death("1851-05-30", named("Jan", age: 0))], links)
   expect not is_accepted(entries + [death("1851-05-31", named("Jan", age: 0))], links)
 }
+
+test "a brother and sister who marry are left to the clerk" {
+  entries = [
+    birth("1820", "Jan", mother: named("Anna")),
+    birth("1822", "Eva", mother: named("Anna")),
+    marriage("1845", named("Jan"), named("Eva")),
+  ]
+
+  expect is_accepted(entries, [link(1, 3), link(0, 4), link(2, 5)])
+}
+
+test "so is a child whose mother is named in one entry, and her father as his in another" {
+  entries = [
+    birth("1800", "Eva", father: named("Piet")),
+    birth("1820", "Kees", mother: named("Eva")),
+    Entry { ..death("1880", named("Kees")), father: named("Piet") },
+  ]
+
+  expect is_accepted(entries, [link(0, 3), link(1, 5), link(2, 4)])
+}

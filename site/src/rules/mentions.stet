@@ -14,8 +14,8 @@ const days_in_memory = (longest_memory + 1) * days_in_year
 
 pub const longest_pregnancy = 10 * days_in_month
 
-// `entry` is a position among the entries. `child` and `spouse` are positions among the mentions,
-// of the people in the same entry whose parent or spouse this is.
+// `entry` is a position among the entries. `child`, `spouse` and `partner` are positions among the
+// mentions, of people in the same entry. A partner is a spouse, or the child's other parent.
 pub data Mention {
   entry: Size,
   kind: Kind,
@@ -25,6 +25,7 @@ pub data Mention {
   sex: Sex?,
   child: Size? = none,
   spouse: Size? = none,
+  partner: Size? = none,
   is_age_doubted: Bool = false,
 }
 
@@ -135,6 +136,7 @@ pub spec fn point_inside(mentions: [Mention]) -> Bool {
   every mention in mentions {
     (if mention.child is some(child) { child < mentions.size })
       and (if mention.spouse is some(spouse) { spouse < mentions.size })
+      and (if mention.partner is some(partner) { partner < mentions.size })
   }
 }
 
@@ -187,6 +189,7 @@ fn add_mentions(edit mentions: List<Mention>, entries: [Entry], index: Size) {
 
 // `roles` are those that the entry names, whose mentions begin at `first`.
 fn mention_in(entry: Entry, index: Size, role: Role, roles: [Role], first: Size) -> Mention {
+  partner = position_of(role.partner(), roles, first)
   Mention {
     entry: index,
     kind: entry.kind,
@@ -195,7 +198,8 @@ fn mention_in(entry: Entry, index: Size, role: Role, roles: [Role], first: Size)
     named: entry.named(role) else panic("only the roles that are named were kept"),
     sex: entry.sex_of(role),
     child: position_of(role.child(), roles, first),
-    spouse: position_of(role.partner(), roles, first),
+    spouse: if role is :subject | :spouse { partner } else { none },
+    partner,
     is_age_doubted: entry.are_ages_doubted,
   }
 }

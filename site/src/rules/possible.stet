@@ -38,6 +38,7 @@ pub spec fn holds_together(
   follows_links(who, answers)
     and keeps_apart(who, answers)
     and has_no_clash(mentions, who)
+    and pairs_nobody_with_a_parent(mentions, who)
     and are_possible_days(mentions, who, days)
 }
 
@@ -72,6 +73,20 @@ pub spec fn could_be_one(a: Mention, b: Mention) -> Bool {
     and (a.sex is none or b.sex is none or a.sex == b.sex)
     and not (is_own(a, :birth) and is_own(b, :birth))
     and not (is_own(a, :death) and is_own(b, :death))
+}
+
+// Of two people whom an entry names as a couple or as a child's parents, neither is the other's
+// father or mother. Each of the two has the other as `partner`.
+pub spec fn pairs_nobody_with_a_parent(mentions: [Mention], who: [Int]) -> Bool {
+  who.size == mentions.size and every i in 0..who.size {
+    every j in 0..who.size {
+      if who[i] == who[j]
+          and mentions[i].child is some(child)
+          and mentions[j].partner is some(partner) {
+        child < who.size and partner < who.size and who[child] != who[partner]
+      }
+    }
+  }
 }
 
 // Whether this is the child of a birth entry, the deceased of a death entry, or one of a couple.

@@ -29,7 +29,7 @@ fn happening(entry: Entry, mention: Mention) -> Text {
   if mention.is_birth() { return "Born{place}." }
   if mention.is_death() { return "Died{place}." }
 
-  role = mention.role.child() else mention.role.partner() else panic("a role has one or the other")
+  role = mention.role.child() else mention.role.partner()
   relative = entry.named(role)?.name else "someone unnamed"
   if mention.is_marriage() { return "Married {relative}{place}." }
 

@@ -42,6 +42,7 @@ pub fn heading(obstacle: Obstacle) -> Str {
     :close_births(_, _, _) => "Births too close"
     :relatives_years => "Relatives' years don't fit"
     :no_day(_) => "No day for an entry"
+    :own_parent(_, _) => "Paired with their own parent"
   }
 }
 
@@ -69,7 +70,15 @@ pub fn explanation(registry: Registry, obstacle: Obstacle) -> Text {
     :relatives_years =>
       "No date of birth or death would suit all of their parents, spouses and children."
     :no_day(mention) => "No day {dated(registry, mention)} would suit everyone in that entry."
+    :own_parent(partner, kin) => "{partnership(registry, partner)}, though one is the other's parent ({registry.entry_of(kin).citation()})."
   }
+}
+
+fn partnership(registry: Registry, one: Int) -> Text {
+  other = registry.mentions[one].partner else panic("partners are named together")
+  names = "{name_at(registry, min(one, other))} and {name_at(registry, max(one, other))}"
+  bond = if registry.mentions[one].spouse is none { "have a child together" } else { "be married" }
+  "{names} would {bond} ({registry.entry_of(one).citation()})"
 }
 
 fn by_and_not_before(by: Int, not_before: Int) -> Text {
