@@ -1,5 +1,8 @@
+import random { Rng }
+import ../books/invented
 import ../rules/answers { Answer }
-import ../rules/entries { Entry }
+import ../rules/entries { Entry, Named, Role }
+import ../rules/mentions { mentions_of }
 import ../rules/samples { birth, death, marriage, named }
 import ./effects { Effects }
 
@@ -60,4 +63,73 @@ test "a pair that's unsure waits apart, until it's answered or stops fitting" {
 test "fathers who were judged different count against their children" {
   survey = survey_of(answered(three_annas(), 1, 4, :different))
   expect survey.open.first_where(it => it.pair == Pair { a: 0, b: 3 })?.score == 0
+}
+
+const words_for_unknown: List<Text> = ["unknown", "Unknown", "UNKNOWN", "N.N.", "n.n.", "NN", "Nn"]
+
+// The same books twice: with a word for "unknown" in some relatives' cells, and with those blank.
+fn unknown_and_blank(entries: [Entry], edit rng: Rng) -> (List<Entry>, List<Entry>) {
+  var unknown: List<Entry> = entries, blank: List<Entry> = entries
+  for mention in mentions_of(entries) {
+    if mention.role == :subject or mention.is_marriage() or rng.chance(0.7) { continue }
+    name = words_for_unknown[rng.below(words_for_unknown.size)]
+    write(edit unknown[mention.entry], mention.role, Named { name })
+    write(edit blank[mention.entry], mention.role, none)
+  }
+
+  (unknown, blank)
+}
+
+fn write(edit entry: Entry, role: Role, cell: Named?) {
+  match role {
+    :subject => panic("a subject isn't a relative")
+    :father => entry.father = cell
+    :mother => entry.mother = cell
+    :spouse => entry.spouse = cell
+    :spouse_father => entry.spouse_father = cell
+    :spouse_mother => entry.spouse_mother = cell
+  }
+}
+
+// The queue's pairs of named people, in order. Each is given by its entries, its roles and its
+// score.
+fn named_pairs(entries: [Entry]) -> List<Text> {
+  registry = Registry.of(entries) else panic("those are possible")
+  survey_of(registry).open.filter_map(question => {
+    (a, b) = (registry.mentions[question.pair.a], registry.mentions[question.pair.b])
+    if words_for_unknown.has(a.named.name) { return none }
+    "{a.entry} {a.role.name}, {b.entry} {b.role.name}: {question.score}"
+  })
+}
+
+test "other people's pairs are chosen, ordered and scored as if unknown relatives were blank" (
+  seed: u32,
+) {
+  set_time_limit(120s)
+  var rng = random.new(seed)
+  (unknown, blank) = unknown_and_blank(invented.invent(seed, :hamlet).entries, edit rng)
+  expect named_pairs(unknown) == named_pairs(blank)
+}
+
+test "an unknown relative who's linked counts just as if the real name were written" (seed: u32) {
+  set_time_limit(120s)
+  books = invented.invent(seed, :hamlet)
+  mentions = mentions_of(books.entries)
+  var rng = random.new(seed), links = List<Answer>()
+  var unknown = copy books.entries, written = copy books.entries
+  for b, mention in mentions {
+    a = books.truth.find(books.truth[b]) else panic("it's in the list")
+    if mention.role == :subject or a == b or rng.chance(0.7) { continue }
+    name = words_for_unknown[rng.below(words_for_unknown.size)]
+    write(edit unknown[mention.entry], mention.role, Named { name })
+    write(edit written[mention.entry], mention.role, Named { name: mentions[a].named.name })
+    links.push(Answer { a, b, verdict: :same })
+  }
+
+  queues = [unknown, written].map(entries => {
+    registry = Registry.of(entries, links) else panic("those links are true")
+    survey_of(registry).open.map(it => (it.pair, it.score))
+  })
+
+  expect queues[0] == queues[1]
 }
