@@ -17,7 +17,7 @@ Each says what the page does today, and what it could do instead.
 3. **Should anyone be able to have two fathers?** That only brings a caution, even if the clerk has judged the two different, in case one is a step-parent. Yet both are held to a natural parent's ages, so a young stepmother is refused. The page could refuse the first, or have a column for step-parents.
 4. **Should some marriages be refused that aren't a matter of dates?** If an entry's sex is blank, both of its couple can be linked to men.
 6. **Should the clerk be able to withdraw an entry?** A row that's been mended is added beside the old one, which can't be removed, and opening the mended sheet as new books loses her answers.
-7. **Should the limit be on pairs, and not on entries?** With 3,000 births among 25 names of each sex, the queue has 8,000 pairs. With one name of each sex it has five million, and loading it and giving one answer takes a minute and a half. "N.N." and "unknown" count as names, so leave those cells blank.
+7. **Should the limit be on pairs, and not on entries?** With 3,000 births among 25 names of each sex, the queue has 8,000 pairs. With one name of each sex it has five million, and loading it and giving one answer takes a minute and a half.
 
 ## Using it
 
@@ -29,6 +29,8 @@ Each says what the page does today, and what it could do instead.
 ## Relatives
 
 - Two people are spouses only if a marriage or a death entry names them as a couple. If they're only named as the two parents of a child, life histories and exports say "Had a child with". Each is listed once, under one of the two, and both kinds count alike towards a pair's likeness.
+- A father, mother or spouse whose whole name is "unknown", "N.N." or "NN", in any capitals, counts as a blank cell in choosing, ordering and comparing other people's pairs. The word is still shown as written. For anyone else, such as a stillborn child, it counts as a name.
+- An unknown relative is still a person, whom the queue may ask about. Once linked, they count by any real name that they have, and their history goes by it. Two who are linked only to each other count as a relative in common.
 
 ## What counts as possible
 

@@ -5,7 +5,7 @@ import storage
 import widgets/toasts
 import ./books/westerveen
 import ./books/work { Work }
-import ./matching/catalog { Catalog }
+import ./matching/catalog { Catalog, real_names_in }
 import ./matching/effects { Effects }
 import ./matching/survey { Survey }
 import ./rules/answers { Answer }
@@ -26,10 +26,11 @@ pub live registry = @store.value.registry
 pub live withdrawn = @store.value.withdrawn
 pub live is_unreadable = @store.is_unreadable
 
-// An answer leaves the mentions as they were, so this keeps it from remaking the catalog.
+// Most answers leave both of these as they were, which keeps them from remaking the catalog.
 live mentions = @registry.mentions
+live real_names = real_names_in(@registry)
 
-pub live catalog = Catalog.of(@mentions)
+pub live catalog = Catalog.of(@mentions, real_names: @real_names)
 pub live survey = Survey.of(@registry, @catalog)
 
 // The answer that was last given or undone in this tab, and what that changed.

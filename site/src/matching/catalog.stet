@@ -1,7 +1,8 @@
-// A card index of the mentions, with the pairs that look like one person. It goes by the entries
-// alone, so it needn't be made again after each answer.
+// A card index of the mentions, with the pairs that look like one person. It only has to be made
+// again when the entries change, or the real names of an unknown relative do.
 import ../rules/answers { Answer }
 import ../rules/mentions { Mention }
+import ../rules/registry { Registry }
 import ../rules/spans { Span }
 import ./names
 
@@ -18,8 +19,39 @@ pub fn Relation.is_parent(self) -> Bool { self is :father | :mother }
 // A relative who's named in the same entry.
 pub data Kin { relation: Relation, mention: Int }
 
-// `name` is a number that's equal for names that are alike.
-pub data Card { name: Int, kin: List<Kin> = [] }
+// What a mention counts as being called. `keys` has a number for each name, which is equal for
+// names that are alike. One that `is_blank` says nothing of anyone else's pairs.
+pub data Naming { keys: List<Int>, is_blank: Bool }
+
+pub fn Naming.is_like(self, other: Naming) -> Bool { @keys.any(key => other.keys.has(key)) }
+
+pub data Card { name: Naming, kin: List<Kin> = [] }
+
+// A father, a mother or a spouse whom the entry can't name.
+fn is_unknown_relative(mention: Mention) -> Bool {
+  (mention.role != :subject or mention.spouse is not none) and names.is_unknown(mention.named.name)
+}
+
+// The names that links have given to unknown relatives, by their mentions.
+pub type RealNames = Map<Int, List<Text>>
+
+pub fn real_names_in(registry: Registry) -> RealNames {
+  var unknown = Map<Int, List<Int>>(), found = RealNames()
+  for i, mention in registry.mentions {
+    if is_unknown_relative(mention) { unknown.get_or_insert(registry.person_of(i), []).push(i) }
+  }
+
+  for i, mention in registry.mentions {
+    linked = unknown.get(registry.person_of(i)) else continue
+    if names.is_unknown(mention.named.name) { continue }
+    for at in linked {
+      edit real = found.get_or_insert(at, [])
+      if not real.has(mention.named.name) { real.push(mention.named.name) }
+    }
+  }
+
+  found
+}
 
 // Two mentions.
 pub data Pair { a: Int, b: Int }
@@ -29,28 +61,36 @@ pub fn Pair.of(answer: Answer) -> Pair { Pair { a: answer.a, b: answer.b } }
 // `leads` are the pairs that are worth a question, with the best first.
 pub data Catalog { cards: List<Card>, leads: List<Pair> }
 
-pub fn Catalog.of(mentions: [Mention]) -> Catalog {
-  cards = cards_of(mentions)
+pub fn Catalog.of(mentions: [Mention], real_names: RealNames = Map()) -> Catalog {
+  cards = cards_of(mentions, real_names)
   var namesakes = Map<Int, List<Int>>(), leads = List<(Int, Pair)>()
   for b, card in cards {
-    edit earlier = namesakes.get_or_insert(card.name, [])
-    for a in earlier {
-      weight = promise(mentions, cards, a, b)
-      if weight > 0 { leads.push((-weight, Pair { a, b })) }
-    }
+    for key in card.name.keys {
+      edit earlier = namesakes.get_or_insert(key, [])
+      for a in earlier {
+        weight = promise(mentions, cards, a, b)
+        if weight > 0 { leads.push((-weight, Pair { a, b })) }
+      }
 
-    earlier.push(b)
+      earlier.push(b)
+    }
   }
 
   leads.sort_by(lead => lead.0)
   Catalog { cards, leads: leads.map(lead => lead.1) }
 }
 
-fn cards_of(mentions: [Mention]) -> List<Card> {
+fn cards_of(mentions: [Mention], real_names: RealNames) -> List<Card> {
   var numbers = Map<Text, Int>(), cards = List<Card>()
-  for mention in mentions {
-    next = numbers.size
-    cards.push(Card { name: numbers.get_or_insert(names.key(mention.named.name), next) })
+  for i, mention in mentions {
+    var keys = List<Int>()
+    for name in real_names.get(i) else [mention.named.name] {
+      next = numbers.size
+      keys.push(numbers.get_or_insert(names.key(name), next))
+    }
+
+    is_blank = is_unknown_relative(mention) and not real_names.has(i)
+    cards.push(Card { name: Naming { keys, is_blank } })
   }
 
   for i, mention in mentions {
@@ -84,7 +124,10 @@ fn promise(mentions: [Mention], cards: [Card], a: Int, b: Int) -> Int {
   for mine in cards[a].kin {
     for theirs in cards[b].kin {
       if mine.relation != theirs.relation { continue }
-      weight += worth(mine.relation, cards[mine.mention].name == cards[theirs.mention].name)
+      one = cards[mine.mention].name
+      other = cards[theirs.mention].name
+      if one.is_blank or other.is_blank { continue }
+      weight += worth(mine.relation, one.is_like(other))
     }
   }
 

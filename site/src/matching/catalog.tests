@@ -38,3 +38,15 @@ test "the parents of two children are leads, and another mother outweighs an age
   expect leads_of([first, Entry { ..death("1880", named("Jan", age: 60)), mother: named("Maria") }])
     .is_empty()
 }
+
+test "either of a couple may be unknown, but a child who's called N.N. still counts by that" {
+  for (groom, bride) in [("N.N.", "Anna"), ("Jan", "N.N.")] {
+    wedding = marriage("1850", named(groom), named(bride))
+
+    // Only the unknown spouses' own pair is left.
+    expect leads_of([wedding, wedding]) == [if groom == "N.N." { (0, 2) } else { (1, 3) }]
+  }
+
+  stillborn = birth("1850", "N.N.", father: named("Dirk"))
+  expect leads_of([stillborn, stillborn]).has((1, 3))
+}

@@ -9,7 +9,7 @@ pub type Agreement =
   | alike    // They have one of the same name.
   | apart    // Those of the same name have been judged different.
   | unlike   // Both have some, but none of the same name.
-  | unknown  // One of them has none on record.
+  | unknown  // One of them has none whose name is on record.
 
 pub fn agreement(
   obstacles: Obstacles,
@@ -24,7 +24,9 @@ pub fn agreement(
       if theirs.relation != relation { continue }
       found: Agreement = if mine.person == theirs.person {
         :linked
-      } else if mine.name != theirs.name {
+      } else if mine.name.is_blank or theirs.name.is_blank {
+        :unknown
+      } else if not mine.name.is_like(theirs.name) {
         :unlike
       } else if obstacles.are_judged_different(mine.person, theirs.person) {
         :apart
@@ -64,7 +66,9 @@ pub fn score(catalog: Catalog, obstacles: Obstacles, one: Person, other: Person)
 }
 
 pub fn are_namesakes(catalog: Catalog, one: Person, other: Person) -> Bool {
-  one.mentions.any(a => other.mentions.any(b => catalog.cards[a].name == catalog.cards[b].name))
+  one.mentions.any(
+    a => other.mentions.any(b => catalog.cards[a].name.is_like(catalog.cards[b].name))
+  )
 }
 
 pub table Strength | title: Str {

@@ -21,3 +21,8 @@ test "other names are not" {
     expect key(a) != key(b)
   }
 }
+
+test "only three whole words stand for an unknown name" {
+  expect ["unknown", "UnKnown", "N.N.", "n.n.", "NN", "nn"].all(name => is_unknown(name))
+  expect not ["N.", "Ann", "N.N. Smit", "Unknown soldier"].any(name => is_unknown(name))
+}

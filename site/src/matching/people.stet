@@ -4,8 +4,9 @@ import ../rules/lives { allows }
 import ../rules/possible { earliest }
 import ../rules/registry { Registry }
 import ../rules/spans { Span }
-import ./catalog { Catalog, Pair, Relation }
+import ./catalog { Catalog, Naming, Pair, Relation }
 import ./chronology { are_one_person, in_order_of_life, reads_as_a_life }
+import ./names { is_unknown }
 
 // What a history calls a relative. A co-parent is a partner whom no entry names as their spouse.
 pub table Tie | title: Str {
@@ -16,8 +17,9 @@ pub table Tie | title: Str {
   child       | "Child"
 }
 
-// `mention` is where they're first named as this relative, and `name` is that mention's card's.
-pub data Relative { relation: Relation, tie: Tie, person: Int, mention: Int, name: Int }
+// `mention` is where they're first named as this relative, and `name` is that mention's card's,
+// unless a later one calls them unknown and so has all of their real names.
+pub data Relative { relation: Relation, tie: Tie, person: Int, mention: Int, name: Naming }
 
 // `mentions` are in the order of their life.
 pub data Person {
@@ -156,9 +158,10 @@ pub fn People.names(self, ids: [Int]) -> Text {
   names.join(", ")
 }
 
-// The spelling that's used most, or the earliest of those that tie.
+// The spelling that's used most, or the earliest of those that tie. Any real name beats "unknown".
 fn usual_name(names: [Text]) -> Text {
-  names.min_by(name => -names.count(other => other == name)) else panic("a person has a mention")
+  names.min_by(name => (is_unknown(name), -names.count(other => other == name)))
+    else panic("a person has a mention")
 }
 
 fn relatives_of(mentions: [Int], registry: Registry, catalog: Catalog) -> List<Relative> {
@@ -166,8 +169,13 @@ fn relatives_of(mentions: [Int], registry: Registry, catalog: Catalog) -> List<R
   for mention in mentions {
     for kin in catalog.cards[mention].kin {
       person = registry.person_of(kin.mention)
-      if relatives.any(it => it.relation == kin.relation and it.person == person) { continue }
       name = catalog.cards[kin.mention].name
+      if relatives.find_where(it => it.relation == kin.relation and it.person == person)
+          is some(at) {
+        if name.keys.size > 1 { relatives[at].name = name }
+        continue
+      }
+
       tie = tie_for(kin.relation, is_married(mentions, person, registry))
       relatives.push(Relative { relation: kin.relation, tie, person, mention: kin.mention, name })
     }

@@ -4,6 +4,7 @@ import ../rules/answers { Answer }
 import ../rules/entries { Entry, Named, Role }
 import ../rules/mentions { mentions_of }
 import ../rules/samples { birth, death, marriage, named }
+import ./catalog { real_names_in }
 import ./effects { Effects }
 
 // Anna is mention 0 at her birth, 3 at her wedding and 7 at a death before that wedding.
@@ -20,7 +21,10 @@ fn three_annas(bride_mother: Str = "Maria Smit") -> Registry {
   ]) else panic("these entries are possible")
 }
 
-fn survey_of(registry: Registry) -> Survey { Survey.of(registry, Catalog.of(registry.mentions)) }
+fn survey_of(registry: Registry) -> Survey {
+  Survey.of(registry, Catalog.of(registry.mentions, real_names: real_names_in(registry)))
+}
+
 fn pairs(questions: [Question]) -> List<(Int, Int)> { questions.map(it => (it.pair.a, it.pair.b)) }
 fn excluded(found: [RuledOut]) -> List<(Int, Int)> { found.map(it => (it.pair.a, it.pair.b)) }
 
@@ -132,4 +136,16 @@ test "an unknown relative who's linked counts just as if the real name were writ
   })
 
   expect queues[0] == queues[1]
+}
+
+test "an unknown father has all of his real names, though an earlier entry of the child gives one" {
+  registry = Registry.of([
+    birth("1820", "Jan Smit", father: named("Piet Bakker")),
+    Entry { ..marriage("1845", named("Jan Smit"), named("Eva Kok")), father: named("unknown") },
+    death("1850", named("Piet Smit")),
+    Entry { ..death("1880", named("Jan Smit")), father: named("Piet Smit") },
+  ]) else panic("these entries are possible")
+
+  survey = survey_of(answered(answered(answered(registry, 0, 2, :same), 1, 3, :same), 3, 5, :same))
+  expect pairs(survey.open) == [(2, 6), (3, 7)] and survey.open[0].score == 2
 }

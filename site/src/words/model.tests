@@ -78,9 +78,11 @@ pub fn source(registry: Registry, mention: Int) -> Text {
   "{entry.book}, p. {entry.page}"
 }
 
-// The spelling that's used most, or the earliest of those that tie.
+// The spelling that's used most, or the earliest of those that tie. Any real name beats "unknown".
 pub fn name(registry: Registry, mention: Int) -> Text {
-  names = records(registry, mention).map(i => registry.mentions[i].named.name)
+  written = records(registry, mention).map(i => registry.mentions[i].named.name)
+  real = written.filter(it => it.upper_ascii() is not "UNKNOWN" | "N.N." | "NN")
+  names = if real.is_empty() { written } else { real }
   var best = copy names[0]
   for other in names {
     if names.count(it => it == other) > names.count(it => it == best) { best = other }
