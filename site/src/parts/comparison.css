@@ -19,7 +19,7 @@ dl { display: block; margin: 0 }
   font-variant-numeric: tabular-nums;
 }
 
-dt { color: var(--muted-foreground); font-size: 0.85rem }
+dt { color: var(--muted-foreground); font-size: 0.85rem; text-wrap: balance }
 dd { min-width: 0; margin: 0; overflow-wrap: anywhere }
 .finding { color: var(--muted-foreground); font-size: 0.85rem; text-align: end }
 .for { color: var(--birth); font-weight: 600 }
