@@ -25,7 +25,8 @@ pub data Naming { keys: List<Int>, is_blank: Bool }
 
 pub fn Naming.is_like(self, other: Naming) -> Bool { @keys.any(key => other.keys.has(key)) }
 
-pub data Card { name: Naming, kin: List<Kin> = [] }
+// `born` has the years that the mention allows by itself.
+pub data Card { name: Frozen<Naming>, born: Span, kin: List<Kin> = [] }
 
 // A father, a mother or a spouse whom the entry can't name.
 fn is_unknown_relative(mention: Mention) -> Bool {
@@ -90,7 +91,8 @@ fn cards_of(mentions: [Mention], real_names: RealNames) -> List<Card> {
     }
 
     is_blank = is_unknown_relative(mention) and not real_names.has(i)
-    cards.push(Card { name: Naming { keys, is_blank } })
+    born = mention.birth_days().to_years()
+    cards.push(Card { name: Frozen.of(Naming { keys, is_blank }), born })
   }
 
   for i, mention in mentions {
@@ -117,7 +119,7 @@ pub fn is_narrow(span: Span) -> Bool { span.width() <= 6 }
 // names to go round, the name alone is no reason to ask.
 fn promise(mentions: [Mention], cards: [Card], a: Int, b: Int) -> Int {
   if mentions[a].entry == mentions[b].entry { return 0 }
-  (born_a, born_b) = (mentions[a].birth_days().to_years(), mentions[b].birth_days().to_years())
+  (born_a, born_b) = (cards[a].born, cards[b].born)
   are_of_an_age = is_narrow(born_a) and is_narrow(born_b) and not born_a.overlap(born_b).is_empty()
 
   var weight = if are_of_an_age { 2 } else { 0 }

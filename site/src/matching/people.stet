@@ -19,7 +19,7 @@ pub table Tie | title: Str {
 
 // `mention` is where they're first named as this relative, and `name` is that mention's card's,
 // unless a later one calls them unknown and so has all of their real names.
-pub data Relative { relation: Relation, tie: Tie, person: Int, mention: Int, name: Naming }
+pub data Relative { relation: Relation, tie: Tie, person: Int, mention: Int, name: Frozen<Naming> }
 
 // `mentions` are in the order of their life.
 pub data Person {
