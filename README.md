@@ -9,16 +9,6 @@ It's written in Stet, whose pages are experimental. It has only been tried in Ch
     stet prove
     stet release        # writes the site to site/dist. Have the host send index.html for any path.
 
-## Questions for the owner
-
-Each says what the page does today, and what it could do instead.
-
-2. **Should a mother's births be spaced all at once?** They're checked in pairs, so 20 August 1819, "February 1820" and 5 August 1820 pass, though no day in February suits both of the others. To refuse that takes a search, which could slow each answer.
-3. **Should anyone be able to have two fathers?** That only brings a caution, even if the clerk has judged the two different, in case one is a step-parent. Yet both are held to a natural parent's ages, so a young stepmother is refused. The page could refuse the first, or have a column for step-parents.
-4. **Should some marriages be refused that aren't a matter of dates?** If an entry's sex is blank, both of its couple can be linked to men.
-6. **Should the clerk be able to withdraw an entry?** A row that's been mended is added beside the old one, which can't be removed, and opening the mended sheet as new books loses her answers.
-7. **Should the limit be on pairs, and not on entries?** With 3,000 births among 25 names of each sex, the queue has 8,000 pairs. With one name of each sex it has five million, and loading it and giving one answer takes a minute and a half.
-
 ## Using it
 
 - **Queue** opens on a sample village. Answer *Same person* (S), *Different* (D) or *Unsure* (U), and undo with Z. The likeliest pair comes first. A likeness is only a guide, so read the notes too.
@@ -41,17 +31,24 @@ The brief leaves the limits open, so these are the page's own.
 - A mother is alive at a birth, and a father ten months before it, whichever entry names them as the parent. Any other relative may already be dead unless their age is stated, and has died if they're called "late".
 - A mother's children are born within a month of each other, or at least six months apart, whichever entries name her.
 - Two names in one entry are two people, and nobody is both male and female. If an entry gives its subject's sex, the spouse whom it names is of the other.
-- No entry names as a couple, or as the two parents of a child, two people of whom one is the other's father or mother. Whichever link would bring that about is refused. Other kin, such as a brother and sister, are the clerk's to judge. So are a child's father and mother if no one entry names them together.
+- No entry names as a couple, or as the two parents of a child, two people of whom one is the other's father or mother. Whichever link would bring that about is refused.
 - An entry names nobody who's yet to be born, or was born over 330 years before it.
 - Each entry happened on one day within its written date, and that day decides for all of its names who was alive, who was late and how old they were. In a birth entry it's the child's day of birth, and in a death entry the day of death. A link that leaves an entry no such day is refused, and the day narrows the ranges and orders a life's entries. Dates are still shown as written.
 
 The registry works in days, with 31 to every month, and the page shows years.
 
-Someone whose entries name two different fathers or mothers isn't refused, since a book may name a step-parent. It counts against the pair, and the life history carries a caution.
+## Limits
+
+- A mother's births are spaced in pairs, and that never narrows a range. So 20 August 1819, "February 1820" and 5 August 1820 pass, though no day in February suits both of the others.
+- Someone whose entries name two different fathers or mothers isn't refused, since a book may name a step-parent. It counts against the pair, and the life history carries a caution. Both are held to a natural parent's ages.
+- Only a parent and child are refused as partners. Other kin, such as a brother and sister, are the clerk's to judge. So are a child's father and mother if no one entry names them together.
+- The page doesn't guess a sex that an entry leaves blank, so both of that entry's couple can be linked to men.
+- An entry can't be corrected or withdrawn once it's loaded, and a mended row is added beside the old one. To mend a slip, load the mended sheet as new books, which starts the answers again.
+- The limit is 3,000 entries, however many pairs they make. With only one name of each sex they make five million, and loading them and giving one answer takes a minute or two.
+
+## Saved work
 
 If the saved work can't be read, the page shows the sample and takes no answers until you agree to replace it. A backup then holds that work as it was saved. A tab that has missed another's changes shows them before it makes any of its own.
-
-An entry can't be corrected or removed once it's loaded. To mend a slip, load the mended sheet as new books, which starts the answers again.
 
 Work that was saved under looser rules still opens. Any link that they now refuse is taken back, and listed until the clerk dismisses it. An entry whose own ages they now refuse is kept as it was written, and says that its ages aren't used. If you make a rule stricter, raise `current_edition` in [work.stet](site/src/books/work.stet).
 
@@ -61,7 +58,7 @@ These hold for any entries and any answers, including those read from a backup. 
 
 - Every name in an entry is listed once, with the date, age, sex, spouse, co-parent and child that the entry gives it.
 - Nobody has two births or two deaths, or is both male and female.
-- Each entry has one day within its date that suits everyone in it: who was born or died on it, who married, who was late, and each age that's used.
+- Each entry has one day within its date that suits everyone in it: who was born or died on it, who married, who was late, and each age that's used, within its allowance.
 - Nobody's death entry is certainly earlier than their marriage entry, or than the death entry of anyone whom that marriage calls late.
 - If any entry names someone's spouse, neither of the two has a death entry under 12 calendar years after the birth entry of either.
 - Nobody's birth entry is certainly later than their mother's death entry, or over ten months after their father's.
@@ -95,14 +92,14 @@ The compiler also checks that only one action can replace the clerk's work. Each
 ## What's only tested
 
 - Reading a sheet.
-- Which names are alike, which pairs are asked about, and their order. A clerk who's never wrong finds everyone in the sample and in four invented hamlets, but real books may hold matches that the queue doesn't offer.
-- The "ruled out" list, its reasons and the disabled buttons. They come from a quicker check, which is compared with the proved one on generated books, some spread over a century and some crowded into two years. Every answer still goes through the proved one.
+- Which names are alike, how an unknown relative counts, which pairs are asked about, and their order. A clerk who's never wrong finds everyone in the sample and in four invented hamlets, but real books may hold matches that the queue doesn't offer.
+- The "ruled out" list, its reasons and the disabled buttons. They come from a quicker check, which is compared with the proved one on generated books, some spread over a century, some crowded into two years and some among close kin. Every answer still goes through the proved one.
 - All that's drawn and exported. Over random answers and undos, the years, relatives, dates, books and pages in the comparison, the margin, the charts, the lives and the exports are compared with [a plain model](site/src/words/model.tests). [One such test](site/src/screens/sessions.tests) runs in the page, in three tabs.
 - Saving, that older work always opens and loses only the links that it has to, and that the page asks before it replaces your work.
 - That a tab changes neither work that it hasn't shown nor work that it can't read, and that typed rows are kept. Two tabs that save within a few milliseconds can still lose one change.
 - That anyone can be found by their whole name, to compare.
 
-Printing isn't tested. By hand, an answer took about 35 ms with 410 entries. With 1,650 it took 280 ms while 63,000 pairs were waiting, and 100 ms once most were linked.
+Printing isn't tested. By hand, an answer took about 35 ms with 410 entries. With 1,650 it took 280 ms while 63,000 pairs were waiting, and 100 ms once most were linked. With 3,000 and 19,000 pairs it took 300 ms, or 370 ms if every date is a bare year. One that gives an unknown relative a name takes about twice that.
 
 ## The code
 
