@@ -178,18 +178,6 @@ fn stated_spans(mentions: [Mention]) -> List<Span> {
     names_someone(mentions, at - 2 * mentions.size)
   }
 
-  prove every days: List<Int> {
-    if fits_each_alone(mentions, days) {
-      every at in 0..2 * mentions.size { spans[at].from <= days[at] <= spans[at].to }
-    }
-  }
-
-  prove every days: List<Int> {
-    if fits_each_alone(mentions, days) {
-      every at in 2 * mentions.size..spans.size { spans[at].from <= days[at] <= spans[at].to }
-    }
-  }
-
   spans
 }
 

@@ -168,6 +168,8 @@ pub proof fn nobody_is_their_own_ancestor(registry: Registry, line: [Int]) {
   }
 
   prove every i in 1..line.size { days[2 * line[i]] < days[2 * line[i - 1]] }
+
+  // So each was born before the first of the line.
   prove every i in 1..line.size { days[2 * line[i]] < days[2 * line[0]] }
 }
 
