@@ -33,7 +33,7 @@ The brief leaves the limits open, so these are the page's own.
 - Two names in one entry are two people, and nobody is both male and female. If an entry gives its subject's sex, the spouse whom it names is of the other.
 - No entry names as a couple, or as the two parents of a child, two people of whom one is the other's father or mother. Whichever link would bring that about is refused.
 - An entry names nobody who's yet to be born, or was born over 330 years before it.
-- Each entry happened on one day within its written date, and that day decides for all of its names who was alive, who was late and how old they were. In a birth entry it's the child's day of birth, and in a death entry the day of death. A link that leaves an entry no such day is refused, and the day narrows the ranges and orders a life's entries. Dates are still shown as written.
+- Each entry happened on one day within its written date, and that day decides for all of its names who was alive, who was late and how old they were. In a birth entry it's the child's day of birth, and in a death entry the day of death. A link that leaves an entry no such day is refused, and the day narrows the ranges. Dates are still shown as written.
 
 The registry works in days, with 31 to every month, and the page shows years.
 
@@ -44,7 +44,7 @@ The registry works in days, with 31 to every month, and the page shows years.
 - Only a parent and child are refused as partners. Other kin, such as a brother and sister, are the clerk's to judge. So are a child's father and mother if no one entry names them together.
 - The page doesn't guess a sex that an entry leaves blank, so both of that entry's couple can be linked to men.
 - An entry can't be corrected or withdrawn once it's loaded, and a mended row is added beside the old one. To mend a slip, load the mended sheet as new books, which starts the answers again.
-- The limit is 3,000 entries, however many pairs they make. With only one name of each sex they make five million, and loading them and giving one answer takes a minute or two.
+- The limit is 3,000 entries, however many pairs they make. With only one name of each sex they make five million, and loading them and giving one answer has taken a minute and a half.
 
 ## Saved work
 
@@ -75,7 +75,7 @@ These hold for any entries and any answers, including those read from a backup. 
 - What it accepts keeps every rule under "What counts as possible" at once, apart from the spacing of births, which it keeps for each two children. A range leaves out no year that's possible, and both of its ends keep every rule but that one.
 - Each person whom the screens draw from has the registry's years, and all of their own entries and nobody else's.
 - Nobody is listed as a person's spouse unless one of that person's entries names the two as a couple. That every spouse is listed is only tested.
-- A person's entries are in order: the dates never run backward, nothing comes before their birth, and after their death they don't marry, give birth or have an age.
+- A person's entries are in order: the dates never run backward, nothing comes before their birth, and after their death they don't marry, give birth or have an age. That a vague entry is placed by the first day that's left to it is only tested.
 - Older work that opens has lost no entry, and each of its answers either stands or is listed as taken back.
 
 "Possible" is defined in [possible.stet](site/src/rules/possible.stet), and what an entry says of a name in [faithful.stet](site/src/rules/faithful.stet). Neither calls the code, so a change to a limit fails the proof until it's made there too.
@@ -84,7 +84,7 @@ These hold for any entries and any answers, including those read from a backup. 
 
 - The spacing of births refuses a link once two children's ranges leave it no room, but it never narrows a range. So a range may end in a year that only this rule forbids, and three vague births may pass in pairs though they couldn't all be spaced.
 - An entry's one day is a day of the registry's calendar, in which "February 1850" runs to the 31st.
-- They begin at the entries, after a sheet or a backup has been read, and end at the people, before anything is put into words or drawn.
+- The proofs begin at the entries, after a sheet or a backup has been read, and end at the people, before anything is put into words or drawn.
 - They cover calls that return, and don't show that they do.
 
 The compiler also checks that only one action can replace the clerk's work. Each sheet, backup and saved copy is checked against the rules at run time, as it's read. Only a sheet is also checked for blank names, for rows that make no sense, and against the limit of 3,000.
