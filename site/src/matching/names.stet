@@ -25,7 +25,9 @@ const sounds: List<(Text, Text)> = [
 
 // Whether this is only what a registrar wrote for want of a name. Every name is tried after each
 // answer, so most are let go by their size.
-pub fn is_unknown(name: Str) -> Bool { name.size <= "unknown".size and name.lower_ascii() is "unknown" | "n.n." | "nn" }
+pub fn is_unknown(name: Str) -> Bool {
+  name.size <= "unknown".size and name.lower_ascii() is "unknown" | "n.n." | "nn"
+}
 
 // Two names are alike if they have the same key. Only the first and the last word count, since
 // middle names and a "de" or a "van" come and go.
