@@ -16,6 +16,21 @@ It's written in Stet, whose pages are experimental. It has only been tried in Ch
 - **Ruled out** says why each pair can't be, and **Answers** can undo any answer, however old. If the books are invented, it can also mark your answers.
 - **Books** loads up to 3,000 entries from a CSV file or pasted cells, invents a hamlet, a village or a town, and makes a backup. [The sample](site/src/books/westerveen.csv) shows the columns. What's typed there is kept until it's loaded, a file takes its place or the tab is closed.
 
+## Correcting and withdrawing
+
+A transcription is never altered. A correction or a withdrawal is kept beside it, with the clerk's reason. People, ranges, refusals and the queue are just what the same answers would give if the books had been loaded as corrected, without the withdrawn entries.
+
+- **Correct** an entry from Books, or from either entry of a pair, even one that's ruled out. The pair stays before you. You can change the date, the subject's sex, and each name, its age and whether it's "late". An age or a sex may be filled in or blanked, but no name can be added or removed.
+- A correction needs a reason. It has to differ from the transcription, and pass every check that a sheet's row does. An entry has one at most, which you can change or remove. An older entry whose ages weren't used has them used while it's corrected.
+- An entry is always quoted as transcribed, with the changes and the reason beside it. A life history goes by the corrected facts, and gives every change and the reason with the citation, on screen, in print and in exports. Its "Written as" is the name in the transcription.
+- Answers come first. Making, changing or removing a correction is refused if they couldn't all stand afterwards. The page names the first, in the order given, that couldn't stand with those before it. It offers to undo that one, and keeps what you typed for you to save again.
+- Corrections aren't answers. Undo leaves them alone, and any answer can still be undone.
+- **Withdraw** an entry from Books for any other slip, such as a doubled row or a wrong page, and load a mended row. That needs a reason, and is refused while any answer is about one of the entry's own names. The page lists those answers, and offers to undo each.
+- A withdrawn entry's names are in no pair, person, count of names, search for people or export, and can't be answered about. It stays on Books, marked with its reason, and counts towards the 3,000. You can always put it back, with any correction that it had, and have to before you correct it. Everyone else keeps their address.
+- Books can list just the corrected and withdrawn entries.
+- When a sheet is added again, each loaded entry, withdrawn or not, accounts for one row: one that equals its transcription or, failing that, one that equals it as corrected.
+- Corrections and withdrawals are your work, as answers are. They're saved, held in backups, guarded between tabs, and not replaced without asking.
+
 ## Relatives
 
 - Two people are spouses only if a marriage or a death entry names them as a couple. If they're only named as the two parents of a child, life histories and exports say "Had a child with". Each is listed once, under one of the two, and both kinds count alike towards a pair's likeness.
@@ -43,14 +58,13 @@ The registry works in days, with 31 to every month, and the page shows years.
 - Someone whose entries name two different fathers or mothers isn't refused, since a book may name a step-parent. It counts against the pair, and the life history carries a caution. Both are held to a natural parent's ages.
 - Only a parent and child are refused as partners. Other kin, such as a brother and sister, are the clerk's to judge. So are a child's father and mother if no one entry names them together.
 - The page doesn't guess a sex that an entry leaves blank, so both of that entry's couple can be linked to men.
-- An entry can't be corrected or withdrawn once it's loaded, and a mended row is added beside the old one. To mend a slip, load the mended sheet as new books, which starts the answers again.
 - The limit is 3,000 entries, however many pairs they make. With only one name of each sex they make five million, and loading them and giving one answer has taken a minute and a half.
 
 ## Saved work
 
 If the saved work can't be read, the page shows the sample and takes no answers until you agree to replace it. A backup then holds that work as it was saved. A tab that has missed another's changes shows them before it makes any of its own.
 
-Work that was saved under looser rules still opens. Any link that they now refuse is taken back, and listed until the clerk dismisses it. An entry whose own ages they now refuse is kept as it was written, and says that its ages aren't used. If you make a rule stricter, raise `current_edition` in [work.stet](site/src/books/work.stet).
+Work that was saved under looser rules still opens. Any link that they now refuse is taken back, and listed until the clerk dismisses it, except while one of its entries is withdrawn. An entry whose own ages they now refuse is kept as it was written, and says that its ages aren't used. If you make a rule stricter, raise `current_edition` in [work.stet](site/src/books/work.stet).
 
 ## What's proved
 
