@@ -45,9 +45,10 @@ pub fn Work.read(text: Str) -> Work? {
 }
 
 fn from_earlier_edition(saved: Unchecked) -> Work? {
-  // No entry and no answer goes missing unseen.
+  // No entry, amendment or answer goes missing unseen.
   claim if result is some(work) {
     work.registry.entries.map(as_written) == saved.registry.entries.map(as_written)
+      and work.registry.amendments == saved.registry.amendments
       and is_permutation(
         work.withdrawn + work.registry.answers,
         saved.withdrawn + saved.registry.answers,
@@ -55,7 +56,8 @@ fn from_earlier_edition(saved: Unchecked) -> Work? {
   }
 
   if saved.edition >= current_edition { return none }
-  var registry = try Registry.of(saved.registry.entries.map(doubted_if_impossible))
+  entries = saved.registry.entries.map(doubted_if_impossible)
+  var registry = try Registry.of(entries, amendments: saved.registry.amendments)
   refused = give_all(edit registry, saved.registry.answers)
   Work { registry, truth: saved.truth, withdrawn: saved.withdrawn + refused }
 }
@@ -70,10 +72,10 @@ fn doubted_if_impossible(entry: Entry) -> Entry {
 // Gives the answers in order, and returns those that are refused. Few ever are, so it tries them
 // all at once and then by halves, where one at a time could take minutes.
 fn give_all(edit registry: Registry, answers: [Answer]) -> List<Answer> {
-  claim registry.entries == old registry.entries
+  claim registry.entries == old registry.entries and registry.amendments == old registry.amendments
   claim is_permutation(registry.answers + result, old registry.answers + answers)
 
-  if Registry.of(registry.entries, registry.answers + answers) is some(grown) {
+  if Registry.of(registry.entries, registry.answers + answers, registry.amendments) is some(grown) {
     registry = grown
     return []
   }

@@ -1,7 +1,7 @@
 import ../rules/answers { Verdict }
 import ../rules/dates { Date }
 import ../rules/entries { Age, Entry, Kind, Named, Role }
-import ../rules/samples { birth, death, marriage, named }
+import ../rules/samples { birth, correction, death, marriage, named }
 import ./westerveen
 
 test "work is read back as it was saved" {
@@ -95,4 +95,18 @@ test "older work always opens, with every name and age as it was written" (sketc
   expect work.registry.mentions.map(it => it.named)
     == entries.flat_map(entry => Role.all.filter_map(role => entry.named(role)))
   expect Work.read(json.encode(work)) == work
+}
+
+test "a correction is read back with the link that needs it, even if the rules have changed since" {
+  var work =
+    Work.of(Books { entries: [birth("1800", "Jan"), death("1856", named("Jan", age: 60))] })
+  expect work.registry.correct(1, correction(death("1856", named("Jan", age: 56))))
+  expect work.registry.give(Answer { a: 0, b: 1, verdict: :same })
+  expect Work.read(json.encode(work)) == work
+  expect Work.read(json.encode(work).replace("Misread", " ")) is none
+
+  refused = Answer { a: 0, b: 1, verdict: :different }
+  saved = Saved { ..work.registry.stand_in(), answers: work.registry.answers + [refused] }
+  expect Work.read(json.encode(Unchecked { registry: saved }))
+    == Work { ..work, withdrawn: [refused] }
 }

@@ -11,10 +11,11 @@ import ./spans { is_within }
 
 spec fn is_mention(registry: Registry, i: Int) -> Bool { 0 <= i < registry.mentions.size }
 
+// The promises are about the entries as they're corrected.
 spec fn entry_at(registry: Registry, i: Int) -> Entry {
   require is_mention(registry, i)
 
-  registry.entries[registry.mentions[i].entry]
+  registry.amendments.applied_to(registry.entries)[registry.mentions[i].entry]
 }
 
 spec fn are_one_person(registry: Registry, a: Int, b: Int) -> Bool {
@@ -26,7 +27,7 @@ spec fn are_one_person(registry: Registry, a: Int, b: Int) -> Bool {
 spec fn is_principal(registry: Registry, i: Int, kind: Kind) -> Bool {
   if not is_mention(registry, i) { return false }
   mention = registry.mentions[i]
-  registry.entries[mention.entry].kind == kind
+  entry_at(registry, i).kind == kind
     and (mention.role == :subject or (mention.role == :spouse and kind == :marriage))
 }
 

@@ -1,5 +1,7 @@
-// The entries, the clerk's answers and all that follows from them. Only this file can make or
-// change a Registry, so one that holds an impossible life can't exist anywhere on the page.
+// The entries, the clerk's amendments and answers, and all that follows from them. Only this file
+// can make or change a Registry, so one that holds an impossible life can't exist anywhere on the
+// page.
+import ./amendments { Amendments, Correction }
 import ./answers { Answer }
 import ./entries { Entry, Role }
 import ./faithful { are_faithful, more_entries_move_nobody }
@@ -8,13 +10,16 @@ import ./mentions { Mention, mentions_of, number_the_entries, point_inside }
 import ./possible { could_stand, is_possible }
 import ./spans { Span }
 
+// `entries` are as they were transcribed, and `mentions` go by them as corrected.
 pub type Registry {
   pub readonly entries: List<Entry>,
+  pub readonly amendments: Amendments,
   pub readonly mentions: List<Mention>,
   pub readonly answers: List<Answer>,
   pub readonly lives: Lives,
 }
-  claim are_faithful(@mentions, @entries) and point_inside(@mentions)
+  claim @amendments.suit(@entries)
+  claim are_faithful(@mentions, @amendments.applied_to(@entries)) and point_inside(@mentions)
   claim number_the_entries(@mentions)
   claim could_stand(@mentions, @answers, @lives)
   // The ranges depend on the answers that stand now, and not on any that were undone.
@@ -22,33 +27,66 @@ pub type Registry {
   // Transcriptions are never altered or removed.
   claim every method { (old @entries).is_prefix_of(@entries) }
 
-// Returns none if the entries and the answers can't all be true.
-pub fn Registry.of(take entries: List<Entry>, take answers: List<Answer> = []) -> Registry? {
-  claim if result is some(registry) { registry.entries == entries and registry.answers == answers }
+// Returns none if the amendments aren't of these entries, or if the entries as corrected and the
+// answers can't all be true.
+pub fn Registry.of(
+  take entries: List<Entry>,
+  take answers: List<Answer> = [],
+  take amendments: Amendments = Amendments {},
+) -> Registry? {
+  claim if result is some(registry) {
+    registry.entries == entries
+      and registry.answers == answers
+      and registry.amendments == amendments
+  }
 
   // Books and a backup are only refused if there's no way in which they could be true.
   claim every who: List<Int> {
     every days: List<Int> {
-      if is_possible(mentions_of(entries), answers, who, days) { result is not none }
+      if amendments.suit(entries)
+          and is_possible(mentions_of(amendments.applied_to(entries)), answers, who, days) {
+        result is not none
+      }
     }
   }
 
-  mentions = mentions_of(entries)
+  if not amendments.suit(entries) { return none }
+  mentions = mentions_of(amendments.applied_to(entries))
   lives = try work_out(mentions, answers)
-  Registry { entries, mentions, answers, lives }
+  Registry { entries, amendments, mentions, answers, lives }
 }
 
 // Returns false, and changes nothing, if one of them is impossible as it stands.
 pub fn Registry.add_entries(edit self, added: [Entry]) -> Bool {
   claim if result { @entries == old @entries + added } else { identical(self, old self) }
-  claim result == (Registry.of(old @entries + added, old @answers) is not none)
+  claim result == (Registry.of(old @entries + added, old @answers, old @amendments) is not none)
+  claim @amendments == old @amendments
 
   // Each answer is still about the same two names.
   claim @answers == old @answers and (old @mentions).is_prefix_of(@mentions)
 
-  grown = Registry.of(@entries + added, @answers) else return false
-  proof more_entries_move_nobody(@entries, @mentions, grown.entries, grown.mentions)
+  grown = Registry.of(@entries + added, @answers, @amendments) else return false
+  proof more_entries_move_nobody(
+    @amendments.applied_to(@entries),
+    @mentions,
+    grown.amendments.applied_to(grown.entries),
+    grown.mentions,
+  )
+
   self = grown
+  true
+}
+
+// Makes or changes an entry's correction, or with none removes it. Returns false, and changes
+// nothing, if it isn't a correction of that entry or the answers couldn't all stand with it.
+pub fn Registry.correct(edit self, at: Size, correction: Correction?) -> Bool {
+  spec amended = (old @amendments).correcting(at, correction)
+  claim if result { @amendments == amended } else { identical(self, old self) }
+  claim result == (Registry.of(old @entries, old @answers, amended) is not none)
+  claim @entries == old @entries and @answers == old @answers
+
+  amendments = @amendments.correcting(at, correction)
+  self = Registry.of(copy @entries, copy @answers, amendments) else return false
   true
 }
 
@@ -56,7 +94,7 @@ pub fn Registry.add_entries(edit self, added: [Entry]) -> Bool {
 // another answer.
 pub fn Registry.give(edit self, answer: Answer) -> Bool {
   claim if result { @answers == old @answers + [answer] } else { identical(self, old self) }
-  claim @entries == old @entries and @mentions == old @mentions
+  claim @entries == old @entries and @amendments == old @amendments and @mentions == old @mentions
 
   // An answer is only refused if there's no way in which it could be true.
   claim every who: List<Int> {
@@ -75,7 +113,7 @@ pub fn Registry.give(edit self, answer: Answer) -> Bool {
 pub fn Registry.undo(edit self, position: Size) {
   require position < @answers.size
   claim @answers == old @answers[..position] + old @answers[position + 1..]
-  claim @entries == old @entries and @mentions == old @mentions
+  claim @entries == old @entries and @amendments == old @amendments and @mentions == old @mentions
 
   answers = @answers[..position] + @answers[position + 1..]
   lives = work_out(@mentions, answers)
@@ -114,7 +152,11 @@ pub fn Registry.entry_days(self, mention: Int) -> Span {
 pub fn Registry.born(self, mention: Int) -> Span { @birth_days(mention).to_years() }
 pub fn Registry.died(self, mention: Int) -> Span { @death_days(mention).to_years() }
 
-pub fn Registry.entry_of(self, mention: Int) -> read Entry { @entries[@mentions[mention].entry] }
+// A mention's entry as it's corrected, which is what everything but a quotation goes by.
+pub fn Registry.entry_of(self, mention: Int) -> read Entry {
+  at = @mentions[mention].entry
+  if @amendments.corrections.get(at) is some(correction) { correction.entry } else { @entries[at] }
+}
 
 // The mention that has this role in the same entry as another.
 pub fn Registry.beside(self, mention: Int, role: Role) -> Int {
@@ -123,13 +165,21 @@ pub fn Registry.beside(self, mention: Int, role: Role) -> Int {
     else panic("nobody has that role")
 }
 
-// Only the entries and the answers are saved. They're checked again whenever they're read.
-pub data Saved { entries: List<Entry>, answers: List<Answer> }
+// Only the entries and the clerk's own work are saved. They're checked again whenever they're read.
+pub data Saved {
+  entries: List<Entry>,
+  answers: List<Answer>,
+  amendments: Amendments = Amendments {},
+}
 
 pub Registry is StandIn {
-  fn stand_in(self) -> Saved { Saved { entries: @entries, answers: @answers } }
+  fn stand_in(self) -> Saved {
+    Saved { entries: @entries, answers: @answers, amendments: @amendments }
+  }
 
   rejection = "has answers that can't all be true"
 
-  fn from_stand_in(take saved: Saved) -> Registry? { Registry.of(saved.entries, saved.answers) }
+  fn from_stand_in(take saved: Saved) -> Registry? {
+    Registry.of(saved.entries, saved.answers, saved.amendments)
+  }
 }

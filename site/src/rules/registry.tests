@@ -1,4 +1,5 @@
-import ./samples { birth, death, marriage, named }
+import ./entries { Age }
+import ./samples { birth, correction, death, marriage, named }
 
 fn link(a: Size, b: Size) -> Answer { Answer { a, b, verdict: :same } }
 
@@ -48,4 +49,45 @@ test "more entries leave the earlier mentions and their links where they were" {
   expect registry.mentions[..5] == four_jans().mentions and registry.person_of(1) == 0
   expect not registry.add_entries([marriage("1850", named("Jan", age: 3), named("Anna"))])
   expect registry.entries.size == 5
+}
+
+fn dying_at(age: Age) -> Correction { correction(death("1880", named("Jan", age: age))) }
+
+test "ranges go by a correction until it's removed, and the transcription stays as it was" {
+  var registry = four_jans()
+  expect registry.correct(2, dying_at(70)) and registry.born(3).in_words() == "1807–1812"
+  expect registry.entries == four_jans().entries and registry.entry_of(3).subject.age == 70
+  expect not registry.give(link(0, 3))
+  expect registry.correct(2, none) and registry == four_jans()
+}
+
+test "a correction gives way to the answers, and outlasts their undoing and more entries" {
+  var registry = four_jans()
+  expect registry.correct(2, dying_at(60)) and registry.give(link(0, 3))
+  before = copy registry
+  expect not registry.correct(2, dying_at(70)) and registry == before
+  registry.undo(0)
+  expect registry.add_entries([birth("1700", "Piet")])
+  expect registry.born(3).in_words() == "1817–1822"
+}
+
+test "a correction has to change something, and only the date, the sex or a name that's there" {
+  var registry = four_jans()
+  wedding = copy registry.entries[1]
+  changed = Entry { ..wedding, sex: none }
+  for entry in [
+    wedding,
+    Entry { ..changed, kind: :death },
+    Entry { ..changed, book: "Other" },
+    Entry { ..changed, page: "0" },
+    Entry { ..changed, place: "Elsewhere" },
+    Entry { ..changed, note: "New" },
+    Entry { ..changed, father: named("Piet") },
+    Entry { ..changed, spouse: none },
+    Entry { ..changed, are_ages_doubted: true },
+  ] {
+    expect not registry.correct(1, correction(entry))
+  }
+
+  expect not registry.correct(4, correction(changed)) and registry.correct(1, correction(changed))
 }

@@ -1,4 +1,5 @@
 // Short ways to write entries, for the tests of the rules.
+import ./amendments { Correction }
 import ./dates { Date }
 import ./entries { Age, Entry, Kind, Named }
 
@@ -19,3 +20,5 @@ pub fn marriage(date: Str, groom: Named, bride: Named) -> Entry {
 }
 
 pub fn death(date: Str, deceased: Named) -> Entry { entry(:death, date, deceased) }
+
+pub fn correction(entry: Entry) -> Correction { Correction { entry, reason: "Misread" } }
