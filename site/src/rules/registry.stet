@@ -90,6 +90,36 @@ pub fn Registry.correct(edit self, at: Size, correction: Correction?) -> Bool {
   true
 }
 
+// The position of the first answer that couldn't stand with those before it, if an entry had this
+// correction. Returns none if no answer is to blame.
+pub fn Registry.answer_against(self, at: Size, correction: Correction?) -> Size? {
+  spec named = mentions_of(@amendments.correcting(at, correction).applied_to(@entries))
+  claim (result is none) == (can_stand(named, @answers) or not can_stand(named, []))
+  claim if result is some(first) {
+    first < @answers.size and every count in 0..=@answers.size {
+      can_stand(named, @answers[..count]) == (count <= first)
+    }
+  }
+
+  mentions = mentions_of(@amendments.correcting(at, correction).applied_to(@entries))
+  if can_stand(mentions, @answers) or not can_stand(mentions, []) { return none }
+
+  // Fewer answers never rule out more, so it's found by halves. One at a time could take minutes.
+  var standing = 0, failing: Int = @answers.size
+  while failing - standing > 1 {
+    middle = (standing + failing) / 2
+    if can_stand(mentions, @answers[..middle]) { standing = middle } else { failing = middle }
+  }
+
+  standing
+}
+
+fn can_stand(mentions: [Mention], answers: [Answer]) -> Bool {
+  proved require point_inside(mentions) and number_the_entries(mentions)
+
+  work_out(mentions, answers) is not none
+}
+
 // Returns false, and changes nothing, if the answer would make a life impossible or contradict
 // another answer.
 pub fn Registry.give(edit self, answer: Answer) -> Bool {

@@ -91,3 +91,20 @@ test "a correction has to change something, and only the date, the sex or a name
 
   expect not registry.correct(4, correction(changed)) and registry.correct(1, correction(changed))
 }
+
+test "the answer against a correction is the first that couldn't stand with those before it" {
+  // Dying at 70 is at odds with the groom's age, and at 56 only with his birth.
+  var registry = four_jans()
+  doubt = Answer { a: 3, b: 4, verdict: :unsure }
+  for answer in [doubt, link(1, 3), link(0, 1), doubt] { expect registry.give(answer) }
+  expect registry.answer_against(2, dying_at(70)) == 1
+  expect registry.answer_against(2, dying_at(56)) == 2
+  expect registry.answer_against(2, dying_at(60)) is none
+}
+
+test "no answer is blamed for a correction that's impossible by itself" {
+  var registry = four_jans()
+  expect registry.give(link(0, 1))
+  child_groom = correction(marriage("1845", named("Jan", age: 5), named("Anna")))
+  expect not registry.correct(1, child_groom) and registry.answer_against(1, child_groom) is none
+}
