@@ -2,10 +2,11 @@
 import ../desk
 import ../rules/entries { Role }
 import ../words/prose
+import ./amended { Amended }
 
 // `mention` is the name to mark, in the entry that it's from.
 pub view Slip(mention: Int) {
-  entry = desk.registry.entry_of(mention)
+  entry = desk.registry.transcription_of(mention)
 
   <figure class="slip kind-{entry.kind.name}">
     <figcaption>
@@ -16,13 +17,14 @@ pub view Slip(mention: Int) {
       <Wording mention={mention} marked={desk.registry.mentions[mention].role}/>
     </p>
     if not entry.note.is_empty() { <p class="note">{entry.note}</p> }
-    if entry.are_ages_doubted { <p class="note">{prose.doubted_ages}</p> }
+    if desk.registry.entry_of(mention).are_ages_doubted { <p class="note">{prose.doubted_ages}</p> }
+    <Amended entry={desk.registry.mentions[mention].entry}/>
   </figure>
 }
 
-// The entry that a mention is in, as a sentence whose names lead to their people.
+// The transcription that a mention is in, as a sentence whose names lead to their people.
 pub view Wording(mention: Int, marked: Role? = none) {
-  for i, piece in prose.sentence(desk.registry.entry_of(mention)) key i {
+  for i, piece in prose.sentence(desk.registry.transcription_of(mention)) key i {
     if piece.role is some(role) {
       <a href="/people/{desk.registry.beside(mention, role)}">
         if role == marked { <mark>{piece.text}</mark> } else { {piece.text} }

@@ -188,6 +188,10 @@ pub fn Registry.entry_of(self, mention: Int) -> read Entry {
   if @amendments.corrections.get(at) is some(correction) { correction.entry } else { @entries[at] }
 }
 
+pub fn Registry.transcription_of(self, mention: Int) -> read Entry {
+  @entries[@mentions[mention].entry]
+}
+
 // The mention that has this role in the same entry as another.
 pub fn Registry.beside(self, mention: Int, role: Role) -> Int {
   entry = @mentions[mention].entry

@@ -10,27 +10,31 @@ import ../books/invented { Extent }
 import ../books/westerveen
 import ../books/work { Work }
 import ../desk
+import ../parts/amended { Amended }
 import ../parts/loader { Loader }
 import ../parts/slip { Wording }
+import ../words/changes
 import ../words/prose
 import ./layout { Layout }
 
-// `subject` is the entry's first mention.
-data Row { subject: Int, date: Text, kind: Text, source: Text, wording: Text, note: Text }
+// `at` is the entry's position, and `subject` is its first mention.
+data Row { at: Size, subject: Int, date: Text, kind: Text, source: Text, wording: Text, note: Text, amended: Text }
 Row is fields.Fields
 
 fn rows() -> List<Row> {
   var found = List<Row>()
   for subject, mention in desk.registry.mentions {
     if mention.role != :subject { continue }
-    entry = desk.registry.entry_of(subject)
+    entry = desk.registry.entries[mention.entry]
     found.push(Row {
+      at: mention.entry,
       subject,
       date: entry.date.in_digits(),
       kind: entry.kind.title,
       source: entry.citation(),
       wording: prose.sentence(entry).map(piece => piece.text).join(""),
       note: entry.note,
+      amended: changes.lines(desk.registry, mention.entry).join(" "),
     })
   }
 
@@ -43,7 +47,7 @@ view Books() at "/books" in Layout {
     column("source", "Book and page"),
     column("date", "Date"),
     column("kind", "Kind", filter: true),
-    column("wording", "Entry", sortable: false, cell_class: "wrap", also_shows: ["note"]),
+    column("wording", "Entry", sortable: false, cell_class: "wrap", also_shows: ["note", "amended"]),
   ]
   live table = data_table.table(rows(), row => "{row.subject}", @columns, default_sort: "date")
 
@@ -67,6 +71,7 @@ view Books() at "/books" in Layout {
       view cell(row, field) {
         if field == "wording" {
           <span class="wording"><Wording mention={row.subject}/>" "<i>{row.note}</i></span>
+          <Amended entry={row.at}/>
         } else {
           "{@table.cell_text(row, field)}"
         }

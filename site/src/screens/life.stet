@@ -8,6 +8,7 @@ import ../matching/catalog { Pair }
 import ../matching/people { Person }
 import ../matching/search { others_named }
 import ../matching/survey { in_order }
+import ../parts/amended { Amended }
 import ../parts/lifelines { Lifelines }
 import ../parts/pair_link { PairLink, address_of }
 import ../parts/timeline
@@ -77,6 +78,7 @@ view Events(person: Person) {
           <p>{history.event(desk.registry, person, mention)}</p>
           if not entry.note.is_empty() { <p class="note">{entry.note}</p> }
           <cite>{entry.citation()}</cite>
+          <Amended entry={role.entry}/>
         </li>
       }
     </ol>

@@ -5,6 +5,7 @@ import ../matching/survey { Question, Survey }
 import ../rules/entries { Entry, Role }
 import ../rules/mentions { Mention }
 import ../rules/registry { Registry }
+import ./changes
 import ./prose
 
 pub fn years_of(person: Person) -> Text {
@@ -20,7 +21,9 @@ pub fn event(registry: Registry, person: Person, at: Int) -> Text {
     if mention.is_age_doubted { text.add(" {prose.doubted_ages}") }
   }
 
-  if mention.named.name != person.name { text.add(" Written as “{mention.named.name}”.") }
+  written =
+    registry.transcription_of(at).named(mention.role) else panic("no correction adds a name")
+  if written.name != person.name { text.add(" Written as “{written.name}”.") }
   text
 }
 
@@ -90,6 +93,9 @@ pub fn document(registry: Registry, survey: Survey, person: Person) -> Text {
     lines.extend(["", "{entry.date.in_words()}: {event(registry, person, mention)}"])
     if not entry.note.is_empty() { lines.push("  Note in the entry: {entry.note}") }
     lines.push("  Source: {entry.citation()}")
+    for line in changes.lines(registry, registry.mentions[mention].entry) {
+      lines.push("    {line}")
+    }
   }
 
   for doubt in doubts(survey, person) { lines.extend(["", "Caution: {doubt}"]) }
