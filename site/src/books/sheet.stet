@@ -16,6 +16,9 @@ pub data Reading { entries: List<Entry> = [], mistakes: List<Text> = [] }
 // Every namesake is compared with every other, so more than this could freeze the page.
 pub const most_entries = 3000
 
+pub const date_advice =
+  "Write the date as 1832-04-17, 1832-04 or 1832, from {first_year} to {last_year}."
+
 const required_columns: List<Text> = ["kind", "book", "page", "date", "name"]
 
 pub fn name_column(role: Role) -> Text {
@@ -116,9 +119,7 @@ pub fn entry_from(row: Row) -> Entry fails Mistake {
       else fail Mistake { message: "The kind has to be birth, marriage or death." },
     book: required(row, "book"),
     page: required(row, "page"),
-    date: Date.parse(required(row, "date")) else fail Mistake {
-      message: "Write the date as 1832-04-17, 1832-04 or 1832, from {first_year} to {last_year}.",
-    },
+    date: Date.parse(required(row, "date")) else fail Mistake { message: date_advice },
     place: cell(row, "place"),
     subject: named(row, :subject) else fail Mistake { message: "The name is missing." },
     sex: sex(cell(row, "sex")),
@@ -130,11 +131,13 @@ pub fn entry_from(row: Row) -> Entry fails Mistake {
     note: cell(row, "note"),
   }
 
-  if fault_in(entry) is some(message) { fail Mistake { message } }
+  age_advice = "If that's what the book says, put the age in the note."
+  if fault_in(entry, age_advice) is some(message) { fail Mistake { message } }
   entry
 }
 
-fn fault_in(entry: Entry) -> Text? {
+// `age_advice` says what to do about ages that can't be true.
+pub fn fault_in(entry: Entry, age_advice: Str) -> Text? {
   if entry.kind == :marriage and entry.spouse is none { return "A marriage needs both spouses." }
   if entry.kind == :birth and entry.spouse is not none { return "A newborn can't have a spouse." }
   if entry.kind == :birth and (entry.subject.age else 0) > 0 { return "A newborn has no age." }
@@ -148,7 +151,7 @@ fn fault_in(entry: Entry) -> Text? {
   }
 
   if Registry.of([entry]) is none {
-    return "Nobody could have married or had this child at these ages. If that's what the book says, put the age in the note."
+    return "Nobody could have married or had this child at these ages. {age_advice}"
   }
 
   none
@@ -179,6 +182,10 @@ fn named(row: Row, role: Role) -> Named? {
     return none
   }
 
+  named_as(name, age)
+}
+
+pub fn named_as(name: Str, age: Age?) -> Named {
   rest = after_word("late", after_word("the", name) else name) else return Named { name, age }
   Named { name: rest, age, is_late: true }
 }
@@ -190,7 +197,7 @@ fn after_word(word: Str, text: Str) -> Text? {
   unicode.trim(try text.strip_prefix(first))
 }
 
-fn age(text: Str) -> Age? {
+pub fn age(text: Str) -> Age? {
   if text.is_empty() { return none }
   Age.of(text.to_int() else -1) else fail Mistake {
     message: "The age “{text}” isn't a whole number of years from 0 to {longest_life}.",
