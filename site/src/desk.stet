@@ -8,6 +8,7 @@ import ./books/work { Work }
 import ./matching/catalog { Catalog, real_names_in }
 import ./matching/effects { Effects }
 import ./matching/survey { Survey }
+import ./rules/amendments { Correction }
 import ./rules/answers { Answer }
 import ./rules/entries { Entry }
 
@@ -85,6 +86,26 @@ pub fn undo(answer: Answer) -> Bool {
   true
 }
 
+// `not_made` means that the clerk has been told why.
+pub type Outcome = made | in_way(Answer) | not_made
+
+// Makes or changes the correction of the entry at this position, or with none removes it.
+pub fn correct(at: Size, correction: Correction?) -> Outcome {
+  if not may_change() { return :not_made }
+  if @store.change(work => work.registry.correct(at, correction)) {
+    @report = none
+    return :made
+  }
+
+  if @registry.answer_against(at, correction) is some(first) {
+    return :in_way(@registry.answers[first])
+  }
+
+  // A sheet's rows are checked, but a backup may hold a transcription that never was.
+  _ = refuse("That would leave an entry that can't be true.")
+  :not_made
+}
+
 pub fn forget_withdrawn() {
   if may_change() { @store.change(work => work.withdrawn.clear()) }
 }
@@ -100,7 +121,10 @@ pub fn add_entries(entries: List<Entry>) -> Bool {
 // Whether there's anything here that the clerk did herself, and so would miss.
 pub fn has_own_work() -> Bool {
   @store.read_again()
-  @is_unreadable or not @registry.answers.is_empty() or @truth.size < @registry.mentions.size
+  @is_unreadable
+    or not @registry.answers.is_empty()
+    or not @registry.amendments.is_empty()
+    or @truth.size < @registry.mentions.size
 }
 
 pub fn replace_with(work: Work) {

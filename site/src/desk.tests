@@ -1,7 +1,7 @@
 import json
 import test_tabs { BrowserTab, css, open_tab }
 import ./books/invented { Books }
-import ./rules/samples { birth, death, named }
+import ./rules/samples { birth, correction, death, named }
 import ./screens/steps { downloaded }
 
 with test_tabs
@@ -44,6 +44,8 @@ fn changes() -> List<(Text, Text)> {
     ("/", css(".withdrawn button")),
     ("/answers", "Undo answer 1"),
     ("/books", "Add to the open books"),
+    ("/books", "Save correction"),
+    ("/books", "Remove correction"),
   ]
 }
 
@@ -53,29 +55,45 @@ fn work_on(one: Str, other: Str) -> Text {
     [one, other].flat_map(name => [birth("1700", name), death("1760", named(name, age: 60))])
   var work = Work.of(Books { entries })
   expect work.registry.give(Answer { a: 0, b: 1, verdict: :same })
+  expect work.registry.correct(0, correction(birth("1700-05", "Kim")))
   work.withdrawn.push(Answer { a: 0, b: 2, verdict: :same })
   json.encode(work)
 }
 
-fn ready_for_change(address: Str) -> BrowserTab {
+fn open_dialog_for(tab: BrowserTab, button: Str) {
+  match button {
+    "Add to the open books" => {
+      tab.click("Load transcriptions")
+      tab.type(css("textarea"), "kind,book,page,date,name\nbirth,B,1,1800,Jan")
+    }
+    "Save correction" | "Remove correction" => {
+      tab.click(css("tbody tr:first-child button:first-child"))
+      tab.type("Date", "1701")
+    }
+    else => {}
+  }
+}
+
+fn ready_for_change(address: Str, button: Str) -> BrowserTab {
   tab = open_tab(address)
   tab.store(:unsent, "work", work_on("Ada", "Eva"))
-  if address == "/books" {
-    tab.click("Load transcriptions")
-    tab.type(css("textarea"), "kind,book,page,date,name\nbirth,B,1,1800,Jan")
-  }
-
+  open_dialog_for(tab, button)
   tab
 }
 
 test "no button changes work that the clerk hasn't been shown" {
   (address, button) = changes()[each(0..changes().size)]
-  tab = ready_for_change(address)
+  tab = ready_for_change(address, button)
   save_unheard(tab, work_on("Piet", "Klaas"))
   tab.click(button)
   expect tab.stored(:unsent, "work") == work_on("Piet", "Klaas")
 
-  // By now she has been shown it.
+  // By now she has been shown it. A dialog that was about the other books has to be opened again.
+  if button.ends_with("correction") {
+    tab.click("Close")
+    open_dialog_for(tab, button)
+  }
+
   tab.click(button)
   expect tab.stored(:unsent, "work") != work_on("Piet", "Klaas")
 }

@@ -28,12 +28,10 @@ pub action open_books(work: Work, is_from_draft: Bool = false) {
   skip if running
 
   if desk.has_own_work() {
-    entries = desk.registry.entries.size.with_noun("entry", "entries")
-    answers = desk.registry.answers.size.with_noun("answer", "answers")
-    lost = if desk.is_unreadable {
+    lost: Text = if desk.is_unreadable {
       "The work that couldn't be read"
     } else {
-      "Its {entries} and {answers}"
+      "Its {contents()}"
     }
 
     detail = "{lost} will be gone, unless you've downloaded a backup."
@@ -51,6 +49,17 @@ pub action open_books(work: Work, is_from_draft: Bool = false) {
   if is_from_draft { @draft.set("") }
   toasts.show("Opened {work.registry.entries.size.with_noun("entry", "entries")}.", kind: :success)
   router.push("/")
+}
+
+// What the work holds, as in "27 entries, 1 correction and 0 answers".
+fn contents() -> Text {
+  corrections = desk.registry.amendments.corrections.size
+  var parts: List<Text> = [desk.registry.entries.size.with_noun("entry", "entries")]
+  if corrections > 0 {
+    parts.push(corrections.with_noun("correction", "corrections"))
+  }
+
+  "{parts.join(", ")} and {desk.registry.answers.size.with_noun("answer", "answers")}"
 }
 
 pub view Loader(on.close) {

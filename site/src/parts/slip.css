@@ -10,14 +10,9 @@
   overflow-wrap: anywhere;
 }
 
-figcaption {
-  display: flex;
-  flex-wrap: wrap;
-  justify-content: space-between;
-  gap: 0 1rem;
-  margin-bottom: 0.3rem;
-  font: 0.8rem var(--font-sans);
-}
+figcaption { display: flex; align-items: center; gap: 0.5rem; margin-bottom: 0.3rem; font: 0.8rem var(--font-sans) }
+.source { display: flex; flex: 1; flex-wrap: wrap; justify-content: space-between; gap: 0 1rem }
+button { flex: none; margin: -0.3rem -0.6rem -0.3rem 0 }
 
 .kind { color: var(--kind); font-weight: 700; letter-spacing: 0.06em; text-transform: uppercase }
 cite { color: var(--muted-foreground); font-style: normal }

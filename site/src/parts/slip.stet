@@ -1,17 +1,23 @@
 // An entry, drawn as a slip cut from its book.
+import icons { Icon }
 import ../desk
 import ../rules/entries { Role }
 import ../words/prose
 import ./amended { Amended }
 
 // `mention` is the name to mark, in the entry that it's from.
-pub view Slip(mention: Int) {
+pub view Slip(mention: Int, on.correct) {
   entry = desk.registry.transcription_of(mention)
 
   <figure class="slip kind-{entry.kind.name}">
     <figcaption>
-      <span class="kind">"{entry.kind.title}, {entry.date.year}"</span>
-      <cite>{entry.citation()}</cite>
+      <span class="source">
+        <span class="kind">"{entry.kind.title}, {entry.date.year}"</span>
+        <cite>{entry.citation()}</cite>
+      </span>
+      <button class="ghost small" aria-label="Correct {entry.citation()}" on.click={on.correct()}>
+        <Icon name={icons.pencil}/>"Correct"
+      </button>
     </figcaption>
     <p class="wording">
       <Wording mention={mention} marked={desk.registry.mentions[mention].role}/>

@@ -3,7 +3,7 @@ import browser
 import fields
 import icons { Icon }
 import uploads
-import extra/data_table { DataTable, column }
+import extra/data_table { DataTable, actions_column, column }
 import widgets/menus
 import widgets/toasts
 import ../books/invented { Extent }
@@ -11,6 +11,7 @@ import ../books/westerveen
 import ../books/work { Work }
 import ../desk
 import ../parts/amended { Amended }
+import ../parts/corrector { Corrector }
 import ../parts/loader { Loader }
 import ../parts/slip { Wording }
 import ../words/changes
@@ -18,7 +19,17 @@ import ../words/prose
 import ./layout { Layout }
 
 // `at` is the entry's position, and `subject` is its first mention.
-data Row { at: Size, subject: Int, date: Text, kind: Text, source: Text, wording: Text, note: Text, amended: Text }
+data Row {
+  at: Size,
+  subject: Int,
+  date: Text,
+  kind: Text,
+  source: Text,
+  wording: Text,
+  note: Text,
+  amended: Text,
+}
+
 Row is fields.Fields
 
 fn rows() -> List<Row> {
@@ -32,7 +43,7 @@ fn rows() -> List<Row> {
       date: entry.date.in_digits(),
       kind: entry.kind.title,
       source: entry.citation(),
-      wording: prose.sentence(entry).map(piece => piece.text).join(""),
+      wording: prose.plain_sentence(entry),
       note: entry.note,
       amended: changes.lines(desk.registry, mention.entry).join(" "),
     })
@@ -43,11 +54,15 @@ fn rows() -> List<Row> {
 
 view Books() at "/books" in Layout {
   var is_loading = false
+  var correcting: Size? = none
   live columns = [
     column("source", "Book and page"),
     column("date", "Date"),
     column("kind", "Kind", filter: true),
-    column("wording", "Entry", sortable: false, cell_class: "wrap", also_shows: ["note", "amended"]),
+    column("wording", "Entry", sortable: false, cell_class: "wrap", also_shows: [
+      "note", "amended",
+    ]),
+    actions_column("Amend", width: 96),
   ]
   live table = data_table.table(rows(), row => "{row.subject}", @columns, default_sort: "date")
 
@@ -72,6 +87,10 @@ view Books() at "/books" in Layout {
         if field == "wording" {
           <span class="wording"><Wording mention={row.subject}/>" "<i>{row.note}</i></span>
           <Amended entry={row.at}/>
+        } else if field == "actions" {
+          <button class="small" aria-label="Correct {row.source}" on.click={@correcting = row.at}>
+            "Correct"
+          </button>
         } else {
           "{@table.cell_text(row, field)}"
         }
@@ -79,6 +98,7 @@ view Books() at "/books" in Layout {
     </DataTable>
     <Backup/>
     if @is_loading { <Loader on.close={@is_loading = false}/> }
+    if @correcting is some(at) { <Corrector at={at} on.close={@correcting = none}/> }
   </main>
 }
 
@@ -102,7 +122,7 @@ view Backup() {
   <section>
     <h2>"Backup"</h2>
     <p class="muted">
-      "Your entries and answers are kept in this browser alone. A backup holds them all."
+      "Your entries, corrections and answers are kept in this browser alone. A backup holds them all."
     </p>
     <div class="row">
       <button on.click={Files.download(File([desk.backup()], "Registry backup.json"))}>

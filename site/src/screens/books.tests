@@ -171,7 +171,7 @@ test "the clerk's own transcriptions aren't thrown away unasked either" {
 test "linking and undoing leave every transcription as it was" {
   tab = open_tab("/books")
   before = tab.texts(css("tbody td"))
-  expect before[..3] == ["Marriages I, p. 3", "1812-05-03", "Marriage"] and before.size == 25 * 4
+  expect before[..3] == ["Marriages I, p. 3", "1812-05-03", "Marriage"] and before.size == 25 * 5
   tab.visit("/")
   for key in ["s", "s", "s", "d", "s", "z", "u"] { tab.press(key) }
   tab.click("Books")

@@ -1,25 +1,39 @@
 // The queue, which asks about one pair at a time.
 import icons { Icon }
+import router
 import widgets/shortcuts
 import ../asking
 import ../desk
 import ../matching/catalog { Pair }
 import ../matching/evidence { Strength }
 import ../parts/comparison { Comparison }
+import ../parts/corrector { Corrector }
 import ../parts/finished { Finished }
 import ../parts/margin { Margin }
+import ../parts/pair_link { address_of }
 import ../parts/slip { Slip }
 import ../rules/answers { Verdict }
 import ../words/reasons
 import ./layout { Layout }
 
 view Queue() at "/" in Layout {
+  var correcting: Size? = none
+
+  // The pair goes in the address, so that it's still before her if the queue's order changes.
+  fn correct(pair: Pair, mention: Int) {
+    @correcting = desk.registry.mentions[mention].entry
+    router.replace(address_of(pair))
+  }
+
   <title>"Queue · One Life, Several Records"</title>
   <main class="desk">
     if asking.pair is some(pair) {
       <section class="question">
         <Heading pair={pair}/>
-        <div class="slips"><Slip mention={pair.a}/><Slip mention={pair.b}/></div>
+        <div class="slips">
+          <Slip mention={pair.a} on.correct={correct(pair, pair.a)}/>
+          <Slip mention={pair.b} on.correct={correct(pair, pair.b)}/>
+        </div>
         <Comparison pair={pair}/>
         <Verdicts pair={pair}/>
       </section>
@@ -27,6 +41,7 @@ view Queue() at "/" in Layout {
       <Finished/>
     }
     <Margin current={asking.pair} on.undo={asking.undo()}/>
+    if @correcting is some(at) { <Corrector at={at} on.close={@correcting = none}/> }
   </main>
 }
 

@@ -57,3 +57,34 @@ pub fn marked(tab: BrowserTab, slip: Int) -> Int {
   address = tab.attribute(css(".slip:nth-child({slip}) a:has(mark)"), "href") else ""
   address.strip_prefix("/people/")?.to_int() else panic("a marked name leads to its person")
 }
+
+// How many pairs are waiting, answered and ruled out.
+pub fn progress(tab: BrowserTab) -> List<Text> {
+  tab.visit("/")
+  tab.texts(css(".progress dd"))
+}
+
+// What the heading of someone's history says of them.
+pub fn life_of(tab: BrowserTab, mention: Int) -> Text {
+  tab.visit("/people/{mention}")
+  tab.texts(css("hgroup p")).join("")
+}
+
+pub fn export_of_all(tab: BrowserTab) -> Text {
+  tab.visit("/people")
+  tab.click("Export all life histories")
+  downloaded(tab).1
+}
+
+// Fills in one field of the dialog that's open, and a reason, and saves.
+pub fn save_correction(tab: BrowserTab, field: Str, text: Str, reason: Str = "Misread") {
+  tab.type(field, text)
+  tab.type("Reason", reason)
+  tab.click("Save correction")
+}
+
+pub fn correct(tab: BrowserTab, source: Str, field: Str, text: Str) {
+  tab.visit("/books")
+  tab.click("Correct {source}")
+  save_correction(tab, field, text)
+}

@@ -26,6 +26,8 @@ pub fn sentence(entry: Entry) -> List<Piece> {
   pieces + [Piece { text: "." }]
 }
 
+pub fn plain_sentence(entry: Entry) -> Text { sentence(entry).map(piece => piece.text).join("") }
+
 fn add_family(edit pieces: List<Piece>, entry: Entry, child: Role) {
   add_name(edit pieces, entry, child)
   parents = Role.all.filter(role => role.child() == child and entry.named(role) is not none)
