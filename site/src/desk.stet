@@ -27,11 +27,12 @@ pub live registry = @store.value.registry
 pub live withdrawn = @store.value.withdrawn
 pub live is_unreadable = @store.is_unreadable
 
-// Most answers leave both of these as they were, which keeps them from remaking the catalog.
+// Most answers leave all of these as they were, which keeps them from remaking the catalog.
 live mentions = @registry.mentions
 live real_names = real_names_in(@registry)
+live withdrawals = @registry.amendments.withdrawals
 
-pub live catalog = Catalog.of(@mentions, real_names: @real_names)
+pub live catalog = Catalog.of(@mentions, real_names: @real_names, withdrawals: @withdrawals)
 pub live survey = Survey.of(@registry, @catalog)
 
 // The answer that was last given or undone in this tab, and what that changed.

@@ -1,5 +1,6 @@
 // A card index of the mentions, with the pairs that look like one person. It only has to be made
-// again when the entries change, or the real names of an unknown relative do.
+// again when the entries or their amendments change, or the real names of an unknown relative do.
+import ../rules/amendments { Reason }
 import ../rules/answers { Answer }
 import ../rules/mentions { Mention }
 import ../rules/registry { Registry }
@@ -62,10 +63,15 @@ pub fn Pair.of(answer: Answer) -> Pair { Pair { a: answer.a, b: answer.b } }
 // `leads` are the pairs that are worth a question, with the best first.
 pub data Catalog { cards: List<Card>, leads: List<Pair> }
 
-pub fn Catalog.of(mentions: [Mention], real_names: RealNames = Map()) -> Catalog {
+pub fn Catalog.of(
+  mentions: [Mention],
+  real_names: RealNames = Map(),
+  withdrawals: Map<Size, Reason> = Map(),
+) -> Catalog {
   cards = cards_of(mentions, real_names)
   var namesakes = Map<Int, List<Int>>(), leads = List<(Int, Pair)>()
   for b, card in cards {
+    if withdrawals.has(mentions[b].entry) { continue }
     for key in card.name.keys {
       edit earlier = namesakes.get_or_insert(key, [])
       for a in earlier {

@@ -42,13 +42,20 @@ pub fn People.of(registry: Registry, catalog: Catalog) -> People {
 
   // Each name leads to a person who lists it, and who has the years that the registry gives it.
   claim every mention, id in registry.lives.person_of {
-    result.by_id.get(id) is some(person)
-      and person.mentions.has(mention)
-      and person.born == registry.born(mention)
-      and person.died == registry.died(mention)
+    if not registry.is_withdrawn(mention) {
+      result.by_id.get(id) is some(person)
+        and person.mentions.has(mention)
+        and person.born == registry.born(mention)
+        and person.died == registry.died(mention)
+    }
   }
 
-  groups = groups_of(registry.lives.person_of)
+  // A withdrawn entry's names are in nobody.
+  claim every _, person in result.by_id {
+    every mention in person.mentions { not registry.is_withdrawn(mention) }
+  }
+
+  groups = groups_of(registry)
   var by_id = Map<Int, Person>()
   for id, group in groups {
     invariant every done, mentions in groups {
@@ -102,14 +109,23 @@ spec fn has_only_recorded_spouses(person: Person, registry: Registry) -> Bool {
   }
 }
 
-fn groups_of(person_of: [Int]) -> Map<Int, List<Int>> {
-  claim every mention, id in person_of { result.get(id) is some(group) and group.has(mention) }
+fn groups_of(registry: Registry) -> Map<Int, List<Int>> {
+  spec who = registry.lives.person_of
+  claim every mention, id in who {
+    registry.is_withdrawn(mention) or (result.get(id) is some(group) and group.has(mention))
+  }
+
   claim every id, group in result {
-    every mention in group { 0 <= mention < person_of.size and person_of[mention] == id }
+    every mention in group {
+      0 <= mention < who.size and who[mention] == id and not registry.is_withdrawn(mention)
+    }
   }
 
   var groups = Map<Int, List<Int>>()
-  for mention, id in person_of { groups.get_or_insert(id, []).push(mention) }
+  for mention, id in registry.lives.person_of {
+    if not registry.is_withdrawn(mention) { groups.get_or_insert(id, []).push(mention) }
+  }
+
   groups
 }
 
@@ -144,9 +160,14 @@ pub fn People.ids(self, pair: Pair) -> (Int, Int) {
 }
 
 pub fn People.are_one(self, pair: Pair) -> Bool { @person_of[pair.a] == @person_of[pair.b] }
-pub fn People.has(self, mention: Int) -> Bool { 0 <= mention < @person_of.size }
 pub fn People.count(self) -> Int { @by_id.size }
+pub fn People.name_count(self) -> Int { @person_of.count(id => @by_id.has(id)) }
 pub fn People.all(self) -> List<Person> { @by_id.values() }
+
+// Whether there's such a mention, in an entry that isn't withdrawn.
+pub fn People.has(self, mention: Int) -> Bool {
+  @by_id.has(@person_of.get(mention) else return false)
+}
 
 // Relatives who haven't been linked yet often share a name, which is then given once.
 pub fn People.names(self, ids: [Int]) -> Text {

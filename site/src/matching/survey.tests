@@ -22,7 +22,11 @@ fn three_annas(bride_mother: Str = "Maria Smit") -> Registry {
 }
 
 fn survey_of(registry: Registry) -> Survey {
-  Survey.of(registry, Catalog.of(registry.mentions, real_names: real_names_in(registry)))
+  withdrawals = registry.amendments.withdrawals
+  Survey.of(
+    registry,
+    Catalog.of(registry.mentions, real_names: real_names_in(registry), withdrawals: withdrawals),
+  )
 }
 
 fn pairs(questions: [Question]) -> List<(Int, Int)> { questions.map(it => (it.pair.a, it.pair.b)) }
@@ -148,4 +152,13 @@ test "an unknown father has all of his real names, though an earlier entry of th
 
   survey = survey_of(answered(answered(answered(registry, 0, 2, :same), 1, 3, :same), 3, 5, :same))
   expect pairs(survey.open) == [(2, 6), (3, 7)] and survey.open[0].score == 2
+}
+
+test "a withdrawn entry's names are in no pair and no person, and the others keep their places" {
+  var registry = three_annas()
+  expect registry.withdraw(1, "Wrong page")
+  survey = survey_of(registry)
+  expect pairs(survey.open) == [(0, 7)] and survey.ruled_out.is_empty()
+  expect survey.people.all().map(it => it.id) == [0, 1, 2, 7] and survey.people.name_count() == 4
+  expect survey.people.has(7) and not survey.people.has(3)
 }

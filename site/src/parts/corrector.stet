@@ -74,9 +74,7 @@ view CorrectionForm(at: Size, on.close) {
     <footer>
       <button type="button" class="ghost" on.click={on.close()}>"Cancel"</button>
       if correction_at(at) is not none {
-        <button type="button" on.click={attempt(none)}>
-          "Remove correction"
-        </button>
+        <button type="button" on.click={attempt(none)}>"Remove correction"</button>
       }
       <button class="primary">"Save correction"</button>
     </footer>

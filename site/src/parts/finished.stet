@@ -13,7 +13,7 @@ pub view Finished() {
     <Icon name={icons.book_check}/>
     <h1>"The queue is clear"</h1>
     <p>
-      "The {desk.registry.mentions.size.with_noun("name", "names")} in these books come to "
+      "The {desk.survey.people.name_count().with_noun("name", "names")} in these books come to "
       "{desk.survey.people.count().with_noun("person", "people")}."
       if not desk.survey.unsure.is_empty() {
         " You set aside {desk.survey.unsure.size.with_noun("pair", "pairs")} as unsure."

@@ -7,9 +7,12 @@ pub type Reason = Text where not it.is_blank()
 pub data Correction { entry: Entry, reason: Reason }
 
 // Each key is a position among the entries.
-pub data Amendments { corrections: Map<Size, Correction> = Map() }
+pub data Amendments {
+  corrections: Map<Size, Correction> = Map(),
+  withdrawals: Map<Size, Reason> = Map(),
+}
 
-pub fn Amendments.is_empty(self) -> Bool { @corrections.is_empty() }
+pub fn Amendments.is_empty(self) -> Bool { @corrections.is_empty() and @withdrawals.is_empty() }
 
 // Whether an entry differs from its transcription, and only in ways that a correction may.
 pub fn is_correction_of(entry: Entry, written: Entry) -> Bool {
@@ -22,9 +25,11 @@ pub fn is_correction_of(entry: Entry, written: Entry) -> Bool {
 
 pub fn Amendments.suit(self, entries: [Entry]) -> Bool {
   @corrections.all((at, it) => at < entries.size and is_correction_of(it.entry, entries[at]))
+    and @withdrawals.all((at, _) => at < entries.size)
 }
 
-// The entries that everything is worked out from.
+// The entries that the lives are worked out from. A withdrawn one keeps its place, so that no name
+// moves. No answer is about it, so it has no bearing on the others.
 pub fn Amendments.applied_to(self, entries: [Entry]) -> List<Entry> {
   claim result.size == entries.size and every at, entry in result {
     if @corrections.get(at) is some(it) { entry == it.entry } else { entry == entries[at] }
@@ -35,7 +40,7 @@ pub fn Amendments.applied_to(self, entries: [Entry]) -> List<Entry> {
 
 // These, with one entry's correction made, changed or, if it's none, removed.
 pub fn Amendments.correcting(self, at: Size, correction: Correction?) -> Amendments {
-  claim result.corrections.get(at) == correction
+  claim result.corrections.get(at) == correction and result.withdrawals == @withdrawals
   claim every other: Size {
     other == at or result.corrections.get(other) == @corrections.get(other)
   }

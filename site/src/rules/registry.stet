@@ -1,7 +1,7 @@
 // The entries, the clerk's amendments and answers, and all that follows from them. Only this file
 // can make or change a Registry, so one that holds an impossible life can't exist anywhere on the
 // page.
-import ./amendments { Amendments, Correction }
+import ./amendments { Amendments, Correction, Reason }
 import ./answers { Answer }
 import ./entries { Entry, Role }
 import ./faithful { are_faithful, more_entries_move_nobody }
@@ -22,13 +22,23 @@ pub type Registry {
   claim are_faithful(@mentions, @amendments.applied_to(@entries)) and point_inside(@mentions)
   claim number_the_entries(@mentions)
   claim could_stand(@mentions, @answers, @lives)
+  claim leave_out(@answers, @mentions, @amendments.withdrawals)
   // The ranges depend on the answers that stand now, and not on any that were undone.
   claim work_out(@mentions, @answers) == some(@lives)
   // Transcriptions are never altered or removed.
   claim every method { (old @entries).is_prefix_of(@entries) }
 
-// Returns none if the amendments aren't of these entries, or if the entries as corrected and the
-// answers can't all be true.
+// Whether each answer is about two names whose entries aren't withdrawn.
+fn leave_out(answers: [Answer], mentions: [Mention], withdrawals: Map<Size, Reason>) -> Bool {
+  answers.all(answer => {
+    answer.fits(mentions.size)
+      and not withdrawals.has(mentions[answer.a].entry)
+      and not withdrawals.has(mentions[answer.b].entry)
+  })
+}
+
+// Returns none if the amendments aren't of these entries, if an answer is about one that's
+// withdrawn, or if the entries as corrected and the answers can't all be true.
 pub fn Registry.of(
   take entries: List<Entry>,
   take answers: List<Answer> = [],
@@ -44,6 +54,11 @@ pub fn Registry.of(
   claim every who: List<Int> {
     every days: List<Int> {
       if amendments.suit(entries)
+          and leave_out(
+            answers,
+            mentions_of(amendments.applied_to(entries)),
+            amendments.withdrawals,
+          )
           and is_possible(mentions_of(amendments.applied_to(entries)), answers, who, days) {
         result is not none
       }
@@ -52,6 +67,7 @@ pub fn Registry.of(
 
   if not amendments.suit(entries) { return none }
   mentions = mentions_of(amendments.applied_to(entries))
+  if not leave_out(answers, mentions, amendments.withdrawals) { return none }
   lives = try work_out(mentions, answers)
   Registry { entries, amendments, mentions, answers, lives }
 }
@@ -120,19 +136,73 @@ fn can_stand(mentions: [Mention], answers: [Answer]) -> Bool {
   work_out(mentions, answers) is not none
 }
 
-// Returns false, and changes nothing, if the answer would make a life impossible or contradict
-// another answer.
+// The positions of the answers that are about one of this entry's own names.
+pub fn Registry.answers_about(self, at: Size) -> List<Int> {
+  claim every position: Int {
+    result.has(position)
+      == (@answers.get(position) is some(answer)
+        and (@mentions[answer.a].entry == at or @mentions[answer.b].entry == at))
+  }
+
+  List.filled_by(@answers.size, i => Int(i)).filter(i => {
+    @mentions[@answers[i].a].entry == at or @mentions[@answers[i].b].entry == at
+  })
+}
+
+// Returns false, and changes nothing, if an answer is about one of the entry's names.
+pub fn Registry.withdraw(edit self, at: Size, take reason: Reason) -> Bool {
+  require at < @entries.size
+  claim result == every answer in @answers {
+    @mentions[answer.a].entry != at and @mentions[answer.b].entry != at
+  }
+
+  claim if result { @amendments.withdrawals.get(at) == reason } else { identical(self, old self) }
+  claim differs_by_withdrawal(self, old self, at)
+
+  if not @answers_about(at).is_empty() { return false }
+  @amendments.withdrawals[at] = reason
+  true
+}
+
+pub fn Registry.put_back(edit self, at: Size) {
+  claim not @amendments.withdrawals.has(at) and differs_by_withdrawal(self, old self, at)
+
+  _ = @amendments.withdrawals.swap_remove(at)
+}
+
+// Every answer, correction and range is the same in both, and so is every other withdrawal.
+spec fn differs_by_withdrawal(a: Registry, b: Registry, at: Size) -> Bool {
+  a.entries == b.entries
+    and a.mentions == b.mentions
+    and a.answers == b.answers
+    and a.lives == b.lives
+    and a.amendments.corrections == b.amendments.corrections
+    and every other: Size {
+      other == at or a.amendments.withdrawals.get(other) == b.amendments.withdrawals.get(other)
+    }
+}
+
+pub fn Registry.is_withdrawn(self, mention: Int) -> Bool {
+  @amendments.withdrawals.has(@mentions[mention].entry)
+}
+
+// Returns false, and changes nothing, if the answer would make a life impossible, contradict
+// another answer or be about a withdrawn entry.
 pub fn Registry.give(edit self, answer: Answer) -> Bool {
   claim if result { @answers == old @answers + [answer] } else { identical(self, old self) }
   claim @entries == old @entries and @amendments == old @amendments and @mentions == old @mentions
 
-  // An answer is only refused if there's no way in which it could be true.
+  // An answer is only refused if there's no way in which it could be true, or its entry is
+  // withdrawn.
   claim every who: List<Int> {
     every days: List<Int> {
-      if is_possible(@mentions, old @answers + [answer], who, days) { result }
+      if is_possible(@mentions, old @answers + [answer], who, days) {
+        result or @is_withdrawn(answer.a) or @is_withdrawn(answer.b)
+      }
     }
   }
 
+  if not leave_out([answer], @mentions, @amendments.withdrawals) { return false }
   answers = @answers + [answer]
   @lives = work_out(@mentions, answers) else return false
   @answers = answers

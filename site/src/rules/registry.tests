@@ -1,3 +1,4 @@
+import ./answers { Verdict }
 import ./entries { Age }
 import ./samples { birth, correction, death, marriage, named }
 
@@ -107,4 +108,28 @@ test "no answer is blamed for a correction that's impossible by itself" {
   expect registry.give(link(0, 1))
   child_groom = correction(marriage("1845", named("Jan", age: 5), named("Anna")))
   expect not registry.correct(1, child_groom) and registry.answer_against(1, child_groom) is none
+}
+
+test "an entry is only withdrawn while no answer is about it, and then takes none" (
+  verdict: Verdict,
+) {
+  var registry = four_jans()
+  answer = Answer { a: 0, b: 1, verdict }
+  expect registry.give(Answer { a: 0, b: 4, verdict: :different }) and registry.give(answer)
+  expect registry.answers_about(0) == [0, 1] and registry.answers_about(1) == [1]
+  expect not registry.withdraw(1, "Doubled")
+  registry.undo(1)
+  expect registry.withdraw(1, "Doubled") and not registry.give(answer)
+  expect Registry.of(registry.entries, [answer], registry.amendments) is none
+  registry.put_back(1)
+  expect registry.give(answer)
+}
+
+test "an entry is put back with the correction that it had" {
+  var registry = four_jans()
+  expect registry.correct(2, dying_at(70))
+  before = copy registry
+  expect registry.withdraw(2, "Wrong page") and registry.is_withdrawn(3)
+  registry.put_back(2)
+  expect registry == before
 }

@@ -51,7 +51,7 @@ view Everyone() at "/people" in Layout {
       <hgroup>
         <h1>"People"</h1>
         <p>
-          "{desk.registry.mentions.size.with_noun("name", "names")} in the books, which your links have brought to "
+          "{desk.survey.people.name_count().with_noun("name", "names")} in the books, which your links have brought to "
           "{@rows.size.with_noun("person", "people")}."
         </p>
       </hgroup>
