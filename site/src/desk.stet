@@ -8,7 +8,7 @@ import ./books/work { Work }
 import ./matching/catalog { Catalog, real_names_in }
 import ./matching/effects { Effects }
 import ./matching/survey { Survey }
-import ./rules/amendments { Correction }
+import ./rules/amendments { Correction, Reason }
 import ./rules/answers { Answer }
 import ./rules/entries { Entry }
 
@@ -24,7 +24,6 @@ live store = storage.slot(
 
 pub live truth = @store.value.truth
 pub live registry = @store.value.registry
-pub live withdrawn = @store.value.withdrawn
 pub live is_unreadable = @store.is_unreadable
 
 // Most answers leave all of these as they were, which keeps them from remaking the catalog.
@@ -34,6 +33,11 @@ live withdrawals = @registry.amendments.withdrawals
 
 pub live catalog = Catalog.of(@mentions, real_names: @real_names, withdrawals: @withdrawals)
 pub live survey = Survey.of(@registry, @catalog)
+
+// The older answers that the rules took back, apart from any about an entry that's now withdrawn.
+pub live withdrawn = @store.value.withdrawn.filter(
+  it => not @registry.is_withdrawn(it.a) and not @registry.is_withdrawn(it.b)
+)
 
 // The answer that was last given or undone in this tab, and what that changed.
 pub data Report { answer: Answer, is_undo: Bool, effects: Effects }
@@ -105,6 +109,22 @@ pub fn correct(at: Size, correction: Correction?) -> Outcome {
   // A sheet's rows are checked, but a backup may hold a transcription that never was.
   _ = refuse("That would leave an entry that can't be true.")
   :not_made
+}
+
+pub fn withdraw(at: Size, reason: Reason) -> Bool {
+  if not may_change() { return false }
+  if not @store.change(work => work.registry.withdraw(at, reason)) {
+    return refuse("An answer is about one of that entry's names.")
+  }
+
+  @report = none
+  true
+}
+
+pub fn put_back(at: Size) {
+  if not may_change() { return }
+  @store.change(work => work.registry.put_back(at))
+  @report = none
 }
 
 pub fn forget_withdrawn() {

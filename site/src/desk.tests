@@ -46,14 +46,18 @@ fn changes() -> List<(Text, Text)> {
     ("/books", "Add to the open books"),
     ("/books", "Save correction"),
     ("/books", "Remove correction"),
+    ("/books", "Withdraw entry"),
+    ("/books", css("tbody tr:last-child button")),
   ]
 }
 
-// Work on which each of those buttons does something. It has two people, with two entries each.
+// Work on which each of those buttons does something. It has two people, with two entries each,
+// and a last entry that's withdrawn.
 fn work_on(one: Str, other: Str) -> Text {
   entries =
     [one, other].flat_map(name => [birth("1700", name), death("1760", named(name, age: 60))])
-  var work = Work.of(Books { entries })
+  var work = Work.of(Books { entries: entries + [birth("1790", "Jan")] })
+  expect work.registry.withdraw(4, "Doubled")
   expect work.registry.give(Answer { a: 0, b: 1, verdict: :same })
   expect work.registry.correct(0, correction(birth("1700-05", "Kim")))
   work.withdrawn.push(Answer { a: 0, b: 2, verdict: :same })
@@ -69,6 +73,10 @@ fn open_dialog_for(tab: BrowserTab, button: Str) {
     "Save correction" | "Remove correction" => {
       tab.click(css("tbody tr:first-child button:first-child"))
       tab.type("Date", "1701")
+    }
+    "Withdraw entry" => {
+      tab.click(css("tbody tr:nth-child(4) button:last-child"))
+      tab.type("Reason", "Doubled")
     }
     else => {}
   }
@@ -89,7 +97,7 @@ test "no button changes work that the clerk hasn't been shown" {
   expect tab.stored(:unsent, "work") == work_on("Piet", "Klaas")
 
   // By now she has been shown it. A dialog that was about the other books has to be opened again.
-  if button.ends_with("correction") {
+  if button is "Save correction" | "Remove correction" | "Withdraw entry" {
     tab.click("Close")
     open_dialog_for(tab, button)
   }

@@ -54,11 +54,13 @@ pub action open_books(work: Work, is_from_draft: Bool = false) {
 // What the work holds, as in "27 entries, 1 correction and 0 answers".
 fn contents() -> Text {
   corrections = desk.registry.amendments.corrections.size
+  withdrawals = desk.registry.amendments.withdrawals.size
   var parts: List<Text> = [desk.registry.entries.size.with_noun("entry", "entries")]
   if corrections > 0 {
     parts.push(corrections.with_noun("correction", "corrections"))
   }
 
+  if withdrawals > 0 { parts.push(withdrawals.with_noun("withdrawal", "withdrawals")) }
   "{parts.join(", ")} and {desk.registry.answers.size.with_noun("answer", "answers")}"
 }
 

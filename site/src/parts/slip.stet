@@ -28,10 +28,11 @@ pub view Slip(mention: Int, on.correct) {
   </figure>
 }
 
-// The transcription that a mention is in, as a sentence whose names lead to their people.
+// The transcription that a mention is in, as a sentence whose names lead to their people, if they
+// have any.
 pub view Wording(mention: Int, marked: Role? = none) {
   for i, piece in prose.sentence(desk.registry.transcription_of(mention)) key i {
-    if piece.role is some(role) {
+    if piece.role is some(role) and not desk.registry.is_withdrawn(mention) {
       <a href="/people/{desk.registry.beside(mention, role)}">
         if role == marked { <mark>{piece.text}</mark> } else { {piece.text} }
       </a>

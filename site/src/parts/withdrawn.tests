@@ -1,4 +1,5 @@
 import test_tabs { css, open_tab, role }
+import ../screens/steps { withdraw }
 
 with test_tabs
 
@@ -30,6 +31,16 @@ test "older work loses only the link that can't be true, and the page says so un
   tab.click("Dismiss")
   tab.reload()
   expect tab.count(css(".withdrawn")) == 0 and tab.texts(css(".progress dd"))[1] == "1"
+}
+
+test "a link that was taken back isn't listed while one of its entries is withdrawn" {
+  tab = open_tab("/answers")
+  tab.store(:unsent, "work", older_work)
+  tab.click("Undo answer 2")
+  withdraw(tab, 2, "Wrong page")
+  expect tab.is_visible("Reason: Wrong page") and tab.count(css(".withdrawn")) == 0
+  tab.click("Put back B, p. 3")
+  expect tab.texts(css(".withdrawn small")) == ["born 1822 · died 1880"]
 }
 
 test "an older entry whose ages can't be true is shown as written, and says that they aren't used" {

@@ -1,4 +1,4 @@
-// The entries as they were transcribed, and the ways to load others.
+// The entries as they were transcribed, and the ways to amend them or load others.
 import browser
 import fields
 import icons { Icon }
@@ -14,11 +14,13 @@ import ../parts/amended { Amended }
 import ../parts/corrector { Corrector }
 import ../parts/loader { Loader }
 import ../parts/slip { Wording }
+import ../parts/withdrawer { Withdrawer }
 import ../words/changes
 import ../words/prose
 import ./layout { Layout }
 
-// `at` is the entry's position, and `subject` is its first mention.
+// `at` is the entry's position, and `subject` is its first mention. The last two are empty unless
+// it's corrected or withdrawn.
 data Row {
   at: Size,
   subject: Int,
@@ -27,7 +29,8 @@ data Row {
   source: Text,
   wording: Text,
   note: Text,
-  amended: Text,
+  correction: Text,
+  withdrawal: Text,
 }
 
 Row is fields.Fields
@@ -45,26 +48,32 @@ fn rows() -> List<Row> {
       source: entry.citation(),
       wording: prose.plain_sentence(entry),
       note: entry.note,
-      amended: changes.lines(desk.registry, mention.entry).join(" "),
+      correction: changes.lines(desk.registry, mention.entry).join(" "),
+      withdrawal: desk.registry.amendments.withdrawals.get(mention.entry) else "",
     })
   }
 
   found
 }
 
-view Books() at "/books" in Layout {
+fn Row.is_withdrawn(self) -> Bool { not @withdrawal.is_empty() }
+fn Row.is_amended(self) -> Bool { @is_withdrawn() or not @correction.is_empty() }
+
+view Books(edit amended: Bool = false) at "/books" in Layout {
   var is_loading = false
   var correcting: Size? = none
+  var withdrawing: Size? = none
+  live listed = rows().filter(row => not @amended or row.is_amended())
   live columns = [
     column("source", "Book and page"),
     column("date", "Date"),
     column("kind", "Kind", filter: true),
     column("wording", "Entry", sortable: false, cell_class: "wrap", also_shows: [
-      "note", "amended",
+      "note", "correction", "withdrawal",
     ]),
-    actions_column("Amend", width: 96),
+    actions_column("Amend", width: 172),
   ]
-  live table = data_table.table(rows(), row => "{row.subject}", @columns, default_sort: "date")
+  live table = data_table.table(@listed, row => "{row.subject}", @columns, default_sort: "date")
 
   <title>"Books · One Life, Several Records"</title>
   <main class="flow">
@@ -82,15 +91,18 @@ view Books() at "/books" in Layout {
         </button>
       </div>
     </header>
-    <DataTable table={@table} label="Entries">
+    <DataTable table={@table} label="Entries" empty={if @amended { "No entry is corrected or withdrawn." } else { "" }}>
+      view filters() {
+        <label>
+          <input type="checkbox" role="switch" checked={edit @amended}/>"Only corrected and withdrawn"
+        </label>
+      }
       view cell(row, field) {
         if field == "wording" {
-          <span class="wording"><Wording mention={row.subject}/>" "<i>{row.note}</i></span>
+          <span class="wording" class.muted={row.is_withdrawn()}><Wording mention={row.subject}/>" "<i>{row.note}</i></span>
           <Amended entry={row.at}/>
         } else if field == "actions" {
-          <button class="small" aria-label="Correct {row.source}" on.click={@correcting = row.at}>
-            "Correct"
-          </button>
+          <AmendButtons row={row} on.correct={@correcting = row.at} on.withdraw={@withdrawing = row.at}/>
         } else {
           "{@table.cell_text(row, field)}"
         }
@@ -99,7 +111,30 @@ view Books() at "/books" in Layout {
     <Backup/>
     if @is_loading { <Loader on.close={@is_loading = false}/> }
     if @correcting is some(at) { <Corrector at={at} on.close={@correcting = none}/> }
+    if @withdrawing is some(at) { <Withdrawer at={at} on.close={@withdrawing = none}/> }
   </main>
+}
+
+view AmendButtons(row: Row, on.correct, on.withdraw) {
+  verb = if row.is_withdrawn() { "Put back" } else { "Withdraw" }
+
+  <div class="amend">
+    if not row.is_withdrawn() {
+      <button class="small" aria-label="Correct {row.source}" on.click={on.correct()}>"Correct"</button>
+    }
+    // One button does both, so that it keeps the focus. A double click mustn't do one and then the
+    // other, or put back the row that moves under the pointer.
+    <button
+      class="small"
+      aria-label="{verb} {row.source}"
+      on.click={
+        if event.click_count > 1 { return }
+        if row.is_withdrawn() { desk.put_back(row.at) } else { on.withdraw() }
+      }
+    >
+      {verb}
+    </button>
+  </div>
 }
 
 view InventMenu() {
@@ -122,7 +157,7 @@ view Backup() {
   <section>
     <h2>"Backup"</h2>
     <p class="muted">
-      "Your entries, corrections and answers are kept in this browser alone. A backup holds them all."
+      "Your entries, corrections, withdrawals and answers are kept in this browser alone. A backup holds them all."
     </p>
     <div class="row">
       <button on.click={Files.download(File([desk.backup()], "Registry backup.json"))}>

@@ -88,3 +88,10 @@ pub fn correct(tab: BrowserTab, source: Str, field: Str, text: Str) {
   tab.click("Correct {source}")
   save_correction(tab, field, text)
 }
+
+pub fn withdraw(tab: BrowserTab, row: Int, reason: Str) {
+  tab.visit("/books")
+  tab.click(css("tbody tr:nth-child({row}) button", text: "Withdraw"))
+  tab.type("Reason", reason)
+  tab.press("enter")
+}
