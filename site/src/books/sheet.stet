@@ -1,6 +1,7 @@
 // Reads transcriptions from a sheet, which has a row for each entry.
 import csv
 import unicode
+import ../rules/amendments { Correction }
 import ../rules/dates { Date, first_year, last_year }
 import ../rules/entries { Age, Entry, Kind, Named, Role, Sex, longest_life }
 import ../rules/registry { Registry }
@@ -78,26 +79,53 @@ fn read_rows(text: Str) -> Reading {
 
 // The entries that have yet to be loaded. So a sheet that has grown can be added again, without
 // doubling its old rows.
-pub fn Reading.not_in(self, loaded: [Entry]) -> List<Entry> {
+pub fn Reading.not_in(self, loaded: [Entry], corrections: Map<Size, Correction>) -> List<Entry> {
+  require every at, _ in corrections { at < loaded.size }
+
   // Once they're added, the books have each entry as often as the sheet does, unless they had more.
+  // A row is only left out beyond that for an entry that's corrected to read like it.
   claim every entry: Entry {
-    times_in(loaded, entry) + times_in(result, entry)
-      == max(times_in(loaded, entry), times_in(@entries, entry))
+    lacked = max(0, times_in(@entries, entry) - times_in(loaded, entry))
+    lacked - corrections.values().count(it => it.entry == entry)
+      <= times_in(result, entry)
+      <= lacked
   }
 
-  // Twins may have equal rows, so each loaded entry accounts for only one.
+  // No entry accounts for two rows.
+  claim @entries.size - result.size <= loaded.size
+
+  // Transcriptions are matched first, and those that find no row may then have one as corrected.
+  var (unseen, rowless) = left_unmatched(@entries, loaded)
+  for at, correction in corrections {
+    row = unseen.find(correction.entry) else continue
+    written = rowless.find(loaded[at]) else continue
+    _ = unseen.remove(row)
+    _ = rowless.remove(written)
+  }
+
+  unseen
+}
+
+// What's left of each list once equal entries are paired off. Twins may have equal rows, so each
+// loaded entry accounts for only one.
+fn left_unmatched(rows: [Entry], loaded: [Entry]) -> (List<Entry>, List<Entry>) {
+  claim every entry: Entry {
+    times_in(result.0, entry) == max(0, times_in(rows, entry) - times_in(loaded, entry))
+  }
+
+  claim rows.size - result.0.size == loaded.size - result.1.size
+
   var unmatched: List<Entry> = loaded, unseen = List<Entry>()
-  for i, entry in @entries {
+  for i, entry in rows {
     invariant every other: Entry {
-      times_in(unmatched, other) == max(0, times_in(loaded, other) - times_in(@entries[..i], other))
-        and times_in(unseen, other)
-          == max(0, times_in(@entries[..i], other) - times_in(loaded, other))
+      times_in(unmatched, other) == max(0, times_in(loaded, other) - times_in(rows[..i], other))
+        and times_in(unseen, other) == max(0, times_in(rows[..i], other) - times_in(loaded, other))
     }
 
     if unmatched.find(entry) is some(at) { _ = unmatched.remove(at) } else { unseen.push(entry) }
   }
 
-  unseen
+  (unseen, unmatched)
 }
 
 spec fn times_in(entries: [Entry], entry: Entry) -> Int { entries.count(it => it == entry) }

@@ -188,6 +188,17 @@ test "a sex can be changed or blanked" {
   expect tab.is_disabled("Same person") == is_ruled_out
 }
 
+test "adding the sheet again adds nothing, whether or not it has been mended" {
+  tab = with_books(two_jans())
+  correct_and_link(tab)
+  tab.click("Books")
+  tab.click("Load transcriptions")
+  for (stated, lacking) in [(60, 0), (56, 0), (57, 1)] {
+    tab.type(css("textarea"), two_jans(deceased: "Jan Smit,m,{stated}"))
+    expect tab.is_visible("Read 2 entries, with {lacking} that the open books don't have.")
+  }
+}
+
 test "a correction and its link outlast a reload, and a backup carries them to another browser" {
   tab = with_books(two_jans())
   correct_and_link(tab)
