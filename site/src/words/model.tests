@@ -2,6 +2,7 @@
 // only the registry, and shares nothing with the code that gathers people or writes histories.
 import random { Rng }
 import ../rules/answers { Answer, Verdict }
+import ../rules/entries { Entry, Role }
 import ../rules/mentions { Mention }
 import ../rules/registry { Registry }
 import ../rules/spans { Span }
@@ -34,7 +35,7 @@ pub fn after(registry: Registry, step: Step) -> Registry? {
     :undo(position) => _ = answers.remove(position)
   }
 
-  Registry.of(registry.entries, answers)
+  Registry.of(registry.entries, answers, registry.amendments)
 }
 
 fn range(years: Span) -> Text {
@@ -46,7 +47,14 @@ pub fn died(registry: Registry, mention: Int) -> Text { range(registry.died(ment
 
 // A mention of each person.
 pub fn everyone(registry: Registry) -> List<Int> {
-  List.filled_by(registry.mentions.size, i => i).filter(i => registry.person_of(i) == i)
+  List.filled_by(registry.mentions.size, i => i).filter(i => {
+    registry.person_of(i) == i and not registry.amendments.withdrawals.has(registry.mentions[i].entry)
+  })
+}
+
+fn as_corrected(registry: Registry, mention: Int) -> Entry {
+  at = registry.mentions[mention].entry
+  registry.amendments.corrections.get(at)?.entry else registry.entries[at]
 }
 
 // All the mentions of this one's person, in order of date.
@@ -55,7 +63,7 @@ pub fn records(registry: Registry, mention: Int) -> List<Int> {
     .filled_by(registry.mentions.size, i => i)
     .filter(i => registry.person_of(i) == registry.person_of(mention))
     .sorted_by(i => {
-      date = registry.entries[registry.mentions[i].entry].date
+      date = as_corrected(registry, i).date
       (date.year, date.month else 1, date.day else 1, turn_in_the_day(registry.mentions[i]))
     })
 }
@@ -70,12 +78,37 @@ fn turn_in_the_day(mention: Mention) -> Int {
 }
 
 pub fn date(registry: Registry, mention: Int) -> Text {
-  registry.entries[registry.mentions[mention].entry].date.in_words()
+  as_corrected(registry, mention).date.in_words()
 }
 
 pub fn source(registry: Registry, mention: Int) -> Text {
   entry = registry.entries[registry.mentions[mention].entry]
   "{entry.book}, p. {entry.page}"
+}
+
+// All that a correction can change.
+fn correctable(entry: Entry) -> List<Text> {
+  var found: List<Text> = [entry.date.in_words(), entry.sex?.name else "blank"]
+  for named in Role.all.filter_map(role => entry.named(role)) {
+    found.push("“{named.name}”")
+    found.push(named.age.map(age => "{age}") else "blank")
+    found.push(if named.is_late { "late" } else { "not late" })
+  }
+
+  found
+}
+
+// What has to follow a citation: every change as written and as corrected, and the reason.
+fn disclosed(registry: Registry, mention: Int) -> List<Text> {
+  at = registry.mentions[mention].entry
+  correction = registry.amendments.corrections.get(at) else return []
+  var found = List<Text>()
+  for i, written in correctable(registry.entries[at]) {
+    now = correctable(correction.entry)[i]
+    if written != now { found.push("written as {written}, corrected to {now}.") }
+  }
+
+  found + [correction.reason]
 }
 
 // The spelling that's used most, or the earliest of those that tie. Any real name beats "unknown".
@@ -114,7 +147,8 @@ pub fn family(registry: Registry, mention: Int) -> List<(Text, Int)> {
   found.keys().filter(((title, id)) => title != "Had a child with" or not found.has(("Spouse", id)))
 }
 
-// What a history has to get right: its years, its relatives in any order, and its events' sources.
+// What a history has to get right: its years, its relatives in any order, and its events' sources,
+// each with its correction.
 pub data Facts { name: Text, years: List<Text>, relatives: List<Text>, events: List<Text> }
 pub Facts is Ordered
 
@@ -131,7 +165,7 @@ pub fn facts(registry: Registry, mention: Int) -> Facts {
       )
       .sorted(),
     events: records(registry, mention)
-      .map(i => "{date(registry, i)}:   Source: {source(registry, i)}"),
+      .map(i => "{date(registry, i)}: {([source(registry, i)] + disclosed(registry, i)).join(" | ")}"),
   }
 }
 
@@ -144,7 +178,10 @@ pub fn facts_in(document: Str) -> Facts {
     name: head[0],
     years: head[2..4].map(line => "{line}"),
     relatives: head[4..].map(line => "{line}").sorted(),
-    events: events.map(lines => "{lines[0].cut(':').0}: {lines[lines.size - 1]}"),
+    events: events.map(lines => {
+      cited = lines.find_where(line => line.starts_with("  Source: ")) else panic("it has no source")
+      "{lines[0].cut(':').0}: {lines[cited..].map(line => line.cut_text(": ").1 else "").join(" | ")}"
+    }),
   }
 }
 
