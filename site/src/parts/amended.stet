@@ -6,7 +6,9 @@ pub view Amended(entry: Size) {
   lines = changes.lines(desk.registry, entry)
 
   if desk.registry.amendments.withdrawals.get(entry) is some(reason) {
-    <div class="amended"><strong class="danger">"Withdrawn"</strong><div>"Reason: {reason}"</div></div>
+    <div class="amended">
+      <strong class="danger">"Withdrawn"</strong><div>"Reason: {reason}"</div>
+    </div>
   }
   if not lines.is_empty() {
     <div class="amended">

@@ -60,7 +60,10 @@ fn contents() -> Text {
     parts.push(corrections.with_noun("correction", "corrections"))
   }
 
-  if withdrawals > 0 { parts.push(withdrawals.with_noun("withdrawal", "withdrawals")) }
+  if withdrawals > 0 {
+    parts.push(withdrawals.with_noun("withdrawal", "withdrawals"))
+  }
+
   "{parts.join(", ")} and {desk.registry.answers.size.with_noun("answer", "answers")}"
 }
 

@@ -44,7 +44,9 @@ view WithdrawalForm(at: Size, on.close) {
     <p class="muted">"It stays on Books, where you can put it back."</p>
     <footer>
       <button type="button" class="ghost" on.click={on.close()}>"Cancel"</button>
-      <button class="primary" disabled={@is_withdrawn or not @in_way.is_empty()}>"Withdraw entry"</button>
+      <button class="primary" disabled={@is_withdrawn or not @in_way.is_empty()}>
+        "Withdraw entry"
+      </button>
     </footer>
   </form>
 }

@@ -3,7 +3,6 @@
 // withdrawn.
 import json
 import random { Rng }
-import ../books/invented { Books }
 import ../books/westerveen
 import ../books/work { Work }
 import ../matching/catalog { Catalog, Pair, real_names_in }

@@ -91,18 +91,29 @@ view Books(edit amended: Bool = false) at "/books" in Layout {
         </button>
       </div>
     </header>
-    <DataTable table={@table} label="Entries" empty={if @amended { "No entry is corrected or withdrawn." } else { "" }}>
+    <DataTable
+      table={@table}
+      label="Entries"
+      empty={if @amended { "No entry is corrected or withdrawn." } else { "" }}
+    >
       view filters() {
         <label>
-          <input type="checkbox" role="switch" checked={edit @amended}/>"Only corrected and withdrawn"
+          <input type="checkbox" role="switch" checked={edit @amended}/>
+          "Only corrected and withdrawn"
         </label>
       }
       view cell(row, field) {
         if field == "wording" {
-          <span class="wording" class.muted={row.is_withdrawn()}><Wording mention={row.subject}/>" "<i>{row.note}</i></span>
+          <span class="wording" class.muted={row.is_withdrawn()}>
+            <Wording mention={row.subject}/>" "<i>{row.note}</i>
+          </span>
           <Amended entry={row.at}/>
         } else if field == "actions" {
-          <AmendButtons row={row} on.correct={@correcting = row.at} on.withdraw={@withdrawing = row.at}/>
+          <AmendButtons
+            row={row}
+            on.correct={@correcting = row.at}
+            on.withdraw={@withdrawing = row.at}
+          />
         } else {
           "{@table.cell_text(row, field)}"
         }
@@ -120,7 +131,9 @@ view AmendButtons(row: Row, on.correct, on.withdraw) {
 
   <div class="amend">
     if not row.is_withdrawn() {
-      <button class="small" aria-label="Correct {row.source}" on.click={on.correct()}>"Correct"</button>
+      <button class="small" aria-label="Correct {row.source}" on.click={on.correct()}>
+        "Correct"
+      </button>
     }
     // One button does both, so that it keeps the focus. A double click mustn't do one and then the
     // other, or put back the row that moves under the pointer.

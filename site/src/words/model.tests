@@ -48,7 +48,8 @@ pub fn died(registry: Registry, mention: Int) -> Text { range(registry.died(ment
 // A mention of each person.
 pub fn everyone(registry: Registry) -> List<Int> {
   List.filled_by(registry.mentions.size, i => i).filter(i => {
-    registry.person_of(i) == i and not registry.amendments.withdrawals.has(registry.mentions[i].entry)
+    registry.person_of(i) == i
+      and not registry.amendments.withdrawals.has(registry.mentions[i].entry)
   })
 }
 
@@ -164,8 +165,9 @@ pub fn facts(registry: Registry, mention: Int) -> Facts {
         )) => "{title}: {name(registry, id)} (born {born(registry, id)}, died {died(registry, id)})"
       )
       .sorted(),
-    events: records(registry, mention)
-      .map(i => "{date(registry, i)}: {([source(registry, i)] + disclosed(registry, i)).join(" | ")}"),
+    events: records(registry, mention).map(
+      i => "{date(registry, i)}: {([source(registry, i)] + disclosed(registry, i)).join(" | ")}"
+    ),
   }
 }
 
@@ -179,7 +181,8 @@ pub fn facts_in(document: Str) -> Facts {
     years: head[2..4].map(line => "{line}"),
     relatives: head[4..].map(line => "{line}").sorted(),
     events: events.map(lines => {
-      cited = lines.find_where(line => line.starts_with("  Source: ")) else panic("it has no source")
+      cited =
+        lines.find_where(line => line.starts_with("  Source: ")) else panic("it has no source")
       "{lines[0].cut(':').0}: {lines[cited..].map(line => line.cut_text(": ").1 else "").join(" | ")}"
     }),
   }
