@@ -86,7 +86,7 @@ pub fn Reading.not_in(self, loaded: [Entry], corrections: Map<Size, Correction>)
   // A row is only left out beyond that for an entry that's corrected to read like it.
   claim every entry: Entry {
     lacked = max(0, times_in(@entries, entry) - times_in(loaded, entry))
-    lacked - corrections.values().count(it => it.entry == entry)
+    lacked - times_corrected_to(corrections, corrections.keys(), entry)
       <= times_in(result, entry)
       <= lacked
   }
@@ -96,8 +96,16 @@ pub fn Reading.not_in(self, loaded: [Entry], corrections: Map<Size, Correction>)
 
   // Transcriptions are matched first, and those that find no row may then have one as corrected.
   var (unseen, rowless) = left_unmatched(@entries, loaded)
-  for at, correction in corrections {
-    row = unseen.find(correction.entry) else continue
+  spec before = unseen
+  corrected = corrections.keys()
+  for i, at in corrected {
+    invariant every entry: Entry {
+      0
+        <= times_in(before, entry) - times_in(unseen, entry)
+        <= times_corrected_to(corrections, corrected[..i], entry)
+    }
+
+    row = unseen.find(corrections[at].entry) else continue
     written = rowless.find(loaded[at]) else continue
     _ = unseen.remove(row)
     _ = rowless.remove(written)
@@ -129,6 +137,10 @@ fn left_unmatched(rows: [Entry], loaded: [Entry]) -> (List<Entry>, List<Entry>) 
 }
 
 spec fn times_in(entries: [Entry], entry: Entry) -> Int { entries.count(it => it == entry) }
+
+spec fn times_corrected_to(corrections: Map<Size, Correction>, among: [Size], entry: Entry) -> Int {
+  among.count(at => corrections.get(at)?.entry == entry)
+}
 
 // An unknown column is refused, since to skip it would lose part of a transcription unseen.
 fn check_columns(names: [Text]) {

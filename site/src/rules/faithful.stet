@@ -108,6 +108,37 @@ pub proof fn more_entries_move_nobody(
   same_places(entries, mentions, more_entries, more_mentions, mentions.size)
 }
 
+// Each entry has a name in just the same roles in both lists, as far as the first one goes.
+pub spec fn have_same_roles(entries: [Entry], others: [Entry]) -> Bool {
+  entries.size <= others.size and every index, entry in entries {
+    every role: Role {
+      (name_in(entry, role) is none) == (name_in(others[index], role) is none)
+    }
+  }
+}
+
+// Each position is that of the same role in the same entry.
+pub spec fn are_same_names(mentions: [Mention], others: [Mention]) -> Bool {
+  mentions.size == others.size and every i, mention in mentions {
+    mention.entry == others[i].entry and mention.role == others[i].role
+  }
+}
+
+// Nor may correcting an entry move one.
+pub proof fn corrections_move_nobody(
+  entries: [Entry],
+  mentions: [Mention],
+  corrected: [Entry],
+  corrected_mentions: [Mention],
+) {
+  require are_faithful(mentions, entries) and are_faithful(corrected_mentions, corrected)
+  require entries.size == corrected.size and have_same_roles(entries, corrected)
+  claim are_same_names(mentions, corrected_mentions)
+
+  same_places(entries, mentions, corrected, corrected_mentions, mentions.size)
+  same_places(corrected, corrected_mentions, entries, mentions, corrected_mentions.size)
+}
+
 // Both lists are in order and leave nobody out, so each next name is the same in both.
 proof fn same_places(
   entries: [Entry],
@@ -117,7 +148,7 @@ proof fn same_places(
   count: Int,
 ) {
   require are_faithful(mentions, entries) and are_faithful(more_mentions, more_entries)
-  require entries.is_prefix_of(more_entries) and 0 <= count <= mentions.size
+  require have_same_roles(entries, more_entries) and 0 <= count <= mentions.size
   claim count <= more_mentions.size and every i in 0..count {
     mentions[i].entry == more_mentions[i].entry and mentions[i].role == more_mentions[i].role
   }

@@ -1,6 +1,6 @@
 // What the page promises, in a clerk's terms. Each is proved of every Registry that can exist.
 import ./answers { Answer }
-import ./entries { Entry, Kind }
+import ./entries { Entry, Kind, Role }
 import ./faithful { child_in, name_in, sex_in, spouse_in }
 import ./possible {
   closes, could_be_spaced, earliest, follows_links, holds_together, latest, months, mothered, opens,
@@ -291,6 +291,37 @@ pub proof fn nobody_is_joined_unasked(registry: Registry, a: Int, b: Int, labels
   require labels.size == registry.mentions.size and follows_links(labels, registry.answers)
   require are_one_person(registry, a, b)
   claim labels[a] == labels[b]
+}
+
+// A withdrawn entry's names are in no answer, and are joined to nobody.
+pub proof fn the_withdrawn_stand_alone(registry: Registry, withdrawn: Int, other: Int) {
+  require is_mention(registry, withdrawn) and is_mention(registry, other) and other != withdrawn
+  require registry.amendments.withdrawals.has(registry.mentions[withdrawn].entry)
+  claim every answer in registry.answers { answer.a != withdrawn and answer.b != withdrawn }
+  claim not are_one_person(registry, withdrawn, other)
+
+  spec labels = List.filled_by(registry.mentions.size, i => if i == withdrawn { 1 } else { 0 })
+  if are_one_person(registry, withdrawn, other) {
+    nobody_is_joined_unasked(registry, withdrawn, other, labels)
+  }
+}
+
+// Whatever is corrected, an entry is of the same kind, in the same place in the same book, and
+// names someone in just the same roles.
+pub proof fn a_correction_keeps_the_source(registry: Registry, i: Int, role: Role) {
+  require is_mention(registry, i)
+
+  spec written = registry.entries[registry.mentions[i].entry]
+  spec now = entry_at(registry, i)
+  claim registry.entry_of(i) == now and registry.transcription_of(i) == written
+  claim now.kind == written.kind and now.book == written.book and now.page == written.page
+  claim now.place == written.place and now.note == written.note
+  claim (name_in(now, role) is none) == (name_in(written, role) is none)
+  claim if registry.amendments.corrections.get(registry.mentions[i].entry) is some(correction) {
+    now == correction.entry and now != written and not now.are_ages_doubted
+  } else {
+    now == written
+  }
 }
 
 // No range leaves out a day on which someone could have been born, or could have died.

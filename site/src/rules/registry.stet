@@ -4,7 +4,9 @@
 import ./amendments { Amendments, Correction, Reason }
 import ./answers { Answer }
 import ./entries { Entry, Role }
-import ./faithful { are_faithful, more_entries_move_nobody }
+import ./faithful {
+  are_faithful, are_same_names, corrections_move_nobody, more_entries_move_nobody,
+}
 import ./lives { Lives, birth_of, day_of, death_of, work_out }
 import ./mentions { Mention, mentions_of, number_the_entries, point_inside }
 import ./possible { could_stand, is_possible }
@@ -99,10 +101,21 @@ pub fn Registry.correct(edit self, at: Size, correction: Correction?) -> Bool {
   spec amended = (old @amendments).correcting(at, correction)
   claim if result { @amendments == amended } else { identical(self, old self) }
   claim result == (Registry.of(old @entries, old @answers, amended) is not none)
+
+  // Every answer stands, and is still about the same two names.
   claim @entries == old @entries and @answers == old @answers
+  claim are_same_names(old @mentions, @mentions)
 
   amendments = @amendments.correcting(at, correction)
-  self = Registry.of(copy @entries, copy @answers, amendments) else return false
+  corrected = Registry.of(copy @entries, copy @answers, amendments) else return false
+  proof corrections_move_nobody(
+    @amendments.applied_to(@entries),
+    @mentions,
+    corrected.amendments.applied_to(corrected.entries),
+    corrected.mentions,
+  )
+
+  self = corrected
   true
 }
 
@@ -110,10 +123,10 @@ pub fn Registry.correct(edit self, at: Size, correction: Correction?) -> Bool {
 // correction. Returns none if no answer is to blame.
 pub fn Registry.answer_against(self, at: Size, correction: Correction?) -> Size? {
   spec named = mentions_of(@amendments.correcting(at, correction).applied_to(@entries))
-  claim (result is none) == (can_stand(named, @answers) or not can_stand(named, []))
+  claim (result is none) == (could_all_stand(named, @answers) or not could_all_stand(named, []))
   claim if result is some(first) {
     first < @answers.size and every count in 0..=@answers.size {
-      can_stand(named, @answers[..count]) == (count <= first)
+      could_all_stand(named, @answers[..count]) == (count <= first)
     }
   }
 
@@ -123,15 +136,43 @@ pub fn Registry.answer_against(self, at: Size, correction: Correction?) -> Size?
   // Fewer answers never rule out more, so it's found by halves. One at a time could take minutes.
   var standing = 0, failing: Int = @answers.size
   while failing - standing > 1 {
+    invariant 0 <= standing < failing <= @answers.size
+    invariant could_all_stand(mentions, @answers[..standing])
+      and not could_all_stand(mentions, @answers[..failing])
+
     middle = (standing + failing) / 2
     if can_stand(mentions, @answers[..middle]) { standing = middle } else { failing = middle }
+  }
+
+  prove every count in 0..=@answers.size {
+    could_all_stand(mentions, @answers[..count]) == (count <= standing)
+  } by {
+    if count <= standing {
+      fewer_answers_stand(mentions, @answers[..count], @answers[..standing])
+    } else {
+      fewer_answers_stand(mentions, @answers[..failing], @answers[..count])
+    }
   }
 
   standing
 }
 
+spec fn could_all_stand(mentions: [Mention], answers: [Answer]) -> Bool {
+  any lives: Lives { could_stand(mentions, answers, lives) }
+}
+
+proof fn fewer_answers_stand(mentions: [Mention], fewer: [Answer], more: [Answer]) {
+  require fewer.is_prefix_of(more)
+  claim if could_all_stand(mentions, more) { could_all_stand(mentions, fewer) }
+
+  prove every lives: Lives {
+    if could_stand(mentions, more, lives) { could_stand(mentions, fewer, lives) }
+  }
+}
+
 fn can_stand(mentions: [Mention], answers: [Answer]) -> Bool {
   proved require point_inside(mentions) and number_the_entries(mentions)
+  claim result == could_all_stand(mentions, answers)
 
   work_out(mentions, answers) is not none
 }
