@@ -136,6 +136,8 @@ pub proof fn corrections_move_nobody(
   claim are_same_names(mentions, corrected_mentions)
 
   same_places(entries, mentions, corrected, corrected_mentions, mentions.size)
+
+  // The same holds the other way round, so neither list is the longer.
   same_places(corrected, corrected_mentions, entries, mentions, corrected_mentions.size)
 }
 

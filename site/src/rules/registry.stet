@@ -150,6 +150,7 @@ pub fn Registry.answer_against(self, at: Size, correction: Correction?) -> Size?
     if count <= standing {
       fewer_answers_stand(mentions, @answers[..count], @answers[..standing])
     } else {
+      // If this many could stand, so could the fewer that were found to fail.
       fewer_answers_stand(mentions, @answers[..failing], @answers[..count])
     }
   }
@@ -164,10 +165,6 @@ spec fn could_all_stand(mentions: [Mention], answers: [Answer]) -> Bool {
 proof fn fewer_answers_stand(mentions: [Mention], fewer: [Answer], more: [Answer]) {
   require fewer.is_prefix_of(more)
   claim if could_all_stand(mentions, more) { could_all_stand(mentions, fewer) }
-
-  prove every lives: Lives {
-    if could_stand(mentions, more, lives) { could_stand(mentions, fewer, lives) }
-  }
 }
 
 fn can_stand(mentions: [Mention], answers: [Answer]) -> Bool {
