@@ -14,7 +14,7 @@ It's written in Stet, whose pages are experimental. It has only been tried in Ch
 - **Queue** opens on a sample village. Answer *Same person* (S), *Different* (D) or *Unsure* (U), and undo with Z. The likeliest pair comes first. A likeness is only a guide, so read the notes too.
 - **People** has a life history for each person, citing book and page, to print or export as text. From there you can compare them with anyone, such as someone with a nickname or a married name. Type a whole name to see all who have it.
 - **Ruled out** says why each pair can't be, and **Answers** can undo any answer, however old. If the books are invented, it can also mark your answers.
-- **Books** loads up to 3,000 entries from a CSV file or pasted cells, invents a hamlet, a village or a town, and makes a backup. [The sample](site/src/books/westerveen.csv) shows the columns. What's typed there is kept until it's loaded, a file takes its place or the tab is closed.
+- **Books** loads up to 3,000 entries from a CSV file or pasted cells, invents a hamlet, a village or a town, corrects or withdraws an entry, and makes a backup. [The sample](site/src/books/westerveen.csv) shows the columns. What's typed there is kept until it's loaded, a file takes its place or the tab is closed.
 
 ## Correcting and withdrawing
 
@@ -68,7 +68,7 @@ Work that was saved under looser rules still opens. Any link that they now refus
 
 ## What's proved
 
-These hold for any entries and any answers, including those read from a backup. Most are stated in [promises.stet](site/src/rules/promises.stet), and the rest in [registry.stet](site/src/rules/registry.stet), [people.stet](site/src/matching/people.stet), [sheet.stet](site/src/books/sheet.stet) and [work.stet](site/src/books/work.stet).
+These hold for any entries, corrections, withdrawals and answers, including those read from a backup. What they say of an entry is said of it as corrected. Most are stated in [promises.stet](site/src/rules/promises.stet), and the rest in [registry.stet](site/src/rules/registry.stet), [people.stet](site/src/matching/people.stet), [sheet.stet](site/src/books/sheet.stet) and [work.stet](site/src/books/work.stet).
 
 - Every name in an entry is listed once, with the date, age, sex, spouse, co-parent and child that the entry gives it.
 - Nobody has two births or two deaths, or is both male and female.
@@ -83,14 +83,18 @@ These hold for any entries and any answers, including those read from a backup. 
 - Two names that were judged different are never one person, whatever else is linked. Two that were linked always are, and only links join names.
 - Giving an answer and undoing it leaves everything as it was. An older answer can always be undone too, and the ranges are then those that the other answers alone would give.
 - More answers never widen a range.
-- No answer or undo changes an entry. Adding entries leaves the earlier ones as they were, and each answer about the same two names.
-- The rows that are picked from a sheet to be added are just those that the books lack, even if two rows are equal.
-- The registry refuses an answer, or a set of books, only if it breaks a rule under "What counts as possible".
+- No answer, undo, correction or withdrawal changes a transcription, and no answer or undo changes a correction or a withdrawal. Adding entries leaves the earlier ones as they were, and each answer about the same two names.
+- A correction differs from its transcription, and changes no kind, book, page, place or note. It adds or removes no name, and its ages are used.
+- Making, changing or removing a correction keeps every answer, about the same two names, and the ranges are then those of the corrected entries. If the answers couldn't all stand, nothing changes, and the one that's found to be in the way is the first that couldn't stand with those before it.
+- An entry is withdrawn just when no answer is about its names, and those that are found are all of them. It can always be put back. Neither step changes an answer, a correction or a range.
+- A withdrawn entry's names are in no answer and no person. That they're in no pair, count, search or export is only tested.
+- The rows that are picked from a sheet to be added are those that the transcriptions lack, even if two rows are equal. One more is left out at most for each entry that's corrected to read like it, and no more are left out in all than there are entries. Which rows the corrections account for is only tested.
+- The registry refuses an answer, or a set of books, only if it breaks a rule under "What counts as possible" or "Correcting and withdrawing".
 - What it accepts keeps every rule under "What counts as possible" at once, apart from the spacing of births, which it keeps for each two children. A range leaves out no year that's possible, and both of its ends keep every rule but that one.
 - Each person whom the screens draw from has the registry's years, and all of their own entries and nobody else's.
 - Nobody is listed as a person's spouse unless one of that person's entries names the two as a couple. That every spouse is listed is only tested.
 - A person's entries are in order: the dates never run backward, nothing comes before their birth, and after their death they don't marry, give birth or have an age. That a vague entry is placed by the first day that's left to it is only tested.
-- Older work that opens has lost no entry, and each of its answers either stands or is listed as taken back.
+- Older work that opens has lost no entry, correction or withdrawal, and each of its answers either stands or is listed as taken back.
 
 "Possible" is defined in [possible.stet](site/src/rules/possible.stet), and what an entry says of a name in [faithful.stet](site/src/rules/faithful.stet). Neither calls the code, so a change to a limit fails the proof until it's made there too.
 
@@ -101,11 +105,13 @@ These hold for any entries and any answers, including those read from a backup. 
 - The proofs begin at the entries, after a sheet or a backup has been read, and end at the people, before anything is put into words or drawn.
 - They cover calls that return, and don't show that they do.
 
-The compiler also checks that only one action can replace the clerk's work. Each sheet, backup and saved copy is checked against the rules at run time, as it's read. Only a sheet is also checked for blank names, for rows that make no sense, and against the limit of 3,000.
+The compiler also checks that only one action can replace the clerk's work. Each sheet, backup and saved copy is checked against the rules at run time, as it's read. Only a sheet and a correction that's typed are also checked for blank names and for rows that make no sense, and only a sheet against the limit of 3,000.
 
 ## What's only tested
 
-- Reading a sheet.
+- Reading a sheet, and what's typed as a correction.
+- That people, ranges, refusals and the queue are those of books loaded as corrected, without the withdrawn entries. [A clerk who acts at random](site/src/rules/amendments.tests) is compared with such books after each step, and every exported citation is checked for its changes and reason.
+- That a quotation reads as transcribed, with its correction beside it, and that no key in a dialog answers a pair.
 - Which names are alike, how an unknown relative counts, which pairs are asked about, and their order. A clerk who's never wrong finds everyone in the sample and in four invented hamlets, but real books may hold matches that the queue doesn't offer.
 - The "ruled out" list, its reasons and the disabled buttons. They come from a quicker check, which is compared with the proved one on generated books, some spread over a century, some crowded into two years and some among close kin. Every answer still goes through the proved one.
 - All that's drawn and exported. Over random answers and undos, the years, relatives, dates, books and pages in the comparison, the margin, the charts, the lives and the exports are compared with [a plain model](site/src/words/model.tests). [One such test](site/src/screens/sessions.tests) runs in the page, in three tabs.
@@ -113,15 +119,15 @@ The compiler also checks that only one action can replace the clerk's work. Each
 - That a tab changes neither work that it hasn't shown nor work that it can't read, and that typed rows are kept. Two tabs that save within a few milliseconds can still lose one change.
 - That anyone can be found by their whole name, to compare.
 
-Printing isn't tested. By hand, an answer took about 35 ms with 410 entries. With 1,650 it took 280 ms while 63,000 pairs were waiting, and 100 ms once most were linked. With 3,000 and 19,000 pairs it took 300 ms, or 370 ms if every date is a bare year. One that gives an unknown relative a name takes about twice that.
+Printing isn't tested. By hand, an answer took about 35 ms with 410 entries. With 1,650 it took 280 ms while 63,000 pairs were waiting, and 100 ms once most were linked. With 3,000 and 19,000 pairs it took 300 ms, or 370 ms if every date is a bare year. One that gives an unknown relative a name takes about twice that. With 3,000 entries and 6,800 answers, a correction is saved or refused in under 400 ms. One that missed by two days, among dates that were all bare years, took 6 seconds to refuse.
 
 ## The code
 
-It's in site/src. rules/ has the proved registry, matching/ makes the queue, words/ writes sentences and histories, and books/ reads or invents entries. desk.stet and asking.stet hold the state, and screens/ and parts/ draw it.
+It's in site/src. rules/ has the proved registry, matching/ makes the queue, words/ writes sentences and histories, and books/ reads or invents entries and reads corrections. desk.stet and asking.stet hold the state, and screens/ and parts/ draw it.
 
 The page uses Stet's look, data_table, dialog, menus, combobox, shortcuts, toasts, tooltips, uploads and icons. It leaves out these:
 
 - data_table for the side-by-side comparison, which is a few facts about two people, with nothing to sort or search.
-- diff_view, since entries are compared by their facts and not by their wording.
+- diff_view, since entries are compared, and corrected, by their facts and not by their wording.
 - tree_view, since a family isn't a tree: cousins marry, and someone has several fathers until those are linked.
 - extra/undo, which only takes back the latest change.

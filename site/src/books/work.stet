@@ -64,7 +64,8 @@ fn from_earlier_edition(saved: Unchecked) -> Work? {
 
 spec fn as_written(entry: Entry) -> Entry { Entry { ..entry, are_ages_doubted: false } }
 
-// An entry can't be changed or dropped, so if its ages can't be true it's kept without using them.
+// A transcription is never changed or dropped, so if its ages can't be true it's kept without using
+// them.
 fn doubted_if_impossible(entry: Entry) -> Entry {
   if Registry.of([entry]) is none { Entry { ..entry, are_ages_doubted: true } } else { entry }
 }
