@@ -11,10 +11,22 @@ It's written in Stet, whose pages are experimental. It has only been tried in Ch
 
 ## Using it
 
-- **Queue** opens on a sample village. Answer *Same person* (S), *Different* (D) or *Unsure* (U), and undo with Z. The likeliest pair comes first. A likeness is only a guide, so read the notes too.
+- **Queue** opens on a sample village. Answer *Same person* (S), *Same, with family* (F), *Different* (D) or *Unsure* (U), and undo with Z. The likeliest pair comes first. A likeness is only a guide, so read the notes too.
 - **People** has a life history for each person, citing book and page, to print or export as text. From there you can compare them with anyone, such as someone with a nickname or a married name. Type a whole name to see all who have it.
 - **Ruled out** says why each pair can't be, and **Answers** can undo any answer, however old. If the books are invented, it can also mark your answers.
 - **Books** loads up to 3,000 entries from a CSV file or pasted cells, invents a hamlet, a village or a town, corrects or withdraws an entry, and makes a backup. [The sample](site/src/books/westerveen.csv) shows the columns. What's typed there is kept until it's loaded, a file takes its place or the tab is closed.
+
+## Linking with family
+
+*Same person* links only the pair. *Same, with family* links the pair, and then the relatives whom both entries on screen name for them: the father, the mother, and the spouse or co-parent, in that order. It goes no further, to children or to relatives' relatives.
+
+- The comparison has to find that those two relatives' names agree. So it goes by any correction, and by the real name that a link has given to an unknown relative. A relative who's spelled differently in several linked entries goes by the first, as in the comparison.
+- Relatives who are already one person, judged different or set aside as unsure are left alone. So are any whose link couldn't stand with the pair's and those before it. The others are still linked.
+- The page names the relatives whom it will link. One press links the pair and just those, or changes nothing. With none to link, or where *Same person* can't be given, the button is disabled and F does nothing.
+- Each link is an ordinary answer about the names in those two entries, and people, ranges and the queue are what the same links would give one at a time. Each can be undone by itself, on Answers or in a dialog.
+- Z and *Undo last answer* take back all that still stands of one press, and bring back its pair, even if that pair's own link is already undone. A second press on the same pair takes a Z of its own. That holds after a reload, and in a restored backup.
+- The margin says who was linked, or unlinked, and what all the links together changed.
+- F is guarded as S is: in dialogs, when held down, and between tabs.
 
 ## Correcting and withdrawing
 
