@@ -11,6 +11,26 @@ test "work is read back as it was saved" {
   expect Work.read(json.encode(work)) == work
 }
 
+test "work that was saved before there were presses has none, and is saved again as it was" {
+  answers = `[{"a":6,"b":17,"verdict":"same"},{"a":20,"b":46,"verdict":"same"}]`
+  text = json.encode(Work.of(westerveen.books())).replace(`"answers":[]`, `"answers":` + answers)
+  var work = Work.read(text) else panic("the work was lost")
+  expect json.encode(work).contains(answers)
+  work.registry.undo_last()
+  expect work.registry.answers == [Answer { a: 6, b: 17, verdict: :same }]
+}
+
+test "a press is still undone as one when it's read back, even if the rules have changed since" {
+  var work = Work.of(westerveen.books())
+  links = [(26, 58), (27, 59)].map(((a, b)) => Answer { a, b, verdict: :same })
+  expect work.registry.give_together(links)
+  text = each(json.encode(work), json.encode(Unchecked { registry: work.registry.stand_in() }))
+  var opened = Work.read(text) else panic("the work was lost")
+  expect opened.registry == work.registry
+  opened.registry.undo_last()
+  expect opened.registry.answers.is_empty()
+}
+
 // These mentions of the sample are all of Pieter Vissers, so links among them often conflict.
 const pieters: List<Size> = [1, 6, 9, 17, 20, 23, 46, 61, 73, 87]
 type Pieter = Int where 0 <= it <= 9

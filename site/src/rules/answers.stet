@@ -7,10 +7,30 @@ pub table Verdict | title: Str {
   unsure          | "Unsure"
 }
 
+// A press that gave several answers at once. `a` and `b` are the pair that it was asked about, whose
+// own answer may since have been undone. `number` tells it from other presses on that pair.
+pub data Press { number: Int, a: Size, b: Size }
+
 // `a` and `b` are positions among the mentions. An answer of :same is called a link.
-pub data Answer { a: Size, b: Size, verdict: Verdict }
+pub data Answer { a: Size, b: Size, verdict: Verdict, press: Press? = none }
 
 pub fn Answer.fits(self, mention_count: Size) -> Bool { @a < mention_count and @b < mention_count }
+
+// A new press on this answer's pair.
+pub fn press_on(asked: Answer, standing: [Answer]) -> Press {
+  var number = 1
+  for answer in standing {
+    if answer.press is some(press) { number = max(number, press.number + 1) }
+  }
+
+  Press { number, a: asked.a, b: asked.b }
+}
+
+// The last answer, or all that stands of the press that gave it.
+pub fn last_given(answers: [Answer]) -> List<Answer> {
+  last = answers.last() else return []
+  if last.press is none { [last] } else { answers.filter(it => it.press == last.press) }
+}
 
 // Says who each mention is. A person is known by the position of their first mention.
 pub fn join(mention_count: Size, answers: [Answer]) -> List<Int> {

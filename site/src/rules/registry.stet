@@ -2,7 +2,7 @@
 // can make or change a Registry, so one that holds an impossible life can't exist anywhere on the
 // page.
 import ./amendments { Amendments, Correction, Reason }
-import ./answers { Answer }
+import ./answers { Answer, press_on }
 import ./entries { Entry, Role }
 import ./faithful {
   are_faithful, are_same_names, corrections_move_nobody, more_entries_move_nobody,
@@ -240,8 +240,21 @@ pub fn Registry.give(edit self, answer: Answer) -> Bool {
     }
   }
 
-  if not leave_out([answer], @mentions, @amendments.withdrawals) { return false }
-  answers = @answers + [answer]
+  @add_answers([answer])
+}
+
+// Gives these answers as one press on the first one's pair. Returns false, and changes nothing,
+// unless they can all be given.
+pub fn Registry.give_together(edit self, given: [Answer]) -> Bool {
+  require not given.is_empty()
+
+  press = press_on(given[0], @answers)
+  @add_answers(given.map(answer => Answer { ..answer, press }))
+}
+
+fn Registry.add_answers(edit self, added: [Answer]) -> Bool {
+  if not leave_out(added, @mentions, @amendments.withdrawals) { return false }
+  answers = @answers + added
   @lives = work_out(@mentions, answers) else return false
   @answers = answers
   true
@@ -253,10 +266,24 @@ pub fn Registry.undo(edit self, position: Size) {
   claim @answers == old @answers[..position] + old @answers[position + 1..]
   claim @entries == old @entries and @amendments == old @amendments and @mentions == old @mentions
 
-  answers = @answers[..position] + @answers[position + 1..]
+  @keep_only(@answers[..position] + @answers[position + 1..])
+}
+
+// Takes back the last answer, and all that still stands of any press that gave it.
+pub fn Registry.undo_last(edit self) {
+  require not @answers.is_empty()
+
+  last = @answers.size - 1
+  press = @answers[last].press else return @undo(last)
+  @keep_only(@answers.filter(it => it.press != press))
+}
+
+fn Registry.keep_only(edit self, take answers: List<Answer>) {
+  proved require every answer in answers { @answers.has(answer) }
+
   lives = work_out(@mentions, answers)
 
-  // What was possible with the answer is possible without it.
+  // What was possible with more answers is possible with fewer.
   prove could_stand(@mentions, answers, @lives)
 
   // So an undo is never refused, and the panic below can't be reached.

@@ -1,4 +1,4 @@
-import ./answers { Verdict }
+import ./answers { Press, Verdict }
 import ./entries { Age }
 import ./samples { birth, correction, death, marriage, named }
 
@@ -41,6 +41,34 @@ test "an old link can be undone while later ones stand" {
 test "an answer about a mention that isn't there is refused" {
   var registry = four_jans()
   expect not registry.give(Answer { a: 0, b: 5, verdict: :unsure })
+}
+
+test "answers that are given together all stand, or none does" {
+  var registry = four_jans()
+  expect not registry.give_together([link(0, 1), link(4, 1)]) and registry == four_jans()
+  expect registry.give_together([link(0, 1), link(1, 3)])
+  expect registry.answers.map(it => (it.a, it.b)) == [(0, 1), (1, 3)]
+  expect registry.born(3).in_words() == "1820"
+  registry.undo_last()
+  expect registry == four_jans()
+}
+
+test "answers that were given apart are undone apart" {
+  var registry = four_jans()
+  expect registry.give(link(0, 1)) and registry.give(link(1, 3))
+  registry.undo_last()
+  expect registry.answers == [link(0, 1)]
+}
+
+test "two presses on one pair are undone apart, even once that pair's own links are gone" {
+  var registry = four_jans()
+  expect registry.give_together([link(0, 1), link(1, 3)])
+  registry.undo(0)
+  before = copy registry
+  expect registry.give_together([link(0, 1), Answer { a: 3, b: 4, verdict: :different }])
+  registry.undo(1)
+  registry.undo_last()
+  expect registry == before and registry.answers[0].press is some(Press { a: 0, b: 1, .. })
 }
 
 test "more entries leave the earlier mentions and their links where they were" {
