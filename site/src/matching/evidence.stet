@@ -1,7 +1,7 @@
 // Weighs what two people have in common.
 import ./catalog { Catalog, Relation, is_narrow }
 import ./obstacles { Obstacles }
-import ./people { Person }
+import ./people { Person, Relative }
 
 // How two people's fathers, mothers, partners or children compare. The strongest comes first.
 pub type Agreement =
@@ -22,23 +22,19 @@ pub fn agreement(
     if mine.relation != relation { continue }
     for theirs in other.relatives {
       if theirs.relation != relation { continue }
-      found: Agreement = if mine.person == theirs.person {
-        :linked
-      } else if mine.name.is_blank or theirs.name.is_blank {
-        :unknown
-      } else if not mine.name.is_like(theirs.name) {
-        :unlike
-      } else if obstacles.are_judged_different(mine.person, theirs.person) {
-        :apart
-      } else {
-        :alike
-      }
-
+      found = compare(obstacles, mine, theirs)
       if Int(found) < Int(best) { best = found }
     }
   }
 
   best
+}
+
+pub fn compare(obstacles: Obstacles, mine: Relative, theirs: Relative) -> Agreement {
+  if mine.person == theirs.person { return :linked }
+  if mine.name.is_blank or theirs.name.is_blank { return :unknown }
+  if not mine.name.is_like(theirs.name) { return :unlike }
+  if obstacles.are_judged_different(mine.person, theirs.person) { :apart } else { :alike }
 }
 
 // Nobody has two fathers or two mothers, so a shared child says the most, and so do parents who

@@ -119,13 +119,23 @@ fn Obstacles.in_dates(
   if born.is_empty() { return :birth_days(born.to, born.from) }
   if died.is_empty() { return :death_days(died.to, died.from) }
 
-  link = [
-    Gap { earlier: birth_of(one.id), later: birth_of(other.id), least: 0, most: 0 },
-    Gap { earlier: death_of(one.id), later: death_of(other.id), least: 0, most: 0 },
-  ]
-
+  link = same_days(one.id, other.id)
   trimmed = @trim_for(registry.lives.spans, link) else return @misfit(registry, link)
   close_births(registry, people, one, other, trimmed)
+}
+
+// What a link asks of two people's days.
+fn same_days(one: Int, other: Int) -> [Gap; 2] {
+  [
+    Gap { earlier: birth_of(one), later: birth_of(other), least: 0, most: 0 },
+    Gap { earlier: death_of(one), later: death_of(other), least: 0, most: 0 },
+  ]
+}
+
+// Whether every birth, death and entry would still have a day, if all of these were linked.
+pub fn Obstacles.leave_days_for(self, registry: Registry, pairs: [Pair]) -> Bool {
+  gaps = pairs.flat_map(pair => same_days(registry.person_of(pair.a), registry.person_of(pair.b)))
+  @trim_for(registry.lives.spans, gaps) is not none
 }
 
 // Why a link leaves a span empty. Unless the births and deaths do that by themselves, it's the

@@ -51,7 +51,7 @@ pub fn Survey.obstacle(self, registry: Registry, pair: Pair) -> Obstacle? {
   @obstacles.between(registry, @people, pair)
 }
 
-fn Survey.is_unsure(self, pair: Pair) -> Bool {
+pub fn Survey.is_unsure(self, pair: Pair) -> Bool {
   @unsure.any(question => @people.ids(question.pair) == @people.ids(pair))
 }
 
