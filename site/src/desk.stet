@@ -9,7 +9,7 @@ import ./matching/catalog { Catalog, real_names_in }
 import ./matching/effects { Effects }
 import ./matching/survey { Survey }
 import ./rules/amendments { Correction, Reason }
-import ./rules/answers { Answer }
+import ./rules/answers { Answer, last_given }
 import ./rules/entries { Entry }
 
 const work_key = "work"
@@ -39,8 +39,8 @@ pub live withdrawn = @store.value.withdrawn.filter(
   it => not @registry.is_withdrawn(it.a) and not @registry.is_withdrawn(it.b)
 )
 
-// The answer that was last given or undone in this tab, and what that changed.
-pub data Report { answer: Answer, is_undo: Bool, effects: Effects }
+// The answers that were last given or undone at once in this tab, and what that changed.
+pub data Report { answers: List<Answer>, is_undo: Bool, effects: Effects }
 
 pub var report: Report? = none
 
@@ -73,7 +73,18 @@ pub fn give(answer: Answer) -> Bool {
     return refuse("That answer no longer fits the others.")
   }
 
-  @report = Report { answer, is_undo: false, effects: Effects.between(before, @survey) }
+  @report = Report { answers: [answer], is_undo: false, effects: Effects.between(before, @survey) }
+  true
+}
+
+pub fn give_together(answers: List<Answer>) -> Bool {
+  if not may_change() { return false }
+  before = copy @survey
+  if not @store.change(work => work.registry.give_together(answers)) {
+    return refuse("Those answers no longer fit the others.")
+  }
+
+  @report = Report { answers, is_undo: false, effects: Effects.between(before, @survey) }
   true
 }
 
@@ -87,7 +98,19 @@ pub fn undo(answer: Answer) -> Bool {
     }
   })
 
-  @report = Report { answer, is_undo: true, effects: Effects.between(before, @survey) }
+  @report = Report { answers: [answer], is_undo: true, effects: Effects.between(before, @survey) }
+  true
+}
+
+pub fn undo_last() -> Bool {
+  if not may_change() { return false }
+  before = copy @survey
+  answers = last_given(@registry.answers)
+  @store.change(work => {
+    if last_given(work.registry.answers) == answers { work.registry.undo_last() }
+  })
+
+  @report = Report { answers, is_undo: true, effects: Effects.between(before, @survey) }
   true
 }
 

@@ -1,5 +1,6 @@
 // The queue's margin: how far the work has got, what the last answer changed, and what comes next.
 import icons { Icon }
+import ../asking
 import ../desk { Report }
 import ../matching/catalog { Pair }
 import ../matching/effects { Shift }
@@ -55,15 +56,22 @@ view Introduction() {
 
 view Changes(report: Report) {
   effects = report.effects
-  pair = Pair.of(report.answer)
+  pairs = report.answers.map(Pair.of)
   people = desk.survey.people
-  ruled_out = effects.ruled_out.filter(it => people.ids(it.pair) != people.ids(pair))
-  reopened = effects.reopened.filter(it => people.ids(it.pair) != people.ids(pair))
+  answered = pairs.map(pair => people.ids(pair))
+  ruled_out = effects.ruled_out.filter(it => not answered.has(people.ids(it.pair)))
+  reopened = effects.reopened.filter(it => not answered.has(people.ids(it.pair)))
 
   <section class="changes" role="status">
-    <h2>
-      "{if report.is_undo { "Undone" } else { report.answer.verdict.title }}: {names_of(pair)}"
-    </h2>
+    <h2>"{title_of(report)}: {names_of(pairs[0])}"</h2>
+    if pairs.size > 1 {
+      <h3>
+        if report.is_undo { "Also undone" } else { "Also linked" }
+      </h3>
+      <ul class="also">
+        for i, pair in pairs[1..] key i { <li>{names_of(pair)}</li> }
+      </ul>
+    }
     if effects.shifts.is_empty() {
       <p>"No birth years changed."</p>
     } else {
@@ -94,6 +102,11 @@ view Changes(report: Report) {
       <p>"Reopens {reopened.size.with_noun("pair", "pairs")} that it had ruled out."</p>
     }
   </section>
+}
+
+fn title_of(report: Report) -> Text {
+  if report.is_undo { return "Undone" }
+  if report.answers.size > 1 { asking.family_title } else { report.answers[0].verdict.title }
 }
 
 view ShiftRow(shift: Shift) {

@@ -27,13 +27,15 @@ h1 { margin: 0; font-size: 1.8rem; overflow-wrap: anywhere }
   position: sticky;
   bottom: 0;
   display: grid;
-  grid-template-columns: repeat(3, 1fr);
-  gap: 0.75rem;
+  grid-template-columns: repeat(4, auto);
+  gap: 0.5rem 0.75rem;
   margin-top: auto;
   padding: 0.75rem 0 1rem;
   background: linear-gradient(transparent, var(--background) 0.6rem);
 }
 
+.family { grid-column: 1 / -1; margin: 0; color: var(--muted-foreground); overflow-wrap: anywhere }
+.family strong { color: var(--foreground) }
 .verdicts button { min-height: 2.9rem; font-size: 1rem }
 .verdicts button:not(.primary) { border: 1px solid var(--input) }
 
@@ -47,6 +49,7 @@ h1 { margin: 0; font-size: 1.8rem; overflow-wrap: anywhere }
   .slips { grid-template-columns: minmax(0, 1fr); gap: 0.6rem }
 
   /* The nav is along the bottom of a phone, and the buttons sit on top of it. */
-  .verdicts { bottom: calc(3.5rem + env(safe-area-inset-bottom)); grid-template-columns: repeat(3, auto); gap: 0.4rem; padding-bottom: 0.5rem }
+  .verdicts { bottom: calc(3.5rem + env(safe-area-inset-bottom)); grid-template-columns: repeat(2, 1fr); gap: 0.4rem; padding-bottom: 0.5rem }
+  .family { font-size: 0.85rem; line-height: 1.3 }
   .verdicts button { padding-inline: 0.4rem; font-size: 0.9rem }
 }

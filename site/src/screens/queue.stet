@@ -10,7 +10,7 @@ import ../parts/comparison { Comparison }
 import ../parts/corrector { Corrector }
 import ../parts/finished { Finished }
 import ../parts/margin { Margin }
-import ../parts/pair_link { address_of }
+import ../parts/pair_link { address_of, names_of }
 import ../parts/slip { Slip }
 import ../rules/answers { Verdict }
 import ../words/reasons
@@ -87,24 +87,54 @@ view Heading(pair: Pair) {
 
 view Verdicts(pair: Pair) {
   <div class="verdicts" role="group" aria-label="Your answer">
+    <Family/>
     for verdict in Verdict.all {
-      // The second click of a double click would land on a pair that she hasn't read.
-      <button
+      <Choice
+        title={verdict.title}
+        keys={asking.key_for(verdict)}
         class.primary={verdict == :same}
-        aria-label={verdict.title}
         disabled={not desk.survey.can_answer(desk.registry, pair, verdict)}
-        on.click={if event.click_count < 2 { asking.answer(verdict) }}
+        on.choose={asking.answer(verdict)}
       >
         match verdict {
           :same => <Icon name={icons.link}/>
           :different => <Icon name={icons.split}/>
           :unsure => <Icon name={icons.circle_help}/>
         }
-        {verdict.title}
-        <span class="wide-only" aria-hidden="true">
-          <shortcuts.KeyCaps keys={asking.key_for(verdict)}/>
-        </span>
-      </button>
+      </Choice>
+      if verdict == :same {
+        <Choice
+          title={asking.family_title}
+          keys={asking.family_key}
+          aria-describedby={if asking.kin.is_empty() { none } else { "family" }}
+          disabled={asking.kin.is_empty()}
+          on.choose={asking.link_with_family()}
+        >
+          <Icon name={icons.users}/>
+        </Choice>
+      }
     }
   </div>
+}
+
+view Family() {
+  if asking.kin.is_empty() { return }
+
+  <p id="family" class="family">
+    "“With family” also links "
+    for i, kin in asking.kin key i {
+      if i > 0 { "; " }
+      <span>"{kin.relation.title.lower_ascii()} "<strong>{names_of(kin.pair)}</strong></span>
+    }
+    "."
+  </p>
+}
+
+view Choice(title: Str, keys: shortcuts.Keys, on.choose, children: view(), ...button) {
+  // The second click of a double click would land on a pair that she hasn't read.
+  <button aria-label={title} on.click={if event.click_count < 2 { on.choose() }} ...>
+    children()
+    {title}
+    <span class="wide-only" aria-hidden="true"><shortcuts.KeyCaps keys={keys}/></span>
+  </button>
 }

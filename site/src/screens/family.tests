@@ -1,0 +1,165 @@
+import test_tabs { BrowserTab, css, open_tab }
+import ./steps { answer, downloaded, life_of, link, progress, save_correction, with_books }
+
+with test_tabs
+
+const header = "kind,book,page,date,name,sex,age,father,mother,spouse\n"
+const button = "Same, with family"
+
+// Jan, his father and his mother are mentions 0, 1 and 2 at his birth, and 3, 4 and 5 at his death.
+fn two_jans(father: Str = "Piet Smit", second_mother: Str = "Anna Bos") -> BrowserTab {
+  with_books("""
+    {header}birth,Births,1,1800-03-01,Jan Smit,m,,{father},Anna Bos,
+    death,Deaths,2,1856-06-01,Jan Smit,m,56,{father},{second_mother},
+    """)
+}
+
+// Puts a pair before her, and returns the relatives whom the page says it will link.
+fn offered(tab: BrowserTab, a: Int, b: Int) -> List<Text> {
+  tab.visit("/?a={a}&b={b}")
+  names = tab.texts(css(".family strong"))
+  expect tab.is_disabled(button) == names.is_empty()
+  names
+}
+
+fn linked_jans() -> BrowserTab {
+  tab = two_jans()
+  expect offered(tab, 0, 3) == ["Piet Smit", "Anna Bos"]
+  tab.press("f")
+  tab
+}
+
+fn undo_last(tab: BrowserTab) {
+  tab.visit("/")
+  tab.press("z")
+}
+
+fn people(tab: BrowserTab) -> Int {
+  tab.visit("/people")
+  tab.count(css("tbody tr"))
+}
+
+// Each answer's pair, verdict and number, from the first.
+fn answers(tab: BrowserTab) -> List<Text> {
+  tab.visit("/answers")
+  if tab.count(css("tbody button")) == 0 { return [] }
+  List
+    .filled_by(tab.count(css("tbody tr")), i => {
+      cells = tab.texts(css("tbody tr:nth-child({i + 1}) td"))
+      "{cells[3]} {cells[2]}: {cells[0]}"
+    })
+    .reversed()
+}
+
+fn saved(tab: BrowserTab) -> Text? { tab.stored(:unsent, "work") }
+
+test "one press links a man and both of his parents" {
+  tab = linked_jans()
+  expect people(tab) == 3 and progress(tab) == ["0", "3", "0"]
+  expect answers(tab)
+    == ["1 Same person: Jan Smit", "2 Same person: Piet Smit", "3 Same person: Anna Bos"]
+  expect life_of(tab, 1).starts_with("Born 1720–1787 ")
+    and life_of(tab, 2).starts_with("Born 1745–1787 ")
+}
+
+test "one Z takes the press back, after a reload or in a restored backup" {
+  var tab = linked_jans()
+  tab.reload()
+  if each(false, true) {
+    tab.visit("/books")
+    tab.click("Download a backup")
+    backup = downloaded(tab).1
+    tab = open_tab("/books", browser: "other")
+    tab.add_file("backup.json", "application/json", backup.bytes)
+    tab.type(css("input[type=file]"), "backup.json")
+  }
+
+  undo_last(tab)
+  expect tab.address() == "/?a=0&b=3" and tab.texts(css(".slip mark")) == ["Jan Smit", "Jan Smit"]
+  expect people(tab) == 6 and progress(tab) == ["3", "0", "0"]
+  expect life_of(tab, 3).starts_with("Born 1797–1802 ")
+    and life_of(tab, 4).starts_with("Born 1717–1789 ")
+}
+
+test "one of its links is undone by itself, and one that's given again isn't part of the press" {
+  tab = linked_jans()
+  tab.visit("/answers")
+  tab.click("Undo answer 2")
+  expect people(tab) == 4 and progress(tab) == ["1", "2", "0"]
+  tab.press("s")
+  tab.press("z")
+  expect answers(tab) == ["1 Same person: Jan Smit", "2 Same person: Anna Bos"]
+  undo_last(tab)
+  expect answers(tab).is_empty()
+}
+
+test "a groom is linked with his parents and wife, and his wife only with him" {
+  tab = with_books("""
+    {header}marriage,Marriages,1,1825-05-01,Jan Smit,m,25,Piet Smit,Anna Bos,Eva Kok
+    death,Deaths,2,1856-06-01,Johannes Smit,m,56,the late Piet Smit,the late Anna Bos,Eva Kok
+    """)
+
+  expect offered(tab, 0, 4) == ["Piet Smit", "Anna Bos", "Eva Kok"]
+  expect tab.texts(css(".family"))
+    == ["“With family” also links father Piet Smit; mother Anna Bos; spouse or co-parent Eva Kok."]
+  tab.press("f")
+  expect answers(tab).size == 4 and people(tab) == 4
+  expect life_of(tab, 1).contains(" died 1796–1856 ")
+
+  undo_last(tab)
+  expect offered(tab, 3, 7) == ["Jan Smit and Johannes Smit"]
+  tab.press("f")
+  expect answers(tab) == ["1 Same person: Eva Kok", "2 Same person: Jan Smit"] and people(tab) == 6
+}
+
+test "two mothers are linked with the fathers, and not with their sons" {
+  tab = with_books("""
+    {header}birth,Births,1,1820-03-01,Jan Smit,m,,Piet Smit,Anna Bos,
+    birth,Births,2,1822-06-01,Jan Smit,m,,Piet Smit,Anna Bos,
+    """)
+
+  expect offered(tab, 0, 3).is_empty()
+  tab.press("f")
+  expect offered(tab, 2, 5) == ["Piet Smit"]
+  tab.press("f")
+  expect answers(tab) == ["1 Same person: Anna Bos", "2 Same person: Piet Smit"]
+    and people(tab) == 4
+  expect life_of(tab, 2).starts_with("Born 1767–1807 ")
+    and life_of(tab, 1).starts_with("Born 1742–1807 ")
+}
+
+test "there's nobody to link until a name is corrected" {
+  tab = two_jans(father: "unknown", second_mother: "Anna Kok")
+  before = saved(tab)
+  expect offered(tab, 0, 3).is_empty()
+  tab.press("f")
+  expect saved(tab) == before
+
+  tab.click("Correct Deaths, p. 2")
+  tab.press_in("Reason", "f")
+  save_correction(tab, "Mother's name", "Anna Bos")
+  expect tab.texts(css(".progress dd"))[1] == "0"
+  tab.press("f")
+  expect answers(tab) == ["1 Same person: Jan Smit", "2 Same person: Anna Bos"] and people(tab) == 4
+}
+
+test "fathers who are set aside stay so" {
+  tab = two_jans()
+  answer(tab, 1, 4, "Unsure")
+  expect offered(tab, 0, 3) == ["Anna Bos"]
+  tab.press("f")
+  expect tab.texts(css(".unsure a")) == ["Piet Smit"]
+  expect answers(tab).size == 3 and people(tab) == 4
+  undo_last(tab)
+  expect answers(tab) == ["1 Unsure: Piet Smit"]
+}
+
+test "fathers who are linked already stay so" {
+  tab = two_jans()
+  link(tab, 1, 4)
+  expect offered(tab, 0, 3) == ["Anna Bos"]
+  tab.press("f")
+  expect answers(tab).size == 3 and people(tab) == 3
+  undo_last(tab)
+  expect answers(tab) == ["1 Same person: Piet Smit"]
+}
