@@ -163,3 +163,18 @@ test "fathers who are linked already stay so" {
   undo_last(tab)
   expect answers(tab) == ["1 Same person: Piet Smit"]
 }
+
+test "the button and its names are in view on a phone, either way up, and in a narrow window" {
+  (width, height) = each((320, 568), (390, 800), (667, 375), (1000, 800))
+  tab = open_tab("/")
+  tab.resize(width, height)
+  (question, nav) = (tab.bounding_box(css(".question")), tab.bounding_box(css("nav")))
+  for target in [css(".family"), "Same person", button, "Different", "Unsure"] {
+    box = tab.bounding_box(target)
+    expect box.x + box.width <= question.x + question.width + 0.5
+    expect box.y + box.height <= if nav.y > 100.0 { nav.y } else { F64(height) }
+  }
+
+  tab.click(button)
+  expect tab.texts(css(".progress dd"))[1] == "4"
+}

@@ -34,22 +34,30 @@ h1 { margin: 0; font-size: 1.8rem; overflow-wrap: anywhere }
   background: linear-gradient(transparent, var(--background) 0.6rem);
 }
 
-.family { grid-column: 1 / -1; margin: 0; color: var(--muted-foreground); overflow-wrap: anywhere }
+/* Its length mustn't change the buttons' widths. */
+.family { grid-column: 1 / -1; contain: inline-size; margin: 0; color: var(--muted-foreground); overflow-wrap: anywhere }
 .family strong { color: var(--foreground) }
-.verdicts button { min-height: 2.9rem; font-size: 1rem }
+.verdicts button { min-height: 2.9rem; font-size: 1rem; white-space: normal }
 .verdicts button:not(.primary) { border: 1px solid var(--input) }
+
+@media (max-width: 70rem) {
+  .verdicts { gap: 0.4rem }
+  .verdicts button { padding-inline: 0.4rem; font-size: 0.9rem }
+}
 
 @media (max-width: 62rem) {
   .desk { grid-template-columns: minmax(0, 1fr); gap: 1rem }
+}
+
+/* The nav is along the bottom of a phone, even on its side, and the buttons sit on top of it. */
+@media (max-width: 48rem) {
+  .verdicts { bottom: calc(3.5rem + env(safe-area-inset-bottom)); padding-bottom: 0.5rem }
+  .family { font-size: 0.85rem; line-height: 1.3 }
 }
 
 @media (max-width: 40rem) {
   .desk { padding: 1rem 1rem 0 }
   h1 { font-size: 1.4rem }
   .slips { grid-template-columns: minmax(0, 1fr); gap: 0.6rem }
-
-  /* The nav is along the bottom of a phone, and the buttons sit on top of it. */
-  .verdicts { bottom: calc(3.5rem + env(safe-area-inset-bottom)); grid-template-columns: repeat(2, 1fr); gap: 0.4rem; padding-bottom: 0.5rem }
-  .family { font-size: 0.85rem; line-height: 1.3 }
-  .verdicts button { padding-inline: 0.4rem; font-size: 0.9rem }
+  .verdicts { grid-template-columns: repeat(2, auto) }
 }
