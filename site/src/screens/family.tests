@@ -1,5 +1,5 @@
 import test_tabs { BrowserTab, css, open_tab }
-import ./steps { answer, downloaded, life_of, link, progress, save_correction, with_books }
+import ./steps { answer, downloaded, life_of, link, progress, refusal, save_correction, with_books }
 
 with test_tabs
 
@@ -177,4 +177,124 @@ test "the button and its names are in view on a phone, either way up, and in a n
 
   tab.click(button)
   expect tab.texts(css(".progress dd"))[1] == "4"
+}
+
+test "the margin says who was linked and what the links changed together, and so does their undoing" {
+  tab = linked_jans()
+  expect tab.texts(css(".changes h2")) == ["Same, with family: Jan Smit"]
+  expect tab.texts(css(".changes h3")) == ["Also linked", "Birth years tightened"]
+  expect tab.texts(css(".also li")) == ["Piet Smit", "Anna Bos"]
+  expect tab.texts(css(".shifts .years"))
+    == ["1797–1802 → 1800", "1742–1789 → 1745–1787", "1717–1789 → 1720–1787"]
+
+  // The parents are linked, so they aren't suggested.
+  expect tab.count(css(".changes p")) == 0
+  tab.click("Undo last answer")
+  expect tab.texts(css(".changes h2")) == ["Undone: Jan Smit"]
+  expect tab.texts(css(".changes h3")) == ["Also undone", "Birth years restored"]
+  expect tab.texts(css(".also li")) == ["Piet Smit", "Anna Bos"]
+  expect tab.texts(css(".shifts .years"))
+    == ["1800 → 1797–1802", "1745–1787 → 1742–1789", "1720–1787 → 1717–1789"]
+}
+
+test "Z straight after F leaves the saved work as it was, and S still links only the pair" {
+  tab = two_jans()
+  before = saved(tab)
+  expect offered(tab, 3, 0).size == 2
+  tab.press("f")
+  tab.press("z")
+  expect saved(tab) == before and tab.address() == "/?a=3&b=0"
+  tab.press("s")
+  expect answers(tab) == ["1 Same person: Jan Smit"]
+}
+
+test "Z brings back the pair of a press whose own link was undone in a dialog" {
+  tab = linked_jans()
+  tab.visit("/books")
+  tab.click("Correct Deaths, p. 2")
+  save_correction(tab, "Deceased's age", "60")
+  tab.click("Undo answer 1")
+  tab.click("Save correction")
+  expect answers(tab) == ["1 Same person: Piet Smit", "2 Same person: Anna Bos"]
+  undo_last(tab)
+  expect tab.address() == "/?a=0&b=3" and answers(tab).is_empty()
+}
+
+test "a father who can't be linked isn't shown, and the mother is linked without him" {
+  tab = with_books("""
+    kind,book,page,date,name,age,father,father_age,mother
+    birth,Births,1,1800-03-01,Jan Smit,,Piet Smit,30,Anna Bos
+    death,Deaths,2,1856-06-01,Jan Smit,56,Piet Smit,78,Anna Bos
+    """)
+
+  expect refusal(tab, 1, 4).contains("Birth years don't meet")
+  expect offered(tab, 0, 3) == ["Anna Bos"]
+  tab.press("f")
+  expect answers(tab) == ["1 Same person: Jan Smit", "2 Same person: Anna Bos"]
+}
+
+// In the sample, each of the first two pairs has three relatives to link.
+test "F answers once if it's held down or its button is double-clicked, and each link is marked" {
+  tab = open_tab("/")
+  if each(false, true) {
+    tab.double_click(button)
+  } else {
+    tab.key_down("f")
+    tab.key_repeat("f")
+    tab.key_up("f")
+  }
+
+  expect tab.texts(css(".progress dd"))[1] == "4" and not tab.is_disabled(button)
+  tab.visit("/answers?marked=true")
+  expect tab.has_text(css(".alert"), "You have 4 right and 0 wrong.")
+}
+
+test "F does nothing in a dialog, with Ctrl or on another screen" {
+  tab = open_tab("/")
+  tab.press("ctrl+f")
+  tab.click("Correct Deaths I, p. 48")
+  tab.press_in("Cancel", "f")
+  tab.visit("/people")
+  tab.press("f")
+  expect progress(tab)[1] == "0"
+}
+
+test "the keys still work once a click has left the button disabled" {
+  tab = with_books("""
+    {header}birth,Births,1,1800-03-01,Jan Smit,m,,Piet Smit,Anna Bos,
+    death,Deaths,2,1856-06-01,Jan Smit,m,56,Piet Smit,Anna Bos,
+    birth,Births,3,1810-03-01,Eva Kok,f,,,,
+    death,Deaths,4,1860-06-01,Eva Kok,f,50,,,
+    """)
+
+  // Asking for a size moves this test to Chromium, where a disabled button could keep the keys.
+  tab.visit("/")
+  expect tab.bounding_box(button).width > 0.0
+  tab.click(button)
+  expect tab.is_disabled(button)
+  tab.press("s")
+  expect tab.texts(css(".progress dd"))[1] == "4"
+}
+
+test "what another tab answers changes who is shown and linked, and either tab can undo the press" {
+  first = two_jans()
+  expect offered(first, 0, 3).size == 2
+  second = open_tab("/")
+  answer(second, 1, 4, "Different")
+  expect first.texts(css(".family strong")) == ["Anna Bos"]
+  first.press("f")
+  expect answers(second).size == 3
+  undo_last(second)
+  expect answers(first) == ["1 Different: Piet Smit"]
+}
+
+test "F links nobody if the tab has missed another's answer" {
+  tab = two_jans()
+  answer(tab, 1, 4, "Unsure")
+  theirs = saved(tab) else panic("an answer is saved")
+  tab.press("z")
+  expect offered(tab, 0, 3).size == 2
+  tab.store(:unsent, "work", theirs, is_heard: false)
+  tab.press("f")
+  expect saved(tab) == theirs and tab.texts(css(".family strong")) == ["Anna Bos"]
 }
