@@ -54,10 +54,11 @@ pub const family_key: shortcuts.Keys = "f"
 
 const commands = Verdict.all.map(verdict => {
   shortcuts.Command { id: Command.answer(verdict), label: verdict.title, keys: key_for(verdict) }
-}) + [
-  shortcuts.Command { id: Command.link_with_family, label: family_title, keys: family_key },
-  shortcuts.Command { id: Command.undo, label: "Undo", keys: "z" },
-]
+})
+  + [
+    shortcuts.Command { id: Command.link_with_family, label: family_title, keys: family_key },
+    shortcuts.Command { id: Command.undo, label: "Undo", keys: "z" },
+  ]
 
 var listener = shortcuts.Listener()
 

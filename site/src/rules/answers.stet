@@ -7,8 +7,8 @@ pub table Verdict | title: Str {
   unsure          | "Unsure"
 }
 
-// A press that gave several answers at once. `a` and `b` are the pair that it was asked about, whose
-// own answer may since have been undone. `number` tells it from other presses on that pair.
+// A press that gave several answers at once. `a` and `b` are the pair that it was asked about,
+// whose own answer may since have been undone. `number` tells it from other presses on that pair.
 pub data Press { number: Int, a: Size, b: Size }
 
 // `a` and `b` are positions among the mentions. An answer of :same is called a link.
@@ -16,14 +16,22 @@ pub data Answer { a: Size, b: Size, verdict: Verdict, press: Press? = none }
 
 pub fn Answer.fits(self, mention_count: Size) -> Bool { @a < mention_count and @b < mention_count }
 
+// Whether these say the same of the same names, in the same order, whichever presses gave them.
+pub spec fn say_the_same(these: [Answer], those: [Answer]) -> Bool {
+  these.size == those.size and every i, answer in these {
+    answer.a == those[i].a and answer.b == those[i].b and answer.verdict == those[i].verdict
+  }
+}
+
 // A new press on this answer's pair.
 pub fn press_on(asked: Answer, standing: [Answer]) -> Press {
-  var number = 1
-  for answer in standing {
-    if answer.press is some(press) { number = max(number, press.number + 1) }
-  }
+  claim result.a == asked.a and result.b == asked.b
+  claim every answer in standing { answer.press != result }
 
-  Press { number, a: asked.a, b: asked.b }
+  var press = Press { number: 1, a: asked.a, b: asked.b }
+  while standing.any(answer => answer.press == press) { press.number += 1 }
+
+  press
 }
 
 // The last answer, or all that stands of the press that gave it.

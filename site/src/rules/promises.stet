@@ -1,7 +1,8 @@
 // What the page promises, in a clerk's terms. Each is proved of every Registry that can exist.
-import ./answers { Answer }
+import ./answers { Answer, say_the_same }
 import ./entries { Entry, Kind, Role }
 import ./faithful { child_in, name_in, sex_in, spouse_in }
+import ./lives { allows }
 import ./possible {
   closes, could_be_spaced, earliest, follows_links, holds_together, latest, months, mothered, opens,
   year, years,
@@ -364,4 +365,37 @@ pub fn undo_restores_everything(before: Registry, answer: Answer) -> Bool {
   var registry = copy before
   if registry.give(answer) { registry.undo(registry.answers.size - 1) }
   registry == before
+}
+
+// So does undoing the last answer, straight after several were given in one press.
+pub fn undo_restores_all_of_a_press(before: Registry, given: [Answer]) -> Bool {
+  require not given.is_empty()
+  claim result
+
+  var registry = copy before
+  if registry.give_together(given) { registry.undo_last() }
+  registry == before
+}
+
+// Who is who, and every range, are the same whether answers came together or one at a time.
+pub proof fn presses_change_no_life(together: Registry, apart: Registry) {
+  require together.mentions == apart.mentions and say_the_same(together.answers, apart.answers)
+  claim together.lives == apart.lives
+
+  // Each allows all that the other does, so they can't differ.
+  allows_as_much(together, apart)
+  allows_as_much(apart, together)
+  prove together.lives.person_of == apart.lives.person_of
+  prove together.lives.spans == apart.lives.spans
+}
+
+proof fn allows_as_much(one: Registry, other: Registry) {
+  require one.mentions == other.mentions and say_the_same(one.answers, other.answers)
+
+  spec who = other.lives.person_of
+  claim allows(one.lives, who, earliest(other.lives.spans))
+  claim allows(one.lives, who, latest(other.lives.spans))
+
+  prove holds_together(one.mentions, one.answers, who, earliest(other.lives.spans))
+  prove holds_together(one.mentions, one.answers, who, latest(other.lives.spans))
 }

@@ -2,7 +2,7 @@
 // can make or change a Registry, so one that holds an impossible life can't exist anywhere on the
 // page.
 import ./amendments { Amendments, Correction, Reason }
-import ./answers { Answer, press_on }
+import ./answers { Answer, press_on, say_the_same }
 import ./entries { Entry, Role }
 import ./faithful {
   are_faithful, are_same_names, corrections_move_nobody, more_entries_move_nobody,
@@ -247,6 +247,30 @@ pub fn Registry.give(edit self, answer: Answer) -> Bool {
 // unless they can all be given.
 pub fn Registry.give_together(edit self, given: [Answer]) -> Bool {
   require not given.is_empty()
+  spec count = (old @answers).size
+  claim if result {
+    (old @answers).is_prefix_of(@answers) and say_the_same(@answers[count..], given)
+  } else {
+    identical(self, old self)
+  }
+
+  claim @entries == old @entries and @amendments == old @amendments and @mentions == old @mentions
+
+  // They share a press, which no earlier answer has.
+  claim if result {
+    @answers[count].press is some(made)
+      and (made.a, made.b) == (given[0].a, given[0].b)
+      and every i, answer in @answers { (answer.press == made) == (i >= count) }
+  }
+
+  // They're only refused if they couldn't all be given one at a time.
+  claim every other: Registry {
+    if other.mentions == @mentions
+        and other.amendments == @amendments
+        and other.answers == old @answers + given {
+      result
+    }
+  }
 
   press = press_on(given[0], @answers)
   @add_answers(given.map(answer => Answer { ..answer, press }))
@@ -272,6 +296,14 @@ pub fn Registry.undo(edit self, position: Size) {
 // Takes back the last answer, and all that still stands of any press that gave it.
 pub fn Registry.undo_last(edit self) {
   require not @answers.is_empty()
+  spec before = old @answers
+  claim if before[before.size - 1].press is some(latest) {
+    @answers == before.filter(it => it.press != latest)
+  } else {
+    @answers == before[..before.size - 1]
+  }
+
+  claim @entries == old @entries and @amendments == old @amendments and @mentions == old @mentions
 
   last = @answers.size - 1
   press = @answers[last].press else return @undo(last)
