@@ -135,6 +135,7 @@ pub proof fn corrections_move_nobody(
   require entries.size == corrected.size and have_same_roles(entries, corrected)
   claim are_same_names(mentions, corrected_mentions)
 
+  // Each name is in the same place among the corrected ones.
   same_places(entries, mentions, corrected, corrected_mentions, mentions.size)
 
   // The same holds the other way round, so neither list is the longer.

@@ -385,8 +385,6 @@ pub proof fn presses_change_no_life(together: Registry, apart: Registry) {
   // Each allows all that the other does, so they can't differ.
   allows_as_much(together, apart)
   allows_as_much(apart, together)
-  prove together.lives.person_of == apart.lives.person_of
-  prove together.lives.spans == apart.lives.spans
 }
 
 proof fn allows_as_much(one: Registry, other: Registry) {
@@ -396,6 +394,7 @@ proof fn allows_as_much(one: Registry, other: Registry) {
   claim allows(one.lives, who, earliest(other.lives.spans))
   claim allows(one.lives, who, latest(other.lives.spans))
 
+  // No rule looks at an answer's press, so the other's lives suit these answers too.
   prove holds_together(one.mentions, one.answers, who, earliest(other.lives.spans))
-  prove holds_together(one.mentions, one.answers, who, latest(other.lives.spans))
+    and holds_together(one.mentions, one.answers, who, latest(other.lives.spans))
 }

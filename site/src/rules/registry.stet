@@ -136,6 +136,7 @@ pub fn Registry.answer_against(self, at: Size, correction: Correction?) -> Size?
   // Fewer answers never rule out more, so it's found by halves. One at a time could take minutes.
   var standing = 0, failing: Int = @answers.size
   while failing - standing > 1 {
+    // The answer that's sought lies between the two.
     invariant 0 <= standing < failing <= @answers.size
     invariant could_all_stand(mentions, @answers[..standing])
       and not could_all_stand(mentions, @answers[..failing])
