@@ -94,6 +94,8 @@ These hold for any entries, corrections, withdrawals and answers, including thos
 - No entry names someone and their own parent as a couple, or as the two parents of a child, whichever entry names that parent.
 - Two names that were judged different are never one person, whatever else is linked. Two that were linked always are, and only links join names.
 - Giving an answer and undoing it leaves everything as it was. An older answer can always be undone too, and the ranges are then those that the other answers alone would give.
+- The links of one press are all given, in order, or nothing changes. They're only refused if they couldn't be given one at a time, and who is who and every range are the same either way. Choosing the relatives, and that the queue is the same too, are only tested.
+- Undoing the last answer takes back all that stands of its press, and nothing else. Straight after a press, that leaves everything as it was. Bringing back the pair is only tested.
 - More answers never widen a range.
 - No answer, undo, correction or withdrawal changes a transcription, and no answer or undo changes a correction or a withdrawal. Adding entries leaves the earlier ones as they were, and each answer about the same two names.
 - A correction differs from its transcription, and changes no kind, book, page, place or note. It adds or removes no name, and its ages are used.
@@ -123,6 +125,7 @@ The compiler also checks that only one action can replace the clerk's work. Each
 
 - Reading a sheet, and what's typed as a correction.
 - That people, ranges, refusals and the queue are those of books loaded as corrected, without the withdrawn entries. [A clerk who acts at random](site/src/rules/amendments.tests) is compared with such books after each step, and every exported citation is checked for its changes and reason.
+- Which relatives *Same, with family* links, and that they're those whom the page showed. [Another random clerk](site/src/matching/presses.tests) presses, answers and undoes, and is compared after each step with a model that gives one link at a time.
 - That a quotation reads as transcribed, with its correction beside it, and that no key in a dialog answers a pair.
 - Which names are alike, how an unknown relative counts, which pairs are asked about, and their order. A clerk who's never wrong finds everyone in the sample and in four invented hamlets, but real books may hold matches that the queue doesn't offer.
 - The "ruled out" list, its reasons and the disabled buttons. They come from a quicker check, which is compared with the proved one on generated books, some spread over a century, some crowded into two years and some among close kin. Every answer still goes through the proved one.
@@ -131,7 +134,7 @@ The compiler also checks that only one action can replace the clerk's work. Each
 - That a tab changes neither work that it hasn't shown nor work that it can't read, and that typed rows are kept. Two tabs that save within a few milliseconds can still lose one change.
 - That anyone can be found by their whole name, to compare.
 
-Printing isn't tested. By hand, an answer took about 35 ms with 410 entries. With 1,650 it took 280 ms while 63,000 pairs were waiting, and 100 ms once most were linked. With 3,000 and 19,000 pairs it took 300 ms, or 370 ms if every date is a bare year. One that gives an unknown relative a name takes about twice that. With 3,000 entries and 6,800 answers, a correction is saved or refused in under 400 ms. One that missed by two days, among dates that were all bare years, took 6 seconds to refuse.
+Printing isn't tested. By hand, an answer took about 35 ms with 410 entries. With 1,650 it took 280 ms while 63,000 pairs were waiting, and 100 ms once most were linked. With 3,000 and 19,000 pairs it took 300 ms, or 370 ms if every date is a bare year. One that gives an unknown relative a name takes about twice that. F takes about as long as S, and so does the Z after it. With 3,000 entries and 6,800 answers, a correction is saved or refused in under 400 ms. One that missed by two days, among dates that were all bare years, took 6 seconds to refuse.
 
 ## The code
 
