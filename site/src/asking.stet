@@ -52,13 +52,14 @@ pub table key_for(verdict: Verdict) -> shortcuts.Keys {
 pub const family_title = "Same, with family"
 pub const family_key: shortcuts.Keys = "f"
 
-const commands = Verdict.all.map(verdict => {
+const verdict_commands = Verdict.all.map(verdict => {
   shortcuts.Command { id: Command.answer(verdict), label: verdict.title, keys: key_for(verdict) }
 })
-  + [
-    shortcuts.Command { id: Command.link_with_family, label: family_title, keys: family_key },
-    shortcuts.Command { id: Command.undo, label: "Undo", keys: "z" },
-  ]
+
+const commands = verdict_commands + [
+  shortcuts.Command { id: Command.link_with_family, label: family_title, keys: family_key },
+  shortcuts.Command { id: Command.undo, label: "Undo", keys: "z" },
+]
 
 var listener = shortcuts.Listener()
 
