@@ -80,46 +80,61 @@ Work that was saved under looser rules still opens. Any link that they now refus
 
 ## What's proved
 
-These hold for any entries, corrections, withdrawals and answers, including those read from a backup. What they say of an entry is said of it as corrected. Most are stated in [promises.stet](site/src/rules/promises.stet), and the rest in [registry.stet](site/src/rules/registry.stet), [people.stet](site/src/matching/people.stet), [sheet.stet](site/src/books/sheet.stet) and [work.stet](site/src/books/work.stet).
+These hold for any entries, corrections, withdrawals and answers, once they've been read from a sheet or a backup. An entry counts as it's corrected. "Certainly" means on every day that a vague date, such as "1850", could be.
 
-- Every name in an entry is listed once, with the date, age, sex, spouse, co-parent and child that the entry gives it.
+**Lives**
+
 - Nobody has two births or two deaths, or is both male and female.
-- Each entry has one day within its date that suits everyone in it: who was born or died on it, who married, who was late, and each age that's used, within its allowance.
-- Nobody's death entry is certainly earlier than their marriage entry, or than the death entry of anyone whom that marriage calls late.
-- If any entry names someone's spouse, neither of the two has a death entry under 12 calendar years after the birth entry of either.
-- Nobody's birth entry is certainly later than their mother's death entry, or over ten months after their father's.
-- No mother's children have birth entries that are certainly over a month and under six months apart.
-- A stated age under 5, if it's used, fits the child's birth entry to the day.
 - Nobody is their own ancestor, through any number of generations.
 - No entry names someone and their own parent as a couple, or as the two parents of a child, whichever entry names that parent.
-- Two names that were judged different are never one person, whatever else is linked. Two that were linked always are, and only links join names.
-- Giving an answer and undoing it leaves everything as it was. An older answer can always be undone too, and the ranges are then those that the other answers alone would give.
-- The links of one press are all given, in order, or nothing changes. They're only refused if they couldn't be given one at a time, and who is who and every range are the same either way. Choosing the relatives, and that the queue is the same too, are only tested.
-- Undoing the last answer takes back all that stands of its press, and nothing else. Straight after a press, that leaves everything as it was. Bringing back the pair is only tested.
-- More answers never widen a range.
-- No answer, undo, correction or withdrawal changes a transcription, and no answer or undo changes a correction or a withdrawal. Adding entries leaves the earlier ones as they were, and each answer about the same two names.
-- A correction differs from its transcription, and changes no kind, book, page, place or note. It adds or removes no name, and its ages are used.
-- Making, changing or removing a correction keeps every answer, about the same two names, and the ranges are then those of the corrected entries. If the answers couldn't all stand, nothing changes, and the one that's found to be in the way is the first that couldn't stand with those before it.
-- An entry is withdrawn just when no answer is about its names, and those that are found are all of them. It can always be put back. Neither step changes an answer, a correction or a range.
-- A withdrawn entry's names are in no answer and no person. That they're in no pair, count, search or export is only tested.
-- The rows that are picked from a sheet to be added are those that the transcriptions lack, even if two rows are equal. One more is left out at most for each entry that's corrected to read like it, and no more are left out in all than there are entries. Which rows the corrections account for is only tested.
-- The registry refuses an answer, or a set of books, only if it breaks a rule under "What counts as possible" or "Correcting and withdrawing".
-- What it accepts keeps every rule under "What counts as possible" at once, apart from the spacing of births, which it keeps for each two children. A range leaves out no year that's possible, and both of its ends keep every rule but that one.
-- Each person whom the screens draw from has the registry's years, and all of their own entries and nobody else's.
-- Nobody is listed as a person's spouse unless one of that person's entries names the two as a couple. That every spouse is listed is only tested.
-- A person's entries are in order: the dates never run backward, nothing comes before their birth, and after their death they don't marry, give birth or have an age. That a vague entry is placed by the first day that's left to it is only tested.
-- Older work that opens has lost no entry, correction or withdrawal, and each of its answers either stands or is listed as taken back.
+- Each entry has one day within its date that suits everyone in it: who was born or died on it, who married, who was late, and each age that's used, within its allowance.
+- Nobody certainly dies before their own wedding, or before someone whom that wedding calls late.
+- Each of a couple lives until the year in which the younger turns 12.
+- Nobody is certainly born after their mother's death, or over ten months after their father's.
+- No two of a mother's children are certainly born over a month and under six months apart.
+- A stated age under 5, if it's used, fits the child's birth entry to the day.
+- The accepted answers can all be true at once, under every rule in "What counts as possible" but the spacing of births. That's only kept for two children at a time.
+- A range leaves out no year that's possible. Its first and last years are possible too, apart from the spacing of births.
 
-"Possible" is defined in [possible.stet](site/src/rules/possible.stet), and what an entry says of a name in [faithful.stet](site/src/rules/faithful.stet). Neither calls the code, so a change to a limit fails the proof until it's made there too.
+**Answers**
+
+- Two names that were judged different are never one person, whatever else is linked. Two that were linked always are, and only links join names.
+- More answers never widen a range.
+- Giving an answer and undoing it restores the answers, who is who and every range. An older answer can always be undone too, and the ranges are then those that the other answers alone would give.
+- *Same, with family* gives all of its links, in order, or changes nothing. Who is who and every range are what the same links would give one at a time. Choosing the relatives is only tested.
+- Undoing the last answer takes back all that stands of its press, and nothing else. Bringing back the pair is only tested.
+- The final check on an answer, a press or a set of books refuses nothing that's possible, unless it's about a withdrawn entry or holds a correction that isn't allowed. The page can still rule a pair out before that check, as "Where the proofs stop" says.
+
+**Transcriptions, corrections and withdrawals**
+
+- Every name in an entry is listed once, with the date, age, sex, spouse, co-parent and child that the entry gives it.
+- No answer, undo, correction or withdrawal changes a transcription, and no answer or undo changes a correction or a withdrawal.
+- Adding entries leaves the earlier ones as they were, and each answer about the same two names.
+- A correction differs from its transcription, and changes no kind, book, page, place or note. It adds or removes no name, and its ages are used. That every such correction is allowed is only tested.
+- Making, changing or removing a correction keeps every answer, about the same two names, and the ranges are then those of the corrected entries. If the answers couldn't all stand, nothing changes, and the first that's in the way is found.
+- An entry can be withdrawn if no answer is about its names. Otherwise it's refused, and all of those answers are found. It can always be put back. Neither step changes an answer, a correction or a range.
+- A withdrawn entry's names are in no answer and no person. That they're in no pair, count, search or export is only tested.
+- Adding a sheet again doubles no transcription. A row is only left out for a loaded entry that reads like it, as transcribed or as corrected, and two equal rows need two such entries. That a corrected entry accounts for its mended row, and then for no other, is only tested.
+- Older work that opens has lost no entry, correction or withdrawal. Each of its answers either stands or is recorded as taken back. That no more are taken back than have to be is only tested.
+
+**People**
+
+- Each person has the years that were worked out for them, and all of their own entries and nobody else's.
+- Nobody is listed as a person's spouse unless one of that person's entries names the two as a couple. That every spouse is listed, and who is listed as a parent, co-parent or child, are only tested.
+- A person's entries are in order: none is certainly earlier than one above it, nothing comes before their birth, and after their death they don't marry, give birth or have an age. Just where a vague entry goes is only tested.
+
+Most of these are stated in [promises.stet](site/src/rules/promises.stet), and the rest in [registry.stet](site/src/rules/registry.stet), [people.stet](site/src/matching/people.stet), [sheet.stet](site/src/books/sheet.stet) and [work.stet](site/src/books/work.stet). "Possible" is defined in [possible.stet](site/src/rules/possible.stet), and what an entry says of a name in [faithful.stet](site/src/rules/faithful.stet). Neither calls the code, so a change to a limit fails the proof until it's made there too.
 
 ### Where the proofs stop
 
+- They begin after a sheet or a backup has been read. So it isn't proved that the entries say what your sheet did, or that every row became one.
+- They end before anything is saved, put into words or drawn, and don't cover the queue. That an undo restores the queue, or that a press leaves the same queue as its links would, is only tested.
+- A quicker check, which is only tested, rules pairs out and disables the buttons and keys. What it refuses never reaches the proved check. So it's proved that no answer breaks the rules under "Lives", but not that the page lets you make every link that's possible.
 - The spacing of births refuses a link once two children's ranges leave it no room, but it never narrows a range. So a range may end in a year that only this rule forbids, and three vague births may pass in pairs though they couldn't all be spaced.
-- An entry's one day is a day of the registry's calendar, in which "February 1850" runs to the 31st.
-- The proofs begin at the entries, after a sheet or a backup has been read, and end at the people, before anything is put into words or drawn.
-- They cover calls that return, and don't show that they do.
+- Every month has 31 days in the proofs, so "February 1850" runs to the 31st.
+- They don't show that anything finishes, or how long it takes.
 
-The compiler also checks that only one action can replace the clerk's work. Each sheet, backup and saved copy is checked against the rules at run time, as it's read. Only a sheet and a correction that's typed are also checked for blank names and for rows that make no sense, and only a sheet against the limit of 3,000.
+Each sheet, backup and saved copy is checked against the rules as it's read. Blank names and rows that make no sense are only looked for in a sheet or a typed correction, and only a sheet is held to the limit of 3,000. The compiler checks that the function that replaces the clerk's work has just one caller. That this asks her first, and that nothing else overwrites her work, are only tested.
 
 ## What's only tested
 
@@ -128,7 +143,7 @@ The compiler also checks that only one action can replace the clerk's work. Each
 - Which relatives *Same, with family* links, and that they're those whom the page showed. [Another random clerk](site/src/matching/presses.tests) presses, answers and undoes, and is compared after each step with a model that gives one link at a time.
 - That a quotation reads as transcribed, with its correction beside it, and that no key in a dialog answers a pair.
 - Which names are alike, how an unknown relative counts, which pairs are asked about, and their order. A clerk who's never wrong finds everyone in the sample and in four invented hamlets, but real books may hold matches that the queue doesn't offer.
-- The "ruled out" list, its reasons and the disabled buttons. They come from a quicker check, which is compared with the proved one on generated books, some spread over a century, some crowded into two years and some among close kin. Every answer still goes through the proved one.
+- The "ruled out" list, its reasons and the disabled buttons. They come from a quicker check, which is compared with the proved one on generated books, some spread over a century, some crowded into two years and some among close kin. Every answer that it lets through still goes to the proved one.
 - All that's drawn and exported. Over random answers and undos, the years, relatives, dates, books and pages in the comparison, the margin, the charts, the lives and the exports are compared with [a plain model](site/src/words/model.tests). [One such test](site/src/screens/sessions.tests) runs in the page, in three tabs.
 - Saving, that older work always opens and loses only the links that it has to, and that the page asks before it replaces your work.
 - That a tab changes neither work that it hasn't shown nor work that it can't read, and that typed rows are kept. Two tabs that save within a few milliseconds can still lose one change.
