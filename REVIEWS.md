@@ -58,3 +58,58 @@ README.md or an earlier closing note allows each of these. I saw each happen, an
 - Every screen with 3,000 entries, the queue at a phone's size, and a life history in its print style.
 
 I didn't try another browser, a real phone, withdrawing an entry, or README.md's cases of five million pairs and of the correction that takes 6 seconds to refuse.
+
+## 9 January 2027, a second review, at 77b1710
+
+Four more bugs, all seen in the built page in Chromium, and all in code that isn't proved. The last two are small. The code hasn't changed since the review above, so I didn't try its bugs again.
+
+### Bugs
+
+**1. A life history cites a death entry for the death of the wrong person.** It happens whenever a death entry names the spouse's parents. Load this, and export from People:
+
+    kind,book,page,date,name,sex,age,spouse,spouse_father,spouse_mother
+    death,Deaths,2,1856-06-01,Jan Smit,m,56,Eva Kok,Hendrik Kok,Maria Bos
+    death,Deaths,9,1870-02-01,Eva Kok,f,68,late Jan Smit,,
+
+- Right: Hendrik Kok is named as the wife's father at the death of Jan Smit. Page 2 records Jan's death, and Eva outlives him by 14 years. The sheet is accepted, and these cited histories are what SPEC.md asks the page to produce.
+- Seen: "1 June 1856: Named as the father at the death of Eva Kok. Source: Deaths, p. 2", in the export and on his page. Maria Bos's export says the same of her. There's no caution, and neither history mentions Jan. Once the two Evas are linked, Hendrik's also says "Child: Eva Kok (born 1799–1804, died 1870)", so it gives her two deaths.
+
+**2. Books within the limit can crash the tab, and then crash it on every visit.** Answer one pair of the sample. Then add 2,000 of these rows to the open books, each on its own page, with twenty in each year from 1800 to 1899, and go to Queue:
+
+    kind,book,page,date,name,sex,age,father,mother,spouse,spouse_father,spouse_mother
+    marriage,M,1,1800-05-01,Jan Smit,m,25,Jan Smit,Anna Bos,Anna Bos,Jan Smit,Anna Bos
+
+- Right: a queue, or a refusal before anything is saved. README.md says that the limit is 3,000 entries "however many pairs they make", and gives a minute and a half for one name of each sex.
+- Seen: the rows are added and saved in 2 seconds, with no warning. Queue then freezes for 158 seconds, and the tab crashes. In a new tab, the page's own address crashes after 127 seconds, and People after 174. Typing /books still works and gives a backup, but that holds the new rows too, and adding them can't be undone.
+- With one name of each sex, 3,000 births, marriages and deaths of generated families crashed the tab as they loaded. 3,000 births of Jan Smit to Piet Smit and Anna Bos loaded and took an answer, and then crashed it on Ruled out.
+- A real book is unlikely to have so few names. With two given names of each sex and two surnames, 3,000 entries loaded in 7 seconds. The timings are single runs.
+
+**3. "Replace your work?" can say that no answers will be lost, and then lose some.** Load the books of the ticket's case 1. In one tab choose *Invent books*, then *A hamlet*, and leave the question open. In another tab press F. Go back to the first, and choose *Replace*.
+
+- Right: the question counts the three answers, or is asked again. README.md says that a tab doesn't change work that it hasn't shown, and the count is what she decides by.
+- Seen: it still says "Its 2 entries and 0 answers will be gone". *Replace* then discards the three answers, and the other tab gives no notice.
+
+**4. A withdrawn entry can be corrected.** Open *Correct* on an entry of a pair, and withdraw that entry in another tab. In the first tab, change the date, give a reason and save.
+
+- Right: a refusal. README.md says that you have to put an entry back before you correct it.
+- Seen: the dialog marks the entry "Withdrawn", but saves the correction, which is in force once the entry is put back. Nothing is lost.
+
+### For the owner to decide
+
+README.md allows each of these. I saw each happen, and each could hurt a clerk.
+
+- **A plain match can go unasked, and unmentioned.** Jan Smit is born on 1800-03-01 to Piet Smit and Anna Bos. Jan Smit dies eight days later, with no age given, son of Piet Smit and Anna Smit, which is her married name. The page says "The queue is clear", and the export has him dying in "1800–1910", with no caution.
+- **A second twin can't be added from another sheet.** Load the death of a stillborn "N.N.", and later paste the twin's equal row by itself. The page finds "0 that the open books don't have". It takes the twin only from a sheet that has both rows.
+- **An age beside "late" is printed as if it counted.** "late Piet Smit", aged 30, is the father at a birth in 1850. He can be linked to a Piet Smit who was born in 1775. His export then says "Born: 1775" and "Stated age 30", and doesn't say that the age wasn't used.
+- **A row that's mended in the sheet is added beside the old one.** Give a loaded row a note, and paste it again. The page counts it as new, and doesn't say that it has the book, page, date and name of a loaded entry.
+
+### What else I tried, and found sound
+
+- Withdrawing a doubled row: undoing a press's answers from the dialog, the entry's old addresses, adding its sheet again, and putting it back. Opening other books while that dialog is open, or while a tab is frozen.
+- About 7,500 random keys and clicks in two tabs, over 64 small books with few names and vague dates, with corrections and withdrawals among them. Nothing panicked, no answer that the page offered was then refused as impossible, and no export cited a withdrawn entry.
+- 600 invented hamlets, 600 villages and 150 towns, through a test that I didn't commit. The rules accept what really happened in each.
+- 3,000 entries with 4,300 to 7,000 links, with full dates and with bare years. Restoring, answering, undoing, each list, the export and pasting the sheet again all took under 3 seconds.
+- Sheets with a column named twice, a cell too many, huge numbers, a line break in a cell, or commas in pasted cells.
+- Enter held on *Undo*, on Answers and in the margin. The queue's keys with Ctrl, and S with Alt, Meta, Shift or Caps Lock. Long names at a phone's size, upright and on its side.
+
+I didn't try another browser, a real phone, paper, or the correction that takes 6 seconds to refuse.
