@@ -16,6 +16,14 @@ It's written in Stet, whose pages are experimental. It has only been tried in Ch
 - **Ruled out** says why each pair can't be, and **Answers** can undo any answer, however old. If the books are invented, it can also mark your answers.
 - **Books** loads up to 3,000 entries from a CSV file or pasted cells, invents a hamlet, a village or a town, corrects or withdraws an entry, and makes a backup. [The sample](site/src/books/westerveen.csv) shows the columns. What's typed there is kept until it's loaded, a file takes its place or the tab is closed.
 
+## Quotation marks in a sheet
+
+Each pasted row becomes one entry that says what its cells do, or the sheet is refused.
+
+- A sheet in which a bare quotation mark (") is a whole cell is refused, whatever the separator. The page names the first such line, and asks for the words that the ditto mark stands for.
+- A pasted cell never holds a tab. So any other quotation marks that would join pasted cells are refused too, at the line where they open.
+- Otherwise a quoted cell may hold commas, line breaks and quotation marks. One that begins or ends with a separator or a line break is only taken for a ditto mark if its row doesn't fit the header, or could be hiding another row.
+
 ## Linking with family
 
 *Same person* links only the pair. *Same, with family* links the pair, and then the relatives whom both entries on screen name for them: the father, the mother, and the spouse or co-parent, in that order. It goes no further, to children or to relatives' relatives.
@@ -138,7 +146,7 @@ Each sheet, backup and saved copy is checked against the rules as it's read. Bla
 
 ## What's only tested
 
-- Reading a sheet, and what's typed as a correction.
+- Reading a sheet, and what's typed as a correction. [Sheets of random cells](site/src/books/quotes.tests), with quotation marks among them, have to read back as those cells or be refused at the right line.
 - That people, ranges, refusals and the queue are those of books loaded as corrected, without the withdrawn entries. [A clerk who acts at random](site/src/rules/amendments.tests) is compared with such books after each step, and every exported citation is checked for its changes and reason.
 - Which relatives *Same, with family* links, and that they're those whom the page showed. [Another random clerk](site/src/matching/presses.tests) presses, answers and undoes, and is compared after each step with a model that gives one link at a time.
 - That a quotation reads as transcribed, with its correction beside it, and that no key in a dialog answers a pair.

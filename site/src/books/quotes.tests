@@ -32,6 +32,11 @@ fn rows_in(reading: Reading) -> List<List<Text>> {
   })
 }
 
+// A pasted cell never holds a tab.
+fn quotable(separator: Str) -> Str {
+  if separator == "\t" { " " } else { separator }
+}
+
 fn quoted(cell: Str) -> Text { "\"{cell.replace(`"`, `""`)}\"" }
 
 test "each pasted row becomes one entry that says what its cells do, or the sheet is refused" (
@@ -59,7 +64,7 @@ test "ditto marks in any cells are refused at the first, whatever the separator"
   for separator in separators {
     for _ in 0..10 {
       var rows = some_rows(edit rng, (edit dice) => {
-        one_of(edit dice, ["Veen", "Veen", "", quoted("Kok{separator} Eva")])
+        one_of(edit dice, ["Veen", "Veen", "", quoted("Kok{quotable(separator)} Eva")])
       })
 
       for _ in 0..rng.between(1, 4) {
@@ -80,10 +85,13 @@ test "a quoted cell may have commas, line breaks and quotation marks, even at it
   var rng = random.new(seed)
   for separator in separators {
     for _ in 0..5 {
-      pieces = ["a", ",", "\n", `"`, if separator == "\t" { " " } else { separator }]
+      pieces = ["a", ",", "\n", `"`, quotable(separator)]
       var rows = some_rows(edit rng, (edit dice) => {
         List.filled_by(dice.below(5), _ => one_of(edit dice, pieces)).join("")
       })
+
+      // With a whole row's separators in its cells, a row can also be two that have ditto marks.
+      rows.retain(row => row.join("").split_text(separator).list().size < columns.size)
 
       // An entry needs its book, page and name.
       for edit row in rows {
@@ -97,4 +105,31 @@ test "a quoted cell may have commas, line breaks and quotation marks, even at it
       expect rows_in(reading) == rows.map(row => row.map(cell => "{cell.trim()}"))
     }
   }
+}
+
+fn with_commas(rows: Str) -> Reading { sheet.read("{columns.join(",")}\n{rows}") }
+
+test "a ditto mark is found though the joined rows would have the right number of cells" {
+  for (rows, line) in [
+    ("birth,1800,B,1,Eva,\"\nbirth,1801,B,2,Kees,\",twin", 2),
+    ("birth,1800,B,1,\",Veen,\nbirth,1801,B,\",Kees,Veen", 2),
+    ("birth,1800,B,1,\",Veen,\nbirth,\",B,\",Kees,Veen,\"", 2),
+    ("birth,1800,B,1,\",Veen,\nbirth,1801,B,2,Kees \",Veen,", 2),
+    ("birth,1800,B,1,\" Kok,Veen,\nbirth,1801,B,2,\",Veen,", 3),
+    ("birth,1800,B,1,Eva,Veen,\"one\ntwo\"\n\nbirth,1801,B,2,Kees,Veen,\"", 5),
+  ] {
+    expect with_commas(rows).mistakes == ["Line {line}: {ditto_advice}"]
+  }
+}
+
+test "a ditto mark is still named after a mark that would join pasted cells" {
+  rows = "{columns.join("|")}\nbirth|1800|B|1|\" Kok||\nbirth|1801|B|2|Kees|\"|"
+  expect sheet.read(rows.replace("|", "\t")).mistakes
+    == ["Line 2: {join_advice}", "Line 3: {ditto_advice}"]
+}
+
+test "a note with many commas may begin or end with a line break" {
+  note = "Witnesses: Jan, Piet, Kees, Dirk, Klaas, Eva, Anna, Maria"
+  reading = with_commas("birth,1800,B,1,Eva,Veen,\"{each("", "\n")}{note}{each("", "\n")}\"")
+  expect reading.entries.map(it => it.note) == [note]
 }

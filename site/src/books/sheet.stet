@@ -5,6 +5,7 @@ import ../rules/amendments { Correction }
 import ../rules/dates { Date, first_year, last_year }
 import ../rules/entries { Age, Entry, Kind, Named, Role, Sex, longest_life }
 import ../rules/registry { Registry }
+import ./quotes
 
 // A row's cells, by the names of their columns.
 pub type Row = Map<Text, Text>
@@ -46,11 +47,15 @@ pub fn read(text: Str) -> Reading {
 }
 
 fn read_rows(text: Str) -> Reading {
-  separator = csv.guess_separator(text)
+  // Quotation marks in the other rows could throw the guess.
+  header = unicode.trim(text).cut('\n').0.cut('\r').0
+  separator = csv.guess_separator(header)
+  mistakes = quotes.mistakes_in(text, separator, header.split(separator).list().size)
+  if not mistakes.is_empty() { return Reading { mistakes } }
 
   // Pasted cells have tabs between them, and their quotation marks aren't escaped.
-  quotes: csv.QuoteMode = if separator == '\t' { :allow_stray } else { :strict }
-  repaired = csv.repair(text, separator, csv.Leniency { quotes })
+  mode: csv.QuoteMode = if separator == '\t' { :allow_stray } else { :strict }
+  repaired = csv.repair(text, separator, csv.Leniency { quotes: mode })
   var reader = csv.named_reader(repaired, separator)
   reader.rename_columns(name => name.trim().lower_ascii().replace(" ", "_"))
   check_columns(reader.names)
