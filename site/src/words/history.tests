@@ -2,6 +2,7 @@ import random
 import ../books/invented
 import ../matching/catalog { Catalog }
 import ../rules/answers { Answer }
+import ../rules/entries { Kind, Sex }
 import ../rules/samples { birth, death, late, marriage, named }
 import ./model
 
@@ -57,6 +58,37 @@ test "a history gives each event in order of date, with its book and page" {
       Source: Death, p. 90
 
     """
+}
+
+test "a history only names the birth, marriage or death that its entry records" (
+  kind: Kind,
+  sex: Sex?,
+  is_named: [Bool; 5],
+) {
+  relative = List.filled_by(5, i => if is_named[i] { some(named("Relative {i}")) } else { none })
+  entry = Entry {
+    ..samples.entry(kind, "1850", named("Subject")),
+    sex,
+    father: relative[0],
+    mother: relative[1],
+    spouse: if kind == :marriage { named("Newlywed") } else { relative[2] },
+    spouse_father: relative[3],
+    spouse_mother: relative[4],
+  }
+
+  registry = Registry.of([entry]) else panic("that's possible")
+  recorded: List<Text> = ["{kind.name} of Subject.", "marriage of Newlywed."]
+  for person in survey_of(registry).people.all() {
+    told = event(registry, person, person.id)
+    occasion: Text = match told.cut(' ').0 {
+      "Born." => "birth of {person.name}."
+      "Married" => "marriage of {person.name}."
+      "Died." => "death of {person.name}."
+      else => told.cut_text(" at the ").1 else told
+    }
+
+    expect recorded.has(occasion)
+  }
 }
 
 // The events of whoever is the subject of every one of these entries.
