@@ -54,6 +54,7 @@ A transcription is never altered. A correction or a withdrawal is kept beside it
 ## Relatives
 
 - Two people are spouses only if a marriage or a death entry names them as a couple. If they're only named as the two parents of a child, life histories and exports say "Had a child with". Each is listed once, under one of the two, and both kinds count alike towards a pair's likeness.
+- Where a history names a birth, marriage or death, it's the one that the cited entry records. So a widow's father is "Named as the father of Eva Kok at the death of Jan Smit".
 - A father, mother or spouse whose whole name is "unknown", "N.N." or "NN", in any capitals, counts as a blank cell in choosing, ordering and comparing other people's pairs. The word is still shown as written. For anyone else, such as a stillborn child, it counts as a name.
 - An unknown relative is still a person, whom the queue may ask about. Once linked, they count by any real name that they have, and their history goes by it. Two who are linked only to each other count as a relative in common.
 
@@ -153,6 +154,7 @@ Each sheet, backup and saved copy is checked against the rules as it's read. Bla
 - Which names are alike, how an unknown relative counts, which pairs are asked about, and their order. A clerk who's never wrong finds everyone in the sample and in four invented hamlets, but real books may hold matches that the queue doesn't offer.
 - The "ruled out" list, its reasons and the disabled buttons. They come from a quicker check, which is compared with the proved one on generated books, some spread over a century, some crowded into two years and some among close kin. Every answer that it lets through still goes to the proved one.
 - All that's drawn and exported. Over random answers and undos, the years, relatives, dates, books and pages in the comparison, the margin, the charts, the lives and the exports are compared with [a plain model](site/src/words/model.tests). [One such test](site/src/screens/sessions.tests) runs in the page, in three tabs.
+- That a history names only the birth, marriage or death that its entry records, for every role in every kind of entry.
 - Saving, that older work always opens and loses only the links that it has to, and that the page asks before it replaces your work.
 - That a tab changes neither work that it hasn't shown nor work that it can't read, and that typed rows are kept. Two tabs that save within a few milliseconds can still lose one change.
 - That anyone can be found by their whole name, to compare.

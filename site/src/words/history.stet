@@ -43,6 +43,11 @@ fn happening(entry: Entry, mention: Mention) -> Text {
     prose.parent_word(mention.sex)
   }
 
+  // A marriage is the spouse's too, but any other entry is only its subject's.
+  if role == :spouse and entry.kind != :marriage {
+    return "Named as the {late}{tie} of {relative} at the {entry.kind.name} of {entry.subject.name}{place}."
+  }
+
   "Named as the {late}{tie} at the {entry.kind.name} of {relative}{place}."
 }
 
