@@ -1,0 +1,54 @@
+// Which relatives' names agree.
+import test_tabs { BrowserTab, css }
+import ./steps { progress, with_books }
+
+with test_tabs
+
+const header = "kind,book,page,date,name,sex,age,father,mother,spouse\n"
+
+// Jan, his father and his mother are mentions 0, 1 and 2 at his birth, and 3, 4 and 5 at his death.
+fn two_jans(parents_at_birth: Str, parents_at_death: Str, child: Str = "Jan Smit") -> BrowserTab {
+  with_books("""
+    {header}birth,Births,1,1800-03-01,{child},m,,{parents_at_birth},
+    death,Deaths,2,1856-06-01,Jan Smit,m,56,{parents_at_death},
+    """)
+}
+
+// Puts a pair before the clerk, and returns what's found of their fathers and their mothers.
+fn findings(tab: BrowserTab, a: Int, b: Int) -> List<Text> {
+  tab.visit("/?a={a}&b={b}")
+  [3, 4].map(row => tab.texts(css(".fact:nth-child({row}) .finding")).join(""))
+}
+
+test "different surnames don't agree, whatever stands before or after them" {
+  (at_birth, at_death) = each(
+    (`"de Boer, Piet","van Dijk, Anna"`, `"de Vries, Piet","van Dam, Anna"`),
+    ("Piet Smit Sr.,Anna Bos (?)", "Piet Bos Sr.,Anna Kok (?)"),
+  )
+  tab = two_jans(at_birth, at_death)
+  expect findings(tab, 0, 3) == ["Names differ", "Names differ"]
+  expect tab.is_disabled("Same, with family")
+}
+
+test "one name agrees however it's written, and is still quoted as written" {
+  tab = two_jans(
+    `"Boer, Piet de",Anna [Bos]`,
+    `"Pieter de Boer, Sr.",Anna Bos (?)`,
+    child: `"Smit, Jan"`,
+  )
+  expect progress(tab) == ["3", "0", "0"]
+  expect findings(tab, 0, 3) == ["Names agree", "Names agree"]
+  expect tab.texts(css(".wording")) == [
+    "On 1 March 1800 was born Smit, Jan, son of Boer, Piet de and Anna [Bos].",
+    "On 1 June 1856 died Jan Smit, aged 56, son of Pieter de Boer, Sr. and Anna Bos (?).",
+  ]
+  tab.press("f")
+  expect progress(tab) == ["0", "3", "0"]
+}
+
+test "two fathers who are written as a question mark neither agree nor differ" {
+  tab = two_jans("?,Anna Bos", "?,Anna Bos")
+  expect findings(tab, 0, 3) == ["", "Names agree"]
+  tab.press("f")
+  expect progress(tab)[1] == "2" and findings(tab, 0, 3)[1] == "Already linked"
+}
