@@ -73,7 +73,10 @@ test "fathers who were judged different count against their children" {
   expect survey.open.first_where(it => it.pair == Pair { a: 0, b: 3 })?.score == 0
 }
 
-const words_for_unknown: List<Text> = ["unknown", "Unknown", "UNKNOWN", "N.N.", "n.n.", "NN", "Nn"]
+const words_for_unknown: List<Text> = [
+  "unknown", "Unknown", "UNKNOWN", "N.N.", "n.n.", "NN", "Nn", "?", "(?)", "—", "...", "[unknown]",
+  "N.N. (?)", "Sr.",
+]
 
 // The same books twice: with a word for "unknown" in some relatives' cells, and with those blank.
 fn unknown_and_blank(entries: [Entry], edit rng: Rng) -> (List<Entry>, List<Entry>) {
@@ -140,6 +143,41 @@ test "an unknown relative who's linked counts just as if the real name were writ
   })
 
   expect queues[0] == queues[1]
+}
+
+// One of the ways in which a transcriber might write this name.
+fn dressed(name: Str, edit rng: Rng) -> Text {
+  var words: List<Text> = name.words().list().map(word => {
+    forms: List<Text> = [word, word, "{word}?", "({word})", "[{word}]", "{word} (?)"]
+    forms[rng.below(forms.size)]
+  })
+
+  suffixes: List<Text> = ["Sr.", "JR", "(sr)", "jr.?"]
+  if rng.chance(0.3) {
+    words.insert(rng.below(words.size + 1), suffixes[rng.below(4)])
+  }
+
+  turn = rng.below(words.size)
+  (front, back) = (words[..turn].join(" "), words[turn..].join(" "))
+  written = if turn == 0 { back } else { "{back},{" ".repeat(rng.below(2))}{front}" }
+  if rng.chance(0.2) { "{written}, Jr." } else { written }
+}
+
+test "pairs are chosen, ordered and scored alike, however each name is written" (seed: u32) {
+  set_time_limit(120s)
+  plain = invented.invent(seed, :hamlet).entries
+  var rng = random.new(seed), entries = copy plain
+  for mention in mentions_of(plain) {
+    cell = Named { ..mention.named, name: dressed(mention.named.name, edit rng) }
+    edit entry = entries[mention.entry]
+    if mention.role == :subject {
+      entry.subject = cell
+    } else {
+      write(edit entry, mention.role, cell)
+    }
+  }
+
+  expect named_pairs(entries) == named_pairs(plain)
 }
 
 test "an unknown father has all of his real names, though an earlier entry of the child gives one" {
