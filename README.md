@@ -51,11 +51,21 @@ A transcription is never altered. A correction or a withdrawal is kept beside it
 - When a sheet is added again, each loaded entry, withdrawn or not, accounts for one row: one that equals its transcription or, failing that, one that equals it as corrected.
 - Corrections and withdrawals are your work, as answers are. They're saved, held in backups, guarded between tabs, and not replaced without asking.
 
+## Names
+
+Names are always shown as written. Wherever two are judged alike, in choosing pairs too, they're read by one rule:
+
+- Question marks, round and square brackets (but not the words in them), and the words "Sr." and "Jr." are ignored, in any capitals, with or without the dot.
+- What stands before the first comma goes last, so "Boer, Piet de" reads as "Piet de Boer". Any later comma only parts two words.
+- Then the first and the last words have to sound alike. Some forms of a given name, such as Jan and Johannes, count as one.
+
+No rule can read every name. Any other closing word is taken for the surname, so "Piet Smit senior" agrees with "Piet Bos senior" and not with "Piet Smit". And Sr. agrees with Jr.
+
 ## Relatives
 
 - Two people are spouses only if a marriage or a death entry names them as a couple. If they're only named as the two parents of a child, life histories and exports say "Had a child with". Each is listed once, under one of the two, and both kinds count alike towards a pair's likeness.
 - Where a history names a birth, marriage or death, it's the one that the cited entry records. So a widow's father is "Named as the father of Eva Kok at the death of Jan Smit".
-- A father, mother or spouse whose whole name is "unknown", "N.N." or "NN", in any capitals, counts as a blank cell in choosing, ordering and comparing other people's pairs. The word is still shown as written. For anyone else, such as a stillborn child, it counts as a name.
+- A father, mother or spouse whose whole name is "unknown", "N.N." or "NN", in any capitals, counts as a blank cell in choosing, ordering and comparing other people's pairs. So does one whose name has no letter of any alphabet, such as "?". Both go by the name as it's read above, so "[unknown]" and a lone "Sr." count too. The word is still shown as written. For anyone else, such as a stillborn child, it counts as a name.
 - An unknown relative is still a person, whom the queue may ask about. Once linked, they count by any real name that they have, and their history goes by it. Two who are linked only to each other count as a relative in common.
 
 ## What counts as possible

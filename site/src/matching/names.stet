@@ -1,5 +1,6 @@
 // Decides which names are alike. Registrars wrote what they heard, and sometimes put it in Latin.
 import text_search
+import unicode
 
 // Forms of one given name. The first stands for the rest.
 const given_names: List<Text> = [
@@ -23,19 +24,42 @@ const sounds: List<(Text, Text)> = [
   ("c", "k"), ("y", "i"), ("z", "s"), ("d", "t"),
 ]
 
+// The letters of "unknown", "N.N.", "Sr." and "Jr.".
+const letters_of_no_name = "unkowsrjUNKOWSRJ"
+
 // Whether this is only what a registrar wrote for want of a name. Every name is tried after each
-// answer, so most are let go by their size.
+// answer, so most are let go by one of their first letters.
 pub fn is_unknown(name: Str) -> Bool {
-  name.size <= "unknown".size and name.lower_ascii() is "unknown" | "n.n." | "nn"
+  if name.chars.any(it => unicode.is_letter(it) and not letters_of_no_name.chars.has(it)) {
+    return false
+  }
+
+  read = words_of(name).join(" ")
+  read is "unknown" | "n.n." | "nn" or not read.chars.any(it => unicode.is_letter(it))
 }
 
 // Two names are alike if they have the same key. Only the first and the last word count, since
 // middle names and a "de" or a "van" come and go.
 pub fn key(name: Str) -> Text {
-  folded = text_search.fold(name)
-  words = folded.words().list()
+  words = words_of(name)
   given = usual_form(sound_of(words.first() else return ""))
   if words.size == 1 { given } else { "{given} {sound_of(words[words.size - 1])}" }
+}
+
+// The words that count, in lower case and with the surname last: "Boer (?), Piet de, Sr." reads as
+// "piet de boer".
+fn words_of(name: Str) -> List<Text> {
+  var plain = ""
+  for letter in text_search.fold(name).chars {
+    if letter is not '?' | '(' | ')' | '[' | ']' { plain.push_char(letter) }
+  }
+
+  (before, after) = plain.cut(',')
+  turned = "{after else ""} {before}".replace(",", " ")
+  turned.words()
+    .list()
+    .filter(word => word is not "sr" | "sr." | "jr" | "jr.")
+    .map(word => "{word}")
 }
 
 const usual_forms = index_given_names()

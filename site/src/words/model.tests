@@ -1,6 +1,7 @@
 // A plain model of what the page should say of a registry, and a clerk who acts at random. It reads
 // only the registry, and shares nothing with the code that gathers people or writes histories.
 import random { Rng }
+import unicode
 import ../rules/answers { Answer, Verdict }
 import ../rules/entries { Entry, Role }
 import ../rules/mentions { Mention }
@@ -112,10 +113,18 @@ fn disclosed(registry: Registry, mention: Int) -> List<Text> {
   found + [correction.reason]
 }
 
+fn is_real(written: Str) -> Bool {
+  var plain = written.upper_ascii().replace(",", " ")
+  for mark in "?()[]".chars { plain = plain.replace("{mark}", "") }
+
+  rest = plain.words().list().filter(it => it is not "SR" | "SR." | "JR" | "JR.").join(" ")
+  rest is not "UNKNOWN" | "N.N." | "NN" and rest.chars.any(it => unicode.is_letter(it))
+}
+
 // The spelling that's used most, or the earliest of those that tie. Any real name beats "unknown".
 pub fn name(registry: Registry, mention: Int) -> Text {
   written = records(registry, mention).map(i => registry.mentions[i].named.name)
-  real = written.filter(it => it.upper_ascii() is not "UNKNOWN" | "N.N." | "NN")
+  real = written.filter(it => is_real(it))
   names = if real.is_empty() { written } else { real }
   var best = copy names[0]
   for other in names {
