@@ -1,6 +1,6 @@
 // Which relatives' names agree.
 import test_tabs { BrowserTab, css }
-import ./steps { progress, with_books }
+import ./steps { link, progress, with_books }
 
 with test_tabs
 
@@ -51,4 +51,25 @@ test "two fathers who are written as a question mark neither agree nor differ" {
   expect findings(tab, 0, 3) == ["", "Names agree"]
   tab.press("f")
   expect progress(tab)[1] == "2" and findings(tab, 0, 3)[1] == "Already linked"
+}
+
+test "a father agrees by any of his names, for as long as they're linked" {
+  // Jan is mentions 0, 3 and 7, and his father is 1, 4 and 8.
+  tab = with_books("""
+    {header}birth,Births,1,1800-03-01,Jan Smit,m,,Peer Smit,Anna Bos,
+    marriage,Marriages,2,1825-05-01,Jan Smit,m,25,Klaas Smit,Anna Bos,Eva Kok
+    death,Deaths,3,1856-06-01,Jan Smit,m,56,Klaas Smit,Anna Bos,Eva Kok
+    """)
+  link(tab, 1, 4)
+  expect findings(tab, 0, 7)[0] == "Names agree" and tab.is_visible("Strong likeness")
+  tab.press("z")
+  expect findings(tab, 0, 7)[0] == "Names differ" and tab.is_visible("Weak likeness")
+  link(tab, 1, 4)
+  link(tab, 0, 3)
+  expect findings(tab, 3, 7)[0] == "Names agree"
+  expect tab.texts(css(".family strong")) == ["Klaas Smit", "Anna Bos", "Eva Kok"]
+  tab.press("f")
+  expect progress(tab)[1] == "6"
+  tab.visit("/people")
+  expect tab.count(css("tbody tr")) == 5
 }
