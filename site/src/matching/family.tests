@@ -67,7 +67,7 @@ test "names go by a correction, and an unknown relative by the real name that a 
   expect family_in(registry, 0, 4) == [(1, 5), (2, 6), (3, 7)]
 }
 
-test "a relative with two spellings goes by the first, as in the comparison" {
+test "a relative with two spellings agrees by either, as in the comparison" {
   entries = [
     wedding(father: named("Pietje")),
     burial(father: named(each("Piet", "Pietje"))),
@@ -75,7 +75,7 @@ test "a relative with two spellings goes by the first, as in the comparison" {
   ]
 
   registry = books(entries, [link(0, 8), link(1, 9)])
-  expect family_in(registry, 0, 4).has((1, 5)) == (entries[1].father?.name == "Piet")
+  expect family_in(registry, 0, 4).has((1, 5))
 }
 
 test "a relative who's ruled out is left, and the rest are still linked" {

@@ -35,8 +35,17 @@ fn some_entry(edit rng: Rng) -> Entry {
   }
 }
 
+// What this mention's person is called, in all of their entries.
+fn names_of(registry: Registry, mention: Int) -> List<Text> {
+  List
+    .filled_by(registry.mentions.size, i => i)
+    .filter(i => registry.person_of(i) == registry.person_of(mention))
+    .map(i => registry.mentions[i].named.name.replace("Johannes", "Jan"))
+}
+
 fn are_alike(registry: Registry, a: Int, b: Int) -> Bool {
-  (registry.mentions[a].named.name == "Kim") == (registry.mentions[b].named.name == "Kim")
+  theirs = names_of(registry, b)
+  names_of(registry, a).any(name => theirs.has(name))
 }
 
 // Their father, their mother and their spouse or co-parent, as this mention's entry names them.
@@ -65,7 +74,7 @@ fn one_at_a_time(before: Registry, a: Size, b: Size) -> Registry {
   if not link_anew(edit registry, a, b) { return before }
   for i, named in relatives(before, a) {
     (some(mine), some(theirs)) = (named, relatives(before, b)[i]) else continue
-    if are_alike(registry, mine, theirs) and not are_set_aside(registry, mine, theirs) {
+    if are_alike(before, mine, theirs) and not are_set_aside(registry, mine, theirs) {
       _ = link_anew(edit registry, mine, theirs)
     }
   }
@@ -84,7 +93,7 @@ fn compare_session(seed: Int) -> Int {
   for keystroke in 0..60 {
     a = rng.below(registry.mentions.size)
     alike = List.filled_by(registry.mentions.size, i => i).filter(i => {
-      are_alike(registry, a, i)
+      (rng.chance(0.2) or are_alike(registry, a, i))
         and (rng.chance(0.1) or registry.mentions[i].role == registry.mentions[a].role)
     })
 
