@@ -28,7 +28,7 @@ Each pasted row becomes one entry that says what its cells do, or the sheet is r
 
 *Same person* links only the pair. *Same, with family* links the pair, and then the relatives whom both entries on screen name for them: the father, the mother, and the spouse or co-parent, in that order. It goes no further, to children or to relatives' relatives.
 
-- The comparison has to find that those two relatives' names agree. So it goes by any correction, and by the real name that a link has given to an unknown relative. A relative who's spelled differently in several linked entries goes by the first, as in the comparison.
+- The comparison has to find that those two relatives' names agree. So it goes by any correction, and by every real name that links have given them.
 - Relatives who are already one person, judged different or set aside as unsure are left alone. So are any whose link couldn't stand with the pair's and those before it. The others are still linked.
 - The page names the relatives whom it will link. One press links the pair and just those, or changes nothing. With none to link, or where *Same person* can't be given, the button is disabled and F does nothing.
 - Each link is an ordinary answer about the names in those two entries, and people, ranges and the queue are what the same links would give one at a time. Each can be undone by itself, on Answers or in a dialog.
@@ -64,8 +64,9 @@ No rule can read every name. Any other closing word is taken for the surname, so
 ## Relatives
 
 - Two people are spouses only if a marriage or a death entry names them as a couple. If they're only named as the two parents of a child, life histories and exports say "Had a child with". Each is listed once, under one of the two, and both kinds count alike towards a pair's likeness.
+- Two relatives' names agree if any real name of one, in any entry that's linked to them, agrees with any of the other's, going by corrections. So the order in which their entries were loaded or linked never matters. That holds for the comparison, the likeness and F, and for asking whether two of someone's partners or children are one. Other pairs are still chosen by the names in their own two entries.
 - Where a history names a birth, marriage or death, it's the one that the cited entry records. So a widow's father is "Named as the father of Eva Kok at the death of Jan Smit".
-- A father, mother or spouse whose whole name is "unknown", "N.N." or "NN", in any capitals, counts as a blank cell in choosing, ordering and comparing other people's pairs. So does one whose name has no letter of any alphabet, such as "?". Both go by the name as it's read above, so "[unknown]" and a lone "Sr." count too. The word is still shown as written. For anyone else, such as a stillborn child, it counts as a name.
+- A father, mother or spouse whose whole name is "unknown", "N.N." or "NN", in any capitals, counts as a blank cell in choosing, ordering and comparing other people's pairs. So does one whose name has no letter of any alphabet, such as "?". Both go by the name as it's read above, so "[unknown]" and a lone "Sr." count too. The word is still shown as written. For anyone else, such as a stillborn child, it counts as a name. As someone's child, they go by it only until a link gives them a real one.
 - An unknown relative is still a person, whom the queue may ask about. Once linked, they count by any real name that they have, and their history goes by it. Two who are linked only to each other count as a relative in common.
 
 ## What counts as possible
@@ -161,6 +162,7 @@ Each sheet, backup and saved copy is checked against the rules as it's read. Bla
 - That people, ranges, refusals and the queue are those of books loaded as corrected, without the withdrawn entries. [A clerk who acts at random](site/src/rules/amendments.tests) is compared with such books after each step, and every exported citation is checked for its changes and reason.
 - Which relatives *Same, with family* links, and that they're those whom the page showed. [Another random clerk](site/src/matching/presses.tests) presses, answers and undoes, and is compared after each step with a model that gives one link at a time.
 - That a quotation reads as transcribed, with its correction beside it, and that no key in a dialog answers a pair.
+- That two relatives agree just if they share a real name. They're compared with [a model that only knows who is who](site/src/matching/evidence.tests), after random links and corrections.
 - Which names are alike, how an unknown relative counts, which pairs are asked about, and their order. A clerk who's never wrong finds everyone in the sample and in four invented hamlets, but real books may hold matches that the queue doesn't offer.
 - The "ruled out" list, its reasons and the disabled buttons. They come from a quicker check, which is compared with the proved one on generated books, some spread over a century, some crowded into two years and some among close kin. Every answer that it lets through still goes to the proved one.
 - All that's drawn and exported. Over random answers and undos, the years, relatives, dates, books and pages in the comparison, the margin, the charts, the lives and the exports are compared with [a plain model](site/src/words/model.tests). [One such test](site/src/screens/sessions.tests) runs in the page, in three tabs.

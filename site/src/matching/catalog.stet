@@ -26,8 +26,9 @@ pub data Naming { keys: List<Int>, is_blank: Bool }
 
 pub fn Naming.is_like(self, other: Naming) -> Bool { @keys.any(key => other.keys.has(key)) }
 
-// `born` has the years that the mention allows by itself.
-pub data Card { name: Frozen<Naming>, born: Span, kin: List<Kin> = [] }
+// `is_named` means that the mention itself gives a real name, and `born` has the years that it
+// allows by itself.
+pub data Card { name: Frozen<Naming>, is_named: Bool, born: Span, kin: List<Kin> = [] }
 
 // A father, a mother or a spouse whom the entry can't name.
 fn is_unknown_relative(mention: Mention) -> Bool {
@@ -87,6 +88,16 @@ pub fn Catalog.of(
   Catalog { cards, leads: leads.map(lead => lead.1) }
 }
 
+// What the person with these mentions counts as being called: every real name that they have, or
+// failing that, what was written for want of one.
+pub fn Catalog.naming_of(self, mentions: [Int]) -> Frozen<Naming> {
+  if mentions is [only] { return @cards[only].name }
+  named = mentions.filter(i => @cards[i].is_named)
+  counted: [Int] = if named.is_empty() { mentions } else { named }
+  keys = Set.of(counted.flat_map(i => @cards[i].name.keys)).keys()
+  Frozen.of(Naming { keys, is_blank: counted.any(i => @cards[i].name.is_blank) })
+}
+
 fn cards_of(mentions: [Mention], real_names: RealNames) -> List<Card> {
   var numbers = Map<Text, Int>(), cards = List<Card>()
   for i, mention in mentions {
@@ -97,8 +108,9 @@ fn cards_of(mentions: [Mention], real_names: RealNames) -> List<Card> {
     }
 
     is_blank = is_unknown_relative(mention) and not real_names.has(i)
+    is_named = not names.is_unknown(mention.named.name)
     born = mention.birth_days().to_years()
-    cards.push(Card { name: Frozen.of(Naming { keys, is_blank }), born })
+    cards.push(Card { name: Frozen.of(Naming { keys, is_blank }), is_named, born })
   }
 
   for i, mention in mentions {

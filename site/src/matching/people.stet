@@ -17,8 +17,7 @@ pub table Tie | title: Str {
   child       | "Child"
 }
 
-// `mention` is where they're first named as this relative, and `name` is that mention's card's,
-// unless a later one calls them unknown and so has all of their real names.
+// `mention` is where they're first named as this relative, and `name` comes from all of their entries.
 pub data Relative { relation: Relation, tie: Tie, person: Int, mention: Int, name: Frozen<Naming> }
 
 // `mentions` are in the order of their life.
@@ -56,6 +55,7 @@ pub fn People.of(registry: Registry, catalog: Catalog) -> People {
   }
 
   groups = groups_of(registry)
+  namings = namings_of(groups, catalog)
   var by_id = Map<Int, Person>()
   for id, group in groups {
     invariant every done, mentions in groups {
@@ -63,7 +63,7 @@ pub fn People.of(registry: Registry, catalog: Catalog) -> People {
         or (by_id.get(done) is some(person) and is_permutation(person.mentions, mentions))
     }
 
-    by_id[id] = Person.of(id, group, registry, catalog)
+    by_id[id] = Person.of(id, group, registry, catalog, namings)
   }
 
   prove every mention, id in registry.lives.person_of {
@@ -129,7 +129,17 @@ fn groups_of(registry: Registry) -> Map<Int, List<Int>> {
   groups
 }
 
-fn Person.of(id: Int, group: [Int], registry: Registry, catalog: Catalog) -> Person {
+// What each person counts as being called, by their id.
+type Namings = Map<Int, Frozen<Naming>>
+
+fn namings_of(groups: Map<Int, List<Int>>, catalog: Catalog) -> Namings {
+  var namings = Namings()
+  for id, group in groups { namings[id] = catalog.naming_of(group) }
+
+  namings
+}
+
+fn Person.of(id: Int, group: [Int], registry: Registry, catalog: Catalog, namings: Namings) -> Person {
   proved require are_one_person(group, registry.lives.person_of)
   claim result.id == id and is_permutation(result.mentions, group)
   claim reads_as_a_life(result.mentions, registry.mentions)
@@ -145,7 +155,7 @@ fn Person.of(id: Int, group: [Int], registry: Registry, catalog: Catalog) -> Per
     sex: mentions.filter_map(i => registry.mentions[i].sex).first(),
     born: registry.born(id),
     died: registry.died(id),
-    relatives: relatives_of(mentions, registry, catalog),
+    relatives: relatives_of(mentions, registry, catalog, namings),
     mentions,
   }
 }
@@ -185,18 +195,13 @@ fn usual_name(names: [Text]) -> Text {
     else panic("a person has a mention")
 }
 
-fn relatives_of(mentions: [Int], registry: Registry, catalog: Catalog) -> List<Relative> {
+fn relatives_of(mentions: [Int], registry: Registry, catalog: Catalog, namings: Namings) -> List<Relative> {
   var relatives = List<Relative>()
   for mention in mentions {
     for kin in catalog.cards[mention].kin {
       person = registry.person_of(kin.mention)
-      name = catalog.cards[kin.mention].name
-      if relatives.find_where(it => it.relation == kin.relation and it.person == person)
-          is some(at) {
-        if name.keys.size > 1 { relatives[at].name = name }
-        continue
-      }
-
+      if relatives.any(it => it.relation == kin.relation and it.person == person) { continue }
+      name = namings[person]
       tie = tie_for(kin.relation, is_married(mentions, person, registry))
       relatives.push(Relative { relation: kin.relation, tie, person, mention: kin.mention, name })
     }

@@ -67,7 +67,7 @@ test "a father agrees by any of his names, for as long as they're linked" {
   link(tab, 1, 4)
   link(tab, 0, 3)
   expect findings(tab, 3, 7)[0] == "Names agree"
-  expect tab.texts(css(".family strong")) == ["Klaas Smit", "Anna Bos", "Eva Kok"]
+  expect tab.texts(css(".family strong")) == ["Peer Smit and Klaas Smit", "Anna Bos", "Eva Kok"]
   tab.press("f")
   expect progress(tab)[1] == "6"
   tab.visit("/people")
