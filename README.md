@@ -5,7 +5,7 @@ A web page for a clerk who's indexing old registry books, in which the same few 
 It's written in Stet, whose pages are experimental. It has only been tried in Chromium.
 
     stet run --watch    # serves it at http://127.0.0.1:8080, and needs Node 22.15 or later
-    stet test
+    stet test           # with --scripts, also times the built page in Chromium
     stet prove
     stet release        # writes the site to site/dist. Have the host send index.html for any path.
 
@@ -169,6 +169,7 @@ Each sheet, backup and saved copy is checked against the rules as it's read. Bla
 - That a history names only the birth, marriage or death that its entry records, for every role in every kind of entry.
 - Saving, that older work always opens and loses only the links that it has to, and that the page asks before it replaces your work.
 - That a tab changes neither work that it hasn't shown nor work that it can't read, and that typed rows are kept. Two tabs that save within a few milliseconds can still lose one change.
+- That *Export all life histories* takes about as long as loading the books, or less, however many pairs are waiting. [A script](test/export_time.mjs) times both in the built page, with 3,000 entries.
 - That anyone can be found by their whole name, to compare.
 
 Printing isn't tested. By hand, an answer took about 35 ms with 410 entries. With 1,650 it took 280 ms while 63,000 pairs were waiting, and 100 ms once most were linked. With 3,000 and 19,000 pairs it took 300 ms, or 370 ms if every date is a bare year. One that gives an unknown relative a name takes about twice that. F takes about as long as S, and so does the Z after it. With 3,000 entries and 6,800 answers, a correction is saved or refused in under 400 ms. One that missed by two days, among dates that were all bare years, took 6 seconds to refuse.

@@ -59,8 +59,9 @@ pub fn questions_about(survey: Survey, person: Person) -> List<Question> {
   })
 }
 
-// What a reader should know before relying on the history.
-pub fn doubts(survey: Survey, person: Person) -> List<Text> {
+// What a reader should know before relying on the history. `undecided` is the number of questions
+// about them.
+pub fn doubts(person: Person, undecided: Int) -> List<Text> {
   var found = List<Text>()
   for relation in [Relation.father, :mother] {
     count = person.related(relation).size
@@ -69,9 +70,8 @@ pub fn doubts(survey: Survey, person: Person) -> List<Text> {
     }
   }
 
-  open = questions_about(survey, person).size
-  if open > 0 {
-    found.push("{open.with_noun("possible link is", "possible links are")} still undecided.")
+  if undecided > 0 {
+    found.push("{undecided.with_noun("possible link is", "possible links are")} still undecided.")
   }
 
   found
@@ -79,6 +79,11 @@ pub fn doubts(survey: Survey, person: Person) -> List<Text> {
 
 // The history as a document in plain text.
 pub fn document(registry: Registry, survey: Survey, person: Person) -> Text {
+  write_out(registry, survey.people, person, questions_about(survey, person).size)
+}
+
+// This isn't given the queue, which is too long to go through for each person.
+fn write_out(registry: Registry, people: People, person: Person, undecided: Int) -> Text {
   var lines: List<Text> = [
     person.name,
     "=".repeat(person.name.char_count()),
@@ -88,7 +93,7 @@ pub fn document(registry: Registry, survey: Survey, person: Person) -> Text {
 
   for tie in Tie.all {
     for id in person.tied(tie) {
-      relative = survey.people.at(id)
+      relative = people.at(id)
       lines.push("{tie.title}: {relative.name} ({years_of(relative)})")
     }
   }
@@ -103,12 +108,21 @@ pub fn document(registry: Registry, survey: Survey, person: Person) -> Text {
     }
   }
 
-  for doubt in doubts(survey, person) { lines.extend(["", "Caution: {doubt}"]) }
+  for doubt in doubts(person, undecided) { lines.extend(["", "Caution: {doubt}"]) }
   "{lines.join("\n")}\n"
 }
 
 // Everyone's history, in order of birth.
 pub fn all_documents(registry: Registry, survey: Survey) -> Text {
+  var undecided = List.filled(registry.mentions.size, 0)
+  for question in survey.unsure + survey.open {
+    (one, other) = survey.people.ids(question.pair)
+    undecided[one] += 1
+    undecided[other] += 1
+  }
+
   people = survey.people.all().sorted_by(person => person.born.from + person.born.to)
-  people.map(person => document(registry, survey, person)).join("\n\n")
+  people
+    .map(person => write_out(registry, survey.people, person, undecided[person.id]))
+    .join("\n\n")
 }

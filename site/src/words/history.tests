@@ -135,7 +135,8 @@ test "a vague wedding comes after a birth, if the bride's late father was still 
 
 test "a history that's unfinished says so" {
   survey = survey_of(registry_with([(0, 2)]))
-  expect doubts(survey, survey.people.at(0)) == [
+  jan = survey.people.at(0)
+  expect doubts(jan, questions_about(survey, jan).size) == [
     "The entries name 2 fathers who aren't linked as one person.",
     "2 possible links are still undecided.",
   ]
@@ -146,6 +147,15 @@ test "the export of everyone cites each mention exactly once" {
   lines = all_documents(registry, survey_of(registry)).lines()
   expect lines.count(line => line.starts_with("Born: ")) == 8
   expect lines.count(line => line.starts_with("  Source: ")) == 10
+}
+
+test "the export of everyone has each history as it is alone, with the pairs that were set aside" {
+  var registry = registry_with([(0, 2)])
+  expect registry.give(Answer { a: 3, b: 1, verdict: :unsure })
+  survey = survey_of(registry)
+  expect not survey.open.is_empty() and not survey.unsure.is_empty()
+  exported = all_documents(registry, survey).trim().split_text("\n\n\n").list().map(it => "{it}\n")
+  expect exported.sorted() == survey.people.all().map(it => document(registry, survey, it)).sorted()
 }
 
 test "after any answers and undos, every history has the registry's years and its entries' sources" (
