@@ -98,8 +98,9 @@ fn Sheet.closing_mark(self, start: Int) -> Int? {
 fn Sheet.joins_cells(self, open: Int, close: Int, column: Int) -> Bool {
   quoted = @text[open..close]
   if @separator == '\t' {
-    ending: u8 = if column == @columns - 1 { '\n' } else { '\t' }
-    return quoted.has('\t') or (quoted.has('\n') and @text[close + 1] != ending)
+    next = @text[close + 1]
+    ends_cell = next == '\n' or (next == '\t' and column < @columns - 1)
+    return quoted.has('\t') or (quoted.has('\n') and not ends_cell)
   }
 
   last_line = quoted.cut_last('\n').1 else return false

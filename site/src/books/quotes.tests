@@ -133,3 +133,11 @@ test "a note with many commas may begin or end with a line break" {
   reading = with_commas("birth,1800,B,1,Eva,Veen,\"{each("", "\n")}{note}{each("", "\n")}\"")
   expect reading.entries.map(it => it.note) == [note]
 }
+
+test "a pasted row that's only too short isn't blamed on its quotation marks" {
+  [with_marks, without] = ["\"Oost\nVeen\"", "Veen"].map(place => {
+    sheet.read("{columns.join("|")}\nbirth|1800|B|1|Eva|{place}".replace("|", "\t")).mistakes
+  }) else panic("there are two")
+
+  expect with_marks == without and not without.is_empty()
+}
