@@ -18,11 +18,12 @@ It's written in Stet, whose pages are experimental. It has only been tried in Ch
 
 ## Quotation marks in a sheet
 
-Each pasted row becomes one entry that says what its cells do, or the sheet is refused.
+Each row that's pasted from a spreadsheet, with tabs, becomes one entry that says what its cells do, or the sheet is refused.
 
 - A sheet in which a bare quotation mark (") is a whole cell is refused, whatever the separator. The page names the first such line, and asks for the words that the ditto mark stands for.
 - A pasted cell never holds a tab. So any other quotation marks that would join pasted cells are refused too, at the line where they open.
 - Otherwise a quoted cell may hold commas, line breaks and quotation marks. One that begins or ends with a separator or a line break is only taken for a ditto mark if its row doesn't fit the header, or could be hiding another row.
+- Between commas, marks such as `" Kok` in one row and `Kees "` in the next make a proper quoted cell, and are still read as one.
 
 ## Linking with family
 
