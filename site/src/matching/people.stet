@@ -17,7 +17,8 @@ pub table Tie | title: Str {
   child       | "Child"
 }
 
-// `mention` is where they're first named as this relative, and `name` comes from all of their entries.
+// `mention` is where they're first named as this relative, and `name` comes from all of their
+// entries.
 pub data Relative { relation: Relation, tie: Tie, person: Int, mention: Int, name: Frozen<Naming> }
 
 // `mentions` are in the order of their life.
@@ -139,7 +140,13 @@ fn namings_of(groups: Map<Int, List<Int>>, catalog: Catalog) -> Namings {
   namings
 }
 
-fn Person.of(id: Int, group: [Int], registry: Registry, catalog: Catalog, namings: Namings) -> Person {
+fn Person.of(
+  id: Int,
+  group: [Int],
+  registry: Registry,
+  catalog: Catalog,
+  namings: Namings,
+) -> Person {
   proved require are_one_person(group, registry.lives.person_of)
   claim result.id == id and is_permutation(result.mentions, group)
   claim reads_as_a_life(result.mentions, registry.mentions)
@@ -195,7 +202,12 @@ fn usual_name(names: [Text]) -> Text {
     else panic("a person has a mention")
 }
 
-fn relatives_of(mentions: [Int], registry: Registry, catalog: Catalog, namings: Namings) -> List<Relative> {
+fn relatives_of(
+  mentions: [Int],
+  registry: Registry,
+  catalog: Catalog,
+  namings: Namings,
+) -> List<Relative> {
   var relatives = List<Relative>()
   for mention in mentions {
     for kin in catalog.cards[mention].kin {
