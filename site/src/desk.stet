@@ -31,7 +31,7 @@ live mentions = @registry.mentions
 live real_names = real_names_in(@registry)
 live withdrawals = @registry.amendments.withdrawals
 
-pub live catalog = Catalog.of(@mentions, real_names: @real_names, withdrawals: @withdrawals)
+pub live catalog = Catalog.of(@mentions, @real_names, @withdrawals)
 pub live survey = Survey.of(@registry, @catalog)
 
 // The older answers that the rules took back, apart from any about an entry that's now withdrawn.

@@ -1,5 +1,4 @@
-import ../matching/catalog { Catalog }
-import ../matching/survey { Survey }
+import ../matching/helpers { survey_of }
 import ../rules/answers { Answer }
 import ../rules/registry { Registry }
 import ./westerveen
@@ -16,9 +15,8 @@ fn true_links(books: Books) -> List<Answer> {
 // Works through the queue as a clerk who's never wrong, and returns how many people are left.
 fn people_after_a_perfect_clerk(books: Books) -> Int {
   var registry = Registry.of(books.entries) else panic("the entries are possible")
-  catalog = Catalog.of(registry.mentions)
   loop {
-    survey = Survey.of(registry, catalog)
+    survey = survey_of(registry)
     expect survey.ruled_out.all(it => books.truth[it.pair.a] != books.truth[it.pair.b])
     pair = survey.open.first()?.pair else return survey.people.count()
     is_same = books.truth[pair.a] == books.truth[pair.b]

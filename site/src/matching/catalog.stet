@@ -66,8 +66,8 @@ pub data Catalog { cards: List<Card>, leads: List<Pair> }
 
 pub fn Catalog.of(
   mentions: [Mention],
-  real_names: RealNames = Map(),
-  withdrawals: Map<Size, Reason> = Map(),
+  real_names: RealNames,
+  withdrawals: Map<Size, Reason>,
 ) -> Catalog {
   cards = cards_of(mentions, real_names)
   var namesakes = Map<Int, List<Int>>(), leads = List<(Int, Pair)>()

@@ -1,9 +1,13 @@
 import ../rules/entries { Entry }
-import ../rules/mentions { mentions_of }
 import ../rules/samples { birth, death, marriage, named }
+import ./helpers { catalog_of }
+
+fn catalog_for(entries: [Entry]) -> Catalog {
+  catalog_of(Registry.of(entries) else panic("those are possible"))
+}
 
 fn leads_of(entries: [Entry]) -> List<(Int, Int)> {
-  Catalog.of(mentions_of(entries)).leads.map(pair => (pair.a, pair.b))
+  catalog_for(entries).leads.map(pair => (pair.a, pair.b))
 }
 
 test "a card lists the relatives in its entry" {
@@ -14,7 +18,7 @@ test "a card lists the relatives in its entry" {
     spouse_mother: named("Grietje"),
   }
 
-  cards = Catalog.of(mentions_of([wedding])).cards
+  cards = catalog_for([wedding]).cards
   expect cards.map(card => card.kin.map(kin => "{kin.relation.name} {kin.mention}").join(", ")) == [
     "partner 3, father 1, mother 2",
     "child 0, partner 2",

@@ -3,12 +3,7 @@ import ../rules/answers { Answer }
 import ../rules/entries { Entry, Named }
 import ../rules/registry { Registry }
 import ../rules/samples { birth, correction, death, marriage, named }
-import ./catalog { real_names_in }
-import ./survey { Survey }
-
-fn survey_of(registry: Registry) -> Survey {
-  Survey.of(registry, Catalog.of(registry.mentions, real_names: real_names_in(registry)))
-}
+import ./helpers { survey_of }
 
 fn someone(edit rng: Rng) -> Named {
   names: List<Text> = ["Piet", "Petrus", "Klaas", "Peer", "Kim", "Lou", "N.N.", "?"]

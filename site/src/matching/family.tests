@@ -1,10 +1,10 @@
 import ../rules/answers { Verdict }
 import ../rules/entries { Entry, Named }
-import ../rules/samples { birth, correction, death, late, marriage, named }
-import ./catalog { real_names_in }
+import ../rules/samples { birth, correction, death, late, link, marriage, named }
+import ./helpers { catalog_of }
 
 fn family_in(registry: Registry, a: Int, b: Int) -> List<(Int, Int)> {
-  catalog = Catalog.of(registry.mentions, real_names: real_names_in(registry))
+  catalog = catalog_of(registry)
   family_of(Pair { a, b }, registry, catalog, Survey.of(registry, catalog))
     .map(it => (it.pair.a, it.pair.b))
 }
@@ -12,8 +12,6 @@ fn family_in(registry: Registry, a: Int, b: Int) -> List<(Int, Int)> {
 fn books(entries: [Entry], answers: [Answer] = []) -> Registry {
   Registry.of(entries, answers) else panic("these answers are possible")
 }
-
-fn link(a: Size, b: Size) -> Answer { Answer { a, b, verdict: :same } }
 
 // Each of these names Jan, his father, his mother and his wife, in that order.
 fn wedding(father: Named = named("Piet"), mother: Named = named("Anna")) -> Entry {

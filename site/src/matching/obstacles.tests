@@ -2,16 +2,14 @@ import random { Rng }
 import ../rules/answers { Verdict }
 import ../rules/dates { Date, Day, Month }
 import ../rules/entries { Age, Entry, Kind, Named, Sex }
-import ../rules/samples { birth, death, late, marriage, named }
-import ./catalog { Catalog }
+import ../rules/samples { birth, death, late, link, marriage, named }
+import ./helpers { catalog_of }
 
 fn obstacle(entries: [Entry], answers: [Answer], a: Int, b: Int) -> Obstacle? {
   registry = Registry.of(entries, answers) else panic("these answers are possible")
-  people = People.of(registry, Catalog.of(registry.mentions))
+  people = People.of(registry, catalog_of(registry))
   Obstacles.of(registry, people).between(registry, people, Pair { a, b })
 }
-
-fn link(a: Size, b: Size) -> Answer { Answer { a, b, verdict: :same } }
 
 test "an obstacle may lie in a record that was linked earlier" {
   entries = [
@@ -90,7 +88,7 @@ test "there's an obstacle exactly when the registry refuses the link" (
 
 // Checks the quick answer for each pair against the registry's, and returns the obstacles.
 fn compare_every_pair(registry: Registry) -> List<Obstacle> {
-  people = People.of(registry, Catalog.of(registry.mentions))
+  people = People.of(registry, catalog_of(registry))
   obstacles = Obstacles.of(registry, people)
   var found = List<Obstacle>()
   for b in 0..registry.mentions.size {

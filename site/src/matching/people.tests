@@ -1,5 +1,6 @@
 import ../books/westerveen
 import ../rules/answers { Answer }
+import ./helpers { catalog_of }
 
 test "a person has their usual spelling, and each relative once" {
   // These are the skipper at his wedding, at two births and at his death.
@@ -10,7 +11,7 @@ test "a person has their usual spelling, and each relative once" {
   for b in skipper[1..] { expect registry.give(Answer { a: 0, b, verdict: :same }) }
   expect registry.give(Answer { a: 3, b: 8, verdict: :same })
 
-  people = People.of(registry, Catalog.of(registry.mentions))
+  people = People.of(registry, catalog_of(registry))
   person = people.at(74)
   expect people.count() == registry.mentions.size - 4
   expect person.name == "Jan Visser" and person.mentions == skipper

@@ -5,8 +5,9 @@ import ../rules/answers { Answer, Verdict }
 import ../rules/dates { Date, Month }
 import ../rules/entries { Age, Entry, Kind, Named }
 import ../rules/registry { Registry }
-import ./catalog { Catalog, Pair }
+import ./catalog { Pair }
 import ./family { family_of, links_of }
+import ./helpers { catalog_of }
 import ./survey { Survey }
 
 // Ages that are five years apart only just meet, and then limit their entries' days.
@@ -88,7 +89,7 @@ fn compare_session(seed: Int) -> Int {
   var registry =
     Registry.of(List.filled_by(5, _ => some_entry(edit rng))) else panic("each is possible")
   var model = copy registry, keystrokes = List<Int>()
-  catalog = Catalog.of(registry.mentions)
+  catalog = catalog_of(registry)
 
   for keystroke in 0..60 {
     a = rng.below(registry.mentions.size)

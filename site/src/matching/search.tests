@@ -2,7 +2,7 @@ import random
 import ../rules/answers { Answer }
 import ../rules/registry { Registry }
 import ../rules/samples { birth, death, named }
-import ./catalog { Catalog }
+import ./helpers { catalog_of }
 
 const spellings: List<Text> = ["Jan Smit", "Jan Smits", "Ján Smit", "Hans Smit"]
 
@@ -24,7 +24,7 @@ fn crowd(seed: Int) -> Registry {
 
 test "everyone else is found by the whole of any name that an entry gives them" (seed: u32) {
   registry = crowd(seed)
-  people = People.of(registry, Catalog.of(registry.mentions))
+  people = People.of(registry, catalog_of(registry))
   for name in spellings {
     offered = others_named(name, people.at(0), registry, people)
     for i, mention in registry.mentions {
@@ -37,6 +37,6 @@ test "everyone else is found by the whole of any name that an entry gives them" 
 test "part of a name offers thirty people, with the nearest in age first" {
   registry = Registry.of(List.filled_by(40, i => birth("{1839 - i}", "Jan Smit")))
     else panic("those are possible")
-  people = People.of(registry, Catalog.of(registry.mentions))
+  people = People.of(registry, catalog_of(registry))
   expect others_named("smi", people.at(39), registry, people) == List.filled_by(30, i => 38 - i)
 }

@@ -4,8 +4,8 @@ import ../rules/answers { Answer }
 import ../rules/entries { Entry, Named, Role }
 import ../rules/mentions { mentions_of }
 import ../rules/samples { birth, death, marriage, named }
-import ./catalog { real_names_in }
 import ./effects { Effects }
+import ./helpers { survey_of }
 
 // Anna is mention 0 at her birth, 3 at her wedding and 7 at a death before that wedding.
 fn three_annas(bride_mother: Str = "Maria Smit") -> Registry {
@@ -19,14 +19,6 @@ fn three_annas(bride_mother: Str = "Maria Smit") -> Registry {
     },
     death("1839", named("Anna Visser", age: 20)),
   ]) else panic("these entries are possible")
-}
-
-fn survey_of(registry: Registry) -> Survey {
-  withdrawals = registry.amendments.withdrawals
-  Survey.of(
-    registry,
-    Catalog.of(registry.mentions, real_names: real_names_in(registry), withdrawals: withdrawals),
-  )
 }
 
 fn pairs(questions: [Question]) -> List<(Int, Int)> { questions.map(it => (it.pair.a, it.pair.b)) }

@@ -5,8 +5,7 @@ import json
 import random { Rng }
 import ../books/westerveen
 import ../books/work { Work }
-import ../matching/catalog { Catalog, Pair, real_names_in }
-import ../matching/survey { Survey }
+import ../matching/helpers { survey_of }
 import ../words/history
 import ../words/model
 import ../words/reasons
@@ -43,11 +42,6 @@ fn loaded_afresh(rows: [Row], answers: [Answer]) -> Registry? {
   }
 
   Registry.of(rows.filter(row => not row.is_withdrawn).map(row => row.now), moved)
-}
-
-fn survey_of(registry: Registry) -> Survey {
-  (names, withdrawals) = (real_names_in(registry), registry.amendments.withdrawals)
-  Survey.of(registry, Catalog.of(registry.mentions, real_names: names, withdrawals: withdrawals))
 }
 
 // The people, the queue and the refusals, in order. `number` gives each mention its number.

@@ -1,8 +1,6 @@
 import ./entries { Age, Entry }
 import ./mentions { mentions_of }
-import ./samples { birth, death, late, marriage, named }
-
-fn link(a: Size, b: Size) -> Answer { Answer { a, b, verdict: :same } }
+import ./samples { birth, death, late, link, marriage, named }
 
 // Each mention's years, as in "1800–1802 to 1850".
 fn lifetimes(entries: [Entry], answers: [Answer]) -> List<Text>? {

@@ -1,8 +1,6 @@
 import ./answers { Press, Verdict }
 import ./entries { Age }
-import ./samples { birth, correction, death, marriage, named }
-
-fn link(a: Size, b: Size) -> Answer { Answer { a, b, verdict: :same } }
+import ./samples { birth, correction, death, link, marriage, named }
 
 // Mentions 0, 1, 3 and 4 are each called Jan. Only the last was certainly born in another year.
 fn four_jans() -> Registry {

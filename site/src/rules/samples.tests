@@ -1,5 +1,6 @@
-// Short ways to write entries, for the tests of the rules.
+// Short ways to write entries and answers, for tests.
 import ./amendments { Correction }
+import ./answers { Answer }
 import ./dates { Date }
 import ./entries { Age, Entry, Kind, Named }
 
@@ -22,3 +23,5 @@ pub fn marriage(date: Str, groom: Named, bride: Named) -> Entry {
 pub fn death(date: Str, deceased: Named) -> Entry { entry(:death, date, deceased) }
 
 pub fn correction(entry: Entry) -> Correction { Correction { entry, reason: "Misread" } }
+
+pub fn link(a: Size, b: Size) -> Answer { Answer { a, b, verdict: :same } }

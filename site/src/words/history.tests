@@ -1,6 +1,6 @@
 import random
 import ../books/invented
-import ../matching/catalog { Catalog }
+import ../matching/helpers { survey_of }
 import ../rules/answers { Answer }
 import ../rules/entries { Kind, Sex }
 import ../rules/samples { birth, death, late, marriage, named }
@@ -26,8 +26,6 @@ fn registry_with(links: [(Size, Size)]) -> Registry {
   Registry.of(entries, links.map(((a, b)) => Answer { a, b, verdict: :same }))
     else panic("that's possible")
 }
-
-fn survey_of(registry: Registry) -> Survey { Survey.of(registry, Catalog.of(registry.mentions)) }
 
 test "a history gives each event in order of date, with its book and page" {
   registry = registry_with([(0, 2), (0, 6), (0, 8), (0, 9), (1, 3), (4, 7)])

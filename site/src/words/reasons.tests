@@ -1,6 +1,6 @@
 import ../books/westerveen
-import ../matching/catalog { Catalog, Pair }
-import ../matching/survey { Survey }
+import ../matching/catalog { Pair }
+import ../matching/helpers { survey_of }
 import ../rules/answers { Answer }
 import ../rules/entries { Age, Entry }
 import ../rules/samples { birth, death, marriage, named }
@@ -12,7 +12,7 @@ fn why_not(a: Int, b: Int, answers: [Answer] = []) -> Text {
 
 fn why_not_in(entries: [Entry], a: Int, b: Int, answers: [Answer] = []) -> Text {
   registry = Registry.of(entries, answers) else panic("those are possible")
-  survey = Survey.of(registry, Catalog.of(registry.mentions))
+  survey = survey_of(registry)
   obstacle = survey.obstacle(registry, Pair { a, b }) else return "They fit."
   "{heading(obstacle)}: {explanation(registry, obstacle)}"
 }
