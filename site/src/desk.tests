@@ -2,7 +2,7 @@ import json
 import test_tabs { BrowserTab, css, open_tab }
 import ./books/invented { Books }
 import ./rules/samples { birth, correction, death, named }
-import ./screens/steps { downloaded }
+import ./screens/steps { downloaded, saved, type_sheet }
 
 with test_tabs
 
@@ -21,7 +21,7 @@ test "an answer about books that have since been replaced links nobody in the ne
   save_unheard(tab, saved_books("Piet", "Klaas"))
   expect tab.texts(css("h1")) == ["Is this the same Ada?"]
   tab.press("s")
-  expect tab.stored(:unsent, "work") == saved_books("Piet", "Klaas")
+  expect saved(tab) == saved_books("Piet", "Klaas")
   expect tab.texts(css("h1")) == ["The queue is clear"]
 }
 
@@ -30,7 +30,7 @@ test "a tab that missed the clerk's work still asks before replacing it" {
   save_unheard(tab, saved_books("Ada", "Ada"))
   tab.click("Invent books")
   tab.click("A hamlet")
-  expect tab.stored(:unsent, "work") == saved_books("Ada", "Ada")
+  expect saved(tab) == saved_books("Ada", "Ada")
   expect tab.has_text(css("dialog"), "Its 2 entries and 0 answers will be gone")
 }
 
@@ -67,8 +67,7 @@ fn work_on(one: Str, other: Str) -> Text {
 fn open_dialog_for(tab: BrowserTab, button: Str) {
   match button {
     "Add to the open books" => {
-      tab.click("Load transcriptions")
-      tab.type(css("textarea"), "kind,book,page,date,name\nbirth,B,1,1800,Jan")
+      type_sheet(tab, "kind,book,page,date,name\nbirth,B,1,1800,Jan")
     }
     "Save correction" | "Remove correction" => {
       tab.click(css("tbody tr:first-child button:first-child"))
@@ -94,7 +93,7 @@ test "no button changes work that the clerk hasn't been shown" {
   tab = ready_for_change(address, button)
   save_unheard(tab, work_on("Piet", "Klaas"))
   tab.click(button)
-  expect tab.stored(:unsent, "work") == work_on("Piet", "Klaas")
+  expect saved(tab) == work_on("Piet", "Klaas")
 
   // By now she has been shown it. A dialog that was about the other books has to be opened again.
   if button is "Save correction" | "Remove correction" | "Withdraw entry" {
@@ -103,7 +102,7 @@ test "no button changes work that the clerk hasn't been shown" {
   }
 
   tab.click(button)
-  expect tab.stored(:unsent, "work") != work_on("Piet", "Klaas")
+  expect saved(tab) != work_on("Piet", "Klaas")
 }
 
 test "a backup has the work that's saved, whatever the tab has missed" {
@@ -133,19 +132,18 @@ test "work that can't be read isn't replaced by an answer about the sample" {
   tab.store(:unsent, "work", unreadable)
   tab.reload()
   tab.press("s")
-  expect tab.stored(:unsent, "work") == unreadable
+  expect saved(tab) == unreadable
 }
 
 test "work that can't be read is left alone and can be downloaded, until she agrees to replace it" {
   tab = open_tab("/")
   tab.store(:unsent, "work", unreadable)
   always(
-    () => tab.stored(:unsent, "work") == unreadable,
+    () => saved(tab) == unreadable,
     () => {
       for key in ["s", "d", "u", "z"] { tab.press(key) }
       tab.visit("/books")
-      tab.click("Load transcriptions")
-      tab.type(css("textarea"), "kind,book,page,date,name\nbirth,B,1,1800,Jan")
+      type_sheet(tab, "kind,book,page,date,name\nbirth,B,1,1800,Jan")
       tab.click("Add to the open books")
       tab.click("Open as new books")
       tab.press("escape")

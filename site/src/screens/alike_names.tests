@@ -1,18 +1,10 @@
 // Which relatives' names agree.
 import test_tabs { BrowserTab, css }
-import ./steps { link, progress, with_books }
+import ./steps { link, progress, two_jans, with_books }
 
 with test_tabs
 
 const header = "kind,book,page,date,name,sex,age,father,mother,spouse\n"
-
-// Jan, his father and his mother are mentions 0, 1 and 2 at his birth, and 3, 4 and 5 at his death.
-fn two_jans(parents_at_birth: Str, parents_at_death: Str, child: Str = "Jan Smit") -> BrowserTab {
-  with_books("""
-    {header}birth,Births,1,1800-03-01,{child},m,,{parents_at_birth},
-    death,Deaths,2,1856-06-01,Jan Smit,m,56,{parents_at_death},
-    """)
-}
 
 // Puts a pair before the clerk, and returns what's found of their fathers and their mothers.
 fn findings(tab: BrowserTab, a: Int, b: Int) -> List<Text> {
@@ -25,16 +17,18 @@ test "different surnames don't agree, whatever stands before or after them" {
     (`"de Boer, Piet","van Dijk, Anna"`, `"de Vries, Piet","van Dam, Anna"`),
     ("Piet Smit Sr.,Anna Bos (?)", "Piet Bos Sr.,Anna Kok (?)"),
   )
-  tab = two_jans(at_birth, at_death)
+  tab = with_books(two_jans(parents_at_birth: at_birth, parents_at_death: at_death))
   expect findings(tab, 0, 3) == ["Names differ", "Names differ"]
   expect tab.is_disabled("Same, with family")
 }
 
 test "one name agrees however it's written, and is still quoted as written" {
-  tab = two_jans(
-    `"Boer, Piet de",Anna [Bos]`,
-    `"Pieter de Boer, Sr.",Anna Bos (?)`,
-    child: `"Smit, Jan"`,
+  tab = with_books(
+    two_jans(
+      child: `"Smit, Jan"`,
+      parents_at_birth: `"Boer, Piet de",Anna [Bos]`,
+      parents_at_death: `"Pieter de Boer, Sr.",Anna Bos (?)`,
+    )
   )
   expect progress(tab) == ["3", "0", "0"]
   expect findings(tab, 0, 3) == ["Names agree", "Names agree"]
@@ -47,7 +41,7 @@ test "one name agrees however it's written, and is still quoted as written" {
 }
 
 test "two fathers who are written as a question mark neither agree nor differ" {
-  tab = two_jans("?,Anna Bos", "?,Anna Bos")
+  tab = with_books(two_jans(parents_at_birth: "?,Anna Bos", parents_at_death: "?,Anna Bos"))
   expect findings(tab, 0, 3) == ["", "Names agree"]
   tab.press("f")
   expect progress(tab)[1] == "2" and findings(tab, 0, 3)[1] == "Already linked"

@@ -1,18 +1,13 @@
 import test_tabs { BrowserTab, css, open_tab, role }
-import ./steps { downloaded, link }
+import ./steps {
+  backup_of, drop_file, link, open_loader, restore_backup, sheet_field, type_sheet, with_backup,
+  with_books, with_sheet,
+}
 
 with test_tabs
 
-const field = "Paste your cells, or drop a CSV file here"
 const header = "kind,book,page,date,name,age\n"
 const two_rows = "{header}birth,Baptisms,4,1700,Ada Roy,\ndeath,Burials,9v,1760,Ada Roy,60\n"
-
-fn with_sheet(text: Str) -> BrowserTab {
-  tab = open_tab("/books")
-  tab.click("Load transcriptions")
-  tab.type(field, text)
-  tab
-}
 
 fn entry_count(tab: BrowserTab) -> Text {
   tab.visit("/books")
@@ -32,12 +27,10 @@ test "added entries keep the answers, and aren't added twice" {
   tab = open_tab("/")
   link(tab, 6, 17)
   tab.visit("/books")
-  tab.add_file("more.csv", "text/csv", two_rows.bytes)
-  tab.click("Load transcriptions")
-  tab.drop_files(css(".drop-zone"), ["more.csv"])
+  open_loader(tab)
+  drop_file(tab, "more.csv", two_rows.bytes)
   tab.click("Add to the open books")
-  tab.click("Load transcriptions")
-  tab.type(field, two_rows)
+  type_sheet(tab, two_rows)
   expect tab.is_disabled("Add to the open books")
   expect entry_count(tab) == "29"
   tab.visit("/people/6")
@@ -46,11 +39,9 @@ test "added entries keep the answers, and aren't added twice" {
 
 test "a twin whose row reads just like the other's is still added" {
   twin = "death,Burials,12,1761-03-05,Unnamed child,0\n"
-  tab = with_sheet("{header}{twin}")
-  tab.click("Open as new books")
+  tab = with_books("{header}{twin}")
   tab.visit("/books")
-  tab.click("Load transcriptions")
-  tab.type(field, "{header}{twin}{twin}")
+  type_sheet(tab, "{header}{twin}{twin}")
   expect tab.texts(css(".verdict")) == ["Read 2 entries, with 1 that the open books don't have."]
   tab.click("Add to the open books")
   expect entry_count(tab) == "2"
@@ -61,14 +52,13 @@ test "a sheet with a mistake loads nothing, and says which line is wrong" {
   expect tab.texts(css(".verdict li"))
     == ["Line 4: The age “old” isn't a whole number of years from 0 to 110."]
   expect tab.is_disabled("Open as new books") and tab.is_disabled("Add to the open books")
-  tab.type(field, header)
+  tab.type(sheet_field, header)
   expect tab.is_disabled("Open as new books")
 }
 
 test "a file that isn't text is refused" {
   tab = with_sheet("")
-  tab.add_file("old.csv", "text/csv", [0xe9, 0xff])
-  tab.drop_files(css(".drop-zone"), ["old.csv"])
+  drop_file(tab, "old.csv", [0xe9, 0xff])
   expect tab.has_text(css(".verdict"), "isn't UTF-8 text")
 }
 
@@ -85,8 +75,8 @@ test "several files that are dropped at once aren't taken for just the last" {
 test "rows that were typed are still there after Escape" {
   tab = with_sheet(two_rows)
   tab.press("escape")
-  tab.click("Load transcriptions")
-  expect tab.value(field) == two_rows
+  open_loader(tab)
+  expect tab.value(sheet_field) == two_rows
 }
 
 type Mishap = escape | cancel | reload | leave | unreadable_file | declined
@@ -100,10 +90,7 @@ fn suffer(tab: BrowserTab, mishap: Mishap) {
       tab.back()
       tab.forward()
     }
-    :unreadable_file => {
-      tab.add_file("old.csv", "text/csv", [0xe9, 0xff])
-      tab.drop_files(css(".drop-zone"), ["old.csv"])
-    }
+    :unreadable_file => { drop_file(tab, "old.csv", [0xe9, 0xff]) }
     :declined => {
       tab.click("Open as new books")
       tab.press("escape")
@@ -116,11 +103,10 @@ test "typed rows are kept through any mishap, until they're loaded" {
   tab = open_tab("/")
   tab.press("s")
   tab.click("Books")
-  tab.click("Load transcriptions")
-  tab.type(field, two_rows)
+  type_sheet(tab, two_rows)
   suffer(tab, Mishap.all[each(0..Mishap.all.size)])
-  if tab.count(css("textarea")) == 0 { tab.click("Load transcriptions") }
-  expect tab.value(field) == two_rows
+  if tab.count(css("textarea")) == 0 { open_loader(tab) }
+  expect tab.value(sheet_field) == two_rows
 
   if each(true, false) {
     tab.click("Add to the open books")
@@ -130,16 +116,15 @@ test "typed rows are kept through any mishap, until they're loaded" {
   }
 
   tab.visit("/books")
-  tab.click("Load transcriptions")
-  expect tab.value(field) == ""
+  open_loader(tab)
+  expect tab.value(sheet_field) == ""
 }
 
 test "a sheet can be loaded though there's no room to keep it" {
   tab = open_tab("/books")
   tab.set_storage_full(true)
-  tab.click("Load transcriptions")
-  tab.type(field, two_rows)
-  expect tab.value(field) == two_rows and not tab.is_disabled("Open as new books")
+  type_sheet(tab, two_rows)
+  expect tab.value(sheet_field) == two_rows and not tab.is_disabled("Open as new books")
 }
 
 test "answers are only thrown away after a yes" {
@@ -159,8 +144,7 @@ test "answers are only thrown away after a yes" {
 }
 
 test "the clerk's own transcriptions aren't thrown away unasked either" {
-  tab = with_sheet(two_rows)
-  tab.click("Open as new books")
+  tab = with_books(two_rows)
   tab.click("Books")
   tab.click("Invent books")
   tab.click("The sample, Westerveen")
@@ -178,22 +162,14 @@ test "linking and undoing leave every transcription as it was" {
   expect tab.texts(css("tbody td")) == before
 }
 
-fn restore_from(tab: BrowserTab, text: Str) {
-  tab.add_file("backup.json", "application/json", text.bytes)
-  tab.type(css("input[type=file]"), "backup.json")
-}
-
 test "a backup carries the work to another browser, unless it's been made impossible" {
   tab = open_tab("/")
   link(tab, 6, 17)
-  tab.visit("/books")
-  tab.click("Download a backup")
-  backup = downloaded(tab).1
+  backup = backup_of(tab)
 
-  other = open_tab("/books", browser: "other")
-  restore_from(other, backup.replace(`"b":17`, `"b":20`))
+  other = with_backup(backup.replace(`"b":17`, `"b":20`))
   expect other.is_visible("That file isn't a backup, or its answers can't all be true.")
-  restore_from(other, backup)
+  restore_backup(other, backup)
   other.visit("/people/6")
   expect other.texts(css("hgroup p")) == ["Born 1813 · died 1814 · 2 entries"]
 }
@@ -205,20 +181,14 @@ test "saved work that can't be read is reported" {
   expect tab.has_text(role(:alert), "couldn't be read")
 }
 
-fn drop_sheet(tab: BrowserTab, name: Str, text: Str) {
-  tab.add_file(name, "text/csv", text.bytes)
-  tab.drop_files(css(".drop-zone"), [name])
-}
-
 test "the books can't grow past their limit" {
   set_time_limit(120s)
   rows = List.filled_by(3001, i => "birth,B,{i},1800,Ada N{i},\n")
-  tab = open_tab("/books")
-  tab.click("Load transcriptions")
-  drop_sheet(tab, "over.csv", "{header}{rows.join("")}")
+  tab = with_sheet("")
+  drop_file(tab, "over.csv", "{header}{rows.join("")}".bytes)
   expect tab.has_text(css(".verdict"), "3,000 entries at most")
     and tab.is_disabled("Open as new books")
-  drop_sheet(tab, "full.csv", "{header}{rows[..3000].join("")}")
+  drop_file(tab, "full.csv", "{header}{rows[..3000].join("")}".bytes)
   expect tab.has_text(css(".verdict"), "would pass the limit")
     and tab.is_disabled("Add to the open books")
   expect not tab.is_disabled("Open as new books")
@@ -228,8 +198,7 @@ test "other tabs follow when the books are replaced by smaller ones" {
   queue = open_tab("/?a=26&b=58")
   queue.click("Same person")
   life = open_tab("/people/58")
-  loading = with_sheet(two_rows)
-  loading.click("Open as new books")
+  loading = with_books(two_rows)
   loading.click("Replace")
   expect queue.texts(css("h1")) == ["Is this the same Ada Roy?"]
     and queue.count(css(".changes")) == 0

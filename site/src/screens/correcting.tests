@@ -1,6 +1,7 @@
 import test_tabs { BrowserTab, css, open_tab }
 import ./steps {
-  correct, downloaded, export_of_all, life_of, link, progress, refusal, save_correction, with_books,
+  backup_of, correct, downloaded, export_of_all, life_of, link, open_loader, progress, refusal,
+  save_correction, saved, sheet_field, two_jans, with_backup, with_books,
 }
 
 with test_tabs
@@ -8,13 +9,8 @@ with test_tabs
 const header = "kind,book,page,date,name,sex,age,father,mother,spouse\n"
 const age = "Deceased's age"
 
-// The two Jans are mentions 0 and 3, and the second one's father is 4.
-fn two_jans(deceased: Str = "Jan Smit,m,60") -> Text {
-  """
-    {header}birth,Births,1,1800-03-01,Jan Smit,m,,Piet Smit,Anna Bos,
-    death,Deaths,2,1856-06-01,{deceased},Piet Smit,Anna Bos,
-    """
-}
+// He was 56, so this rules the two Jans out.
+const rounded_age = two_jans(deceased: "Jan Smit,m,60")
 
 fn correct_and_link(tab: BrowserTab) {
   tab.visit("/?a=0&b=3")
@@ -23,11 +19,10 @@ fn correct_and_link(tab: BrowserTab) {
   tab.click("Same person")
 }
 
-fn saved(tab: BrowserTab) -> Text? { tab.stored(:unsent, "work") }
 fn in_way(tab: BrowserTab) -> List<Text> { tab.texts(css(".in-way span")) }
 
 test "a rounded age is corrected from the pair that it rules out" {
-  tab = with_books(two_jans())
+  tab = with_books(rounded_age)
   expect refusal(tab, 0, 3).contains("the other in 1793–1798")
   tab.click("Correct Deaths, p. 2")
   save_correction(tab, age, "56", reason: "Rounded by the informant")
@@ -52,7 +47,7 @@ test "a rounded age is corrected from the pair that it rules out" {
 
 test "a correction can only be changed or removed so far as the link allows" {
   set_time_limit(120s)
-  tab = with_books(two_jans())
+  tab = with_books(rounded_age)
   uncorrected = export_of_all(tab)
   correct_and_link(tab)
   before = saved(tab)
@@ -181,7 +176,7 @@ test "a correction that a sheet would refuse, or that lacks a change or a reason
 
 test "a sex can be changed or blanked" {
   (choice, shown, is_ruled_out) = each(("female", "female", true), ("Blank", "blank", false))
-  tab = with_books(two_jans(deceased: "Jan Smit,m,56"))
+  tab = with_books(two_jans())
   tab.click("Correct Deaths, p. 2")
   save_correction(tab, "Deceased's sex", choice)
   expect tab.is_visible("Deceased's sex: written as male, corrected to {shown}.")
@@ -189,29 +184,24 @@ test "a sex can be changed or blanked" {
 }
 
 test "adding the sheet again adds nothing, whether or not it has been mended" {
-  tab = with_books(two_jans())
+  tab = with_books(rounded_age)
   correct_and_link(tab)
   tab.click("Books")
-  tab.click("Load transcriptions")
+  open_loader(tab)
   for (stated, lacking) in [(60, 0), (56, 0), (57, 1)] {
-    tab.type(css("textarea"), two_jans(deceased: "Jan Smit,m,{stated}"))
+    tab.type(sheet_field, two_jans(deceased: "Jan Smit,m,{stated}"))
     expect tab.is_visible("Read 2 entries, with {lacking} that the open books don't have.")
   }
 }
 
 test "a correction and its link outlast a reload, and a backup carries them to another browser" {
-  tab = with_books(two_jans())
+  tab = with_books(rounded_age)
   correct_and_link(tab)
   histories = export_of_all(tab)
   expect histories.contains("Reason: Rounded by the informant")
   tab.reload()
   expect export_of_all(tab) == histories
-  tab.visit("/books")
-  tab.click("Download a backup")
-
-  other = open_tab("/books", browser: "other")
-  other.add_file("backup.json", "application/json", downloaded(tab).1.bytes)
-  other.type(css("input[type=file]"), "backup.json")
+  other = with_backup(backup_of(tab))
   expect export_of_all(other) == histories and progress(other)[1] == "1"
 }
 
@@ -224,7 +214,7 @@ test "one correction to the sample is work that isn't replaced without asking" {
 }
 
 test "a correction that another tab makes meanwhile is shown before it's overwritten" {
-  tab = with_books(two_jans())
+  tab = with_books(rounded_age)
   tab.click("Correct Deaths, p. 2")
   correct(open_tab("/"), "Deaths, p. 2", "Date", "1860")
   theirs = saved(tab)
@@ -238,7 +228,7 @@ test "a correction that another tab makes meanwhile is shown before it's overwri
 test "a correction isn't saved into smaller books that another tab has opened" {
   tab = open_tab("/")
   tab.click("Correct Deaths I, p. 48")
-  _ = with_books(two_jans())
+  _ = with_books(rounded_age)
   expect tab.has_text(css("dialog"), "no longer here") and not tab.is_visible("Save correction")
   tab.press("s")
   tab.click("Close")

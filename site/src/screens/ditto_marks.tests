@@ -1,6 +1,6 @@
 // Quotation marks don't run one row into the next.
-import test_tabs { css, open_tab }
-import ./steps { export_of_all, with_books }
+import test_tabs { css }
+import ./steps { export_of_all, with_books, with_sheet }
 
 with test_tabs
 
@@ -17,9 +17,7 @@ fn births(second: Str, third: Str, separator: Str = "\t") -> Text {
 }
 
 fn refusal_of(rows: Str) -> List<Text> {
-  tab = open_tab("/books")
-  tab.click("Load transcriptions")
-  tab.type("Paste your cells, or drop a CSV file here", rows)
+  tab = with_sheet(rows)
   expect tab.is_disabled("Open as new books") and tab.is_disabled("Add to the open books")
   tab.texts(css(".verdict li"))
 }

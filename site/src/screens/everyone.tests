@@ -1,5 +1,5 @@
-import test_tabs { css, open_tab }
-import ./steps { downloaded }
+import test_tabs { css }
+import ./steps { downloaded, sheet_field, with_sheet }
 
 with test_tabs
 
@@ -7,9 +7,8 @@ test "everyone is exported in good time, with 780,900 pairs waiting" {
   set_time_limit(60s)
   rows =
     List.filled_by(1000, i => "birth,Births,{i + 1},{1800 + i / 10},Jan Smit,m,Piet Smit,Anna Bos")
-  tab = open_tab("/books")
-  tab.click("Load transcriptions")
-  tab.paste(css("textarea"), "kind,book,page,date,name,sex,father,mother\n{rows.join("\n")}")
+  tab = with_sheet("")
+  tab.paste(sheet_field, "kind,book,page,date,name,sex,father,mother\n{rows.join("\n")}")
   tab.click("Open as new books")
   expect tab.texts(css(".progress dd"))[0] == "780,900"
   tab.click("People")

@@ -1,18 +1,13 @@
 import test_tabs { BrowserTab, css, open_tab }
-import ./steps { answer, downloaded, life_of, link, progress, refusal, save_correction, with_books }
+import ./steps {
+  answer, backup_of, life_of, link, progress, refusal, save_correction, saved, two_jans,
+  with_backup, with_books,
+}
 
 with test_tabs
 
 const header = "kind,book,page,date,name,sex,age,father,mother,spouse\n"
 const button = "Same, with family"
-
-// Jan, his father and his mother are mentions 0, 1 and 2 at his birth, and 3, 4 and 5 at his death.
-fn two_jans(father: Str = "Piet Smit", second_mother: Str = "Anna Bos") -> BrowserTab {
-  with_books("""
-    {header}birth,Births,1,1800-03-01,Jan Smit,m,,{father},Anna Bos,
-    death,Deaths,2,1856-06-01,Jan Smit,m,56,{father},{second_mother},
-    """)
-}
 
 // Puts a pair before her, and returns the relatives whom the page says it will link.
 fn offered(tab: BrowserTab, a: Int, b: Int) -> List<Text> {
@@ -23,7 +18,7 @@ fn offered(tab: BrowserTab, a: Int, b: Int) -> List<Text> {
 }
 
 fn linked_jans() -> BrowserTab {
-  tab = two_jans()
+  tab = with_books(two_jans())
   expect offered(tab, 0, 3) == ["Piet Smit", "Anna Bos"]
   tab.press("f")
   tab
@@ -51,8 +46,6 @@ fn answers(tab: BrowserTab) -> List<Text> {
     .reversed()
 }
 
-fn saved(tab: BrowserTab) -> Text? { tab.stored(:unsent, "work") }
-
 test "one press links a man and both of his parents" {
   tab = linked_jans()
   expect people(tab) == 3 and progress(tab) == ["0", "3", "0"]
@@ -65,15 +58,7 @@ test "one press links a man and both of his parents" {
 test "one Z takes the press back, after a reload or in a restored backup" {
   var tab = linked_jans()
   tab.reload()
-  if each(false, true) {
-    tab.visit("/books")
-    tab.click("Download a backup")
-    backup = downloaded(tab).1
-    tab = open_tab("/books", browser: "other")
-    tab.add_file("backup.json", "application/json", backup.bytes)
-    tab.type(css("input[type=file]"), "backup.json")
-  }
-
+  if each(false, true) { tab = with_backup(backup_of(tab)) }
   undo_last(tab)
   expect tab.address() == "/?a=0&b=3" and tab.texts(css(".slip mark")) == ["Jan Smit", "Jan Smit"]
   expect people(tab) == 6 and progress(tab) == ["3", "0", "0"]
@@ -129,7 +114,9 @@ test "two mothers are linked with the fathers, and not with their sons" {
 }
 
 test "there's nobody to link until a name is corrected" {
-  tab = two_jans(father: "unknown", second_mother: "Anna Kok")
+  tab = with_books(
+    two_jans(parents_at_birth: "unknown,Anna Bos", parents_at_death: "unknown,Anna Kok")
+  )
   before = saved(tab)
   expect offered(tab, 0, 3).is_empty()
   tab.press("f")
@@ -144,7 +131,7 @@ test "there's nobody to link until a name is corrected" {
 }
 
 test "fathers who are set aside stay so" {
-  tab = two_jans()
+  tab = with_books(two_jans())
   answer(tab, 1, 4, "Unsure")
   expect offered(tab, 0, 3) == ["Anna Bos"]
   tab.press("f")
@@ -155,7 +142,7 @@ test "fathers who are set aside stay so" {
 }
 
 test "fathers who are linked already stay so" {
-  tab = two_jans()
+  tab = with_books(two_jans())
   link(tab, 1, 4)
   expect offered(tab, 0, 3) == ["Anna Bos"]
   tab.press("f")
@@ -198,7 +185,7 @@ test "the margin says who was linked and what the links changed together, and so
 }
 
 test "Z straight after F leaves the saved work as it was, and S still links only the pair" {
-  tab = two_jans()
+  tab = with_books(two_jans())
   before = saved(tab)
   expect offered(tab, 3, 0).size == 2
   tab.press("f")
@@ -277,7 +264,7 @@ test "the keys still work once a click has left the button disabled" {
 }
 
 test "what another tab answers changes who is shown and linked, and either tab can undo the press" {
-  first = two_jans()
+  first = with_books(two_jans())
   expect offered(first, 0, 3).size == 2
   second = open_tab("/")
   answer(second, 1, 4, "Different")
@@ -289,7 +276,7 @@ test "what another tab answers changes who is shown and linked, and either tab c
 }
 
 test "F links nobody if the tab has missed another's answer" {
-  tab = two_jans()
+  tab = with_books(two_jans())
   answer(tab, 1, 4, "Unsure")
   theirs = saved(tab) else panic("an answer is saved")
   tab.press("z")

@@ -1,7 +1,7 @@
 // In the sample, the second Pieter Visser is mention 20 at his birth, 46 at his wedding, 53 at his
 // son's birth and 87 at his death.
 import test_tabs { BrowserTab, css, open_tab, role }
-import ./steps { chart_years, downloaded, link }
+import ./steps { chart_years, downloaded, drop_file, link, with_sheet }
 
 with test_tabs
 
@@ -75,10 +75,8 @@ test "anyone can be compared by hand, whatever their name" {
 test "someone can be compared with any of forty namesakes" {
   rows = List.filled_by(40, i => "birth,B,{i},{1800 + i},Jan Smit\n").join("")
   sheet = "kind,book,page,date,name\nbirth,B,1,1800,Hans Smit\n{rows}"
-  tab = open_tab("/books")
-  tab.add_file("births.csv", "text/csv", sheet.bytes)
-  tab.click("Load transcriptions")
-  tab.drop_files(css(".drop-zone"), ["births.csv"])
+  tab = with_sheet("")
+  drop_file(tab, "births.csv", sheet.bytes)
   tab.click("Open as new books")
   tab.visit("/people/0")
   tab.type("Compare with someone else", "Jan Smit")

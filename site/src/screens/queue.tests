@@ -1,7 +1,7 @@
 // In the sample, mentions 6, 20 and 23 are the births of three Pieter Vissers, 17 is the death of
 // the first, and 46 is the wedding of the second.
 import test_tabs { css, open_tab, role }
-import ./steps { link }
+import ./steps { link, with_books }
 
 with test_tabs
 
@@ -138,10 +138,7 @@ test "the page won't give a mother two births that only a link brings close" {
     death,Deaths,3,1880,Piet,Anna
     """
 
-  tab = open_tab("/books")
-  tab.click("Load transcriptions")
-  tab.type("Paste your cells, or drop a CSV file here", sheet)
-  tab.click("Open as new books")
+  tab = with_books(sheet)
   link(tab, 2, 3)
   tab.visit("/?a=1&b=4")
   expect tab.has_text(

@@ -5,12 +5,70 @@ import ../books/sheet
 import ../rules/answers { Answer }
 import ../rules/registry { Saved }
 
+// Two entries of one man. With both parents in each, he and they are mentions 0, 1 and 2 at his
+// birth, and 3, 4 and 5 at his death. `deceased` has his name, sex and age.
+pub fn two_jans(
+  child: Str = "Jan Smit",
+  parents_at_birth: Str = "Piet Smit,Anna Bos",
+  deceased: Str = "Jan Smit,m,56",
+  parents_at_death: Str = "Piet Smit,Anna Bos",
+) -> Text {
+  """
+    kind,book,page,date,name,sex,age,father,mother
+    birth,Births,1,1800-03-01,{child},m,,{parents_at_birth}
+    death,Deaths,2,1856-06-01,{deceased},{parents_at_death}
+    """
+}
+
+pub const sheet_field = "Paste your cells, or drop a CSV file here"
+
+// The tab has to be on Books.
+pub fn open_loader(tab: BrowserTab) { tab.click("Load transcriptions") }
+
+// Opens the loader, and fills it in.
+pub fn type_sheet(tab: BrowserTab, rows: Str) {
+  open_loader(tab)
+  tab.type(sheet_field, rows)
+}
+
+// Drops a file on the loader, which has to be open.
+pub fn drop_file(tab: BrowserTab, name: Str, contents: [u8]) {
+  tab.add_file(name, "text/csv", contents)
+  tab.drop_files(css(".drop-zone"), [name])
+}
+
+// A tab whose loader holds this sheet.
+pub fn with_sheet(rows: Str) -> BrowserTab {
+  tab = open_tab("/books")
+  type_sheet(tab, rows)
+  tab
+}
+
 // A tab in which this sheet has been opened as new books.
 pub fn with_books(rows: Str) -> BrowserTab {
-  tab = open_tab("/books")
-  tab.click("Load transcriptions")
-  tab.type("Paste your cells, or drop a CSV file here", rows)
+  tab = with_sheet(rows)
   tab.click("Open as new books")
+  tab
+}
+
+pub fn saved(tab: BrowserTab) -> Text? { tab.stored(:unsent, "work") }
+
+pub fn backup_of(tab: BrowserTab) -> Text {
+  tab.visit("/books")
+  tab.click("Download a backup")
+  downloaded(tab).1
+}
+
+// The tab has to be on Books.
+pub fn restore_backup(tab: BrowserTab, backup: Str) {
+  tab.add_file("backup.json", "application/json", backup.bytes)
+  tab.type(css("input[type=file]"), "backup.json")
+}
+
+// A tab in another browser, in which this backup has been restored.
+pub fn with_backup(backup: Str) -> BrowserTab {
+  tab = open_tab("/books", browser: "other")
+  restore_backup(tab, backup)
   tab
 }
 

@@ -1,17 +1,10 @@
 // "Unknown" isn't a name.
 import test_tabs { BrowserTab, css }
-import ./steps { link, marked, with_books }
+import ./steps { link, marked, two_jans, with_books }
 
 with test_tabs
 
-// The Jans are mentions 0 and 3, and their fathers are 1 and 4.
-fn with_jans(parents_at_death: Str) -> BrowserTab {
-  with_books("""
-    kind,book,page,date,name,sex,age,father,mother
-    birth,B,1,1820-03-01,Jan Smit,m,,unknown,Anna Bos
-    death,D,2,1880-06-01,Jan Smit,m,60,{parents_at_death}
-    """)
-}
+const father_unknown = "unknown,Anna Bos"
 
 fn fathers_row(tab: BrowserTab) -> List<Text> {
   tab.visit("/?a=0&b=3")
@@ -20,20 +13,20 @@ fn fathers_row(tab: BrowserTab) -> List<Text> {
 }
 
 test "an unknown father doesn't count against a named one" {
-  tab = with_jans("Piet Smit,Anna Bos")
+  tab = with_books(two_jans(parents_at_birth: father_unknown))
   expect (marked(tab, 1), marked(tab, 2)) == (0, 3)
   expect tab.texts(css(".why")) == ["Fair likeness"]
   expect fathers_row(tab) == ["unknown", "Piet Smit"]
 }
 
 test "two unknown fathers don't agree, and are no reason to ask" {
-  tab = with_jans("Unknown,Eva Kok")
+  tab = with_books(two_jans(parents_at_birth: father_unknown, parents_at_death: "Unknown,Eva Kok"))
   expect tab.texts(css("h1")) == ["The queue is clear"]
   expect fathers_row(tab) == ["unknown", "Unknown"]
 }
 
 test "two unknown fathers whom the clerk has linked are still one man" {
-  tab = with_jans("N.N.,Anna Bos")
+  tab = with_books(two_jans(parents_at_birth: father_unknown, parents_at_death: "N.N.,Anna Bos"))
   link(tab, 1, 4)
   expect fathers_row(tab) == ["unknown", "unknown", "Already linked"]
 }
@@ -58,7 +51,7 @@ test "an unknown father counts by any of his real names for as long as he's link
 }
 
 test "his history goes by his real name, and still gives the word as written" {
-  tab = with_jans("Piet Smit,Anna Bos")
+  tab = with_books(two_jans(parents_at_birth: father_unknown))
   link(tab, 1, 4)
   tab.visit("/people/1")
   expect tab.texts(css("h1")) == ["Piet Smit"]

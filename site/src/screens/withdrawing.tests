@@ -1,6 +1,7 @@
 import test_tabs { BrowserTab, css, open_tab }
 import ./steps {
-  answer, correct, downloaded, export_of_all, life_of, link, progress, with_books, withdraw,
+  answer, backup_of, correct, export_of_all, life_of, link, progress, saved, type_sheet,
+  with_backup, with_books, withdraw,
 }
 
 with test_tabs
@@ -39,8 +40,7 @@ test "a doubled row is withdrawn once its answer is undone, and can be put back"
   expect export_of_all(tab).split_text("\n\n\n").list().size == 3
 
   tab.visit("/books")
-  tab.click("Load transcriptions")
-  tab.type(css("textarea"), doubled)
+  type_sheet(tab, doubled)
   expect tab.is_visible("Read 2 entries, with 0 that the open books don't have.")
   tab.click("Cancel")
   tab.click("Put back Births, p. 1")
@@ -105,10 +105,7 @@ test "Books lists just what's corrected or withdrawn, and a correction outlasts 
 test "a withdrawal is held in a backup, and isn't replaced without asking" {
   tab = open_tab("/")
   withdraw(tab, 1, "Wrong page")
-  tab.click("Download a backup")
-  other = open_tab("/books", browser: "other")
-  other.add_file("backup.json", "application/json", downloaded(tab).1.bytes)
-  other.type(css("input[type=file]"), "backup.json")
+  other = with_backup(backup_of(tab))
   other.visit("/books")
   expect other.is_visible("Reason: Wrong page")
   other.click("Invent books")
@@ -127,10 +124,10 @@ test "an entry that another tab withdraws meanwhile keeps that tab's reason" {
 test "a tab that missed a withdrawal takes no answer about it, and drops its report of the last" {
   tab = with_books(doubled)
   other = open_tab("/", browser: "other")
-  other.store(:unsent, "work", tab.stored(:unsent, "work") else "")
+  other.store(:unsent, "work", saved(tab) else "")
   for key in ["s", "z"] { other.press(key) }
   withdraw(tab, 2, "Typed twice")
-  other.store(:unsent, "work", tab.stored(:unsent, "work") else "", is_heard: false)
+  other.store(:unsent, "work", saved(tab) else "", is_heard: false)
   expect other.count(css(".changes")) == 1
   other.press("s")
   expect other.texts(css(".progress dd")) == ["0", "0", "0"] and other.count(css(".changes")) == 0
