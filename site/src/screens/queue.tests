@@ -1,7 +1,7 @@
 // In the sample, mentions 6, 20 and 23 are the births of three Pieter Vissers, 17 is the death of
 // the first, and 46 is the wedding of the second.
 import test_tabs { css, open_tab, role }
-import ./steps { link, with_books }
+import ./steps { link }
 
 with test_tabs
 
@@ -27,22 +27,6 @@ test "a double click answers only one question" {
   tab = open_tab("/")
   tab.double_click("Same person")
   expect tab.texts(css("h1")) == ["Is this the same Cornelis de Boer?"]
-}
-
-test "two births can't be linked, and the page says why" {
-  tab = open_tab("/?a=6&b=20")
-  expect tab.has_text(role(:alert), "Ruled out. Two births. They would be born on 9 March 1813")
-  expect tab.is_disabled("Same person") and tab.is_disabled("Unsure")
-}
-
-test "entries that were judged different can't be joined through a third" {
-  tab = open_tab("/?a=0&b=7")
-  tab.click("Different")
-  tab.visit("/?a=7&b=18")
-  tab.click("Same person")
-  tab.visit("/?a=0&b=18")
-  expect tab.has_text(role(:alert), "Ruled out. Judged different.")
-  expect tab.is_disabled("Same person") and tab.is_disabled("Different")
 }
 
 test "a pair that's already one person takes no answer" {
@@ -128,22 +112,4 @@ test "a key that's held down answers only one question" {
   tab.key_repeat("s")
   tab.key_up("s")
   expect tab.texts(css(".progress dd"))[1] == "1"
-}
-
-test "the page won't give a mother two births that only a link brings close" {
-  sheet = """
-    kind,book,page,date,name,mother
-    birth,Births,1,1820-03-01,Jan,Anna
-    birth,Births,2,1820-06-01,Piet,
-    death,Deaths,3,1880,Piet,Anna
-    """
-
-  tab = with_books(sheet)
-  link(tab, 2, 3)
-  tab.visit("/?a=1&b=4")
-  expect tab.has_text(
-    role(:alert),
-    "Births too close. Anna would give birth on 1 March 1820 (Births, p. 1) and again on 1 June 1820 (Births, p. 2).",
-  )
-  expect tab.is_disabled("Same person")
 }

@@ -153,3 +153,8 @@ pub fn withdraw(tab: BrowserTab, row: Int, reason: Str) {
   tab.type("Reason", reason)
   tab.press("enter")
 }
+
+pub fn entry_count(tab: BrowserTab) -> Text {
+  tab.visit("/books")
+  tab.texts(css("hgroup p"))[0].cut(' ').0
+}

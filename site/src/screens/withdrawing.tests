@@ -1,8 +1,5 @@
 import test_tabs { BrowserTab, css, open_tab }
-import ./steps {
-  answer, backup_of, correct, export_of_all, life_of, link, progress, saved, type_sheet,
-  with_backup, with_books, withdraw,
-}
+import ./steps { answer, backup_of, correct, export_of_all, life_of, link, progress, saved, type_sheet, with_backup, with_books, withdraw }
 
 with test_tabs
 
