@@ -2,7 +2,7 @@ import json
 import test_tabs { BrowserTab, css, open_tab }
 import ./books/invented { Books }
 import ./rules/samples { birth, correction, death, named }
-import ./screens/steps { downloaded, saved, type_sheet }
+import ./screens/steps { downloaded, save_correction, saved, type_sheet }
 
 with test_tabs
 
@@ -103,6 +103,32 @@ test "no button changes work that the clerk hasn't been shown" {
 
   tab.click(button)
   expect saved(tab) != work_on("Piet", "Klaas")
+}
+
+test "any change to the books drops the report of the last answer" {
+  of_books = changes().filter(it => it.0 == "/books")
+  button = of_books[each(0..5)].1
+  tab = ready_for_change("/?a=0&b=2", "Different")
+  tab.click("Different")
+  expect of_books.size == 5 and tab.count(css(".changes")) == 1
+  tab.click("Books")
+  open_dialog_for(tab, button)
+  tab.click(button)
+  tab.click("Queue")
+  expect tab.count(css(".changes")) == 0
+}
+
+test "the report outlasts a refused correction and a dismissed notice" {
+  tab = ready_for_change("/", "Different")
+  tab.click("Different")
+  tab.click("Dismiss")
+  tab.click("Books")
+  tab.click(css("tbody tr:first-child button:first-child"))
+  save_correction(tab, "Date", "1750")
+  expect tab.count(css(".in-way")) == 1
+  tab.click("Cancel")
+  tab.click("Queue")
+  expect tab.count(css(".changes")) == 1
 }
 
 test "a backup has the work that's saved, whatever the tab has missed" {

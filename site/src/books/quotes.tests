@@ -141,3 +141,22 @@ test "a pasted row that's only too short isn't blamed on its quotation marks" {
 
   expect with_marks == without and not without.is_empty()
 }
+
+test "a note may begin or end with a comma, and a ditto mark is found below a note of two lines" {
+  reading = with_commas("birth,1800,B,1,Jan,,\", sic\"\nbirth,1801,B,2,Eva,,\"twin,\"")
+  expect reading.mistakes.is_empty() and reading.entries.map(it => it.note) == [", sic", "twin,"]
+
+  rows = """
+    kind;book;page;date;name;note
+    birth;B;1;1800;Jan Smit;"one
+    two"
+    birth;B;2;1801;Eva Kok;"
+    """
+  expect sheet.read(rows).mistakes
+    == [`Line 4: A cell has only a ditto mark ("). Write out the words that it stands for.`]
+}
+
+test "a mark in the last pasted column isn't closed by one in the next row's first" {
+  rows = "name|kind|book|page|date|note\nEva|birth|B|1|1800|\" twin\nKees \"|birth|B|2|1801|"
+  expect sheet.read(rows.replace("|", "\t")).mistakes == ["Line 2: {join_advice}"]
+}

@@ -66,6 +66,14 @@ test "a link that only the first edition's years allowed is taken back, and stay
   expect Work.read(json.encode(Unchecked { ..saved, edition: current_edition })) is none
 }
 
+test "older work keeps the answers that an earlier edition took back" {
+  answers = `[{"a":6,"b":20,"verdict":"same"}]`
+  text = json.encode(Work { registry: westerveen.registry() })
+    .replace(`"answers":[]`, `"answers":` + answers)
+    .replace(`"withdrawn":[]`, `"withdrawn":[{"a":20,"b":23,"verdict":"same"}]`)
+  expect Work.read(text)?.withdrawn == [samples.link(20, 23), samples.link(6, 20)]
+}
+
 test "a link that made a dead infant a husband in the second edition is taken back" {
   widow = Entry { ..death("1860", named("Anna", age: 60)), spouse: named("Jan") }
   entries = [widow, death("1821", named("Jan", age: 1))]

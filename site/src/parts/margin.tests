@@ -1,6 +1,7 @@
 // In the sample, mention 26 is Anna Visser's birth in 1818, 58 is her wedding in 1841, and 45 is
 // the death of her cousin of the same name in 1839.
 import test_tabs { BrowserTab, css, open_tab }
+import ../screens/steps { answer, rival_deaths, with_books }
 
 with test_tabs
 
@@ -68,4 +69,18 @@ test "another tab's answer replaces this tab's report" {
   expect first.count(css(".changes")) == 1
   second.click("Undo last answer")
   expect first.count(css(".changes")) == 0 and counts(first)[1] == 0
+}
+
+test "the report follows an undo on another screen, and goes when an entry is withdrawn" {
+  tab = with_books(rival_deaths)
+  answer(tab, 0, 1, "Different")
+  expect tab.texts(css(".changes h2")) == ["Different: Jan Smit"]
+  for target in ["Answers", "Undo answer 1", "Queue"] { tab.click(target) }
+  expect tab.texts(css(".changes h2")) == ["Undone: Jan Smit"]
+  tab.click("Books")
+  tab.click("Withdraw D, p. 3")
+  tab.type("Reason", "Wrong page")
+  tab.press("enter")
+  tab.click("Queue")
+  expect tab.count(css(".changes")) == 0 and counts(tab)[0] == 1
 }

@@ -1,5 +1,5 @@
 import test_tabs { css, open_tab, role }
-import ../screens/steps { withdraw }
+import ../screens/steps { backup_of, with_backup, withdraw }
 
 with test_tabs
 
@@ -65,4 +65,19 @@ test "an older entry whose ages can't be true is shown as written, and says that
   expect tab.texts(css("hgroup p")) == ["Born 1817–1822 · died 1880 · 2 entries"]
   expect tab.texts(css(".events p"))
     == ["Married Anna. Stated age 10. {doubt}", "Died. Stated age 60."]
+}
+
+test "a backup keeps an answer that was taken back, in the form that it has always had" {
+  taken_back = `"withdrawn":[{"a":0,"b":1,"verdict":"same"}]`
+  tab = with_backup("""
+    \{"registry":\{"entries":[
+    \{"kind":"birth","book":"B","page":"1","date":\{"year":1820},"subject":\{"name":"Jan"}},
+    \{"kind":"birth","book":"B","page":"2","date":\{"year":1822},"subject":\{"name":"Jan"}}
+    ],"answers":[]},"edition":5,{taken_back}}
+    """)
+  expect tab.has_text(css(".withdrawn"), "has taken back 1 answer")
+  expect backup_of(tab).contains(taken_back)
+  tab.click("Dismiss")
+  tab.reload()
+  expect tab.count(css(".withdrawn")) == 0
 }

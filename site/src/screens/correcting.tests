@@ -1,5 +1,8 @@
 import test_tabs { BrowserTab, css, open_tab }
-import ./steps { backup_of, correct, downloaded, export_of_all, life_of, link, open_loader, progress, refusal, save_correction, saved, sheet_field, two_jans, with_backup, with_books }
+import ./steps {
+  backup_of, correct, downloaded, export_of_all, life_of, link, open_loader, progress, refusal,
+  save_correction, saved, sheet_field, two_jans, with_backup, with_books,
+}
 
 with test_tabs
 

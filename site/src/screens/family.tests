@@ -1,5 +1,8 @@
 import test_tabs { BrowserTab, css, open_tab }
-import ./steps { answer, backup_of, life_of, link, progress, refusal, save_correction, saved, two_jans, with_backup, with_books }
+import ./steps {
+  answer, backup_of, life_of, link, progress, refusal, save_correction, saved, two_jans,
+  with_backup, with_books,
+}
 
 with test_tabs
 

@@ -1,7 +1,8 @@
 // Life histories, on screen and in exports.
 import test_tabs { BrowserTab, css, open_tab, role, wait }
 import ./steps {
-  chart_years, downloaded, drop_file, export_of_all, link, sheet_field, with_books, with_sheet,
+  answer, chart_years, downloaded, drop_file, export_of_all, link, rival_deaths, sheet_field,
+  with_books, with_sheet,
 }
 
 with test_tabs
@@ -224,5 +225,19 @@ test "a suggestion only speaks of a marriage for whoever had one" {
     tab.visit("/?a={a}&b={b}")
     expect tab.texts(css(".why span"))
       == ["Strong likeness", "Suggested by your links. {reason} the same Anna Bos."]
+  }
+}
+
+test "undecided links are counted alike on screen and in both exports" {
+  tab = with_books(rival_deaths)
+  answer(tab, 0, 1, "Unsure")
+  (one, two) = ("1 possible link is still undecided.", "2 possible links are still undecided.")
+  everyone = export_of_all(tab)
+  for mention, caution in [two, one, one] {
+    tab.visit("/people/{mention}")
+    expect tab.texts(css(".doubt")) == [caution]
+    tab.click("Export life history")
+    history = downloaded(tab).1
+    expect history.ends_with("Caution: {caution}\n") and everyone.contains(history)
   }
 }

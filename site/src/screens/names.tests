@@ -4,7 +4,8 @@ import ./steps { link, marked, progress, two_jans, with_books }
 
 with test_tabs
 
-// Puts a pair before the clerk, and returns what's found of their fathers and their mothers.
+// Puts a pair before the clerk, and returns what's found of the first two kinds of relative that
+// they have.
 fn findings(tab: BrowserTab, a: Int, b: Int) -> List<Text> {
   tab.visit("/?a={a}&b={b}")
   [3, 4].map(row => tab.texts(css(".fact:nth-child({row}) .finding")).join(""))
@@ -119,4 +120,46 @@ test "his history goes by his real name, and still gives the word as written" {
   tab.visit("/people/1")
   expect tab.texts(css("h1")) == ["Piet Smit"]
   expect tab.is_visible("Named as the father at the birth of Jan Smit. Written as “unknown”.")
+}
+
+test "any linked name compares a pair, but only an unknown relative's chooses one" {
+  // The Jans are mentions 0 and 2, the first one's father is 1, and the Piet who's born is 4.
+  (father, heading) =
+    each(("NN", "Is this the same Jan Smit?"), ("Klaas Smit", "The queue is clear"))
+  tab = with_books("""
+    kind,book,page,date,name,father
+    birth,B,1,1820-03-01,Jan Smit,{father}
+    death,D,2,1880-06-01,Jan Smit,Piet Smit
+    birth,B,3,1790-01-01,Piet Smit,
+    """)
+  expect tab.texts(css("h1")) == ["The queue is clear"]
+  link(tab, 1, 4)
+  expect tab.texts(css("h1")) == [heading]
+  expect findings(tab, 0, 2)[0] == "Names agree"
+}
+
+test "fathers are compared by their names as they're read" {
+  (at_birth, at_death, finding) = each(
+    ("[unknown]", "Sr.", ""),
+    ("N. N.", "N. N.", "Names agree"),
+    ("Piet Smit Sr.", "Piet Smit Jr.", "Names agree"),
+    ("Piet Smit senior", "Piet Smit", "Names differ"),
+  )
+  tab = with_books(two_jans(parents_at_birth: "{at_birth},", parents_at_death: "{at_death},"))
+  expect findings(tab, 0, 2)[0] == finding
+}
+
+test "a child's N.N. stops agreeing once a link gives a real name, but still makes a namesake" {
+  // The children are mentions 0 and 2, their fathers are 1 and 3, and Jan is 4.
+  tab = with_books("""
+    kind,book,page,date,name,father
+    birth,B,1,1820,N.N.,Dirk Kok
+    birth,B,2,1820,N.N.,Dirk Kok
+    death,D,3,1821,Jan Kok,
+    """)
+  expect findings(tab, 1, 3)[0] == "Names agree" and tab.texts(css(".fact dt"))[2] == "Child"
+  link(tab, 0, 4)
+  expect findings(tab, 1, 3)[0] == "Names differ"
+  tab.visit("/?a=0&b=2")
+  expect tab.texts(css("h1")) == ["Is this the same Jan Kok?"]
 }

@@ -20,6 +20,14 @@ pub fn two_jans(
     """
 }
 
+// Jan is mention 0 at his birth, and could be either of the dead, who are 1 and 2.
+pub const rival_deaths = """
+  kind,book,page,date,name,age
+  birth,B,1,1800,Jan Smit,
+  death,D,2,1856,Jan Smit,56
+  death,D,3,1860,Jan Smit,60
+  """
+
 pub const sheet_field = "Paste your cells, or drop a CSV file here"
 
 // The tab has to be on Books.

@@ -1,5 +1,8 @@
-import test_tabs { BrowserTab, css, open_tab }
-import ./steps { answer, backup_of, correct, export_of_all, life_of, link, progress, saved, type_sheet, with_backup, with_books, withdraw }
+import test_tabs { BrowserTab, css, open_tab, wait }
+import ./steps {
+  answer, backup_of, correct, export_of_all, life_of, link, progress, saved, type_sheet,
+  with_backup, with_books, withdraw,
+}
 
 with test_tabs
 
@@ -128,4 +131,18 @@ test "a tab that missed a withdrawal takes no answer about it, and drops its rep
   expect other.count(css(".changes")) == 1
   other.press("s")
   expect other.texts(css(".progress dd")) == ["0", "0", "0"] and other.count(css(".changes")) == 0
+}
+
+test "a double click undoes one answer that's in the way, and only puts an entry back" {
+  tab = with_books(doubled)
+  link(tab, 1, 4)
+  link(tab, 2, 5)
+  withdraw(tab, 2, "Typed twice")
+  tab.double_click("Undo answer 1")
+  expect tab.count(css(".in-way")) == 1
+  wait(1s)
+  tab.click("Undo answer 1")
+  tab.click("Withdraw entry")
+  tab.double_click("Put back Births, p. 1")
+  expect tab.count(css(".amended")) == 0 and tab.count(css("dialog")) == 0
 }
