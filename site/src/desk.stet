@@ -5,8 +5,9 @@ import storage
 import widgets/toasts
 import ./books/westerveen
 import ./books/work { Work }
-import ./matching/catalog { Catalog, real_names_in }
+import ./matching/catalog { Catalog }
 import ./matching/effects { Effects }
+import ./matching/naming { Namings, written_in }
 import ./matching/survey { Survey }
 import ./rules/amendments { Correction, Reason }
 import ./rules/answers { Answer, last_given }
@@ -28,10 +29,11 @@ pub live is_unreadable = @store.is_unreadable
 
 // Most answers leave all of these as they were, which keeps them from remaking the catalog.
 live mentions = @registry.mentions
-live real_names = real_names_in(@registry)
+live written = written_in(@mentions)
+live namings = Namings.of(@written, @registry)
 live withdrawals = @registry.amendments.withdrawals
 
-pub live catalog = Catalog.of(@mentions, @real_names, @withdrawals)
+pub live catalog = Catalog.of(@mentions, @namings, @withdrawals)
 pub live survey = Survey.of(@registry, @catalog)
 
 // The older answers that the rules took back, apart from any about an entry that's now withdrawn.

@@ -1,4 +1,5 @@
 import ../rules/entries { Entry }
+import ../rules/registry { Registry }
 import ../rules/samples { birth, death, marriage, named }
 import ./helpers { catalog_of }
 

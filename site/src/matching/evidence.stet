@@ -32,8 +32,8 @@ pub fn agreement(
 
 pub fn compare(obstacles: Obstacles, mine: Relative, theirs: Relative) -> Agreement {
   if mine.person == theirs.person { return :linked }
-  if mine.name.is_blank or theirs.name.is_blank { return :unknown }
-  if not mine.name.is_like(theirs.name) { return :unlike }
+  if mine.compared_by.is_blank() or theirs.compared_by.is_blank() { return :unknown }
+  if not mine.compared_by.is_like(theirs.compared_by) { return :unlike }
   if obstacles.are_judged_different(mine.person, theirs.person) { :apart } else { :alike }
 }
 
@@ -57,14 +57,8 @@ pub fn score(catalog: Catalog, obstacles: Obstacles, one: Person, other: Person)
   family =
     Relation.all.sum(relation => points(relation, agreement(obstacles, one, other, relation)))
   age = if is_narrow(one.born) and is_narrow(other.born) { 2 } else { 0 }
-  name = if are_namesakes(catalog, one, other) { 0 } else { -4 }
+  name = if catalog.namings.are_namesakes(one.mentions, other.mentions) { 0 } else { -4 }
   family + age + name
-}
-
-pub fn are_namesakes(catalog: Catalog, one: Person, other: Person) -> Bool {
-  one.mentions.any(
-    a => other.mentions.any(b => catalog.cards[a].name.is_like(catalog.cards[b].name))
-  )
 }
 
 pub table Strength | title: Str {

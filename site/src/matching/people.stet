@@ -4,9 +4,9 @@ import ../rules/lives { allows }
 import ../rules/possible { earliest }
 import ../rules/registry { Registry }
 import ../rules/spans { Span }
-import ./catalog { Catalog, Naming, Pair, Relation }
+import ./catalog { Catalog, Pair, Relation }
 import ./chronology { are_one_person, in_order_of_life, reads_as_a_life }
-import ./names { is_unknown }
+import ./naming { Naming }
 
 // What a history calls a relative. A co-parent is a partner whom no entry names as their spouse.
 pub table Tie | title: Str {
@@ -17,11 +17,16 @@ pub table Tie | title: Str {
   child       | "Child"
 }
 
-// `mention` is where they're first named as this relative, and `name` comes from all of their
-// entries.
-pub data Relative { relation: Relation, tie: Tie, person: Int, mention: Int, name: Frozen<Naming> }
+// `mention` is where they're first named as this relative.
+pub data Relative {
+  relation: Relation,
+  tie: Tie,
+  person: Int,
+  mention: Int,
+  compared_by: Frozen<Naming>,
+}
 
-// `mentions` are in the order of their life.
+// `name` is the spelling that they're shown by, and `mentions` are in the order of their life.
 pub data Person {
   key id: Int,
   name: Text,
@@ -56,7 +61,7 @@ pub fn People.of(registry: Registry, catalog: Catalog) -> People {
   }
 
   groups = groups_of(registry)
-  namings = namings_of(groups, catalog)
+  compared = compared_names_of(groups, catalog)
   var by_id = Map<Int, Person>()
   for id, group in groups {
     invariant every done, mentions in groups {
@@ -64,7 +69,7 @@ pub fn People.of(registry: Registry, catalog: Catalog) -> People {
         or (by_id.get(done) is some(person) and is_permutation(person.mentions, mentions))
     }
 
-    by_id[id] = Person.of(id, group, registry, catalog, namings)
+    by_id[id] = Person.of(id, group, registry, catalog, compared)
   }
 
   prove every mention, id in registry.lives.person_of {
@@ -130,14 +135,14 @@ fn groups_of(registry: Registry) -> Map<Int, List<Int>> {
   groups
 }
 
-// What each person counts as being called, by their id.
-type Namings = Map<Int, Frozen<Naming>>
+// The names that each person is compared by, under their id.
+type ComparedNames = Map<Int, Frozen<Naming>>
 
-fn namings_of(groups: Map<Int, List<Int>>, catalog: Catalog) -> Namings {
-  var namings = Namings()
-  for id, group in groups { namings[id] = catalog.naming_of(group) }
+fn compared_names_of(groups: Map<Int, List<Int>>, catalog: Catalog) -> ComparedNames {
+  var compared = ComparedNames()
+  for id, group in groups { compared[id] = catalog.namings.for_comparing(group) }
 
-  namings
+  compared
 }
 
 fn Person.of(
@@ -145,7 +150,7 @@ fn Person.of(
   group: [Int],
   registry: Registry,
   catalog: Catalog,
-  namings: Namings,
+  compared: ComparedNames,
 ) -> Person {
   proved require are_one_person(group, registry.lives.person_of)
   claim result.id == id and is_permutation(result.mentions, group)
@@ -158,11 +163,11 @@ fn Person.of(
   mentions = in_order_of_life(group, registry)
   Person {
     id,
-    name: usual_name(mentions.map(i => registry.mentions[i].named.name)),
+    name: naming.for_showing(mentions.map(i => registry.mentions[i].named.name)),
     sex: mentions.filter_map(i => registry.mentions[i].sex).first(),
     born: registry.born(id),
     died: registry.died(id),
-    relatives: relatives_of(mentions, registry, catalog, namings),
+    relatives: relatives_of(mentions, registry, catalog, compared),
     mentions,
   }
 }
@@ -196,26 +201,26 @@ pub fn People.names(self, ids: [Int]) -> Text {
   names.join(", ")
 }
 
-// The spelling that's used most, or the earliest of those that tie. Any real name beats "unknown".
-fn usual_name(names: [Text]) -> Text {
-  names.min_by(name => (is_unknown(name), -names.count(other => other == name)))
-    else panic("a person has a mention")
-}
-
 fn relatives_of(
   mentions: [Int],
   registry: Registry,
   catalog: Catalog,
-  namings: Namings,
+  compared: ComparedNames,
 ) -> List<Relative> {
   var relatives = List<Relative>()
   for mention in mentions {
     for kin in catalog.cards[mention].kin {
       person = registry.person_of(kin.mention)
       if relatives.any(it => it.relation == kin.relation and it.person == person) { continue }
-      name = namings[person]
+      compared_by = compared[person]
       tie = tie_for(kin.relation, is_married(mentions, person, registry))
-      relatives.push(Relative { relation: kin.relation, tie, person, mention: kin.mention, name })
+      relatives.push(Relative {
+        relation: kin.relation,
+        tie,
+        person,
+        mention: kin.mention,
+        compared_by,
+      })
     }
   }
 

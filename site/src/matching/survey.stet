@@ -82,7 +82,7 @@ fn suggestions(people: People) -> List<Pair> {
     for at, later in person.relatives {
       for earlier in person.relatives[..at] {
         if earlier.relation != later.relation { continue }
-        if earlier.relation.is_parent() or earlier.name.is_like(later.name) {
+        if earlier.relation.is_parent() or earlier.compared_by.is_like(later.compared_by) {
           pairs.push(Pair { a: earlier.mention, b: later.mention })
         }
       }

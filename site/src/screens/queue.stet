@@ -52,7 +52,7 @@ view Heading(pair: Pair) {
 
   <header>
     <h1 aria-live="polite">
-      if evidence.are_namesakes(desk.catalog, one, other) {
+      if desk.catalog.namings.are_namesakes(one.mentions, other.mentions) {
         "Is this the same {one.name}?"
       } else {
         "Are {one.name} and {other.name} one person?"
