@@ -37,7 +37,7 @@ pub live catalog = Catalog.of(@mentions, @namings, @withdrawals)
 pub live survey = Survey.of(@registry, @catalog)
 
 // The older answers that the rules took back, apart from any about an entry that's now withdrawn.
-pub live withdrawn = @store.value.withdrawn.filter(
+pub live taken_back = @store.value.taken_back.filter(
   it => not @registry.is_withdrawn(it.a) and not @registry.is_withdrawn(it.b)
 )
 
@@ -152,8 +152,8 @@ pub fn put_back(at: Size) {
   @report = none
 }
 
-pub fn forget_withdrawn() {
-  if may_change() { @store.change(work => work.withdrawn.clear()) }
+pub fn dismiss_taken_back() {
+  if may_change() { @store.change(work => work.taken_back.clear()) }
 }
 
 pub fn add_entries(entries: List<Entry>) -> Bool {

@@ -41,7 +41,7 @@ fn changes() -> List<(Text, Text)> {
     ("/", "Different"),
     ("/", "Unsure"),
     ("/", "Undo last answer"),
-    ("/", css(".withdrawn button")),
+    ("/", css(".taken-back button")),
     ("/answers", "Undo answer 1"),
     ("/books", "Add to the open books"),
     ("/books", "Save correction"),
@@ -60,7 +60,7 @@ fn work_on(one: Str, other: Str) -> Text {
   expect work.registry.withdraw(4, "Doubled")
   expect work.registry.give(Answer { a: 0, b: 1, verdict: :same })
   expect work.registry.correct(0, correction(birth("1700-05", "Kim")))
-  work.withdrawn.push(Answer { a: 0, b: 2, verdict: :same })
+  work.taken_back.push(Answer { a: 0, b: 2, verdict: :same })
   json.encode(work)
 }
 

@@ -10,16 +10,17 @@ import ./invented { Books }
 const current_edition = 5
 
 // If the first entries were invented, `truth` says who each of their mentions really was.
-// `edition` says which rules the answers have passed. `withdrawn` has those that an earlier edition
-// accepted and this one doesn't, until the clerk has seen them.
+// `edition` says which rules the answers have passed. `taken_back` has those that an earlier
+// edition accepted and this one doesn't, until the clerk has seen them.
 pub data Work {
   registry: Registry,
   truth: List<Int> = [],
   edition: Int = 1,
-  withdrawn: List<Answer> = [],
+  taken_back: List<Answer> = [],
 }
 
-pub Work is Json
+// Saved work calls these answers "withdrawn", which everywhere else is only said of an entry.
+pub Work is Json { taken_back as "withdrawn" }
 
 pub fn Work.of(take books: Books) -> Work {
   registry = Registry.of(books.entries) else panic("each entry was checked as it was read or made")
@@ -31,16 +32,16 @@ data Unchecked {
   registry: Saved,
   truth: List<Int> = [],
   edition: Int = 1,
-  withdrawn: List<Answer> = [],
+  taken_back: List<Answer> = [],
 }
 
-Unchecked is Json
+Unchecked is Json { taken_back as "withdrawn" }
 
 // Reads saved work or a backup.
 pub fn Work.read(text: Str) -> Work? {
   work =
     json.try_decode<Work>(text) else try from_earlier_edition(try json.try_decode<Unchecked>(text))
-  if not work.withdrawn.all(answer => answer.fits(work.registry.mentions.size)) { return none }
+  if not work.taken_back.all(answer => answer.fits(work.registry.mentions.size)) { return none }
   Work { ..work, edition: current_edition }
 }
 
@@ -50,8 +51,8 @@ fn from_earlier_edition(saved: Unchecked) -> Work? {
     work.registry.entries.map(as_written) == saved.registry.entries.map(as_written)
       and work.registry.amendments == saved.registry.amendments
       and is_permutation(
-        work.withdrawn + work.registry.answers,
-        saved.withdrawn + saved.registry.answers,
+        work.taken_back + work.registry.answers,
+        saved.taken_back + saved.registry.answers,
       )
   }
 
@@ -59,7 +60,7 @@ fn from_earlier_edition(saved: Unchecked) -> Work? {
   entries = saved.registry.entries.map(doubted_if_impossible)
   var registry = try Registry.of(entries, amendments: saved.registry.amendments)
   refused = give_all(edit registry, saved.registry.answers)
-  Work { registry, truth: saved.truth, withdrawn: saved.withdrawn + refused }
+  Work { registry, truth: saved.truth, taken_back: saved.taken_back + refused }
 }
 
 spec fn as_written(entry: Entry) -> Entry { Entry { ..entry, are_ages_doubted: false } }

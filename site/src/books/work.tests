@@ -7,7 +7,7 @@ import ./westerveen
 test "work is read back as it was saved" {
   var work = Work.of(westerveen.books())
   expect work.registry.give(Answer { a: 6, b: 17, verdict: :same })
-  work.withdrawn.push(Answer { a: 20, b: 17, verdict: :same })
+  work.taken_back.push(Answer { a: 20, b: 17, verdict: :same })
   expect Work.read(json.encode(work)) == work
 }
 
@@ -46,7 +46,7 @@ test "older work keeps the answers that giving them one at a time would" (
 
   saved = Unchecked { registry: Saved { entries: registry.entries, answers } }
   expect Work.read(json.encode(saved))
-    == Work { registry, edition: current_edition, withdrawn: refused }
+    == Work { registry, edition: current_edition, taken_back: refused }
 }
 
 test "older work isn't read if an answer is about a name that isn't there" {
@@ -61,7 +61,7 @@ test "a link that only the first edition's years allowed is taken back, and stay
   work = Work.read(json.encode(saved)) else panic("the work was lost")
   expect work.registry.entries == entries
     and work.registry.answers.is_empty()
-    and work.withdrawn == [link]
+    and work.taken_back == [link]
   expect Work.read(json.encode(work)) == work
   expect Work.read(json.encode(Unchecked { ..saved, edition: current_edition })) is none
 }
@@ -71,7 +71,7 @@ test "older work keeps the answers that an earlier edition took back" {
   text = json.encode(Work { registry: westerveen.registry() })
     .replace(`"answers":[]`, `"answers":` + answers)
     .replace(`"withdrawn":[]`, `"withdrawn":[{"a":20,"b":23,"verdict":"same"}]`)
-  expect Work.read(text)?.withdrawn == [samples.link(20, 23), samples.link(6, 20)]
+  expect Work.read(text)?.taken_back == [samples.link(20, 23), samples.link(6, 20)]
 }
 
 test "a link that made a dead infant a husband in the second edition is taken back" {
@@ -79,7 +79,7 @@ test "a link that made a dead infant a husband in the second edition is taken ba
   entries = [widow, death("1821", named("Jan", age: 1))]
   link = Answer { a: 1, b: 2, verdict: :same }
   saved = Unchecked { registry: Saved { entries, answers: [link] }, edition: 2 }
-  expect Work.read(json.encode(saved))?.withdrawn == [link]
+  expect Work.read(json.encode(saved))?.taken_back == [link]
 }
 
 test "older work opens with its links, though one entry's own ages no longer fit" {
@@ -136,5 +136,5 @@ test "a correction is read back with the link that needs it, even if the rules h
   refused = Answer { a: 0, b: 1, verdict: :different }
   saved = Saved { ..work.registry.stand_in(), answers: work.registry.answers + [refused] }
   expect Work.read(json.encode(Unchecked { registry: saved }))
-    == Work { ..work, withdrawn: [refused] }
+    == Work { ..work, taken_back: [refused] }
 }

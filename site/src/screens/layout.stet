@@ -6,7 +6,7 @@ import widgets/toasts
 import widgets/tooltips
 import ../asking
 import ../desk
-import ../parts/withdrawn { Withdrawn }
+import ../parts/taken_back { TakenBack }
 
 pub view Layout(children: view()) {
   // The queue's keys are heard here, so that they still work while the nav has the focus.
@@ -31,7 +31,7 @@ pub view Layout(children: view()) {
         "Your work is left as it is. Under Books, download a backup of it, and then restore an earlier one or open other books."
       </p>
     }
-    <Withdrawn/>
+    <TakenBack/>
     children()
     <dialog.ConfirmDialog/>
     <toasts.ToastList/>

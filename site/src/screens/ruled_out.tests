@@ -108,7 +108,7 @@ test "a man can't have a child with his mother, though his father can" {
 test "saved work in which a man married his mother opens without the later link" {
   tab = with_older_work(son_and_groom, [(0, 2), (1, 3), (2, 4)])
   tab.visit("/")
-  expect tab.texts(css(".withdrawn a")) == ["Anna Bos"]
+  expect tab.texts(css(".taken-back a")) == ["Anna Bos"]
   expect tab.texts(css(".progress dd"))[1] == "2"
 }
 
@@ -144,7 +144,7 @@ test "work that was saved with both links keeps the earlier, and lists the later
   tab = with_older_work(wedding_and_deaths("1850-02-10", "1850-09-05"), [(2, 4), (0, 3)])
   tab.visit("/?a=2&b=4")
   expect tab.is_visible("Your links have already made these one person.")
-  expect tab.texts(css(".withdrawn a")) == ["Jan Smit"]
+  expect tab.texts(css(".taken-back a")) == ["Jan Smit"]
 }
 
 fn grooms_life(tab: BrowserTab) -> List<Text> {

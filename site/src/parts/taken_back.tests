@@ -18,19 +18,19 @@ const older_work = """
 
 test "older work loses only the link that can't be true, and the page says so until it's dismissed" {
   tab = open_tab("/")
-  expect tab.count(css(".withdrawn")) == 0
+  expect tab.count(css(".taken-back")) == 0
   tab.store(:unsent, "work", older_work)
   tab.visit("/answers")
   expect tab.texts(css("tbody td:nth-child(3)")) == ["Different", "Same person"]
   expect tab.has_text(role(:alert), "has taken back 1 answer that can't be true")
   tab.click("Undo answer 2")
   tab.reload()
-  expect tab.texts(css(".withdrawn small")) == ["born 1822 · died 1880"]
-  tab.click(css(".withdrawn a"))
+  expect tab.texts(css(".taken-back small")) == ["born 1822 · died 1880"]
+  tab.click(css(".taken-back a"))
   expect tab.has_text(css(".question"), "Ruled out. Two births.")
   tab.click("Dismiss")
   tab.reload()
-  expect tab.count(css(".withdrawn")) == 0 and tab.texts(css(".progress dd"))[1] == "1"
+  expect tab.count(css(".taken-back")) == 0 and tab.texts(css(".progress dd"))[1] == "1"
 }
 
 test "a link that was taken back isn't listed while one of its entries is withdrawn" {
@@ -38,9 +38,9 @@ test "a link that was taken back isn't listed while one of its entries is withdr
   tab.store(:unsent, "work", older_work)
   tab.click("Undo answer 2")
   withdraw(tab, 2, "Wrong page")
-  expect tab.is_visible("Reason: Wrong page") and tab.count(css(".withdrawn")) == 0
+  expect tab.is_visible("Reason: Wrong page") and tab.count(css(".taken-back")) == 0
   tab.click("Put back B, p. 3")
-  expect tab.texts(css(".withdrawn small")) == ["born 1822 · died 1880"]
+  expect tab.texts(css(".taken-back small")) == ["born 1822 · died 1880"]
 }
 
 test "an older entry whose ages can't be true is shown as written, and says that they aren't used" {
@@ -75,9 +75,9 @@ test "a backup keeps an answer that was taken back, in the form that it has alwa
     \{"kind":"birth","book":"B","page":"2","date":\{"year":1822},"subject":\{"name":"Jan"}}
     ],"answers":[]},"edition":5,{taken_back}}
     """)
-  expect tab.has_text(css(".withdrawn"), "has taken back 1 answer")
+  expect tab.has_text(css(".taken-back"), "has taken back 1 answer")
   expect backup_of(tab).contains(taken_back)
   tab.click("Dismiss")
   tab.reload()
-  expect tab.count(css(".withdrawn")) == 0
+  expect tab.count(css(".taken-back")) == 0
 }

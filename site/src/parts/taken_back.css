@@ -1,3 +1,3 @@
-.withdrawn { display: block }
+.taken-back { display: block }
 li { display: flex; flex-wrap: wrap; column-gap: 0.5em; align-items: baseline }
-@media print { .withdrawn { display: none } }
+@media print { .taken-back { display: none } }
