@@ -12,6 +12,7 @@ import ./matching/survey { Survey }
 import ./rules/amendments { Correction, Reason }
 import ./rules/answers { Answer, last_given }
 import ./rules/entries { Entry }
+import ./rules/registry { Registry }
 
 const work_key = "work"
 
@@ -68,52 +69,68 @@ fn refuse(reason: Str) -> Bool {
   false
 }
 
-pub fn give(answer: Answer) -> Bool {
-  if not may_change() { return false }
+// `not_tried` means that `may_change` has told the clerk why.
+type Attempt = made | refused | not_tried
+
+// Every change to the open books or their answers is made here. `change` returns false if the
+// registry refuses it. Otherwise the report goes, since it was about the registry as it stood.
+fn attempt(change: fn(edit Registry) -> Bool) -> Attempt {
+  if not may_change() { return :not_tried }
+  if not @store.change(work => change(edit work.registry)) { return :refused }
+  @report = none
+  :made
+}
+
+// Attempts a change that gives or undoes these answers, and reports on it.
+fn attempt_and_report(
+  answers: List<Answer>,
+  is_undo: Bool,
+  change: fn(edit Registry) -> Bool,
+) -> Attempt {
   before = copy @survey
-  if not @store.change(work => work.registry.give(answer)) {
-    return refuse("That answer no longer fits the others.")
+  tried = attempt(change)
+  if tried == :made {
+    @report = Report { answers, is_undo, effects: Effects.between(before, @survey) }
   }
 
-  @report = Report { answers: [answer], is_undo: false, effects: Effects.between(before, @survey) }
-  true
+  tried
+}
+
+// Whether the change was made. If the registry refused it, this gives the clerk the reason.
+fn Attempt.or_refuse(self, reason: Str) -> Bool {
+  if self == :refused { refuse(reason) } else { self == :made }
+}
+
+pub fn give(answer: Answer) -> Bool {
+  attempt_and_report([answer], is_undo: false, it => it.give(answer))
+    .or_refuse("That answer no longer fits the others.")
 }
 
 pub fn give_together(answers: List<Answer>) -> Bool {
-  if not may_change() { return false }
-  before = copy @survey
-  if not @store.change(work => work.registry.give_together(answers)) {
-    return refuse("Those answers no longer fit the others.")
-  }
-
-  @report = Report { answers, is_undo: false, effects: Effects.between(before, @survey) }
-  true
+  attempt_and_report(answers, is_undo: false, it => it.give_together(answers))
+    .or_refuse("Those answers no longer fit the others.")
 }
 
 // The answer is found by its value, since another tab may have moved it or undone it already.
 pub fn undo(answer: Answer) -> Bool {
-  if not may_change() { return false }
-  before = copy @survey
-  @store.change(work => {
-    if work.registry.answers.find_last_where(it => it == answer) is some(at) {
-      work.registry.undo(at)
-    }
+  undo_by([answer], it => {
+    if it.answers.find_last_where(given => given == answer) is some(at) { it.undo(at) }
   })
-
-  @report = Report { answers: [answer], is_undo: true, effects: Effects.between(before, @survey) }
-  true
 }
 
 pub fn undo_last() -> Bool {
-  if not may_change() { return false }
-  before = copy @survey
   answers = last_given(@registry.answers)
-  @store.change(work => {
-    if last_given(work.registry.answers) == answers { work.registry.undo_last() }
+  undo_by(answers, it => if last_given(it.answers) == answers { it.undo_last() })
+}
+
+// The registry never refuses an undo.
+fn undo_by(answers: List<Answer>, change: fn(edit Registry)) -> Bool {
+  tried = attempt_and_report(answers, is_undo: true, it => {
+    change(edit it)
+    true
   })
 
-  @report = Report { answers, is_undo: true, effects: Effects.between(before, @survey) }
-  true
+  tried == :made
 }
 
 // `not_made` means that the clerk has been told why.
@@ -121,47 +138,34 @@ pub type Outcome = made | in_way(Answer) | not_made
 
 // Makes or changes the correction of the entry at this position, or with none removes it.
 pub fn correct(at: Size, correction: Correction?) -> Outcome {
-  if not may_change() { return :not_made }
-  if @store.change(work => work.registry.correct(at, correction)) {
-    @report = none
-    return :made
-  }
-
-  if @registry.answer_against(at, correction) is some(first) {
+  tried = attempt(it => it.correct(at, correction))
+  if tried == :refused and @registry.answer_against(at, correction) is some(first) {
     return :in_way(@registry.answers[first])
   }
 
   // A sheet's rows are checked, but a backup may hold a transcription that never was.
-  _ = refuse("That would leave an entry that can't be true.")
-  :not_made
+  if tried.or_refuse("That would leave an entry that can't be true.") { :made } else { :not_made }
 }
 
 pub fn withdraw(at: Size, reason: Reason) -> Bool {
-  if not may_change() { return false }
-  if not @store.change(work => work.registry.withdraw(at, reason)) {
-    return refuse("An answer is about one of that entry's names.")
-  }
-
-  @report = none
-  true
+  attempt(it => it.withdraw(at, reason)).or_refuse("An answer is about one of that entry's names.")
 }
 
 pub fn put_back(at: Size) {
-  if not may_change() { return }
-  @store.change(work => work.registry.put_back(at))
-  @report = none
+  _ = attempt(it => {
+    it.put_back(at)
+    true
+  })
+}
+
+pub fn add_entries(entries: List<Entry>) -> Bool {
+  tried = attempt(it => it.add_entries(entries))
+  if tried == :refused { panic("each entry was checked as it was read") }
+  tried == :made
 }
 
 pub fn dismiss_taken_back() {
   if may_change() { @store.change(work => work.taken_back.clear()) }
-}
-
-pub fn add_entries(entries: List<Entry>) -> Bool {
-  if not may_change() { return false }
-  is_added = @store.change(work => work.registry.add_entries(entries))
-  if not is_added { panic("each entry was checked as it was read") }
-  @report = none
-  true
 }
 
 // Whether there's anything here that the clerk did herself, and so would miss.
