@@ -6,6 +6,7 @@ import ../rules/answers { Answer }
 import ../words/prose
 import ./amended { Amended }
 import ./pair_link { names_of, parts_of }
+import ./single_click { SingleClickButton }
 
 // Quotes the entry at this position, above a form.
 pub view EntryDialog(verb: Str, at: Size, on.close, children: view()) {
@@ -38,14 +39,13 @@ pub view AnswerInWay(position: Size, on.undone) {
       <strong>"Answer {position + 1}, “{answer.verdict.title}”: "</strong>
       "{names_of(Pair.of(answer))} ({parts_of(Pair.of(answer))})"
     </span>
-    // After one click, another answer's button may move under the pointer.
-    <button
+    <SingleClickButton
       type="button"
       class="small"
       aria-label="Undo answer {position + 1}"
-      on.click={if event.click_count < 2 and desk.undo(answer) { on.undone() }}
+      on.press={if desk.undo(answer) { on.undone() }}
     >
       "Undo"
-    </button>
+    </SingleClickButton>
   </div>
 }

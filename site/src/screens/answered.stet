@@ -6,6 +6,7 @@ import ../books/work { is_right }
 import ../desk
 import ../matching/catalog { Pair }
 import ../parts/pair_link { address_of, names_of, parts_of }
+import ../parts/single_click { SingleClickButton }
 import ../rules/answers { Answer }
 import ./layout { Layout }
 
@@ -76,14 +77,13 @@ view Answered(edit marked: Bool = false) at "/answers" in Layout {
 }
 
 view UndoButton(row: Row) {
-  // After one click, another answer's button moves under the pointer.
-  <button
+  <SingleClickButton
     class="small"
     aria-label="Undo answer {row.number}"
-    on.click={if event.click_count < 2 { undo(row.answer) }}
+    on.press={undo(row.answer)}
   >
     "Undo"
-  </button>
+  </SingleClickButton>
 }
 
 fn undo(answer: Answer) {

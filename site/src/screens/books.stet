@@ -13,6 +13,7 @@ import ../desk
 import ../parts/amended { Amended }
 import ../parts/corrector { Corrector }
 import ../parts/loader { Loader }
+import ../parts/single_click { SingleClickButton }
 import ../parts/slip { Wording }
 import ../parts/withdrawer { Withdrawer }
 import ../words/changes
@@ -135,18 +136,14 @@ view AmendButtons(row: Row, on.correct, on.withdraw) {
         "Correct"
       </button>
     }
-    // One button does both, so that it keeps the focus. A double click mustn't do one and then the
-    // other, or put back the row that moves under the pointer.
-    <button
+    // One button does both, so that it keeps the focus.
+    <SingleClickButton
       class="small"
       aria-label="{verb} {row.source}"
-      on.click={
-        if event.click_count > 1 { return }
-        if row.is_withdrawn() { desk.put_back(row.at) } else { on.withdraw() }
-      }
+      on.press={if row.is_withdrawn() { desk.put_back(row.at) } else { on.withdraw() }}
     >
       {verb}
-    </button>
+    </SingleClickButton>
   </div>
 }
 

@@ -37,12 +37,12 @@ h1 { margin: 0; font-size: 1.8rem; overflow-wrap: anywhere }
 /* Its length mustn't change the buttons' widths. */
 .family { grid-column: 1 / -1; contain: inline-size; margin: 0; color: var(--muted-foreground); overflow-wrap: anywhere }
 .family strong { color: var(--foreground) }
-.verdicts button { min-height: 2.9rem; font-size: 1rem; white-space: normal }
-.verdicts button:not(.primary) { border: 1px solid var(--input) }
+.verdicts .choice { min-height: 2.9rem; font-size: 1rem; white-space: normal }
+.verdicts .choice:not(.primary) { border: 1px solid var(--input) }
 
 @media (max-width: 70rem) {
   .verdicts { gap: 0.4rem }
-  .verdicts button { padding-inline: 0.4rem; font-size: 0.9rem }
+  .verdicts .choice { padding-inline: 0.4rem; font-size: 0.9rem }
 }
 
 @media (max-width: 62rem) {

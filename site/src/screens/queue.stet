@@ -11,6 +11,7 @@ import ../parts/corrector { Corrector }
 import ../parts/finished { Finished }
 import ../parts/margin { Margin }
 import ../parts/pair_link { address_of, names_of }
+import ../parts/single_click { SingleClickButton }
 import ../parts/slip { Slip }
 import ../rules/answers { Verdict }
 import ../words/reasons
@@ -131,10 +132,9 @@ view Family() {
 }
 
 view Choice(title: Str, keys: shortcuts.Keys, on.choose, children: view(), ...button) {
-  // The second click of a double click would land on a pair that she hasn't read.
-  <button aria-label={title} on.click={if event.click_count < 2 { on.choose() }} ...>
+  <SingleClickButton class="choice" aria-label={title} on.press={on.choose()} ...>
     children()
     {title}
     <span class="wide-only" aria-hidden="true"><shortcuts.KeyCaps keys={keys}/></span>
-  </button>
+  </SingleClickButton>
 }
