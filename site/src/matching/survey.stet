@@ -14,9 +14,11 @@ pub data Question { pair: Pair, score: Int, shared: Relative? }
 pub data RuledOut { pair: Pair, obstacle: Obstacle }
 
 // A pair of people is in one of the three lists at most. `open` has the likeliest first.
+// `undecided` counts the questions that are open or unsure, under the id of each of their people.
 pub data Survey {
   people: People,
   obstacles: Obstacles,
+  undecided: List<Int>,
   open: List<Question> = [],
   unsure: List<Question> = [],
   ruled_out: List<RuledOut> = [],
@@ -24,7 +26,8 @@ pub data Survey {
 
 pub fn Survey.of(registry: Registry, catalog: Catalog) -> Survey {
   people = People.of(registry, catalog)
-  var survey = Survey { obstacles: Obstacles.of(registry, people), people }
+  undecided = List.filled(registry.mentions.size, 0)
+  var survey = Survey { obstacles: Obstacles.of(registry, people), people, undecided }
   answered = registry.answers.map(Pair.of)
   doubts = registry.answers.filter(answer => answer.verdict == :unsure)
   doubted = Set.of(doubts.map(answer => survey.people.ids(Pair.of(answer))))
@@ -40,6 +43,8 @@ pub fn Survey.of(registry: Registry, catalog: Catalog) -> Survey {
     } else {
       question = survey.question(catalog, pair)
       if doubted.has(ids) { survey.unsure.push(question) } else { survey.open.push(question) }
+      survey.undecided[ids.0] += 1
+      survey.undecided[ids.1] += 1
     }
   }
 
@@ -53,6 +58,15 @@ pub fn Survey.obstacle(self, registry: Registry, pair: Pair) -> Obstacle? {
 
 pub fn Survey.is_unsure(self, pair: Pair) -> Bool {
   @unsure.any(question => @people.ids(question.pair) == @people.ids(pair))
+}
+
+// The questions about this person that are still waiting, or were set aside. This goes through the
+// whole queue, so take their number from `undecided`.
+pub fn Survey.questions_about(self, person: Person) -> List<Question> {
+  (@unsure + @open).filter(question => {
+    (one, other) = @people.ids(question.pair)
+    one == person.id or other == person.id
+  })
 }
 
 // Whether this answer is possible, and would say something new.

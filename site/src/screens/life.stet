@@ -86,11 +86,11 @@ view Events(person: Person) {
 }
 
 view Undecided(person: Person) {
-  questions = history.questions_about(desk.survey, person)
+  questions = desk.survey.questions_about(person)
 
   <section class="undecided">
     <h2>"Still in question"</h2>
-    for doubt in history.doubts(person, questions.size) { <p class="doubt">{doubt}</p> }
+    for doubt in history.doubts(desk.survey, person) { <p class="doubt">{doubt}</p> }
     if questions.is_empty() {
       <p class="muted">"The queue has nothing more to ask about {person.name}."</p>
     } else {

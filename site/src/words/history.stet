@@ -1,7 +1,7 @@
 // A person's life history, in which each event cites its book and page.
 import ../matching/catalog { Relation }
-import ../matching/people { People, Person, Tie }
-import ../matching/survey { Question, Survey }
+import ../matching/people { Person, Tie }
+import ../matching/survey { Survey }
 import ../rules/entries { Entry, Role }
 import ../rules/mentions { Mention }
 import ../rules/registry { Registry }
@@ -32,8 +32,9 @@ fn happening(entry: Entry, mention: Mention) -> Text {
   if mention.is_birth() { return "Born{place}." }
   if mention.is_death() { return "Died{place}." }
 
-  role = mention.role.child() else mention.role.partner()
-  relative = entry.named(role)?.name else "someone unnamed"
+  // A parent is named for their child, and anyone else for their spouse.
+  relative =
+    entry.named(mention.role.child() else mention.role.partner())?.name else "someone unnamed"
   if mention.is_marriage() { return "Married {relative}{place}." }
 
   late = if mention.named.is_late { "late " } else { "" }
@@ -44,24 +45,16 @@ fn happening(entry: Entry, mention: Mention) -> Text {
   }
 
   // A marriage is the spouse's too, but any other entry is only its subject's.
-  if role == :spouse and entry.kind != :marriage {
+  is_in_law = mention.role is :spouse_father | :spouse_mother
+  if is_in_law and entry.kind != :marriage {
     return "Named as the {late}{tie} of {relative} at the {entry.kind.name} of {entry.subject.name}{place}."
   }
 
   "Named as the {late}{tie} at the {entry.kind.name} of {relative}{place}."
 }
 
-// The questions about this person that are still waiting, or were set aside.
-pub fn questions_about(survey: Survey, person: Person) -> List<Question> {
-  (survey.unsure + survey.open).filter(question => {
-    (one, other) = survey.people.ids(question.pair)
-    one == person.id or other == person.id
-  })
-}
-
-// What a reader should know before relying on the history. `undecided` is the number of questions
-// about them.
-pub fn doubts(person: Person, undecided: Int) -> List<Text> {
+// What a reader should know before relying on the history.
+pub fn doubts(survey: Survey, person: Person) -> List<Text> {
   var found = List<Text>()
   for relation in [Relation.father, :mother] {
     count = person.related(relation).size
@@ -70,6 +63,7 @@ pub fn doubts(person: Person, undecided: Int) -> List<Text> {
     }
   }
 
+  undecided = survey.undecided[person.id]
   if undecided > 0 {
     found.push("{undecided.with_noun("possible link is", "possible links are")} still undecided.")
   }
@@ -79,11 +73,6 @@ pub fn doubts(person: Person, undecided: Int) -> List<Text> {
 
 // The history as a document in plain text.
 pub fn document(registry: Registry, survey: Survey, person: Person) -> Text {
-  write_out(registry, survey.people, person, questions_about(survey, person).size)
-}
-
-// This isn't given the queue, which is too long to go through for each person.
-fn write_out(registry: Registry, people: People, person: Person, undecided: Int) -> Text {
   var lines: List<Text> = [
     person.name,
     "=".repeat(person.name.char_count()),
@@ -93,7 +82,7 @@ fn write_out(registry: Registry, people: People, person: Person, undecided: Int)
 
   for tie in Tie.all {
     for id in person.tied(tie) {
-      relative = people.at(id)
+      relative = survey.people.at(id)
       lines.push("{tie.title}: {relative.name} ({years_of(relative)})")
     }
   }
@@ -108,21 +97,12 @@ fn write_out(registry: Registry, people: People, person: Person, undecided: Int)
     }
   }
 
-  for doubt in doubts(person, undecided) { lines.extend(["", "Caution: {doubt}"]) }
+  for doubt in doubts(survey, person) { lines.extend(["", "Caution: {doubt}"]) }
   "{lines.join("\n")}\n"
 }
 
 // Everyone's history, in order of birth.
 pub fn all_documents(registry: Registry, survey: Survey) -> Text {
-  var undecided = List.filled(registry.mentions.size, 0)
-  for question in survey.unsure + survey.open {
-    (one, other) = survey.people.ids(question.pair)
-    undecided[one] += 1
-    undecided[other] += 1
-  }
-
   people = survey.people.all().sorted_by(person => person.born.from + person.born.to)
-  people
-    .map(person => write_out(registry, survey.people, person, undecided[person.id]))
-    .join("\n\n")
+  people.map(person => document(registry, survey, person)).join("\n\n")
 }

@@ -134,7 +134,7 @@ test "a vague wedding comes after a birth, if the bride's late father was still 
 test "a history that's unfinished says so" {
   survey = survey_of(registry_with([(0, 2)]))
   jan = survey.people.at(0)
-  expect doubts(jan, questions_about(survey, jan).size) == [
+  expect doubts(survey, jan) == [
     "The entries name 2 fathers who aren't linked as one person.",
     "2 possible links are still undecided.",
   ]
@@ -154,6 +154,7 @@ test "the export of everyone has each history as it is alone, with the pairs tha
   expect not survey.open.is_empty() and not survey.unsure.is_empty()
   exported = all_documents(registry, survey).trim().split_text("\n\n\n").list().map(it => "{it}\n")
   expect exported.sorted() == survey.people.all().map(it => document(registry, survey, it)).sorted()
+  expect survey.people.all().all(it => survey.undecided[it.id] == survey.questions_about(it).size)
 }
 
 test "after any answers and undos, every history has the registry's years and its entries' sources" (
