@@ -156,7 +156,8 @@ test "a note may begin or end with a comma, and a ditto mark is found below a no
     == [`Line 4: A cell has only a ditto mark ("). Write out the words that it stands for.`]
 }
 
-test "a mark in the last pasted column isn't closed by one in the next row's first" {
-  rows = "name|kind|book|page|date|note\nEva|birth|B|1|1800|\" twin\nKees \"|birth|B|2|1801|"
+test "a mark in the last pasted column, or beyond it, isn't closed by one in the next row's first" {
+  extra = each("", "|")
+  rows = "name|kind|book|page|date|note\nEva|birth|B|1|1800|{extra}\" twin\nKees \"|birth|B|2|1801|"
   expect sheet.read(rows.replace("|", "\t")).mistakes == ["Line 2: {join_advice}"]
 }
