@@ -1,6 +1,6 @@
 import test_tabs { css, open_tab }
 import ./books/westerveen
-import ./screens/steps { marked }
+import ./screens/steps { downloaded, marked, with_books }
 
 with test_tabs
 
@@ -24,6 +24,43 @@ test "a clerk who's never wrong clears the sample's queue, and gets whole lives"
   expect tab.has_text(css(".alert"), "right and 0 wrong")
   tab.visit("/people/0")
   expect tab.texts(css("hgroup p")) == ["Born 1782–1786 · died 1851 · 11 entries"]
+}
+
+test "the example in README.md runs as shown" {
+  tab = with_books("""
+    kind,book,page,date,name,sex,age,father,mother,spouse
+    birth,Births I,14,1800-03-01,Jan Smit,m,,Piet Smit,Anna Bos,
+    marriage,Marriages I,3,1825-05-01,Jan Smit,m,25,Piet Smit,Anna Bos,Eva Kok
+    death,Deaths II,27,1856-06-01,Johannes Smit,m,56,late Piet Smit,late Anna Bos,Eva Kok
+    """)
+
+  expect tab.texts(css("h1")) == ["Is this the same Jan Smit?"]
+  expect tab.texts(css(".slip cite")) == ["Marriages I, p. 3", "Deaths II, p. 27"]
+  tab.press("f")
+  expect tab.texts(css("h1")) == ["Is this the same Jan Smit?"]
+  expect tab.texts(css(".slip cite")) == ["Births I, p. 14", "Marriages I, p. 3"]
+  tab.press("f")
+  expect tab.is_visible("The queue is clear")
+  for target in ["People", "Jan Smit", "Export life history"] { tab.click(target) }
+  expect downloaded(tab).1 == """
+    Jan Smit
+    ========
+    Born: 1800
+    Died: 1856
+    Father: Piet Smit (born 1720–1787, died 1799–1856)
+    Mother: Anna Bos (born 1745–1787, died 1800–1856)
+    Spouse: Eva Kok (born 1715–1813, died 1825–1923)
+
+    1 March 1800: Born.
+      Source: Births I, p. 14
+
+    1 May 1825: Married Eva Kok. Stated age 25.
+      Source: Marriages I, p. 3
+
+    1 June 1856: Died. Stated age 56. Written as “Johannes Smit”.
+      Source: Deaths II, p. 27
+
+    """
 }
 
 test "nothing that's clicked or typed breaks the page" {
