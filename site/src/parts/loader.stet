@@ -73,7 +73,8 @@ pub view Loader(on.close) {
   live text = @draft.value
   live reading = if @text.is_blank() { sheet.Reading {} } else { sheet.read(@text) }
   live is_ready = @reading.mistakes.is_empty() and not @reading.entries.is_empty()
-  live unseen = not_yet_loaded(@reading.entries, desk.registry.entries, desk.registry.amendments.corrections)
+  live unseen =
+    not_yet_loaded(@reading.entries, desk.registry.entries, desk.registry.amendments.corrections)
   live has_room = desk.registry.entries.size + @unseen.size <= sheet.most_entries
 
   action read_file(files: List<File>) {
